@@ -1,0 +1,40 @@
+# Notes
+
+## Open questions
+The brief is silent on these. Each has the answer that the app gives today.
+
+- **Are odd cents counted for each stretch, or once for the trip?** For each stretch. Every passenger's part of a stretch is rounded down, and the driver pays the rest of it.
+- **Can a driver raise a cost after someone has asked to ride?** No, since "the most it could become" would then be untrue. They can lower it, or cancel the trip and post another.
+- **Can someone join or drop out once the car has left?** No, even if their town comes later. The shares are final at the time of departure, so a passenger who doesn't turn up still has one.
+- **Does the app move money?** No. Passengers pay the driver directly, and the driver ticks them off.
+
+## Rules that must always hold
+
+### Money
+- Each stretch is divided equally among those aboard, including the driver, who also pays its odd cents.
+- The shares always add up to the trip's cost.
+- A passenger's "at most" is just what they'd pay if everyone else dropped out, and their share is never above it.
+- Nobody's "at most" goes up after they've asked to ride, and their towns and currency stay as they were.
+- Only an accepted passenger takes a seat or pays a share.
+- Once a trip has left or been canceled, its route, its costs and its passengers never change.
+
+### Seats
+- No stretch carries more passengers than it has seats, even when the driver accepts from an old screen.
+- A seat that one passenger leaves in a town is free for another from that town on.
+- Nobody is put in a car, or on a stretch, that they didn't ask for.
+- Nobody gets a seat unless the driver accepts them.
+- Nobody has two seats on one trip, or is a passenger on their own.
+
+### Who may see and do what
+| Person | May see | May do |
+|-|-|-|
+| A visitor | The welcome screen | Join and sign in |
+| A member | Each trip that's on the board: its driver's name, its towns and costs, and how many seats are taken, but not by whom | Post a trip, and ask to ride in someone else's |
+| Someone who has asked to ride | Also their own request and share, and their messages with the driver, even after the trip is off the board | Withdraw, and write to the driver |
+| An accepted passenger | Also who else is aboard, and their shares | Drop out, until the trip leaves |
+| The trip's driver | Every request for it, who has paid, and their messages with each person who asked | Accept, decline and remove passengers, edit or cancel the trip, and mark shares as paid |
+| Staff and admins | Also everyone's email address, but no more of a trip than any member | Invite people and disable accounts. Admins give roles |
+
+## Other rules
+- A trip has 2 to 12 towns and 1 to 8 spare seats, and leaves within a year. It may pass through a town twice, but not twice in a row.
+- Times are shown in the time zone of the reader's device.
