@@ -1,0 +1,49 @@
+// What a driver posts. A form shows the message that follows each `where`.
+
+pub const max_stretches = 11
+pub const max_seats = 8
+
+pub type Town = Text
+  where not it.is_blank() and it.char_count() <= 40, "Enter a town of up to 40 characters."
+
+pub type Money = Decimal(2)
+pub type Cost = Money where 0 <= it <= 9_999, "Enter an amount from 0 to 9,999."
+pub type Seats = Int where 1 <= it <= max_seats, "Offer from 1 to 8 seats."
+pub type Note = Text where it.char_count() <= 500, "Keep the note to 500 characters."
+
+// Each of these is divided into a hundred cents.
+pub table Currency | code: Str {
+  eur              | "EUR"
+  usd              | "USD"
+  gbp              | "GBP"
+  chf              | "CHF"
+  pln              | "PLN"
+  cad              | "CAD"
+  aud              | "AUD"
+}
+
+// The drive to a town from the one before it. `id` only tells a form's rows apart.
+pub data Stretch { key id: Int, to: Town, fuel: Cost, tolls: Cost = 0 }
+
+pub type Stretches = List<Stretch>
+  where 1 <= it.size <= max_stretches, "A trip has from 2 to 12 towns."
+
+pub data Plan {
+  start: Town,
+  stretches: Stretches,
+  departs: Moment,
+  seats: Seats = 3,
+  currency: Currency = :eur,
+  note: Note = "",
+}
+
+pub fn Stretch.cents(self) -> Int { @fuel.units + @tolls.units }
+
+// Stretch n runs from town n to town n + 1.
+pub fn Plan.towns(self) -> List<Text> {
+  var towns: List<Text> = [@start]
+  towns.extend(@stretches.map(stretch => Text(stretch.to)))
+  towns
+}
+
+pub fn Plan.destination(self) -> Text { @stretches[@stretches.size - 1].to }

@@ -1,0 +1,40 @@
+import server/scenarios { TestClient, anonymous, kill, start }
+import ./account { joined }
+import ./board
+import ./main { play }
+import ./trip { lisbon_to_porto }
+
+// Returns the trip's id.
+pub fn posted(driver: TestClient, seats: Int = 2) -> Text {
+  driver.send(Server.driving.post(lisbon_to_porto(seats)))
+}
+
+test "a trip is posted once, even if it's sent again after the server is killed" with scenarios {
+  play(() => {
+    ann = joined("ann")
+    same_call = ann.with_header("idempotency-key", "k1")
+    id = posted(same_call)
+    kill()
+    start([])
+    expect posted(same_call) == id
+    expect ann.send(Server.board.list()).size == 1
+    expect posted(anonymous()) fails e and e.kind is :signed_out
+  })
+}
+
+test "a trip has to leave in the future, and within a year" {
+  plan = lisbon_to_porto()
+  expect checked(plan, plan.departs - each(1m, 24h * 366)) == plan
+  expect checked(plan, plan.departs) fails e and e.message == "That time has already passed."
+  expect checked(plan, plan.departs - 24h * 367) fails e
+    and e.message == "Choose a time within the next year."
+}
+
+test "towns are trimmed, and one may come twice but not twice in a row" {
+  var plan = lisbon_to_porto()
+  now = plan.departs - 1h
+  plan.stretches[2].to = " Lisbon "
+  expect checked(plan, now).towns() == ["Lisbon", "Santarém", "Coimbra", "Lisbon"]
+  plan.stretches[1].to = "SANTARÉM "
+  expect checked(plan, now) fails e and e.message == "That's the same as the town before it."
+}
