@@ -37,7 +37,7 @@ pub data Plan {
   note: Note = "",
 }
 
-pub fn Stretch.cents(self) -> Int { @fuel.units + @tolls.units }
+pub fn Stretch.cents(self) -> Size { @fuel.units + @tolls.units }
 
 // Stretch n runs from town n to town n + 1.
 pub fn Plan.towns(self) -> List<Text> {
