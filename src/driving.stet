@@ -1,8 +1,11 @@
 // What a driver does.
-import calls
+import calls { Seen }
 import unicode
 import server/backend { Tx, User }
+import ../share/fares { Leg }
 import ../share/plans { Plan, Town }
+import ../share/rides { Status }
+import ./access
 import ./state { State }
 import ./trip { Trip }
 
@@ -43,4 +46,42 @@ fn checked(take plan: Plan, now: Moment) -> Plan {
 
 fn trimmed(town: Str, field: Str) -> Town {
   Town.of(unicode.trim(town)) else fail calls.invalid("Enter a town.", field: field)
+}
+
+// ## Answering requests
+
+// A request as the driver saw it. Their screen may be out of date, so the page passes this back,
+// and nothing is decided if the passenger has withdrawn or asked for other towns since.
+pub data Request { trip_id: Text, key passenger_id: Text, leg: Leg, status: Status }
+
+// The seats are counted as they are now, whatever the driver's screen showed.
+export mutation accept(user: User, edit db: State, edit tx: Tx, seen: Seen<Request>) {
+  var trip = trip_to_decide_on(db, user, seen, tx.now)
+  trip.accept(seen.value.passenger_id, tx.now)
+  db.trips.put(seen.value.trip_id, trip)
+}
+
+export mutation turn_away(user: User, edit db: State, edit tx: Tx, seen: Seen<Request>) {
+  var trip = trip_to_decide_on(db, user, seen, tx.now)
+  trip.turn_away(seen.value.passenger_id, tx.now)
+  db.trips.put(seen.value.trip_id, trip)
+}
+
+fn trip_to_decide_on(db: State, user: User, seen: Seen<Request>, now: Moment) -> Trip {
+  Request { trip_id, passenger_id, .. } = seen.value
+  trip = access.own_trip(db, user, trip_id, now)
+  ride = trip.rides.get(passenger_id) else fail calls.not_found("They haven't asked to ride.")
+  seen.check_unchanged(
+    Request { trip_id, passenger_id, leg: ride.leg, status: ride.status },
+    message: what_happened(ride.status),
+  )
+
+  trip
+}
+
+table what_happened(status: Status) -> Str {
+  :waiting              => "They've changed their request. Check it, and answer again."
+  :accepted             => "You've already accepted them."
+  :declined or :removed => "You've already turned them away."
+  :withdrawn            => "They've withdrawn from this trip."
 }

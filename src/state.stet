@@ -5,6 +5,7 @@ import server/saved_state
 import server/store
 import ./roles { Role }
 import ./trip { Trip }
+import ./trip_rules
 
 // A form shows the message that follows each `where`.
 pub type UserName = Text
@@ -53,8 +54,55 @@ pub State is saved_state.Stored {
       only_own_name or tx.role >= Role.staff.rank(),
     )
 
-    own_trips = trips.all_new_values(before.trips, trip => trip.driver_id, id => id == tx.user_id)
-    kept_own_trips = tx.keeps_rule("nobody posts a trip in someone else's name", own_trips)
+    own_trips = trips.all_changes(before.trips, (_, old_trip, new_trip) => {
+      trip = new_trip else return false
+      earlier = old_trip else return trip.driver_id == tx.user_id and trip.rides.size == 0
+      trip.driver_id == earlier.driver_id
+    })
+
+    kept_own_trips = tx.keeps_rule("a trip starts empty, and stays its poster's", own_trips)
     proved require kept_own_trips
+
+    all_asked = trips.all_changes(before.trips, (_, old_trip, new_trip) => {
+      (some(earlier), some(trip)) = (old_trip, new_trip) else return true
+      trip_rules.all_asked_to_ride(earlier, trip, tx.user_id)
+    })
+
+    kept_all_asked = tx.keeps_rule("nobody is put on a stretch that they didn't ask for", all_asked)
+    proved require kept_all_asked
+
+    driver_decides = trips.all_changes(before.trips, (_, old_trip, new_trip) => {
+      (some(earlier), some(trip)) = (old_trip, new_trip) else return true
+      earlier.driver_id == tx.user_id
+        or trip_rules.is_passengers_own_change(earlier, trip, tx.user_id)
+    })
+
+    kept_driver_decides =
+      tx.keeps_rule("only the driver gives seats or changes a trip", driver_decides)
+    proved require kept_driver_decides
+
+    stays_final = trips.all_changes(before.trips, (_, old_trip, new_trip) => {
+      (some(earlier), some(trip)) = (old_trip, new_trip) else return true
+      is_over = earlier.is_canceled or earlier.plan.departs <= tx.now
+      not is_over or trip_rules.has_same_shares(earlier, trip)
+    })
+
+    kept_stays_final =
+      tx.keeps_rule("a trip is final once it has left or been canceled", stays_final)
+    proved require kept_stays_final
+  }
+
+  // A release tests this on all the rows that it starts with too. No row is old then, so none is
+  // let off.
+  fn invariants(before: State, after: State, edit checks: saved_state.Checks) {
+    enough_seats = after.trips.all_changes(before.trips, (_, old_trip, new_trip) => {
+      trip = new_trip else return true
+      trip_rules.has_enough_seats(trip)
+        or (old_trip is some(earlier) and not trip_rules.has_enough_seats(earlier))
+    })
+
+    kept_enough_seats =
+      checks.keeps_rule("no stretch carries more passengers than it has seats", enough_seats)
+    proved require kept_enough_seats
   }
 }

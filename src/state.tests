@@ -1,24 +1,82 @@
 // These tests break each rule in `State.rules` on purpose. The mutations never do, so nothing else
 // would notice if a rule were weakened or removed.
-import ./trip { lisbon_to_porto }
+import ../share/fares { Leg }
+import ../share/rides { Status }
+import ./trip { Ride, anns_trip, early, leg, lisbon_to_porto }
 
-// Returns whether the rules let `user_id` make this edit.
-fn is_allowed(user_id: Str, role: Int = 0, make_edit: fn(edit State)) -> Bool {
-  before = State {}
-  var after = copy before, tx = saved_state.fake_tx(user_id, Moment.epoch(), role)
+// Returns the rule that stops `user_id` from making this edit, or "" if none does. It starts from
+// a State whose trip "1" is `anns_trip`.
+fn broken_rule(
+  user_id: Str,
+  role: Int = 0,
+  now: Moment = early,
+  make_edit: fn(edit State),
+) -> Text {
+  var before = State {}
+  before.trips.insert("1", anns_trip())
+  var after = copy before, tx = saved_state.fake_tx(user_id, now, role)
   make_edit(edit after)
   saved_state.run_rules(before, after, edit tx)
-  tx.broken_rule is none  // It's an Error, whose text() is the rule's message, or else its name.
+  if tx.broken_rule is some(rule) { "{rule}" } else { "" }
+}
+
+// The same, for an edit of that trip.
+fn broken_by(user_id: Str, now: Moment = early, make_edit: fn(edit Trip)) -> Text {
+  var trip = anns_trip()
+  make_edit(edit trip)
+  broken_rule(user_id, now: now, current => current.trips.put("1", trip))
+}
+
+// Sets a ride without any of the checks in trip.stet.
+fn force(edit trip: Trip, id: Str, stretches: Leg, status: Status) {
+  trip.rides[id] = Ride { leg: stretches, asked_at: early, status }
 }
 
 test "only staff can set someone else's name" {
-  expect is_allowed("ann", current => current.names.put("ann", "Ann"))
-  expect not is_allowed("bo", current => current.names.put("ann", "Ann"))
-  expect is_allowed("bo", Role.staff.rank(), current => current.names.put("ann", "Ann"))
+  expect broken_rule("ann", current => current.names.put("ann", "Ann")) == ""
+  expect broken_rule("bo", current => current.names.put("ann", "Ann")).contains("only staff")
+  expect broken_rule("bo", Role.staff.rank(), current => current.names.put("ann", "Ann")) == ""
 }
 
-test "nobody posts a trip in someone else's name" {
-  anns_trip = Trip { driver_id: "ann", plan: lisbon_to_porto() }
-  expect is_allowed("ann", current => current.trips.put("2", anns_trip))
-  expect not is_allowed("bo", current => current.trips.put("2", anns_trip))
+test "a trip starts empty, and stays its poster's" {
+  (rule, empty) = ("starts empty", Trip { driver_id: "ann", plan: lisbon_to_porto() })
+  expect broken_rule("ann", current => current.trips.put("2", empty)) == ""
+  expect broken_rule("bo", current => current.trips.put("2", empty)).contains(rule)
+  expect broken_rule("ann", current => current.trips.remove("1")).contains(rule)
+  expect broken_by("ann", trip => { trip.driver_id = "di" }).contains(rule)
+
+  filled = anns_trip()
+  expect broken_rule("ann", current => current.trips.put("2", filled)).contains(rule)
+}
+
+test "no stretch carries more passengers than it has seats" {
+  expect broken_by("ann", trip => force(edit trip, "cy", leg(1, 3), :accepted))
+    .contains("has seats")
+}
+
+test "nobody is put on a stretch that they didn't ask for" {
+  rule = "didn't ask for"
+  expect broken_by("di", trip => force(edit trip, "di", leg(2, 3), :waiting)) == ""
+  expect broken_by("ann", trip => force(edit trip, "di", leg(2, 3), :accepted)).contains(rule)
+  expect broken_by("ann", trip => force(edit trip, "bo", leg(0, 3), :accepted)).contains(rule)
+  expect broken_by("ann", trip => force(edit trip, "ann", leg(2, 3), :waiting)).contains(rule)
+}
+
+test "only the driver gives seats or changes a trip" {
+  rule = "only the driver"
+  expect broken_by("bo", trip => force(edit trip, "bo", leg(0, 2), :withdrawn)) == ""
+  expect broken_by("cy", trip => force(edit trip, "bo", leg(0, 2), :withdrawn)).contains(rule)
+  expect broken_by("cy", trip => force(edit trip, "cy", leg(1, 3), :accepted)).contains(rule)
+  expect broken_by("cy", trip => { _ = trip.rides.swap_remove("bo") }).contains(rule)
+  expect broken_by("cy", trip => { trip.plan.seats = 2 }).contains(rule)
+  expect broken_by("cy", trip => { trip.is_canceled = true }).contains(rule)
+}
+
+test "a trip is final from the moment that it leaves" {
+  (rule, departs) = ("is final", lisbon_to_porto().departs)
+  expect broken_by("bo", departs - 1ms, trip => force(edit trip, "bo", leg(0, 2), :withdrawn)) == ""
+  expect broken_by("bo", departs, trip => force(edit trip, "bo", leg(0, 2), :withdrawn))
+    .contains(rule)
+  expect broken_by("ann", departs, trip => { trip.plan.departs = departs + 1h }).contains(rule)
+  expect broken_by("ann", departs, trip => { trip.is_canceled = true }).contains(rule)
 }

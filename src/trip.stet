@@ -1,4 +1,126 @@
-// A trip as it's saved.
+// A trip as it's saved, and each thing that can happen to it. access.stet says who may do these,
+// and trip_rules.stet says what none of them may break.
+import calls
+import ../share/fares { Leg, Load }
 import ../share/plans { Plan }
+import ../share/rides { Phase, Status }
+import ./trip_rules
 
-pub data Trip { driver_id: Text, plan: Plan }
+// Someone's latest request to ride.
+pub data Ride { leg: Leg, asked_at: Moment, status: Status = :waiting }
+
+// The rides are in the trip's own row, so a rule about its seats only has one row to look at.
+// They're kept by the passenger's id, so nobody can have two.
+pub data Trip {
+  driver_id: Text,
+  plan: Plan,
+  rides: Map<Text, Ride> = Map(),
+  is_canceled: Bool = false,
+}
+
+pub fn Trip.phase(self, now: Moment) -> Phase {
+  if @is_canceled { :canceled } else if now < @plan.departs { :upcoming } else { :left }
+}
+
+fn Trip.check_upcoming(self, now: Moment) {
+  match @phase(now) {
+    :upcoming => {}
+    :left => fail calls.invalid("This trip has already left.")
+    :canceled => fail calls.invalid("This trip has been canceled.")
+  }
+}
+
+// ## Seats and shares
+
+fn Trip.passengers_on(self, stretch: Int) -> Size {
+  claim result == trip_rules.seats_taken(self, stretch)
+
+  @rides.values().count(ride => ride.status is :accepted and ride.leg.covers(stretch))
+}
+
+pub spec fn Trip.accepted_legs(self) -> List<Leg> {
+  @rides.values().filter(ride => ride.status is :accepted).map(ride => ride.leg)
+}
+
+pub fn Trip.loads(self) -> List<Load> {
+  // So what fares.stet proves about shares is true of this trip's cost and passengers.
+  claim fares.carries(result, @accepted_legs())
+  claim result.size == @plan.stretches.size
+  claim every i, stretch in @plan.stretches {
+    result[i].stretch == i and result[i].cost == stretch.fuel.units + stretch.tolls.units
+  }
+
+  List.filled_by(@plan.stretches.size, i => Load {
+    stretch: i,
+    cost: @plan.stretches[i].cents(),
+    passengers: @passengers_on(i),
+  })
+}
+
+fn Trip.check_room(self, leg: Leg) {
+  claim succeeds == every stretch in leg.from..leg.to { @passengers_on(stretch) < @plan.seats }
+
+  for stretch in leg.from..leg.to {
+    if @passengers_on(stretch) >= @plan.seats {
+      towns = @plan.towns()
+      fail calls.invalid("There's no seat left from {towns[stretch]} to {towns[stretch + 1]}.")
+    }
+  }
+}
+
+// ## What a passenger does
+
+pub fn Trip.ask(edit self, passenger_id: Str, leg: Leg, now: Moment) {
+  @check_upcoming(now)
+  if passenger_id == @driver_id { fail calls.forbidden("You're driving this trip.") }
+  if @rides.get(passenger_id) is some(ride) and ride.status.is_open() {
+    fail calls.invalid("You've already asked to ride in this trip.")
+  }
+
+  if leg.to > @plan.stretches.size { fail calls.invalid("This trip doesn't go that far.") }
+  @check_room(leg)
+  @rides[passenger_id] = Ride { leg, asked_at: now }
+}
+
+pub fn Trip.withdraw(edit self, passenger_id: Str, now: Moment) {
+  @check_upcoming(now)
+  ride = @open_ride(passenger_id) else fail calls.invalid("You're no longer in this trip.")
+  @rides[passenger_id] = Ride { ..ride, status: :withdrawn }
+}
+
+fn Trip.open_ride(self, passenger_id: Str) -> Ride? {
+  if @rides.get(passenger_id) is some(ride) and ride.status.is_open() { ride } else { none }
+}
+
+// ## What the driver does
+
+const no_longer_waiting = "That request is no longer waiting for an answer."
+
+pub fn Trip.accept(edit self, passenger_id: Str, now: Moment) {
+  // No car would be too full if everyone were refused, so this says just when someone isn't.
+  claim succeeds
+    == (not old @is_canceled
+      and now < old @plan.departs
+      and (old @rides).get(passenger_id) is some(asked)
+      and asked.status is :waiting
+      and every stretch in asked.leg.from..asked.leg.to {
+        (old self).passengers_on(stretch) < old @plan.seats
+      })
+
+  claim if succeeds { @rides.get(passenger_id)?.status == :accepted }
+  claim if trip_rules.has_enough_seats(old self) { trip_rules.has_enough_seats(self) }
+
+  @check_upcoming(now)
+  ride = @open_ride(passenger_id) else fail calls.invalid(no_longer_waiting)
+  if ride.status is not :waiting { fail calls.invalid(no_longer_waiting) }
+  @check_room(ride.leg)
+  @rides[passenger_id] = Ride { ..ride, status: :accepted }
+}
+
+// Declines someone who is waiting, or removes someone who was accepted.
+pub fn Trip.turn_away(edit self, passenger_id: Str, now: Moment) {
+  @check_upcoming(now)
+  ride = @open_ride(passenger_id) else fail calls.invalid(no_longer_waiting)
+  status: Status = if ride.status is :waiting { :declined } else { :removed }
+  @rides[passenger_id] = Ride { ..ride, status }
+}

@@ -15,3 +15,57 @@ pub fn lisbon_to_porto(seats: Int = 2) -> Plan {
     seats,
   }
 }
+
+pub const early = Moment.epoch()
+
+pub fn leg(from: Int, to: Int) -> Leg { Leg { from, to } }
+
+// Ann has one seat. Bo has it as far as Coimbra, and Cy has asked for it from Santarém on.
+pub fn anns_trip() -> Trip {
+  var trip = Trip { driver_id: "ann", plan: lisbon_to_porto(seats: 1) }
+  trip.ask("bo", leg(0, 2), early)
+  trip.ask("cy", leg(1, 3), early)
+  trip.accept("bo", early)
+  trip
+}
+
+fn passenger_counts(trip: Trip) -> List<Int> { trip.loads().map(load => Int(load.passengers)) }
+
+test "only an accepted passenger takes a seat, and only between their own towns" {
+  var trip = anns_trip()
+  expect passenger_counts(trip) == [1, 1, 0]
+  trip.ask("di", leg(2, 3), early)
+  trip.accept("di", early)
+  expect passenger_counts(trip) == [1, 1, 1]
+}
+
+test "a refusal names the stretch that's full" {
+  var trip = anns_trip()
+  full = "There's no seat left from Santarém to Coimbra."
+  expect trip.accept("cy", early) fails e and e.message == full
+  expect trip.ask("di", leg(1, 3), early) fails e and e.message == full
+}
+
+test "a seat is free again once its passenger drops out or is removed" {
+  var trip = anns_trip()
+  if each(true, false) { trip.withdraw("bo", early) } else { trip.turn_away("bo", early) }
+  trip.accept("cy", early)
+  expect passenger_counts(trip) == [0, 1, 1]
+  expect trip.accept("bo", early) fails e and e.message == no_longer_waiting
+}
+
+test "nobody asks twice, on their own trip, or for a town that isn't on it" {
+  var trip = anns_trip()
+  expect trip.ask(each("bo", "cy"), leg(2, 3), early) fails e
+    and e.message.contains("already asked")
+  expect trip.ask("ann", leg(2, 3), early) fails e and e.message == "You're driving this trip."
+  expect trip.ask("di", leg(2, 4), early) fails e and e.message.contains("doesn't go that far")
+}
+
+test "someone who was declined may ask again" {
+  var trip = anns_trip()
+  trip.turn_away("cy", early)
+  expect trip.rides.get("cy")?.status == :declined
+  trip.ask("cy", leg(2, 3), early)
+  expect trip.rides.get("cy") == Ride { leg: leg(2, 3), asked_at: early }
+}

@@ -1,0 +1,25 @@
+// What a passenger does.
+import calls { Seen }
+import server/backend { Tx, User }
+import ../share/fares { Leg }
+import ../share/plans { Plan }
+import ./access
+import ./state { State }
+
+// `seen` is the plan that they were shown, so nobody asks for a price or a town that they haven't
+// read.
+export mutation ask(user: User, edit db: State, edit tx: Tx, id: Text, seen: Seen<Plan>, leg: Leg) {
+  var trip = access.trip(db, user, id, tx.now)
+  seen.check_unchanged(
+    trip.plan,
+    message: "The driver has changed this trip. Check it, and ask again.",
+  )
+  trip.ask(user.id, leg, tx.now)
+  db.trips.put(id, trip)
+}
+
+export mutation withdraw(user: User, edit db: State, edit tx: Tx, id: Text) {
+  var trip = access.trip(db, user, id, tx.now)
+  trip.withdraw(user.id, tx.now)
+  db.trips.put(id, trip)
+}

@@ -1,0 +1,52 @@
+// The rules about one trip, which `State` holds every change to. They don't call the helpers in
+// trip.stet, since a mistake in one would then be in the rule too.
+import ../share/plans { max_stretches }
+import ./trip { Trip }
+
+pub fn seats_taken(trip: Trip, stretch: Int) -> Int {
+  trip.rides.values()
+    .count(ride => ride.status is :accepted and ride.leg.from <= stretch < ride.leg.to)
+}
+
+pub fn has_enough_seats(trip: Trip) -> Bool {
+  every stretch in 0..max_stretches { seats_taken(trip, stretch) <= trip.plan.seats }
+}
+
+// Whoever is waiting or accepted has just asked, or else was already waiting or accepted for those
+// same towns.
+pub fn all_asked_to_ride(before: Trip, after: Trip, user_id: Str) -> Bool {
+  every id, ride in after.rides {
+    ride.status is not :waiting | :accepted
+      or (id == user_id and id != after.driver_id and ride.status is :waiting)
+      or (before.rides.get(id) is some(earlier)
+        and earlier.status is :waiting | :accepted
+        and earlier.leg == ride.leg)
+  }
+}
+
+// All that a passenger can do is ask or withdraw, for themselves.
+pub fn is_passengers_own_change(before: Trip, after: Trip, user_id: Str) -> Bool {
+  keeps_others = every id, _ in before.rides { after.rides.has(id) }
+  only_own_request = every id, ride in after.rides {
+    before.rides.get(id) == ride or (id == user_id and ride.status is :waiting | :withdrawn)
+  }
+
+  keeps_others
+    and only_own_request
+    and after.plan == before.plan
+    and after.is_canceled == before.is_canceled
+}
+
+pub fn has_same_shares(before: Trip, after: Trip) -> Bool {
+  keeps_everyone = every id, _ in before.rides { after.rides.has(id) }
+  same_rides = every id, ride in after.rides {
+    before.rides.get(id) is some(earlier)
+      and earlier.leg == ride.leg
+      and earlier.status == ride.status
+  }
+
+  keeps_everyone
+    and same_rides
+    and after.plan == before.plan
+    and after.is_canceled == before.is_canceled
+}
