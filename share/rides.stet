@@ -8,3 +8,6 @@ pub type Status = waiting | accepted | declined | removed | withdrawn
 
 // Whether they have a seat, or may still be given one.
 pub fn Status.is_open(self) -> Bool { self is :waiting | :accepted }
+
+// What someone is to a trip. An asker has asked to ride at some time, but has no seat now.
+pub type Part = driver | passenger | asker | stranger

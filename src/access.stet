@@ -2,11 +2,9 @@
 // test the user themselves.
 import calls
 import server/backend { User }
+import ../share/rides { Part, Status }
 import ./state { State }
-import ./trip { Trip }
-
-// What someone is to a trip. An asker has asked to ride at some time, but has no seat now.
-pub type Part = driver | passenger | asker | stranger
+import ./trip { Ride, Trip }
 
 pub fn part_in(saved: Trip, user: User) -> Part {
   if saved.driver_id == user.id { return :driver }
@@ -30,4 +28,25 @@ pub fn own_trip(db: State, user: User, id: Str, now: Moment) -> Trip {
   saved = trip(db, user, id, now)
   if part_in(saved, user) is not :driver { fail calls.forbidden("Only the driver can do that.") }
   saved
+}
+
+// The rides that `user` may see, by the passenger's id.
+pub fn visible_rides(saved: Trip, user: User) -> Map<Text, Ride> {
+  // Apart from the driver, only those who share the car learn who else is traveling.
+  claim every id, ride in result {
+    id == user.id
+      or saved.driver_id == user.id
+      or (ride.status is :accepted and saved.rides.get(user.id)?.status == :accepted)
+  }
+
+  part = part_in(saved, user)
+  var visible = copy saved.rides
+  visible.retain((id, ride) => id == user.id or may_see_ride(part, ride.status))
+  visible
+}
+
+table may_see_ride(part: Part, status: Status) -> Bool {
+  :driver    | _         => true
+  :passenger | :accepted => true
+  _          | _         => false
 }

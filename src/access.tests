@@ -1,9 +1,13 @@
+import calls { Seen }
 import server/access_test { Customer }
 import server/scenarios { anonymous }
 import server/two_worlds
 import ./account { joined, signed_in }
+import ./driving { posted, request_from }
 import ./main { play }
 import ./people { invited }
+import ./riding { ask_for, seated, waiting }
+import ./trip { leg, lisbon_to_porto }
 
 // This fails if a user can see or change what's another's, or use what's only for staff. It finds
 // each export by itself, so only what the app is meant to share is listed.
@@ -14,12 +18,12 @@ test "each route keeps users apart" with scenarios {
     :shared("/_calls/reset/*"),
     :shared("/_calls/board/*"),
     :shared("/_calls/riding/ask"),
+    :shared("/_calls/trips/get"),
   ])
 }
 
-// The test above lets a `:shared` route send anything. This one plays a scene twice, changing only
-// a secret, and fails if any route then sends an outsider something different. Copy it for each
-// thing that your app hides, such as a private title or a bid.
+// The test above lets a `:shared` route send anything. These play a scene twice, changing only
+// a secret, and fail if any route then sends an outsider something different.
 test "only staff can tell what a member's email address is" with scenarios {
   set_time_limit(5m)
   two_worlds.run(play, worlds => {
@@ -29,6 +33,35 @@ test "only staff can tell what a member's email address is" with scenarios {
       outsiders: [bo, anonymous()],
       () => admin.post_call(Server.people.invite("Ann", "ann@example.com", :member)),
       () => admin.post_call(Server.people.invite("Ann", "amy@example.com", :member)),
+    )
+  })
+}
+
+test "only the driver can tell that someone has asked to ride" with scenarios {
+  set_time_limit(5m)
+  two_worlds.run(play, worlds => {
+    (ann, bo) = (joined("Ann"), joined("Bo"))
+    id = posted(ann)
+    _ = worlds.secretly(
+      owner: bo,
+      outsiders: [seated(ann, "Cy", id, 0, 3), signed_in("admin"), anonymous()],
+      () => bo.post_call(Server.riding.ask(id, Seen.of(lisbon_to_porto()), leg(0, 2))),
+    )
+  })
+}
+
+test "someone outside the car can't tell who has a seat" with scenarios {
+  set_time_limit(5m)
+  two_worlds.run(play, worlds => {
+    ann = joined("Ann")
+    id = posted(ann)
+    for name in ["Bo", "Cy"] { _ = waiting(name, id, 0, 2) }
+    (bos, cys) = (request_from(ann, id, "Bo"), request_from(ann, id, "Cy"))
+    _ = worlds.secretly_either(
+      owner: ann,
+      outsiders: [waiting("Di", id, 0, 3), signed_in("admin")],
+      () => ann.post_call(Server.driving.accept(bos)),
+      () => ann.post_call(Server.driving.accept(cys)),
     )
   })
 }
@@ -46,8 +79,13 @@ fn set_up_users(name: Str) -> Customer {
   expect signed_out.post("/_calls/sign_out", "").status() == 204
   ((clerk, _), (leaver, leaver_id)) =
     (invited("clerk-{name}", :staff), invited("left-{name}", :staff))
+
+  id = posted(user)
+  passenger = seated(user, "rider-{name}", id, 0, 2)
+  for asker in [copy clerk, copy leaver] { ask_for(asker, id, 1, 3) }
+  user.send(Server.driving.turn_away(request_from(user, id, "clerk-{name}")))
   Customer {
-    people: [user],
+    people: [user, passenger],
     staff: [copy admin, copy clerk],  // They may see every user's data.
     staff_only: ["/_calls/people/*"],
     refused: [(signed_out, "/_calls/account/my_name"), (clerk, only_for_admins)],

@@ -3,10 +3,18 @@ import ./account { joined }
 import ./board
 import ./main { play }
 import ./trip { lisbon_to_porto }
+import ./trips
 
 // Returns the trip's id.
 pub fn posted(driver: TestClient, seats: Int = 2) -> Text {
   driver.send(Server.driving.post(lisbon_to_porto(seats)))
+}
+
+// Someone's request, as the driver's screen would show it now.
+pub fn request_from(driver: TestClient, trip_id: Str, name: Str) -> Seen<Request> {
+  trip = driver.send(Server.trips.get(trip_id))
+  rider = trip.riders.first_where(it => it.name == name) else panic("they haven't asked")
+  Seen.of(Request { trip_id, passenger_id: rider.id, leg: rider.leg, status: rider.status })
 }
 
 test "a trip is posted once, even if it's sent again after the server is killed" with scenarios {

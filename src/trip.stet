@@ -57,6 +57,21 @@ pub fn Trip.loads(self) -> List<Load> {
   })
 }
 
+// For someone who is waiting, this is what they'd pay if they were accepted now.
+pub fn Ride.share(self, loads: [Load], seats: Size) -> Int {
+  claim if @status is :accepted { result == fares.owed(loads, @leg) }
+
+  match @status {
+    :accepted => fares.share(loads, @leg)
+    :waiting => fares.share_on_joining(loads, @leg, seats)
+    :declined | :removed | :withdrawn => 0
+  }
+}
+
+pub fn Ride.at_most(self, loads: [Load]) -> Int {
+  if @status.is_open() { fares.at_most(loads, @leg) } else { 0 }
+}
+
 fn Trip.check_room(self, leg: Leg) {
   claim succeeds == every stretch in leg.from..leg.to { @passengers_on(stretch) < @plan.seats }
 

@@ -69,3 +69,62 @@ test "someone who was declined may ask again" {
   trip.ask("cy", leg(2, 3), early)
   expect trip.rides.get("cy") == Ride { leg: leg(2, 3), asked_at: early }
 }
+
+// ## Against a plain model
+
+type Person = bo | cy | di | ed
+type Position = Int where 0 <= it <= 2
+
+// `ask` is for the stretches from one of its positions through the other.
+type Step = ask(Person, Position, Position) | accept(Person) | turn_away(Person) | withdraw(Person)
+
+fn take_step(edit trip: Trip, step: Step) {
+  match step {
+    :ask(person, a, b) => trip.ask(person.name, leg(min(a, b), max(a, b) + 1), early)
+    :accept(person) => trip.accept(person.name, early)
+    :turn_away(person) => trip.turn_away(person.name, early)
+    :withdraw(person) => trip.withdraw(person.name, early)
+  }
+}
+
+// Deals out each stretch like cards, a cent to everyone in the car, for as long as there's enough
+// for a whole round. What's left is the driver's.
+fn dealt_shares(trip: Trip) -> Map<Text, Int> {
+  var shares = Map<Text, Int>()
+  for stretch, cost in [1001, 2000, 1550] {
+    var car: List<Text> = ["ann"], left = cost
+    for id, ride in trip.rides {
+      if ride.status is :accepted and ride.leg.from <= stretch < ride.leg.to { car.push(id) }
+    }
+
+    expect car.size - 1 <= trip.plan.seats
+    while left >= car.size {
+      for id in car { shares.get_or_insert(id, 0) += 1 }
+      left -= car.size
+    }
+
+    shares.get_or_insert("ann", 0) += left
+  }
+
+  shares
+}
+
+test "whatever people do, their shares match those that are dealt by hand" (steps: List<Step>) {
+  var trip = Trip { driver_id: "ann", plan: lisbon_to_porto() }
+  for step in steps {
+    take_step(edit trip, step) catch _ {}
+  }
+
+  (loads, dealt) = (trip.loads(), dealt_shares(trip))
+  expect dealt.get("ann") == fares.driver_share(loads)
+  for id, ride in trip.rides {
+    share = ride.share(loads, trip.plan.seats)
+    expect share <= ride.at_most(loads)
+    if ride.status is not :waiting { expect share == (dealt.get(id) else 0) }
+
+    // A quote is just what they pay if they're accepted next.
+    var with_them = copy trip
+    with_them.accept(id, early) catch _ { continue }
+    expect dealt_shares(with_them).get(id) == share
+  }
+}

@@ -1,0 +1,59 @@
+// One trip, as the person who opens it may see it.
+import server/backend { Now, User }
+import ../share/fares { Leg, Load }
+import ../share/plans { Plan }
+import ../share/rides { Part, Phase, Status }
+import ./access
+import ./account
+import ./state { State }
+import ./trip { Ride, Trip }
+
+// Someone who has asked to ride. `share` and `at_most` are in cents.
+pub data Rider {
+  key id: Text,
+  name: Text,
+  leg: Leg,
+  status: Status,
+  asked_at: Moment,
+  share: Int,
+  at_most: Int,
+  is_me: Bool,
+}
+
+pub data ShownTrip {
+  key id: Text,
+  driver: Text,
+  plan: Plan,
+  phase: Phase,
+  part: Part,
+  loads: List<Load>,
+  riders: List<Rider>,  // in the order that they asked
+}
+
+export query get(user: User, db: State, now: Now, id: Text) -> ShownTrip {
+  shown(db, user, id, access.trip(db, user, id, now), now)
+}
+
+fn shown(db: State, user: User, id: Str, trip: Trip, now: Moment) -> ShownTrip {
+  loads = trip.loads()
+  riders = access.visible_rides(trip, user).map((rider_id, ride) => Rider {
+    id: rider_id,
+    name: account.name_of(db, rider_id),
+    leg: ride.leg,
+    status: ride.status,
+    asked_at: ride.asked_at,
+    share: ride.share(loads, trip.plan.seats),
+    at_most: ride.at_most(loads),
+    is_me: rider_id == user.id,
+  })
+
+  ShownTrip {
+    id,
+    driver: account.name_of(db, trip.driver_id),
+    plan: trip.plan,
+    phase: trip.phase(now),
+    part: access.part_in(trip, user),
+    loads,
+    riders: riders.sorted_by(rider => rider.asked_at),
+  }
+}
