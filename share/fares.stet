@@ -40,6 +40,11 @@ pub fn Load.driver_fare(self) -> Int {
   @fare() + @odd_cents()
 }
 
+// This stretch with a newcomer on it. If it's full, they could only take another's place.
+pub fn Load.joined(self, seats: Size) -> Load {
+  Load { ..self, passengers: min(@passengers + 1, seats) }
+}
+
 pub fn total(loads: [Load]) -> Int { loads.sum(load => load.cost) }
 
 pub fn driver_share(loads: [Load]) -> Int { loads.sum(load => load.driver_fare()) }
@@ -56,10 +61,9 @@ pub fn at_most(loads: [Load], leg: Leg) -> Int {
   loads.sum(load => if leg.covers(load.stretch) { load.cost / 2 } else { 0 })
 }
 
-// The share that someone would have if they were accepted now. On a stretch that's full, they could
-// only take another's place, so it would carry no more than it does.
+// The share that someone would have if they were accepted now.
 pub fn share_on_joining(loads: [Load], leg: Leg, seats: Size) -> Int {
-  share(loads.map(load => Load { ..load, passengers: min(load.passengers + 1, seats) }), leg)
+  share(loads.map(load => load.joined(seats)), leg)
 }
 
 // How many more passengers could ride the whole of `leg`.

@@ -3,9 +3,42 @@
 /* The green of a road sign. */
 @palette { color: #0b7a4b; gray: warm }
 
-:root { --radius: 10px }
+:root { --radius: 10px; --font-size: 15px }
+
+/* These space what's in them by their gaps. */
+:where(.sign, .two-columns) :where(h1, h2, p) { margin: 0 }
 
 .own-name { max-width: 10rem; overflow: hidden; text-overflow: ellipsis; white-space: nowrap }
+
+.amount { font-weight: 600 }
+.shares { display: grid; gap: 0.75rem; margin-top: 1.5rem }
+.total { max-width: none }
+
+/* A heading that's drawn as a road sign. It's the same by day and by night. */
+.sign {
+  --paint: #0a6840;
+  display: grid;
+  gap: 0.6rem;
+  padding: clamp(1.4rem, 4vw, 2.2rem);
+  border-radius: 18px;
+  outline: 2px solid #fffd;
+  outline-offset: -9px;
+  background: var(--paint);
+  color: white;
+  overflow-wrap: anywhere;
+}
+.sign.faded { --paint: #57534e }
+.sign h1 { font-size: clamp(1.6rem, 5vw, 2.4rem); line-height: 1.15 }
+.sign .row { flex-wrap: nowrap }
+.sign .when { font-weight: 600 }
+.sign .note { max-width: 44rem; white-space: pre-line }
+
+/* The main column, and beside it what the reader can do. On a phone, that comes first. */
+.two-columns { display: grid; grid-template-columns: minmax(0, 1fr); gap: 2rem; align-items: start; overflow-wrap: anywhere }
+@media (width >= 56rem) {
+  .two-columns { grid-template-columns: minmax(0, 1fr) 22rem }
+  .two-columns > aside { order: 1 }
+}
 
 .sign-in { width: 100%; max-width: 24rem; margin-inline: auto }
 .signed-out { visibility: hidden }

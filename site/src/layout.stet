@@ -3,6 +3,7 @@ import avatar { Avatar }
 import icons { Icon }
 import router
 import widgets/menus
+import widgets/tooltips
 import ../../src/account
 import ./sign_in { SignInAgain }
 
@@ -39,6 +40,7 @@ pub view Shell(children: view()) in Layout {
     </header>
     children()
   </div>
+  <tooltips.Tooltips/>
 }
 
 view AccountMenu(name: Str) {

@@ -1,0 +1,60 @@
+// What everyone in the car pays. Only they are sent each other's names.
+import fields
+import extra/data_table { Query, column }
+import ../../share/fares
+import ../../src/trips { ShownTrip }
+import ./wording { money }
+
+data Line { id: Text, name: Text, leg: Text, share: Text, at_most: Text }
+
+Line is fields.Fields
+
+fn lines(trip: ShownTrip) -> List<Line> {
+  var all: List<Line> = [
+    Line {
+      id: "driver",
+      name: "{trip.driver} (driver)",
+      leg: wording.route(trip.plan),
+      share: money(fares.driver_share(trip.loads), trip.plan),
+      at_most: money(fares.total(trip.loads), trip.plan),
+    },
+  ]
+
+  for rider in trip.riders.filter(it => it.status is :accepted) {
+    all.push(Line {
+      id: rider.id,
+      name: if rider.is_me { "{rider.name} (you)" } else { rider.name },
+      leg: wording.leg(rider.leg, trip.plan),
+      share: money(rider.share, trip.plan),
+      at_most: money(rider.at_most, trip.plan),
+    })
+  }
+
+  all
+}
+
+pub view SharesTable(trip: ShownTrip) {
+  live columns = [
+    column("name", "Who", sortable: false),
+    column("leg", "Rides", sortable: false),
+    column(
+      "at_most",
+      "At most",
+      sortable: false,
+      hidden: trip.phase is :left,
+      numeric: true,
+      cell_class: "muted",
+    ),
+    column("share", "Share", sortable: false, numeric: true, cell_class: "amount"),
+  ]
+  live shares = data_table.table(lines(trip), line => line.id, @columns, Query { page_size: 100 })
+
+  <section class="shares">
+    <h2>"Who pays what"</h2>
+    <data_table.Table table={@shares} label="Who pays what"/>
+    <p class="row total">
+      "The whole trip "
+      <strong class="end number">{money(fares.total(trip.loads), trip.plan)}</strong>
+    </p>
+  </section>
+}

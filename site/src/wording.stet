@@ -1,0 +1,23 @@
+// How amounts, times and routes are written on every screen.
+import locale
+import ../../share/fares { Leg }
+import ../../share/plans { Plan }
+
+pub fn money(cents: Int, plan: Plan) -> Text { locale.money_minor(cents, plan.currency.code) }
+
+pub fn day(at: Moment) -> Text {
+  "{locale.moment_date(at, :weekday)}, {locale.moment_date(at, :medium)}"
+}
+
+pub fn day_and_time(at: Moment) -> Text { "{day(at)} at {locale.moment_time(at)}" }
+
+pub fn route(plan: Plan) -> Text { "{plan.start} → {plan.destination()}" }
+
+pub fn leg(part: Leg, plan: Plan) -> Text {
+  towns = plan.towns()
+  "{towns[part.from]} → {towns[part.to]}"
+}
+
+pub fn free_seats(count: Int) -> Text {
+  if count == 0 { "Full" } else { "{count.with_noun("seat", "seats")} free" }
+}

@@ -1,0 +1,53 @@
+// Each figure here was worked out by hand, from stretches that cost 10.01, 20.00 and 15.50.
+import test_tabs { BrowserTab, css }
+import server/scenarios
+import ./account { joined }
+import ./driving { posted }
+import ./main { play }
+import ./riding { seated, waiting }
+
+fn shares(tab: BrowserTab) -> List<Text> { tab.texts(css(".shares td.amount")) }
+
+test "the driver sees each stretch's sum, and shares that add up" with scenarios, test_tabs {
+  play(() => {
+    ann = joined("Ann")
+    id = posted(ann)
+    _ = (waiting("Di", id, 0, 3), seated(ann, "Bo", id, 0, 2), seated(ann, "Cy", id, 1, 2))
+    tab = ann.open_tab("/trips/{id}")
+    expect tab.texts(css(".when")) == ["Friday, Mar 5, 2027 at 4:30 PM"]
+    expect tab.texts(css(".facts")) == ["Your car · 2 spare seats · €45.51 in all"]
+    expect tab.texts(css(".town strong")) == ["Lisbon", "Santarém", "Coimbra", "Porto"]
+    expect tab.texts(css(".town small")) == ["Pick up Bo", "Pick up Cy", "Drop off Bo and Cy", ""]
+    expect tab.texts(css(".free")) == ["1 seat free", "Full", "2 seats free"]
+    expect tab.count(css(".seat.taken")) == 3 and tab.count(css(".seat")) == 9
+    expect tab.texts(css(".costs"))
+      == ["€7.01 fuel + €3.00 tolls", "€12.00 fuel + €8.00 tolls", "€15.50 fuel"]
+    expect tab.texts(css(".fare")) == ["€5.00 each", "€6.66 each", "€15.50 for the driver"]
+    expect tab.texts(css(".working"))
+      == ["€10.01 ÷ 2, driver adds €0.01", "€20.00 ÷ 3, driver adds €0.02"]
+
+    expect tab.texts(css(".shares td")).chunks(4).map(row => row.join(" | ")) == [
+      "Ann (driver) | Lisbon → Porto | €45.51 | €27.19",
+      "Bo | Lisbon → Coimbra | €15.00 | €11.66",
+      "Cy | Santarém → Coimbra | €10.00 | €6.66",
+    ]
+    expect tab.texts(css(".total strong")) == ["€45.51"]
+  })
+}
+
+test "a passenger sees who else is aboard, and a stranger only how many" with scenarios, test_tabs {
+  play(() => {
+    ann = joined("Ann")
+    id = posted(ann)
+    (_, bo, _) =
+      (waiting("Dinis", id, 0, 3), seated(ann, "Bo", id, 0, 2), seated(ann, "Cyril", id, 1, 2))
+    inside = bo.open_tab("/trips/{id}")
+    expect shares(inside) == ["€27.19", "€11.66", "€6.66"]
+    expect inside.texts(css(".own-stop .town strong")) == ["Lisbon", "Santarém", "Coimbra"]
+    expect inside.is_visible("Cyril") and not inside.received_text().contains("Dinis")
+
+    outside = joined("Mal").open_tab("/trips/{id}")
+    expect outside.texts(css(".free")) == ["1 seat free", "Full", "2 seats free"]
+    expect shares(outside).is_empty() and not outside.received_text().contains("Cyril")
+  })
+}
