@@ -40,6 +40,26 @@
   .two-columns > aside { order: 1 }
 }
 
+.panel { --gap: 0.9rem }
+.panel > button, .panel form > button { width: 100% }
+.own-leg { font-size: 1.1rem; font-weight: 600 }
+
+.price { display: flex; flex-wrap: wrap; gap: 0.5rem; margin: 0 }
+.price > div { flex: 1 1 auto; padding: 0.75rem; border-radius: var(--radius); background: var(--muted) }
+.price > div:first-child { background: var(--selected); color: var(--primary-text) }
+.price dt { font-size: 0.85rem; color: var(--muted-foreground) }
+.price dd { margin: 0; font-size: 1.6rem; font-weight: 700; line-height: 1.3; white-space: nowrap }
+
+.rider {
+  display: grid;
+  grid-template-columns: auto minmax(0, 1fr) auto;
+  gap: 0.5rem 0.75rem;
+  padding-top: 0.9rem;
+  border-top: 1px solid var(--border);
+}
+.rider p small { display: block; color: var(--muted-foreground) }
+.rider > .row { --gap: 0.4rem; grid-column: 2 / -1 }
+
 .sign-in { width: 100%; max-width: 24rem; margin-inline: auto }
 .signed-out { visibility: hidden }
 .sign-in-again { width: 26rem; border: 0; background: none; box-shadow: none }

@@ -6,7 +6,7 @@ import ./account { joined, signed_in }
 import ./driving { posted, request_from }
 import ./main { play }
 import ./people { invited }
-import ./riding { ask_for, seated, waiting }
+import ./riding { ask_for, drop_out, seated, waiting }
 import ./trip { leg, lisbon_to_porto }
 
 // This fails if a user can see or change what's another's, or use what's only for staff. It finds
@@ -84,6 +84,8 @@ fn set_up_users(name: Str) -> Customer {
   passenger = seated(user, "rider-{name}", id, 0, 2)
   for asker in [copy clerk, copy leaver] { ask_for(asker, id, 1, 3) }
   user.send(Server.driving.turn_away(request_from(user, id, "clerk-{name}")))
+  drop_out(passenger, id)
+  ask_for(passenger, id, 0, 1)
   Customer {
     people: [user, passenger],
     staff: [copy admin, copy clerk],  // They may see every user's data.

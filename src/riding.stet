@@ -18,8 +18,10 @@ export mutation ask(user: User, edit db: State, edit tx: Tx, id: Text, seen: See
   db.trips.put(id, trip)
 }
 
-export mutation withdraw(user: User, edit db: State, edit tx: Tx, id: Text) {
+// `seen` is the leg that they mean to give up, so an old screen can't give up another.
+export mutation withdraw(user: User, edit db: State, edit tx: Tx, id: Text, seen: Seen<Leg>) {
   var trip = access.trip(db, user, id, tx.now)
+  if trip.rides.get(user.id) is some(ride) { seen.check_unchanged(ride.leg) }
   trip.withdraw(user.id, tx.now)
   db.trips.put(id, trip)
 }

@@ -1,5 +1,6 @@
 import tasks
-import server/scenarios { TestClient, kill, start, wait }
+import test_tabs { css }
+import server/scenarios { TestClient, becomes_true, kill, start, wait }
 import ./account { joined }
 import ./driving { posted, request_from }
 import ./main { play }
@@ -30,6 +31,10 @@ pub fn own_ride(passenger: TestClient, id: Str) -> Rider {
   trip.riders.first_where(rider => rider.is_me) else panic("they haven't asked")
 }
 
+pub fn drop_out(passenger: TestClient, id: Str) {
+  passenger.send(Server.riding.withdraw(id, Seen.of(own_ride(passenger, id).leg)))
+}
+
 fn price(passenger: TestClient, id: Str) -> (Int, Int) {
   ride = own_ride(passenger, id)
   (ride.share, ride.at_most)
@@ -46,7 +51,7 @@ test "a share falls as others join, and rises to its most as they drop out" with
     kill()
     start([])
     expect price(bo, id) == (1941, 2275) and price(cy, id) == (666, 1000)
-    bo.send(Server.riding.withdraw(id))
+    drop_out(bo, id)
     expect price(bo, id) == (0, 0) and price(cy, id) == (1000, 1000)
   })
 }
@@ -77,7 +82,11 @@ test "someone who withdraws just as they're accepted ends up out of the car" wit
     accepting = Server.driving.accept(request_from(ann, id, "Bo"))
     simulate(only: [], () => {
       _ = tasks.map_index(2, i => {
-        if i == 0 { ann.post_call(accepting) } else { bo.post_call(Server.riding.withdraw(id)) }
+        if i == 0 {
+          ann.post_call(accepting)
+        } else {
+          bo.post_call(Server.riding.withdraw(id, Seen.of(leg(0, 3))))
+        }
       })
     })
 
@@ -104,7 +113,7 @@ test "a request isn't answered if it has changed since the driver saw it" with s
     id = posted(ann)
     bo = waiting("Bo", id, 0, 3)
     first = request_from(ann, id, "Bo")
-    bo.send(Server.riding.withdraw(id))
+    drop_out(bo, id)
     expect ann.send(Server.driving.accept(first)) fails e and e.message.contains("withdrawn")
     ask_for(bo, id, 0, 1)
     expect ann.send(Server.driving.accept(first)) fails e and e.message.contains("changed their")
@@ -136,16 +145,116 @@ test "once a trip has left, it's off the board and nobody joins or leaves it" wi
     id = posted(ann)
     (bo, cy, di) = (seated(ann, "Bo", id, 0, 3), waiting("Cy", id, 0, 3), joined("Di"))
     ed = waiting("Ed", id, 0, 1)
-    ed.send(Server.riding.withdraw(id))
+    drop_out(ed, id)
     request = request_from(ann, id, "Cy")
     wait(24h * 5)
 
     left = "This trip has already left."
     expect ann.send(Server.driving.accept(request)) fails e and e.message == left
     expect ann.send(Server.driving.turn_away(request)) fails e and e.message == left
-    expect bo.send(Server.riding.withdraw(id)) fails e and e.message == left
+    expect drop_out(bo, id) fails e and e.message == left
     expect ask_for(ed, id, 0, 1) fails e and e.message == left
     expect cy.send(Server.trips.get(id)).phase is :left
     expect di.send(Server.trips.get(id)) fails e and e.kind is :not_found
+  })
+}
+
+test "an old screen doesn't give up a newer request" with scenarios {
+  play(() => {
+    id = posted(joined("Ann"))
+    bo = waiting("Bo", id, 0, 3)
+    drop_out(bo, id)
+    ask_for(bo, id, 1, 2)
+    expect bo.send(Server.riding.withdraw(id, Seen.of(leg(0, 3)))) fails e
+      and e.code == "changed_elsewhere"
+  })
+}
+
+// ## Through the page
+
+test "a passenger gets a quote, asks, is accepted, and drops out" with scenarios, test_tabs {
+  play(() => {
+    ann = joined("Ann")
+    id = posted(ann)
+    _ = seated(ann, "Cy", id, 1, 2)
+    tab = joined("Bo").open_tab("/trips/{id}")
+    expect tab.texts(css(".price dd")) == ["€19.41", "€22.75"]
+    tab.type("Get in at", "Santarém")
+    expect tab.texts(css(".price dd")) == ["€14.41", "€17.75"]
+    expect tab.texts(css(".own .fare")) == ["€6.66 each, with you", "€7.75 each, with you"]
+    tab.click("Ask to ride")
+    expect tab.is_visible("Waiting for an answer") and tab.is_visible("Santarém → Porto")
+
+    driver = ann.open_tab("/trips/{id}")
+    expect driver.texts(css(".requests .amount")) == ["€14.41"]
+    driver.click("Accept Bo")
+    expect becomes_true(15s, () => tab.is_visible("You have a seat"))
+    expect tab.texts(css(".price dd")) == ["€14.41", "€17.75"]
+
+    tab.click("Drop out")
+    tab.click("Yes, drop out")
+    expect tab.is_visible("You've withdrawn, and have nothing to pay.")
+    expect becomes_true(15s, () => driver.texts(css(".passengers .amount")) == ["€10.00"])
+  })
+}
+
+test "a driver who accepts from an old screen is told that the seat has gone"
+    with scenarios, test_tabs {
+  play(() => {
+    ann = joined("Ann")
+    id = posted(ann, seats: 1)
+    (_, cy) = (waiting("Bo", id, 0, 2), waiting("Cy", id, 1, 3))
+    (laptop, phone) = (ann.open_tab("/trips/{id}"), ann.open_tab("/trips/{id}", browser: "phone"))
+
+    // The phone would hide its button as soon as it heard, so it goes first, and is overtaken.
+    phone.set_network(:late_request(2s))
+    phone.click("Accept Cy")
+    laptop.click("Accept Bo")
+    expect becomes_true(
+      10s,
+      () => phone.is_visible("There's no seat left from Santarém to Coimbra."),
+    )
+    expect laptop.is_visible("No seat left") and not laptop.is_visible("Accept Cy")
+    expect cy.open_tab("/trips/{id}").has_text(css(".panel"), "The car has filled up")
+  })
+}
+
+test "a passenger is told when they're declined or removed" with scenarios, test_tabs {
+  play(() => {
+    ann = joined("Ann")
+    id = posted(ann)
+    (bo, cy) = (waiting("Bo", id, 0, 2), seated(ann, "Cy", id, 1, 3))
+    driver = ann.open_tab("/trips/{id}")
+    driver.click("Decline Bo")
+    driver.click("Remove Cy")
+    driver.click("Take it back")
+    expect driver.is_visible("Nobody has a seat.")
+    expect bo.open_tab("/trips/{id}").is_visible("Ann declined your request.")
+    expect cy.open_tab("/trips/{id}").is_visible("Ann has taken back your seat.")
+  })
+}
+
+test "a full stretch can't be asked for, but the ones around it can" with scenarios, test_tabs {
+  play(() => {
+    ann = joined("Ann")
+    id = posted(ann, seats: 1)
+    _ = seated(ann, "Cy", id, 1, 2)
+    tab = joined("Bo").open_tab("/trips/{id}?from=7&to=2")
+    expect tab.is_disabled("Ask to ride")
+    tab.type("Get out at", "Santarém")
+    expect tab.texts(css(".price dd")) == ["€5.00", "€5.00"]
+    tab.type("Get in at", "Coimbra")
+    tab.click("Ask to ride")
+    expect tab.texts(css(".own-leg")) == ["Coimbra → Porto"]
+  })
+}
+
+test "a request is made once, whatever the network does" with scenarios, test_tabs {
+  play(() => {
+    tab = joined("Bo").open_tab("/trips/{posted(joined("Ann"))}")
+    tab.set_network(each(:lost_request(1), :lost_reply(1), :repeat(5s)))
+    tab.click("Ask to ride")
+    wait(45s)
+    expect tab.is_visible("Waiting for an answer") and not tab.screen().contains("already asked")
   })
 }

@@ -2,20 +2,35 @@
 import avatar { Avatar }
 import ../../share/fares { Leg }
 import ../../src/trips { ShownTrip }
+import ./driver_panel { DriverPanel }
 import ./layout { Shell }
+import ./passenger_panel { PassengerPanel }
 import ./route_map { RouteMap }
 import ./shares_table { SharesTable }
 import ./wording
 
-view TripScreen(id: Text) at "/trips/{id}" in Shell {
+// `from` and `to` are the positions of the towns that the reader has chosen.
+view TripScreen(id: Text, edit from: Int = 0, edit to: Int? = none) at "/trips/{id}" in Shell {
   live trip = await Server.trips.get(id)
+  live wanted = chosen_leg(@trip, @from, @to)
 
   <title>{wording.route(@trip.plan)}</title>
   <main class="flow">
     <TripSign trip={@trip}/>
     <div class="two-columns">
+      <aside class="stack">
+        if @trip.part is :driver {
+          <DriverPanel trip={@trip}/>
+        } else {
+          <PassengerPanel
+            trip={@trip}
+            wanted={@wanted}
+            on.choose={(@from, @to) = (value.from, value.to)}
+          />
+        }
+      </aside>
       <div class="stack">
-        <RouteMap trip={@trip} own_leg={own_leg(@trip)}/>
+        <RouteMap trip={@trip} own_leg={own_leg(@trip, @wanted)}/>
         if @trip.part is :driver | :passenger and @trip.phase is not :canceled {
           <SharesTable trip={@trip}/>
         }
@@ -24,9 +39,20 @@ view TripScreen(id: Text) at "/trips/{id}" in Shell {
   </main>
 }
 
-fn own_leg(trip: ShownTrip) -> Leg? {
-  if trip.part is :driver { return Leg { from: 0, to: trip.loads.size } }
-  trip.riders.first_where(rider => rider.is_me and rider.status.is_open())?.leg
+// An address can hold any numbers. If they don't fit this trip, they stand for the whole of it.
+fn chosen_leg(trip: ShownTrip, from: Int, to: Int?) -> Leg {
+  last = trip.loads.size
+  end = to else last
+  if 0 <= from < end <= last { Leg { from, to: end } } else { Leg { from: 0, to: last } }
+}
+
+fn own_leg(trip: ShownTrip, wanted: Leg) -> Leg? {
+  own = trip.riders.first_where(rider => rider.is_me and rider.status.is_open())
+  match (trip.phase, trip.part) {
+    (:canceled, _) | (:left, :asker | :stranger) => none
+    (_, :driver) => Leg { from: 0, to: trip.loads.size }
+    else => own?.leg else wanted
+  }
 }
 
 view TripSign(trip: ShownTrip) {

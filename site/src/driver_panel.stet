@@ -1,0 +1,96 @@
+// The side of a trip's screen where its driver answers requests and sees their passengers.
+import avatar { Avatar }
+import calls
+import widgets/dialog
+import widgets/toasts
+import ../../share/fares
+import ../../src/driving { Request }
+import ../../src/trips { Rider, ShownTrip }
+import ./wording { money }
+
+pub view DriverPanel(trip: ShownTrip) {
+  live waiting = trip.riders.filter(rider => rider.status is :waiting)
+  live accepted = trip.riders.filter(rider => rider.status is :accepted)
+
+  if trip.phase is :upcoming {
+    <div class="card stack panel requests">
+      <h2>"Requests"</h2>
+      if @waiting.is_empty() { <p class="muted">"Nobody is waiting for an answer."</p> }
+      for rider in @waiting { <RequestRow trip={trip} rider={rider}/> }
+    </div>
+  }
+  <div class="card stack panel passengers">
+    <h2>"Passengers"</h2>
+    if @accepted.is_empty() { <p class="muted">"Nobody has a seat."</p> }
+    for rider in @accepted { <PassengerRow trip={trip} rider={rider}/> }
+  </div>
+}
+
+fn request_of(rider: Rider, trip: ShownTrip) -> Request {
+  Request { trip_id: trip.id, passenger_id: rider.id, leg: rider.leg, status: rider.status }
+}
+
+view RiderRow(trip: ShownTrip, rider: Rider, children: view()) {
+  <div class="rider">
+    <Avatar name={rider.name}/>
+    <p><strong>{rider.name}</strong> <small>{wording.leg(rider.leg, trip.plan)}</small></p>
+    <span class="amount">
+      if trip.phase is not :canceled { {money(rider.share, trip.plan)} }
+    </span>
+    <div class="row">children()</div>
+  </div>
+}
+
+view RequestRow(trip: ShownTrip, rider: Rider) {
+  live decision = calls.deciding_on(request_of(rider, trip))
+  live has_room = fares.free_seats(trip.loads, rider.leg, trip.plan.seats) > 0
+
+  <RiderRow trip={trip} rider={rider}>
+    if @has_room {
+      <button
+        class="primary small"
+        aria-label="Accept {rider.name}"
+        on.click={
+          await Server.driving.accept(@decision.seen)
+          toasts.show("{rider.name} has a seat.", kind: :success)
+        }
+      >
+        "Accept"
+      </button>
+    } else {
+      <span class="badge warning">"No seat left"</span>
+    }
+    <button
+      class="small"
+      aria-label="Decline {rider.name}"
+      on.click={await Server.driving.turn_away(@decision.seen)}
+    >
+      "Decline"
+    </button>
+  </RiderRow>
+}
+
+view PassengerRow(trip: ShownTrip, rider: Rider) {
+  live decision = calls.deciding_on(request_of(rider, trip))
+
+  <RiderRow trip={trip} rider={rider}>
+    if trip.phase is :upcoming {
+      <button
+        class="small"
+        aria-label="Remove {rider.name}"
+        on.click={
+          if await dialog.confirm(
+            "Take back {rider.name}'s seat?",
+            detail: "The others on those stretches will pay more.",
+            accept: "Take it back",
+            is_destructive: true,
+          ) {
+            await Server.driving.turn_away(@decision.seen)
+          }
+        }
+      >
+        "Remove"
+      </button>
+    }
+  </RiderRow>
+}

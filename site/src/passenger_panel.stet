@@ -1,0 +1,132 @@
+// The side of a trip's screen where someone asks to ride, and then follows their request.
+import calls
+import widgets/dialog
+import ../../share/fares { Leg }
+import ../../share/plans { Plan }
+import ../../src/riding
+import ../../src/trips { Rider, ShownTrip }
+import ./wording { money }
+
+// `wanted` is the leg that they'd ask for.
+pub view PassengerPanel(trip: ShownTrip, wanted: Leg, on.choose: Leg) {
+  live own = trip.riders.first_where(rider => rider.is_me)
+
+  <div class="card stack panel">
+    if trip.phase is :canceled {
+      <h2>"This trip was canceled"</h2>
+      <p>"There's nothing to pay."</p>
+    } else if trip.phase is :left {
+      <FinalShare trip={trip} own={@own}/>
+    } else if @own is some(rider) and rider.status.is_open() {
+      <OwnRide trip={trip} rider={rider}/>
+    } else {
+      <h2>"Ride with {trip.driver}"</h2>
+      match @own?.status {
+        some(:declined) => <p class="alert warning">"{trip.driver} declined your request."</p>
+        some(:removed) => <p class="alert warning">"{trip.driver} has taken back your seat."</p>
+        some(:withdrawn) => <p class="alert">"You've withdrawn, and have nothing to pay."</p>
+        else => {}
+      }
+      <AskForm trip={trip} leg={wanted} on.choose={on.choose(value)}/>
+    }
+  </div>
+}
+
+view AskForm(trip: ShownTrip, leg: Leg, on.choose: Leg) {
+  live towns = trip.plan.towns()
+  live has_room = fares.free_seats(trip.loads, leg, trip.plan.seats) > 0
+  live decision = calls.deciding_on(trip.plan)
+
+  <form on.submit={await Server.riding.ask(trip.id, @decision.seen, leg)}>
+    <label>
+      "Get in at"
+      <select
+        value={Int(leg.from)}
+        on.change={on.choose(Leg { from: value, to: max(leg.to, value + 1) })}
+      >
+        for stop in 0..@towns.size - 1 { <option value={stop}>{@towns[stop]}</option> }
+      </select>
+    </label>
+    <label>
+      "Get out at"
+      <select
+        value={Int(leg.to)}
+        on.change={on.choose(Leg { from: min(leg.from, value - 1), to: value })}
+      >
+        for stop in 1..@towns.size { <option value={stop}>{@towns[stop]}</option> }
+      </select>
+    </label>
+    if @has_room {
+      <Price
+        label="You'd pay"
+        share={fares.share_on_joining(trip.loads, leg, trip.plan.seats)}
+        at_most={fares.at_most(trip.loads, leg)}
+        plan={trip.plan}
+      />
+    } else {
+      <p class="alert warning">"There's no seat for the whole way between those towns."</p>
+    }
+    <button class="primary" disabled={not @has_room}>"Ask to ride"</button>
+  </form>
+}
+
+view OwnRide(trip: ShownTrip, rider: Rider) {
+  live has_seat = rider.status is :accepted
+  live decision = calls.deciding_on(rider.leg)
+
+  <div class="row">
+    <h2>"Your ride"</h2>
+    if @has_seat {
+      <span class="badge success end">"You have a seat"</span>
+    } else {
+      <span class="badge warning end">"Waiting for an answer"</span>
+    }
+  </div>
+  <p class="own-leg">{wording.leg(rider.leg, trip.plan)}</p>
+  <Price
+    label={if @has_seat { "Your share now" } else { "If you're accepted" }}
+    share={rider.share}
+    at_most={rider.at_most}
+    plan={trip.plan}
+  />
+  if not @has_seat and fares.free_seats(trip.loads, rider.leg, trip.plan.seats) == 0 {
+    <p class="alert warning">"The car has filled up, so you'd need someone to drop out."</p>
+  }
+  <button
+    on.click={
+      if await dialog.confirm(
+        "Drop out of this trip?",
+        detail: "To ride after all, you'd have to ask {trip.driver} again.",
+        accept: "Yes, drop out",
+        decline: "Stay in",
+        is_destructive: true,
+      ) {
+        await Server.riding.withdraw(trip.id, @decision.seen)
+      }
+    }
+  >
+    "Drop out"
+  </button>
+}
+
+view Price(label: Str, share: Int, at_most: Int, plan: Plan) {
+  <dl class="price">
+    <div><dt>{label}</dt><dd>{money(share, plan)}</dd></div>
+    <div><dt>"At most"</dt><dd>{money(at_most, plan)}</dd></div>
+  </dl>
+  <small class="muted">
+    "Your share falls as others join. If they all dropped out, you'd pay {money(at_most, plan)}, and never more."
+  </small>
+}
+
+view FinalShare(trip: ShownTrip, own: Rider?) {
+  <h2>"This trip has left"</h2>
+  if own is some(rider) and rider.status is :accepted {
+    <p class="own-leg">{wording.leg(rider.leg, trip.plan)}</p>
+    <dl class="price">
+      <div><dt>"Your final share"</dt><dd>{money(rider.share, trip.plan)}</dd></div>
+    </dl>
+  } else {
+    <p>"You didn't have a seat, so there's nothing to pay."</p>
+  }
+}
