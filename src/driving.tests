@@ -1,3 +1,4 @@
+import test_tabs { BrowserTab, css }
 import server/scenarios { TestClient, anonymous, kill, start }
 import ./account { joined }
 import ./board
@@ -45,4 +46,51 @@ test "towns are trimmed, and one may come twice but not twice in a row" {
   expect checked(plan, now).towns() == ["Lisbon", "Santarém", "Coimbra", "Lisbon"]
   plan.stretches[1].to = "SANTARÉM "
   expect checked(plan, now) fails e and e.message == "That's the same as the town before it."
+}
+
+// ## Through the page
+
+fn type_stop(tab: BrowserTab, number: Int, town: Str, fuel: Str) {
+  tab.type("Stop {number}", town)
+  tab.type("Fuel to stop {number}", fuel)
+}
+
+test "a driver adds, inserts and removes towns, and posts the trip" with scenarios, test_tabs {
+  play(() => {
+    tab = joined("Ann").open_tab("/post")
+    tab.type("Start in", "Leeds")
+    type_stop(tab, 1, "London", "20.01")
+    tab.click("Add the next town")
+    type_stop(tab, 2, "Dover", "9")
+    tab.click("Add a town before stop 1")
+    type_stop(tab, 1, "Derby", "10")
+    tab.type("Tolls to stop 1", "2.50")
+    tab.click("Remove stop 3")
+    tab.type("Leaves", "2027-03-06T08:15")
+    tab.type("Currency", "GBP")
+    expect tab.texts(css(".price dd")) == ["£8.15", "£32.51"]  // 3.14 + 5.01, and 12.50 + 20.01
+
+    tab.click("Post this trip")
+    expect tab.texts(css(".town strong")) == ["Leeds", "Derby", "London"]
+    expect tab.texts(css(".when")) == ["Saturday, Mar 6, 2027 at 8:15 AM"]
+    expect tab.texts(css(".facts")) == ["Your car · 3 spare seats · £32.51 in all"]
+  })
+}
+
+test "a mistake in a trip is explained, and what was typed stays" with scenarios, test_tabs {
+  play(() => {
+    tab = joined("Ann").open_tab("/post")
+    tab.type("Start in", "Leeds")
+    type_stop(tab, 1, "leeds", "-4")
+    tab.type("Leaves", "2027-02-06T08:15")
+    tab.click("Post this trip")
+    expect tab.texts(css(".field-error")) == ["Enter an amount from 0 to 9,999."]
+    tab.type("Fuel to stop 1", "4")
+    tab.click("Post this trip")
+    expect tab.texts(css(".field-error")) == ["That time has already passed."]
+    tab.type("Leaves", "2027-03-06T08:15")
+    tab.click("Post this trip")
+    expect tab.texts(css(".to .field-error")) == ["That's the same as the town before it."]
+    expect tab.value("Start in") == "Leeds"
+  })
 }

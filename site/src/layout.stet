@@ -1,5 +1,6 @@
 // What the screens share.
 import avatar { Avatar }
+import drafts
 import icons { Icon }
 import router
 import widgets/dialog
@@ -37,12 +38,17 @@ pub view Shell(children: view()) in Layout {
           <Icon name={icons.search}/>
           "Find a ride"
         </a>
+        <a href="/post" aria-current={if @section == "post" { "page" }}>
+          <Icon name={icons.circle_plus}/>
+          "Post a trip"
+        </a>
       </nav>
       <AccountMenu name={@name}/>
     </header>
     children()
   </div>
   <dialog.ConfirmDialog/>
+  <drafts.UnsavedDrafts/>
   <toasts.ToastList/>
   <tooltips.Tooltips/>
 }
