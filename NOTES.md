@@ -38,3 +38,4 @@ The brief is silent on these. Each has the answer that the app gives today.
 ## Other rules
 - A trip has 2 to 12 towns and 1 to 8 spare seats, and leaves within a year. It may pass through a town twice, but not twice in a row.
 - Times are shown in the time zone of the reader's device.
+- A search ignores case and accents. If a trip has a town with just the name that was typed, that one is used, and otherwise any whose name contains it.

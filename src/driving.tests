@@ -26,7 +26,7 @@ test "a trip is posted once, even if it's sent again after the server is killed"
     kill()
     start([])
     expect posted(same_call) == id
-    expect ann.send(Server.board.list()).size == 1
+    expect ann.send(Server.board.search(board.Search {})).listings.size == 1
     expect posted(anonymous()) fails e and e.kind is :signed_out
   })
 }

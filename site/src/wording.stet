@@ -9,6 +9,10 @@ pub fn day(at: Moment) -> Text {
   "{locale.moment_date(at, :weekday)}, {locale.moment_date(at, :medium)}"
 }
 
+pub fn short_day(at: Moment) -> Text {
+  "{locale.moment_date(at, :short_weekday)}, {locale.moment_date(at, :month_and_day)}"
+}
+
 pub fn day_and_time(at: Moment) -> Text { "{day(at)} at {locale.moment_time(at)}" }
 
 pub fn route(plan: Plan) -> Text { "{plan.start} → {plan.destination()}" }
