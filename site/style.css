@@ -40,6 +40,8 @@
   .two-columns > aside { order: 1 }
 }
 
+form.plan { max-width: none }
+
 .panel { --gap: 0.9rem }
 .panel > button, .panel form > button { width: 100% }
 .own-leg { font-size: 1.1rem; font-weight: 600 }

@@ -126,7 +126,7 @@ view Estimate(plan: Draft<Plan>) {
 
   <dl class="price">
     <div>
-      <dt>"With a full car"</dt>
+      <dt>"Your share if full"</dt>
       <dd>{locale.money_minor(fares.driver_share(@full_car), @code)}</dd>
     </div>
     <div><dt>"On your own"</dt><dd>{locale.money_minor(fares.total(@full_car), @code)}</dd></div>
