@@ -39,3 +39,7 @@ The brief is silent on these. Each has the answer that the app gives today.
 - A trip has 2 to 12 towns and 1 to 8 spare seats, and leaves within a year. It may pass through a town twice, but not twice in a row.
 - Times are shown in the time zone of the reader's device.
 - A search ignores case and accents. If a trip has a town with just the name that was typed, that one is used, and otherwise any whose name contains it.
+- While anyone is waiting or has a seat, a trip can be put off but not brought forward.
+- Nobody can ask for a stretch that's full. A request that was made before it filled up keeps waiting, in case a seat comes free.
+- Someone who was declined or removed, or who dropped out, may ask again.
+- Nobody pays anything for a canceled trip, and a cancellation can't be undone.

@@ -2,6 +2,7 @@ import calls { Seen }
 import server/access_test { Customer }
 import server/scenarios { anonymous }
 import server/two_worlds
+import ../share/plans { Plan }
 import ./account { joined, signed_in }
 import ./driving { posted, request_from }
 import ./main { play }
@@ -80,7 +81,7 @@ fn set_up_users(name: Str) -> Customer {
   ((clerk, _), (leaver, leaver_id)) =
     (invited("clerk-{name}", :staff), invited("left-{name}", :staff))
 
-  id = posted(user)
+  id = user.send(Server.driving.post(Plan { ..lisbon_to_porto(), note: "Ask for {name}." }))
   passenger = seated(user, "rider-{name}", id, 0, 2)
   for asker in [copy clerk, copy leaver] { ask_for(asker, id, 1, 3) }
   user.send(Server.driving.turn_away(request_from(user, id, "clerk-{name}")))

@@ -1,7 +1,7 @@
 // What a driver does.
-import calls { Seen }
+import calls { Edit, Seen }
 import unicode
-import server/backend { Tx, User }
+import server/backend { Now, Tx, User }
 import ../share/fares { Leg }
 import ../share/plans { Plan, Town }
 import ../share/rides { Status }
@@ -16,6 +16,29 @@ export mutation post(user: User, edit db: State, edit tx: Tx, plan: Plan) -> Tex
   id = tx.new_id()
   db.trips.insert(id, Trip { driver_id: user.id, plan: checked(plan, tx.now) })
   id
+}
+
+export query plan_of(user: User, db: State, now: Now, id: Text) -> Plan {
+  access.own_trip(db, user, id, now).plan
+}
+
+export mutation update(
+  user: User,
+  edit db: State,
+  edit tx: Tx,
+  id: Text,
+  change: Edit<Plan>,
+) -> Plan {
+  var trip = access.own_trip(db, user, id, tx.now)
+  trip.change_plan(checked(change.over(trip.plan), tx.now), tx.now)
+  db.trips.put(id, trip)
+  trip.plan
+}
+
+export mutation cancel(user: User, edit db: State, edit tx: Tx, id: Text) {
+  var trip = access.own_trip(db, user, id, tx.now)
+  trip.cancel(tx.now)
+  db.trips.put(id, trip)
 }
 
 // Trims the towns, and refuses the mistakes that a Plan's type lets through.

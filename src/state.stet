@@ -14,7 +14,9 @@ pub type UserName = Text
 pub data TripIndexes { departs: store.Index<Moment> }
 
 pub TripIndexes is store.Indexes<Text, Trip> {
-  fn add_keys(edit self, _id: Text, trip: Trip) { @departs.add(trip.plan.departs) }
+  fn add_keys(edit self, _id: Text, trip: Trip) {
+    if not trip.is_canceled { @departs.add(trip.plan.departs) }
+  }
 }
 
 pub type State {
@@ -80,6 +82,14 @@ pub State is saved_state.Stored {
     kept_driver_decides =
       tx.keeps_rule("only the driver gives seats or changes a trip", driver_decides)
     proved require kept_driver_decides
+
+    no_worse = trips.all_changes(before.trips, (_, old_trip, new_trip) => {
+      (some(earlier), some(trip)) = (old_trip, new_trip) else return true
+      trip_rules.keeps_promises(earlier, trip)
+    })
+
+    kept_no_worse = tx.keeps_rule("a trip never gets worse for those who have asked", no_worse)
+    proved require kept_no_worse
 
     stays_final = trips.all_changes(before.trips, (_, old_trip, new_trip) => {
       (some(earlier), some(trip)) = (old_trip, new_trip) else return true

@@ -80,3 +80,14 @@ test "a trip is final from the moment that it leaves" {
   expect broken_by("ann", departs, trip => { trip.plan.departs = departs + 1h }).contains(rule)
   expect broken_by("ann", departs, trip => { trip.is_canceled = true }).contains(rule)
 }
+
+test "a trip never gets worse for those who have asked" {
+  rule = "never gets worse"
+  expect broken_by("ann", trip => { trip.plan.stretches[0].fuel = 7.00 }) == ""
+  expect broken_by("ann", trip => { trip.plan.stretches[0].fuel = 7.02 }).contains(rule)
+  expect broken_by("ann", trip => { trip.plan.stretches[2].tolls = 0.01 }).contains(rule)
+  expect broken_by("ann", trip => { trip.plan.stretches[1].to = "Leiria" }).contains(rule)
+  expect broken_by("ann", trip => { trip.plan.start = "Faro" }).contains(rule)
+  expect broken_by("ann", trip => { trip.plan.currency = :gbp }).contains(rule)
+  expect broken_by("ann", trip => { trip.plan.departs -= 1m }).contains(rule)
+}

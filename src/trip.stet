@@ -2,7 +2,7 @@
 // and trip_rules.stet says what none of them may break.
 import calls
 import ../share/fares { Leg, Load }
-import ../share/plans { Plan }
+import ../share/plans { Plan, max_stretches }
 import ../share/rides { Phase, Status }
 import ./trip_rules
 
@@ -138,4 +138,45 @@ pub fn Trip.turn_away(edit self, passenger_id: Str, now: Moment) {
   ride = @open_ride(passenger_id) else fail calls.invalid(no_longer_waiting)
   status: Status = if ride.status is :waiting { :declined } else { :removed }
   @rides[passenger_id] = Ride { ..ride, status }
+}
+
+pub fn Trip.change_plan(edit self, plan: Plan, now: Moment) {
+  claim if trip_rules.has_enough_seats(old self) { trip_rules.has_enough_seats(self) }
+
+  @check_upcoming(now)
+  if @rides.any((_, ride) => ride.status.is_open()) { check_no_worse(@plan, plan) }
+  for stretch in 0..max_stretches {
+    if @passengers_on(stretch) > plan.seats {
+      fail calls.invalid("You've already accepted more passengers than that.", field: "seats")
+    }
+  }
+
+  @plan = plan
+}
+
+// People have asked to ride on the strength of `promised`.
+fn check_no_worse(promised: Plan, plan: Plan) {
+  claim succeeds == trip_rules.is_no_worse(promised, plan)
+
+  if plan.start != promised.start or plan.stretches.size != promised.stretches.size {
+    fail too_late_to("change the towns")
+  }
+
+  if plan.currency != promised.currency { fail too_late_to("change the currency") }
+  if plan.departs < promised.departs { fail too_late_to("leave earlier") }
+  for i, stretch in plan.stretches {
+    if stretch.to != promised.stretches[i].to { fail too_late_to("change the towns") }
+    if stretch.cents() > promised.stretches[i].cents() {
+      fail too_late_to("raise the cost to {stretch.to}")
+    }
+  }
+}
+
+fn too_late_to(what: Str) -> calls.CallError {
+  calls.invalid("Someone has asked to ride, so you can't {what}.")
+}
+
+pub fn Trip.cancel(edit self, now: Moment) {
+  @check_upcoming(now)
+  @is_canceled = true
 }

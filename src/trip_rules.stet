@@ -1,6 +1,6 @@
 // The rules about one trip, which `State` holds every change to. They don't call the helpers in
 // trip.stet, since a mistake in one would then be in the rule too.
-import ../share/plans { max_stretches }
+import ../share/plans { Plan, max_stretches }
 import ./trip { Trip }
 
 pub fn seats_taken(trip: Trip, stretch: Int) -> Int {
@@ -49,4 +49,21 @@ pub fn has_same_shares(before: Trip, after: Trip) -> Bool {
     and same_rides
     and after.plan == before.plan
     and after.is_canceled == before.is_canceled
+}
+
+// A passenger's "at most" depends only on their leg and the costs, so this keeps it from going up.
+pub fn keeps_promises(before: Trip, after: Trip) -> Bool {
+  is_no_worse(before.plan, after.plan)
+    or every _, ride in after.rides { ride.status is not :waiting | :accepted }
+}
+
+pub fn is_no_worse(before: Plan, after: Plan) -> Bool {
+  after.start == before.start
+    and after.currency == before.currency
+    and after.departs >= before.departs
+    and after.stretches.size == before.stretches.size
+    and every i, stretch in after.stretches {
+      stretch.to == before.stretches[i].to
+        and stretch.fuel + stretch.tolls <= before.stretches[i].fuel + before.stretches[i].tolls
+    }
 }

@@ -24,6 +24,30 @@ pub view DriverPanel(trip: ShownTrip) {
     if @accepted.is_empty() { <p class="muted">"Nobody has a seat."</p> }
     for rider in @accepted { <PassengerRow trip={trip} rider={rider}/> }
   </div>
+  <TripButtons trip={trip}/>
+}
+
+view TripButtons(trip: ShownTrip) {
+  <div class="row">
+    if trip.phase is :upcoming {
+      <a class="button" href="/trips/{trip.id}/edit">"Edit trip"</a>
+      <button
+        on.click={
+          if await dialog.confirm(
+            "Cancel this trip?",
+            detail: "Your passengers lose their seats, and pay nothing. This can't be undone.",
+            accept: "Yes, cancel it",
+            decline: "Keep it",
+            is_destructive: true,
+          ) {
+            await Server.driving.cancel(trip.id)
+          }
+        }
+      >
+        "Cancel trip"
+      </button>
+    }
+  </div>
 }
 
 fn request_of(rider: Rider, trip: ShownTrip) -> Request {

@@ -1,4 +1,4 @@
-// The screen where a driver posts a trip.
+// The screens where a driver posts a trip and edits one.
 import drafts
 import editing { Draft }
 import router
@@ -27,6 +27,35 @@ view PostScreen() at "/post" in Shell {
     >
       <drafts.Autosave name="new trip"/>
       <PlanFields plan={edit @draft}><button class="primary">"Post this trip"</button></PlanFields>
+    </form>
+  </main>
+}
+
+view EditScreen(id: Text) at "/trips/{id}/edit" in Shell {
+  live plan = await Server.driving.plan_of(id)
+  var draft = Draft.of(@plan)
+
+  <title>"Edit your trip"</title>
+  <main class="flow">
+    <hgroup>
+      <h1>"Edit your trip"</h1>
+      <p>
+        "While anyone is waiting or has a seat, you can't change the towns, raise a cost or leave earlier."
+      </p>
+    </hgroup>
+    <form
+      class="plan"
+      edits={edit @draft}
+      key={id}
+      on.submit={
+        await Server.driving.update(id, form)
+        router.push("/trips/{id}")
+      }
+    >
+      <PlanFields plan={edit @draft}>
+        <button class="primary">"Save"</button>
+        <button type="button" on.click={router.push("/trips/{id}")}>"Discard changes"</button>
+      </PlanFields>
     </form>
   </main>
 }

@@ -1,0 +1,101 @@
+// What a driver may still change once people have asked to ride.
+import calls { Edit, Seen }
+import test_tabs { css }
+import server/scenarios { TestClient }
+import ./account { joined }
+import ./driving { posted, request_from }
+import ./main { play }
+import ./riding { drop_out, own_ride, seated, waiting }
+import ./trip { leg, lisbon_to_porto }
+
+pub fn change_plan(driver: TestClient, id: Str, make_edit: fn(edit Plan)) {
+  saved = driver.send(Server.driving.plan_of(id))
+  var plan = copy saved
+  make_edit(edit plan)
+  _ = driver.send(Server.driving.update(id, Edit.of(saved, plan)))
+}
+
+test "a driver can lower a cost or leave later, but can't go back on an offer" with scenarios {
+  play(() => {
+    ann = joined("Ann")
+    id = posted(ann, seats: 3)
+    bo = waiting("Bo", id, 0, 3)
+    expect change_plan(ann, id, plan => { plan.stretches[1].tolls = 8.01 }) fails e
+      and e.message == "Someone has asked to ride, so you can't raise the cost to Coimbra."
+    expect change_plan(ann, id, plan => { plan.departs -= 1h }) fails e
+      and e.message.contains("leave earlier")
+    expect change_plan(ann, id, plan => { plan.start = "Faro" }) fails e
+      and e.message.contains("change the towns")
+
+    _ = (seated(ann, "Cy", id, 0, 2), seated(ann, "Di", id, 1, 3))
+    expect change_plan(ann, id, plan => { plan.seats = 1 }) fails e
+      and e.message == "You've already accepted more passengers than that."
+    change_plan(ann, id, plan => {
+      plan.seats = 2
+      plan.departs += 1h
+      plan.stretches[1].tolls = 0
+    })
+
+    expect own_ride(bo, id).at_most == 500 + 600 + 775
+  })
+}
+
+test "nobody asks at a price that has changed since they saw it" with scenarios {
+  play(() => {
+    ann = joined("Ann")
+    id = posted(ann)
+    change_plan(ann, id, plan => { plan.stretches[0].fuel = 70 })
+    asking = Server.riding.ask(id, Seen.of(lisbon_to_porto()), leg(0, 1))
+    expect joined("Bo").send(asking) fails e and e.message.contains("driver has changed this trip")
+  })
+}
+
+test "only the driver edits or cancels a trip" with scenarios {
+  play(() => {
+    ann = joined("Ann")
+    id = posted(ann)
+    bo = seated(ann, "Bo", id, 0, 3)
+    change = Edit.of(lisbon_to_porto(), lisbon_to_porto(seats: 8))
+    expect bo.send(Server.driving.update(id, change)) fails e and e.kind is :forbidden
+    expect bo.send(Server.driving.cancel(id)) fails e and e.kind is :forbidden
+  })
+}
+
+test "the towns can change again once everyone has dropped out" with scenarios, test_tabs {
+  play(() => {
+    ann = joined("Ann")
+    id = posted(ann)
+    (bo, tab) = (seated(ann, "Bo", id, 2, 3), ann.open_tab("/trips/{id}"))
+    tab.click("Edit trip")
+    tab.click("Remove stop 3")
+    tab.click("Save")
+    expect tab.is_visible("Someone has asked to ride, so you can't change the towns.")
+    drop_out(bo, id)
+    tab.click("Save")
+    expect tab.texts(css("h1")) == ["Lisbon → Coimbra"]
+
+    // Bo's old request was for a stretch that's gone.
+    expect bo.open_tab("/trips/{id}").texts(css(".price dd")) == ["€15.00", "€15.00"]
+  })
+}
+
+test "a canceled trip leaves the board, and costs its passengers nothing"
+    with scenarios, test_tabs {
+  play(() => {
+    ann = joined("Ann")
+    id = posted(ann)
+    (bo, _) = (seated(ann, "Bo", id, 0, 3), waiting("Cy", id, 0, 1))
+    driver = ann.open_tab("/trips/{id}")
+    driver.click("Cancel trip")
+    driver.click("Yes, cancel it")
+
+    canceled = "This trip has been canceled."
+    expect ann.send(Server.driving.accept(request_from(ann, id, "Cy"))) fails e
+      and e.message == canceled
+    expect change_plan(ann, id, plan => { plan.seats = 3 }) fails e and e.message == canceled
+    tab = bo.open_tab("/trips/{id}")
+    expect tab.is_visible("There's nothing to pay.") and tab.count(css(".amount")) == 0
+    tab.click("Find a ride")
+    expect tab.is_visible("Nobody is driving that way yet.")
+  })
+}
