@@ -47,3 +47,14 @@ pub fn Plan.towns(self) -> List<Text> {
 }
 
 pub fn Plan.destination(self) -> Text { @stretches[@stretches.size - 1].to }
+
+// The same roads, at the same costs, from the last town to the first.
+pub fn Plan.reversed(self) -> Plan {
+  var back = List<Stretch>(), from = copy @start
+  for stretch in @stretches {
+    back.insert(0, Stretch { ..stretch, to: from })
+    from = stretch.to
+  }
+
+  Plan { ..self, start: from, stretches: back }
+}

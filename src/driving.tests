@@ -94,3 +94,22 @@ test "a mistake in a trip is explained, and what was typed stays" with scenarios
     expect tab.value("Start in") == "Leeds"
   })
 }
+
+test "a driver posts the way back, or the same trip again, by giving just a time"
+    with scenarios, test_tabs {
+  play(() => {
+    ann = joined("Ann")
+    tab = ann.open_tab("/trips/{posted(ann)}")
+    for link in ["Post the way back", "Post it again"] {
+      tab.click(link)
+      expect tab.value("Leaves") == ""
+      tab.type("Leaves", "2027-03-07T18:00")
+      tab.click("Post this trip")
+      expect tab.texts(css(".town strong")) == ["Porto", "Coimbra", "Santarém", "Lisbon"]
+      expect tab.texts(css(".fare strong")) == ["€15.50", "€20.00", "€10.01"]
+    }
+
+    tab.click("Find a ride")
+    expect tab.count(css(".listing")) == 3
+  })
+}

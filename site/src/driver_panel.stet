@@ -28,7 +28,7 @@ pub view DriverPanel(trip: ShownTrip) {
 }
 
 view TripButtons(trip: ShownTrip) {
-  <div class="row">
+  <div class="trip-buttons">
     if trip.phase is :upcoming {
       <a class="button" href="/trips/{trip.id}/edit">"Edit trip"</a>
       <button
@@ -47,6 +47,8 @@ view TripButtons(trip: ShownTrip) {
         "Cancel trip"
       </button>
     }
+    <a class="button" href="/post/back/{trip.id}">"Post the way back"</a>
+    <a class="button" href="/post/again/{trip.id}">"Post it again"</a>
   </div>
 }
 

@@ -8,8 +8,32 @@ import ../../src/driving
 import ./layout { Shell }
 import ./plan_fields { PlanFields }
 
-view PostScreen() at "/post" in Shell {
-  var draft = Draft<Plan>.blank().preset((edit new) => new.stretches.add().id.set(0))
+view PostScreen() at "/post" in Shell { <NewTrip model={none}/> }
+
+view RepeatScreen(id: Text) at "/post/again/{id}" in Shell {
+  live plan = await Server.driving.plan_of(id)
+
+  <NewTrip model={@plan}/>
+}
+
+view ReturnScreen(id: Text) at "/post/back/{id}" in Shell {
+  live plan = await Server.driving.plan_of(id)
+
+  <NewTrip model={@plan.reversed()}/>
+}
+
+// Copies all of `model` but its time, which the driver has to choose.
+fn start_from(edit draft: Draft<Plan>, model: Plan?) {
+  plan = model else return draft.stretches.add().id.set(0)
+  draft.start.set(plan.start)
+  draft.stretches.set(plan.stretches)
+  draft.seats.set(plan.seats)
+  draft.currency.set(plan.currency)
+  draft.note.set(plan.note)
+}
+
+view NewTrip(model: Plan?) {
+  var draft = Draft<Plan>.blank().preset((edit new) => start_from(edit new, model))
 
   <title>"Post a trip"</title>
   <main class="flow">
