@@ -50,3 +50,8 @@ table may_see_ride(part: Part, status: Status) -> Bool {
   :passenger | :accepted => true
   _          | _         => false
 }
+
+// Some things are only between the driver and one passenger, such as whether that one has paid.
+pub fn is_driver_or(passenger_id: Str, saved: Trip, user: User) -> Bool {
+  user.id == saved.driver_id or user.id == passenger_id
+}

@@ -41,6 +41,19 @@ export mutation cancel(user: User, edit db: State, edit tx: Tx, id: Text) {
   db.trips.put(id, trip)
 }
 
+export mutation set_paid(
+  user: User,
+  edit db: State,
+  edit tx: Tx,
+  id: Text,
+  passenger_id: Text,
+  is_paid: Bool,
+) {
+  var trip = access.own_trip(db, user, id, tx.now)
+  trip.set_paid(passenger_id, is_paid, tx.now)
+  db.trips.put(id, trip)
+}
+
 // Trims the towns, and refuses the mistakes that a Plan's type lets through.
 fn checked(take plan: Plan, now: Moment) -> Plan {
   if plan.departs <= now {

@@ -68,6 +68,8 @@ test "only the driver gives seats or changes a trip" {
   expect broken_by("cy", trip => force(edit trip, "bo", leg(0, 2), :withdrawn)).contains(rule)
   expect broken_by("cy", trip => force(edit trip, "cy", leg(1, 3), :accepted)).contains(rule)
   expect broken_by("cy", trip => { _ = trip.rides.swap_remove("bo") }).contains(rule)
+  paid = Ride { leg: leg(0, 2), asked_at: early, status: each(:accepted, :waiting), is_paid: true }
+  expect broken_by("bo", trip => { trip.rides["bo"] = paid }).contains(rule)
   expect broken_by("cy", trip => { trip.plan.seats = 2 }).contains(rule)
   expect broken_by("cy", trip => { trip.is_canceled = true }).contains(rule)
 }

@@ -7,7 +7,7 @@ import ../share/rides { Phase, Status }
 import ./trip_rules
 
 // Someone's latest request to ride.
-pub data Ride { leg: Leg, asked_at: Moment, status: Status = :waiting }
+pub data Ride { leg: Leg, asked_at: Moment, status: Status = :waiting, is_paid: Bool = false }
 
 // The rides are in the trip's own row, so a rule about its seats only has one row to look at.
 // They're kept by the passenger's id, so nobody can have two.
@@ -100,7 +100,7 @@ pub fn Trip.ask(edit self, passenger_id: Str, leg: Leg, now: Moment) {
 pub fn Trip.withdraw(edit self, passenger_id: Str, now: Moment) {
   @check_upcoming(now)
   ride = @open_ride(passenger_id) else fail calls.invalid("You're no longer in this trip.")
-  @rides[passenger_id] = Ride { ..ride, status: :withdrawn }
+  @rides[passenger_id] = Ride { leg: ride.leg, asked_at: ride.asked_at, status: :withdrawn }
 }
 
 fn Trip.open_ride(self, passenger_id: Str) -> Ride? {
@@ -110,6 +110,7 @@ fn Trip.open_ride(self, passenger_id: Str) -> Ride? {
 // ## What the driver does
 
 const no_longer_waiting = "That request is no longer waiting for an answer."
+const had_no_seat = "They didn't have a seat, so they owe nothing."
 
 pub fn Trip.accept(edit self, passenger_id: Str, now: Moment) {
   // No car would be too full if everyone were refused, so this says just when someone isn't.
@@ -179,4 +180,15 @@ fn too_late_to(what: Str) -> calls.CallError {
 pub fn Trip.cancel(edit self, now: Moment) {
   @check_upcoming(now)
   @is_canceled = true
+}
+
+// A share can still change until the trip leaves, so it can't be ticked off before then.
+pub fn Trip.set_paid(edit self, passenger_id: Str, is_paid: Bool, now: Moment) {
+  if @phase(now) is not :left {
+    fail calls.invalid("Nothing is owed until the trip has left.")
+  }
+
+  ride = @rides.get(passenger_id) else fail calls.invalid(had_no_seat)
+  if ride.status is not :accepted { fail calls.invalid(had_no_seat) }
+  @rides[passenger_id] = Ride { ..ride, is_paid }
 }

@@ -28,7 +28,8 @@ pub fn all_asked_to_ride(before: Trip, after: Trip, user_id: Str) -> Bool {
 pub fn is_passengers_own_change(before: Trip, after: Trip, user_id: Str) -> Bool {
   keeps_others = every id, _ in before.rides { after.rides.has(id) }
   only_own_request = every id, ride in after.rides {
-    before.rides.get(id) == ride or (id == user_id and ride.status is :waiting | :withdrawn)
+    before.rides.get(id) == ride
+      or (id == user_id and ride.status is :waiting | :withdrawn and not ride.is_paid)
   }
 
   keeps_others

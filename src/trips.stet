@@ -17,6 +17,7 @@ pub data Rider {
   asked_at: Moment,
   share: Int,
   at_most: Int,
+  is_paid: Bool?,  // none for a fellow passenger
   is_me: Bool,
 }
 
@@ -44,6 +45,7 @@ fn shown(db: State, user: User, id: Str, trip: Trip, now: Moment) -> ShownTrip {
     asked_at: ride.asked_at,
     share: ride.share(loads, trip.plan.seats),
     at_most: ride.at_most(loads),
+    is_paid: if access.is_driver_or(rider_id, trip, user) { ride.is_paid } else { none },
     is_me: rider_id == user.id,
   })
 

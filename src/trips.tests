@@ -1,10 +1,10 @@
 // Each figure here was worked out by hand, from stretches that cost 10.01, 20.00 and 15.50.
 import test_tabs { BrowserTab, css }
-import server/scenarios
+import server/scenarios { becomes_true, wait }
 import ./account { joined }
 import ./driving { posted }
 import ./main { play }
-import ./riding { seated, waiting }
+import ./riding { own_ride, seated, waiting }
 
 fn shares(tab: BrowserTab) -> List<Text> { tab.texts(css(".shares td.amount")) }
 
@@ -49,5 +49,29 @@ test "a passenger sees who else is aboard, and a stranger only how many" with sc
     outside = joined("Mal").open_tab("/trips/{id}")
     expect outside.texts(css(".free")) == ["1 seat free", "Full", "2 seats free"]
     expect shares(outside).is_empty() and not outside.received_text().contains("Cyril")
+  })
+}
+
+test "after the trip, the driver ticks off each share, and only its passenger is shown that"
+    with scenarios, test_tabs {
+  play(() => {
+    ann = joined("Ann")
+    id = posted(ann)
+    (di, bo, cy) =
+      (waiting("Di", id, 0, 3), seated(ann, "Bo", id, 0, 2), seated(ann, "Cy", id, 1, 2))
+    bo_has_paid = Server.driving.set_paid(id, own_ride(bo, id).id, true)
+    expect ann.send(bo_has_paid) fails e and e.message == "Nothing is owed until the trip has left."
+    wait(24h * 5)
+    expect bo.send(bo_has_paid) fails e and e.kind is :forbidden
+    expect ann.send(Server.driving.set_paid(id, own_ride(di, id).id, true)) fails e
+      and e.message.contains("owe nothing")
+    expect di.open_tab("/trips/{id}")
+      .is_visible("You didn't have a seat, so there's nothing to pay.")
+
+    tab = bo.open_tab("/trips/{id}")
+    expect tab.texts(css(".price dd")) == ["€11.66"] and not tab.is_visible("Drop out")
+    ann.open_tab("/trips/{id}").click("Bo has paid")
+    expect becomes_true(15s, () => tab.is_visible("Ann has marked it as paid."))
+    expect cy.send(Server.trips.get(id)).riders.map(it => it.is_paid) == [none, some(false)]
   })
 }

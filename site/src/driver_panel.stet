@@ -117,6 +117,16 @@ view PassengerRow(trip: ShownTrip, rider: Rider) {
       >
         "Remove"
       </button>
+    } else if trip.phase is :left {
+      <label>
+        <input
+          type="checkbox"
+          aria-label="{rider.name} has paid"
+          checked={rider.is_paid == true}
+          on.change={await Server.driving.set_paid(trip.id, rider.id, checked)}
+        />
+        "Paid"
+      </label>
     }
   </RiderRow>
 }

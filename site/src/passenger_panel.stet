@@ -126,6 +126,11 @@ view FinalShare(trip: ShownTrip, own: Rider?) {
     <dl class="price">
       <div><dt>"Your final share"</dt><dd>{money(rider.share, trip.plan)}</dd></div>
     </dl>
+    if rider.is_paid == true {
+      <p class="alert success">"{trip.driver} has marked it as paid."</p>
+    } else if rider.share > 0 {
+      <p class="muted">"Pay {trip.driver} directly, and they'll tick it off here."</p>
+    }
   } else {
     <p>"You didn't have a seat, so there's nothing to pay."</p>
   }
