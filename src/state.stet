@@ -11,11 +11,16 @@ import ./trip_rules
 pub type UserName = Text
   where not it.is_blank() and it.char_count() <= 100, "Enter a name of up to 100 characters."
 
-pub data TripIndexes { departs: store.Index<Moment> }
+pub data TripIndexes {
+  departs: store.Index<Moment>,
+  person: store.Index<(Text, Moment)>,  // the driver and each person who has asked
+}
 
 pub TripIndexes is store.Indexes<Text, Trip> {
   fn add_keys(edit self, _id: Text, trip: Trip) {
     if not trip.is_canceled { @departs.add(trip.plan.departs) }
+    @person.add((trip.driver_id, trip.plan.departs))
+    for passenger_id, _ in trip.rides { @person.add((passenger_id, trip.plan.departs)) }
   }
 }
 

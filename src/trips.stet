@@ -1,4 +1,4 @@
-// One trip, as the person who opens it may see it.
+// Trips, as the person who opens them may see them.
 import server/backend { Now, User }
 import ../share/fares { Leg, Load }
 import ../share/plans { Plan }
@@ -33,6 +33,25 @@ pub data ShownTrip {
 
 export query get(user: User, db: State, now: Now, id: Text) -> ShownTrip {
   shown(db, user, id, access.trip(db, user, id, now), now)
+}
+
+pub type Period = upcoming | past
+
+// `next` is the following page's cursor, if there is one.
+pub data TripPage { trips: List<ShownTrip>, next: Text? }
+
+const page_size = 25
+
+// The trips that the user has a part in, beginning with the nearest to now.
+export query mine(user: User, db: State, now: Now, period: Period, cursor: Text) -> TripPage {
+  own = db.trips.all_by(it => it.person).under(user.id)
+  in_period = match period {
+    :upcoming => own.after((user.id, now))
+    :past => own.through((user.id, now)).reversed()
+  }
+
+  page = in_period.page(cursor, page_size, (id, trip) => shown(db, user, id, trip, now))
+  TripPage { trips: page.items, next: page.next }
 }
 
 fn shown(db: State, user: User, id: Str, trip: Trip, now: Moment) -> ShownTrip {

@@ -2,9 +2,9 @@
 import test_tabs { BrowserTab, css }
 import server/scenarios { becomes_true, wait }
 import ./account { joined }
-import ./driving { posted }
+import ./driving { posted, request_from }
 import ./main { play }
-import ./riding { own_ride, seated, waiting }
+import ./riding { ask_for, own_ride, seated, waiting }
 
 fn shares(tab: BrowserTab) -> List<Text> { tab.texts(css(".shares td.amount")) }
 
@@ -73,5 +73,45 @@ test "after the trip, the driver ticks off each share, and only its passenger is
     ann.open_tab("/trips/{id}").click("Bo has paid")
     expect becomes_true(15s, () => tab.is_visible("Ann has marked it as paid."))
     expect cy.send(Server.trips.get(id)).riders.map(it => it.is_paid) == [none, some(false)]
+  })
+}
+
+fn my_trips(tab: BrowserTab) -> List<Text> {
+  tab.texts(css("td:not(:nth-child(2))")).chunks(5).map(row => row.join(" | "))
+}
+
+test "someone's own trips say where each stands, before it leaves and after"
+    with scenarios, test_tabs {
+  play(() => {
+    (ann, bo) = (joined("Ann"), joined("Bo"))
+    (driven, ridden, unanswered, canceled, _unrelated) =
+      (posted(bo), posted(ann), posted(ann), posted(ann), posted(ann))
+    (_, cy, _) =
+      (waiting("Ed", driven, 0, 1), seated(bo, "Cy", driven, 0, 2), seated(bo, "Di", driven, 1, 2))
+    for id in [copy ridden, unanswered, copy canceled] { ask_for(bo, id, 1, 3) }
+    ann.send(Server.driving.accept(request_from(ann, ridden, "Bo")))
+    _ = seated(ann, "Flo", ridden, 1, 2)
+    ann.send(Server.driving.cancel(canceled))
+
+    tab = bo.open_tab("/mine")
+    expect my_trips(tab) == [
+      "Lisbon → Porto | You | 1 to answer | €45.51 | €27.19",
+      "Santarém → Porto | Ann | You have a seat | €17.75 | €14.41",
+      "Santarém → Porto | Ann | Waiting for an answer | €17.75 | €17.75",
+      "Lisbon → Porto | Ann | Canceled | — | —",
+    ]
+    tab.click("Past")
+    expect my_trips(tab).is_empty()
+    tab.close()
+
+    wait(24h * 5)
+    bo.send(Server.driving.set_paid(driven, own_ride(cy, driven).id, true))
+    expect bo.send(Server.trips.mine(:upcoming, "")).trips.is_empty()
+    expect my_trips(bo.open_tab("/mine?period=past")) == [
+      "Lisbon → Porto | Ann | Canceled | — | —",
+      "Lisbon → Porto | Ann | Not answered | — | —",
+      "Santarém → Porto | Ann | To pay | — | €14.41",
+      "Lisbon → Porto | You | €6.66 to collect | — | €27.19",
+    ]
   })
 }

@@ -25,7 +25,6 @@ pub view Layout(children: view()) {
 // Goes around the screens that need an account.
 pub view Shell(children: view()) in Layout {
   live name = await Server.account.my_name()
-  live section = router.segments().first() else ""
 
   // Seats and shares change as other people ask, accept and drop out.
   task live { await Server.follow_changes() }
@@ -34,14 +33,9 @@ pub view Shell(children: view()) in Layout {
     <header>
       <a class="brand" href="/"><Icon name={icons.route}/>"Rides by the Stretch"</a>
       <nav>
-        <a href="/" aria-current={if @section == "" { "page" }}>
-          <Icon name={icons.search}/>
-          "Find a ride"
-        </a>
-        <a href="/post" aria-current={if @section == "post" { "page" }}>
-          <Icon name={icons.circle_plus}/>
-          "Post a trip"
-        </a>
+        <NavLink section=""><Icon name={icons.search}/>"Find a ride"</NavLink>
+        <NavLink section="post"><Icon name={icons.circle_plus}/>"Post a trip"</NavLink>
+        <NavLink section="mine"><Icon name={icons.car_front}/>"My trips"</NavLink>
       </nav>
       <AccountMenu name={@name}/>
     </header>
@@ -51,6 +45,14 @@ pub view Shell(children: view()) in Layout {
   <drafts.UnsavedDrafts/>
   <toasts.ToastList/>
   <tooltips.Tooltips/>
+}
+
+view NavLink(section: Str, children: view()) {
+  live is_current = (router.segments().first() else "") == section
+
+  <a href={if section == "" { "/" } else { "/{section}" }} aria-current={if @is_current { "page" }}>
+    children()
+  </a>
 }
 
 view AccountMenu(name: Str) {

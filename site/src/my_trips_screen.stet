@@ -1,0 +1,137 @@
+// The trips that someone drives, or has asked to ride in.
+import fields
+import extra/data_table { column }
+import widgets/tabs
+import ../../share/fares
+import ../../share/rides { Phase, Status }
+import ../../src/trips { Period, Rider, ShownTrip }
+import ./layout { Shell }
+import ./wording { money }
+
+view MyTripsScreen(edit period: Period = :upcoming, edit cursor: Text = "") at "/mine" in Shell {
+  live page = await Server.trips.mine(@period, @cursor)
+
+  <title>"My trips"</title>
+  <main class="flow">
+    <h1>"My trips"</h1>
+    <tabs.Tabs
+      id="periods"
+      aria-label="When"
+      items={Period.all}
+      selected={@period}
+      on.select={(@period, @cursor) = (value, "")}
+    >
+      view label(tab) {
+        if tab is :upcoming { "Coming up" } else { "Past" }
+      }
+    </tabs.Tabs>
+    <tabs.Panel id="periods" class="stack">
+      if @page.trips.is_empty() {
+        <div class="empty">
+          <p>"The trips that you drive or ask to ride in will be listed here."</p>
+          <a class="button" href="/">"See the board"</a>
+        </div>
+      } else {
+        <TripTable trips={@page.trips}/>
+      }
+      <div class="row">
+        if @cursor != "" { <button on.click={@cursor = ""}>"First page"</button> }
+        if @page.next is some(next) {
+          <button class="end" on.click={@cursor = next}>"Next page"</button>
+        }
+      </div>
+    </tabs.Panel>
+  </main>
+}
+
+view TripTable(trips: [ShownTrip]) {
+  live columns = [
+    column("route", "Trip", sortable: false),
+    column("departs", "Leaves", sortable: false),
+    column("driver", "Driver", sortable: false),
+    column("standing", "Status", sortable: false),
+    column("at_most", "At most", sortable: false, numeric: true, cell_class: "muted"),
+    column("share", "Your share", sortable: false, numeric: true, cell_class: "amount"),
+  ]
+  live listed = data_table.table(trips.map(line_for), line => line.id, @columns)
+
+  <data_table.Table table={@listed} label="My trips">
+    view cell(line, field) {
+      match field {
+        "route" => <a class="row-link" href="/trips/{line.id}">{line.route}</a>
+        "standing" => <span class="badge {line.tone.name}">{line.standing}</span>
+        else => "{@listed.cell_text(line, field)}"
+      }
+    }
+  </data_table.Table>
+}
+
+type Tone = neutral | primary | success | warning | danger
+
+data Line {
+  id: Text,
+  route: Text,
+  departs: Text,
+  driver: Text,
+  standing: Text,
+  tone: Tone,
+  at_most: Text = "—",
+  share: Text = "—",
+}
+
+Line is fields.Fields
+
+fn line_for(trip: ShownTrip) -> Line {
+  var line = Line {
+    id: trip.id,
+    route: wording.route(trip.plan),
+    departs: wording.day_and_time(trip.plan.departs),
+    driver: if trip.part is :driver { "You" } else { trip.driver },
+    standing: "Canceled",
+    tone: :danger,
+  }
+
+  if trip.phase is :canceled { return line }
+  match trip.riders.first_where(rider => rider.is_me) {
+    some(rider) => describe_ride(edit line, trip, rider)
+    none => describe_drive(edit line, trip)
+  }
+
+  line
+}
+
+fn describe_ride(edit line: Line, trip: ShownTrip, rider: Rider) {
+  (line.standing, line.tone) =
+    ride_standing(rider.status, trip.phase, rider.is_paid == true or rider.share == 0)
+  is_still_on = trip.phase is :upcoming and rider.status.is_open()
+  if is_still_on { line.at_most = money(rider.at_most, trip.plan) }
+  if is_still_on or rider.status is :accepted {
+    line.route = wording.leg(rider.leg, trip.plan)
+    line.share = money(rider.share, trip.plan)
+  }
+}
+
+table ride_standing(status: Status, phase: Phase, is_settled: Bool) -> (Text, Tone) {
+  :waiting   | :upcoming | _     => ("Waiting for an answer", :warning)
+  :waiting   | _         | _     => ("Not answered", :neutral)
+  :accepted  | :upcoming | _     => ("You have a seat", :success)
+  :accepted  | _         | false => ("To pay", :warning)
+  :accepted  | _         | true  => ("Settled", :success)
+  :declined  | _         | _     => ("Declined", :neutral)
+  :removed   | _         | _     => ("Seat taken back", :danger)
+  :withdrawn | _         | _     => ("You dropped out", :neutral)
+}
+
+fn describe_drive(edit line: Line, trip: ShownTrip) {
+  waiting = trip.riders.count(rider => rider.status is :waiting)
+  aboard = trip.riders.filter(rider => rider.status is :accepted)
+  unpaid = aboard.filter(rider => rider.is_paid != true).sum(rider => rider.share)
+  line.share = money(fares.driver_share(trip.loads), trip.plan)
+  if trip.phase is :upcoming { line.at_most = money(fares.total(trip.loads), trip.plan) }
+  (line.standing, line.tone) = match trip.phase {
+    :upcoming if waiting > 0 => ("{waiting} to answer", :warning)
+    :upcoming => (aboard.size.with_noun("passenger", "passengers"), :primary)
+    _ if unpaid > 0 => ("{money(unpaid, trip.plan)} to collect", :warning)
+    else => ("Settled", :success)
+  }
+}
