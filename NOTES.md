@@ -43,3 +43,4 @@ The brief is silent on these. Each has the answer that the app gives today.
 - Nobody can ask for a stretch that's full. A request that was made before it filled up keeps waiting, in case a seat comes free.
 - Someone who was declined or removed, or who dropped out, may ask again.
 - Nobody pays anything for a canceled trip, and a cancellation can't be undone.
+- A conversation holds up to 500 messages, and stays open after a request is closed or the trip is over.

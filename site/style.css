@@ -43,7 +43,7 @@
 form.plan { max-width: none }
 
 .panel { --gap: 0.9rem }
-.panel > button, .panel form > button { width: 100% }
+.panel > :is(button, .button), .panel form > button { width: 100% }
 .trip-buttons { display: grid; grid-template-columns: 1fr 1fr; gap: 0.5rem }
 .own-leg { font-size: 1.1rem; font-weight: 600 }
 

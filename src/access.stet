@@ -2,8 +2,9 @@
 // test the user themselves.
 import calls
 import server/backend { User }
+import server/private_rows
 import ../share/rides { Part, Status }
-import ./state { State }
+import ./state { Message, State }
 import ./trip { Ride, Trip }
 
 pub fn part_in(saved: Trip, user: User) -> Part {
@@ -54,4 +55,37 @@ table may_see_ride(part: Part, status: Status) -> Bool {
 // Some things are only between the driver and one passenger, such as whether that one has paid.
 pub fn is_driver_or(passenger_id: Str, saved: Trip, user: User) -> Bool {
   user.id == saved.driver_id or user.id == passenger_id
+}
+
+// Returns the id of the other person in a conversation that `user` is in. The refusal is the same
+// whether or not that passenger has asked to ride.
+pub fn correspondent(db: State, user: User, trip_id: Str, passenger_id: Str, now: Moment) -> Text {
+  saved = trip(db, user, trip_id, now)
+  if not is_driver_or(passenger_id, saved, user) or not saved.rides.has(passenger_id) {
+    fail calls.not_found("You aren't in that conversation.")
+  }
+
+  if user.id == passenger_id { saved.driver_id } else { passenger_id }
+}
+
+// Gives the oldest first.
+pub fn messages(
+  db: State,
+  user: User,
+  trip_id: Str,
+  passenger_id: Str,
+  now: Moment,
+) -> List<Message> {
+  claim if succeeds {
+    user.id == passenger_id or db.trips.row(trip_id)?.driver_id == user.id
+  }
+
+  _ = correspondent(db, user, trip_id, passenger_id, now)
+  reader = private_rows.read_as(passenger_id)
+  var found = List<Message>()
+  for stored in db.messages.all().under((trip_id, passenger_id)).values() {
+    found.push(stored.read(reader) else panic("a message's owner is in its key"))
+  }
+
+  found
 }

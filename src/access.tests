@@ -1,14 +1,15 @@
 import calls { Seen }
 import server/access_test { Customer }
-import server/scenarios { anonymous }
+import server/scenarios { TestClient, anonymous, wait }
 import server/two_worlds
 import ../share/plans { Plan }
 import ./account { joined, signed_in }
 import ./driving { posted, request_from }
 import ./main { play }
 import ./people { invited }
-import ./riding { ask_for, drop_out, seated, waiting }
+import ./riding { ask_for, drop_out, own_ride, seated, waiting }
 import ./trip { leg, lisbon_to_porto }
+import ./conversations
 
 // This fails if a user can see or change what's another's, or use what's only for staff. It finds
 // each export by itself, so only what the app is meant to share is listed.
@@ -67,6 +68,21 @@ test "someone outside the car can't tell who has a seat" with scenarios {
   })
 }
 
+test "nobody else can tell that a passenger has written to the driver" with scenarios {
+  set_time_limit(5m)
+  two_worlds.run(play, worlds => {
+    ann = joined("Ann")
+    id = posted(ann)
+    bo = seated(ann, "Bo", id, 0, 2)
+    sending = Server.conversations.send(id, own_ride(bo, id).id, "I'm at 12 Rua Augusta.")
+    _ = worlds.secretly(
+      owner: bo,
+      outsiders: [seated(ann, "Cy", id, 0, 3), signed_in("admin")],
+      () => bo.post_call(sending),
+    )
+  })
+}
+
 // List what a lower role may use after `except`, so that a route that's added later is refused too.
 const only_for_admins = """
   /_calls/people/* except /_calls/people/list /_calls/people/invite /_calls/people/withdraw
@@ -87,6 +103,9 @@ fn set_up_users(name: Str) -> Customer {
   user.send(Server.driving.turn_away(request_from(user, id, "clerk-{name}")))
   drop_out(passenger, id)
   ask_for(passenger, id, 0, 1)
+  passenger_id = copy own_ride(passenger, id).id
+  passenger.send(Server.conversations.send(id, passenger_id, "See you there, {name}."))
+  settle_a_trip(user, passenger, "rider-{name}")
   Customer {
     people: [user, passenger],
     staff: [copy admin, copy clerk],  // They may see every user's data.
@@ -94,4 +113,13 @@ fn set_up_users(name: Str) -> Customer {
     refused: [(signed_out, "/_calls/account/my_name"), (clerk, only_for_admins)],
     leavers: [(leaver, admin.new_call(Server.people.set_disabled(leaver_id, true)))],
   }
+}
+
+fn settle_a_trip(driver: TestClient, passenger: TestClient, passenger_name: Str) {
+  id = driver.send(Server.driving.post(Plan { ..lisbon_to_porto(), departs: Clock.now() + 5s }))
+  ask_for(passenger, id, 0, 1)
+  request = request_from(driver, id, passenger_name)
+  driver.send(Server.driving.accept(request))
+  wait(5s)
+  driver.send(Server.driving.set_paid(id, request.value.passenger_id, true))
 }

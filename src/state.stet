@@ -1,6 +1,7 @@
 // What the server saves, and the rules that it follows. Rows are held in memory, and each change is
 // synced to a log on disk before the reply is sent.
 import server/members
+import server/private_rows { Private }
 import server/saved_state
 import server/store
 import ./roles { Role }
@@ -10,6 +11,11 @@ import ./trip_rules
 // A form shows the message that follows each `where`.
 pub type UserName = Text
   where not it.is_blank() and it.char_count() <= 100, "Enter a name of up to 100 characters."
+
+pub type MessageText = Text
+  where not it.is_blank() and it.char_count() <= 500, "Write a message of up to 500 characters."
+
+pub data Message { author_id: Text, text: MessageText, sent_at: Moment }
 
 pub data TripIndexes {
   departs: store.Index<Moment>,
@@ -28,6 +34,9 @@ pub type State {
   // By user id. Show these to others, and not email addresses.
   pub names: store.Table<Text, UserName> = store.Table(),
   pub trips: store.Table<Text, Trip, store.InMemory, TripIndexes> = store.Table(),  // by id
+
+  // By the trip's id, the passenger's id and a count from 0. The passenger is each row's owner.
+  pub messages: store.Table<(Text, Text, Int), Private<Message>> = store.Table(),
 }
 
 pub State is store.Tables
@@ -53,13 +62,15 @@ pub State is saved_state.Stored {
   // This runs after every change, whichever mutation, job or sign-up made it. If a rule is broken,
   // nothing is saved. Each `proved require` has the prover show that no mutation breaks its rule.
   fn rules(before: State, after: State, edit tx: saved_state.Tx) {
-    State { names, trips } = after
+    State { names, trips, messages } = after
 
     only_own_name = names.all_changes(before.names, (member_id, _, _) => member_id == tx.user_id)
     tx.guard_rule(
       "only staff can set someone else's name",
       only_own_name or tx.role >= Role.staff.rank(),
     )
+
+    tx.guard_rule("a message is never changed", messages.all_old_rows(before.messages, _ => false))
 
     own_trips = trips.all_changes(before.trips, (_, old_trip, new_trip) => {
       trip = new_trip else return false

@@ -5,7 +5,7 @@ import ../share/rides { Status }
 import ./trip { Ride, anns_trip, early, leg, lisbon_to_porto }
 
 // Returns the rule that stops `user_id` from making this edit, or "" if none does. It starts from
-// a State whose trip "1" is `anns_trip`.
+// a State whose trip "1" is `anns_trip`, and has one message.
 fn broken_rule(
   user_id: Str,
   role: Int = 0,
@@ -14,10 +14,15 @@ fn broken_rule(
 ) -> Text {
   var before = State {}
   before.trips.insert("1", anns_trip())
+  before.messages.insert(("1", "bo", 0), greeting())
   var after = copy before, tx = saved_state.fake_tx(user_id, now, role)
   make_edit(edit after)
   saved_state.run_rules(before, after, edit tx)
   if tx.broken_rule is some(rule) { "{rule}" } else { "" }
+}
+
+fn greeting() -> Private<Message> {
+  Private("bo", Message { author_id: "bo", text: "Hi", sent_at: early })
 }
 
 // The same, for an edit of that trip.
@@ -92,4 +97,10 @@ test "a trip never gets worse for those who have asked" {
   expect broken_by("ann", trip => { trip.plan.start = "Faro" }).contains(rule)
   expect broken_by("ann", trip => { trip.plan.currency = :gbp }).contains(rule)
   expect broken_by("ann", trip => { trip.plan.departs -= 1m }).contains(rule)
+}
+
+test "a message is never changed" {
+  expect broken_rule("bo", current => current.messages.put(("1", "bo", 1), greeting())) == ""
+  expect broken_rule("bo", current => current.messages.remove(("1", "bo", 0)))
+    .contains("never changed")
 }

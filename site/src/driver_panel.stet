@@ -6,11 +6,13 @@ import widgets/toasts
 import ../../share/fares
 import ../../src/driving { Request }
 import ../../src/trips { Rider, ShownTrip }
+import ./conversation_sheet { MessageLink }
 import ./wording { money }
 
 pub view DriverPanel(trip: ShownTrip) {
-  live waiting = trip.riders.filter(rider => rider.status is :waiting)
+  live waiting = trip.riders.filter(rider => rider.status is :waiting and trip.phase is :upcoming)
   live accepted = trip.riders.filter(rider => rider.status is :accepted)
+  live others = trip.riders.filter(rider => not @waiting.has(rider) and not @accepted.has(rider))
 
   if trip.phase is :upcoming {
     <div class="card stack panel requests">
@@ -24,6 +26,12 @@ pub view DriverPanel(trip: ShownTrip) {
     if @accepted.is_empty() { <p class="muted">"Nobody has a seat."</p> }
     for rider in @accepted { <PassengerRow trip={trip} rider={rider}/> }
   </div>
+  if not @others.is_empty() {
+    <div class="card stack panel">
+      <h2>"Not riding"</h2>
+      for rider in @others { <FormerRow trip={trip} rider={rider}/> }
+    </div>
+  }
   <TripButtons trip={trip}/>
 }
 
@@ -63,7 +71,15 @@ view RiderRow(trip: ShownTrip, rider: Rider, children: view()) {
     <span class="amount">
       if trip.phase is not :canceled { {money(rider.share, trip.plan)} }
     </span>
-    <div class="row">children()</div>
+    <div class="row">
+      children()
+      <MessageLink
+        trip_id={trip.id}
+        passenger_id={rider.id}
+        name={rider.name}
+        class="button small ghost"
+      />
+    </div>
   </div>
 }
 
@@ -129,4 +145,23 @@ view PassengerRow(trip: ShownTrip, rider: Rider) {
       </label>
     }
   </RiderRow>
+}
+
+// This leaves out their towns, which the trip may no longer have.
+view FormerRow(trip: ShownTrip, rider: Rider) {
+  <div class="rider">
+    <Avatar name={rider.name}/>
+    <p>
+      <strong>{rider.name}</strong>
+      <small>
+        if rider.status is :waiting { "not answered" } else { {rider.status.name} }
+      </small>
+    </p>
+    <MessageLink
+      trip_id={trip.id}
+      passenger_id={rider.id}
+      name={rider.name}
+      class="button small ghost"
+    />
+  </div>
 }

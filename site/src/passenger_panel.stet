@@ -5,6 +5,7 @@ import ../../share/fares { Leg }
 import ../../share/plans { Plan }
 import ../../src/riding
 import ../../src/trips { Rider, ShownTrip }
+import ./conversation_sheet { MessageLink }
 import ./wording { money }
 
 // `wanted` is the leg that they'd ask for.
@@ -28,6 +29,9 @@ pub view PassengerPanel(trip: ShownTrip, wanted: Leg, on.choose: Leg) {
         else => {}
       }
       <AskForm trip={trip} leg={wanted} on.choose={on.choose(value)}/>
+    }
+    if @own is some(rider) {
+      <MessageLink trip_id={trip.id} passenger_id={rider.id} name={trip.driver} class="button"/>
     }
   </div>
 }

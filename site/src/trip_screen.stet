@@ -2,6 +2,7 @@
 import avatar { Avatar }
 import ../../share/fares { Leg }
 import ../../src/trips { ShownTrip }
+import ./conversation_sheet { ConversationSheet }
 import ./driver_panel { DriverPanel }
 import ./layout { Shell }
 import ./passenger_panel { PassengerPanel }
@@ -9,8 +10,14 @@ import ./route_map { RouteMap }
 import ./shares_table { SharesTable }
 import ./wording
 
-// `from` and `to` are the positions of the towns that the reader has chosen.
-view TripScreen(id: Text, edit from: Int = 0, edit to: Int? = none) at "/trips/{id}" in Shell {
+// `from` and `to` are the positions of the towns that the reader has chosen. `chat` is the id of
+// the passenger whose conversation is open.
+view TripScreen(
+  id: Text,
+  edit from: Int = 0,
+  edit to: Int? = none,
+  edit chat: Text? = none,
+) at "/trips/{id}" in Shell {
   live trip = await Server.trips.get(id)
   live wanted = chosen_leg(@trip, @from, @to)
 
@@ -37,6 +44,9 @@ view TripScreen(id: Text, edit from: Int = 0, edit to: Int? = none) at "/trips/{
       </div>
     </div>
   </main>
+  if @chat is some(passenger_id) {
+    <ConversationSheet trip_id={id} passenger_id={passenger_id} on.close={@chat = none}/>
+  }
 }
 
 // An address can hold any numbers. If they don't fit this trip, they stand for the whole of it.

@@ -1,0 +1,49 @@
+import test_tabs { css }
+import server/scenarios { becomes_true }
+import ./account { joined, signed_in }
+import ./driving { posted }
+import ./main { play }
+import ./riding { drop_out, own_ride, seated, waiting }
+
+test "a driver and a passenger write to each other, even after a withdrawal"
+    with scenarios, test_tabs {
+  play(() => {
+    ann = joined("Ann")
+    id = posted(ann)
+    (bo, _) = (waiting("Bo", id, 0, 1), waiting("Cy", id, 0, 1))
+    passenger = bo.open_tab("/trips/{id}")
+    passenger.click("Message Ann")
+    passenger.type("Your message", "Is there room for a cello?")
+    passenger.click("Send")
+    expect passenger.value("Your message") == ""
+    drop_out(bo, id)
+
+    driver = ann.open_tab("/trips/{id}")
+    driver.click("Message Cy")
+    expect driver.count(css(".message")) == 0
+    driver.click("Close")
+    driver.click("Message Bo")
+    driver.type("Your message", "Yes!")
+    driver.click("Send")
+    expect driver.texts(css(".mine p")) == ["Yes!"]
+    expect becomes_true(15s, () => passenger.count(css(".message")) == 2)
+    expect passenger.texts(css(".message p")) == ["Is there room for a cello?", "Yes!"]
+  })
+}
+
+test "nobody else reads a conversation or writes in it" with scenarios {
+  play(() => {
+    ann = joined("Ann")
+    id = posted(ann)
+    bo_id = copy own_ride(seated(ann, "Bo", id, 0, 1), id).id
+    mal = joined("Mal")
+    for other in [seated(ann, "Cy", id, 0, 1), copy mal, signed_in("admin")] {
+      expect other.send(Server.conversations.get(id, bo_id)) fails e and e.kind is :not_found
+      expect other.send(Server.conversations.send(id, bo_id, "Hi")) fails e and e.kind is :not_found
+    }
+
+    // Posting a trip doesn't let someone write to people who haven't asked for it.
+    expect mal.send(Server.conversations.send(posted(mal), bo_id, "Hi")) fails e
+      and e.kind is :not_found
+  })
+}
