@@ -44,3 +44,4 @@ The brief is silent on these. Each has the answer that the app gives today.
 - Someone who was declined or removed, or who dropped out, may ask again.
 - Nobody pays anything for a canceled trip, and a cancellation can't be undone.
 - A conversation holds up to 500 messages, and stays open after a request is closed or the trip is over.
+- News replaces older news on the same topic, from the same person and about the same trip. It counts as read once its trip or conversation has been opened. The list has up to 50 items, with the unread first.

@@ -46,7 +46,7 @@ pub fn Plan.towns(self) -> List<Text> {
   towns
 }
 
-pub fn Plan.destination(self) -> Text { @stretches[@stretches.size - 1].to }
+pub fn Plan.title(self) -> Text { "{@start} → {@stretches[@stretches.size - 1].to}" }
 
 // The same roads, at the same costs, from the last town to the first.
 pub fn Plan.reversed(self) -> Plan {

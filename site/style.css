@@ -10,6 +10,24 @@
 
 .own-name { max-width: 10rem; overflow: hidden; text-overflow: ellipsis; white-space: nowrap }
 
+nav a:has(.unread) { position: relative }
+.unread {
+  position: absolute;
+  top: 0;
+  inset-inline-end: -0.4rem;
+  min-width: 1.1rem;
+  padding-inline: 0.25rem;
+  border-radius: 1rem;
+  background: #fcd34d;
+  color: #1c1917;
+  font: 700 0.7rem / 1.1rem var(--font-sans);
+  text-align: center;
+}
+@media (width < 48rem) {
+  .unread { top: 0.2rem; inset-inline-end: calc(50% - 1.5rem) }
+}
+.news { overflow-wrap: anywhere }
+
 .amount { font-weight: 600 }
 .shares { display: grid; gap: 0.75rem; margin-top: 1.5rem }
 .total { max-width: none }

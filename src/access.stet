@@ -2,7 +2,7 @@
 // test the user themselves.
 import calls
 import server/backend { User }
-import server/private_rows
+import server/private_rows { Private }
 import ../share/rides { Part, Status }
 import ./state { Message, State }
 import ./trip { Ride, Trip }
@@ -88,4 +88,13 @@ pub fn messages(
   }
 
   found
+}
+
+// Returns none if the row is someone else's.
+pub fn own<T>(user: User, stored: Private<T>) -> read T? {
+  from stored
+
+  claim if result is not none { stored.owner == user.id }
+
+  stored.read(private_rows.read_as(user.id))
 }

@@ -2,10 +2,12 @@
 import calls { Edit, Seen }
 import unicode
 import server/backend { Now, Tx, User }
+import ../share/events { Event }
 import ../share/fares { Leg }
 import ../share/plans { Plan, Town }
 import ../share/rides { Status }
 import ./access
+import ./news
 import ./state { State }
 import ./trip { Trip }
 
@@ -30,14 +32,18 @@ export mutation update(
   change: Edit<Plan>,
 ) -> Plan {
   var trip = access.own_trip(db, user, id, tx.now)
-  trip.change_plan(checked(change.over(trip.plan), tx.now), tx.now)
+  plan = checked(change.over(trip.plan), tx.now)
+  if plan == trip.plan { return plan }
+  trip.change_plan(plan, tx.now)
+  news.tell_passengers(edit db, edit tx, trip, id, :changed)
   db.trips.put(id, trip)
-  trip.plan
+  plan
 }
 
 export mutation cancel(user: User, edit db: State, edit tx: Tx, id: Text) {
   var trip = access.own_trip(db, user, id, tx.now)
   trip.cancel(tx.now)
+  news.tell_passengers(edit db, edit tx, trip, id, :canceled)
   db.trips.put(id, trip)
 }
 
@@ -92,15 +98,20 @@ pub data Request { trip_id: Text, key passenger_id: Text, leg: Leg, status: Stat
 
 // The seats are counted as they are now, whatever the driver's screen showed.
 export mutation accept(user: User, edit db: State, edit tx: Tx, seen: Seen<Request>) {
+  Request { trip_id, passenger_id, .. } = seen.value
   var trip = trip_to_decide_on(db, user, seen, tx.now)
-  trip.accept(seen.value.passenger_id, tx.now)
-  db.trips.put(seen.value.trip_id, trip)
+  trip.accept(passenger_id, tx.now)
+  news.tell(edit db, edit tx, passenger_id, trip_id, :accepted)
+  db.trips.put(trip_id, trip)
 }
 
 export mutation turn_away(user: User, edit db: State, edit tx: Tx, seen: Seen<Request>) {
+  Request { trip_id, passenger_id, status, .. } = seen.value
   var trip = trip_to_decide_on(db, user, seen, tx.now)
-  trip.turn_away(seen.value.passenger_id, tx.now)
-  db.trips.put(seen.value.trip_id, trip)
+  trip.turn_away(passenger_id, tx.now)
+  event = if status is :waiting { Event.declined } else { Event.removed }
+  news.tell(edit db, edit tx, passenger_id, trip_id, event)
+  db.trips.put(trip_id, trip)
 }
 
 fn trip_to_decide_on(db: State, user: User, seen: Seen<Request>, now: Moment) -> Trip {

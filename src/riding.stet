@@ -4,6 +4,7 @@ import server/backend { Tx, User }
 import ../share/fares { Leg }
 import ../share/plans { Plan }
 import ./access
+import ./news
 import ./state { State }
 
 // `seen` is the plan that they were shown, so nobody asks for a price or a town that they haven't
@@ -15,6 +16,7 @@ export mutation ask(user: User, edit db: State, edit tx: Tx, id: Text, seen: See
     message: "The driver has changed this trip. Check it, and ask again.",
   )
   trip.ask(user.id, leg, tx.now)
+  news.tell(edit db, edit tx, trip.driver_id, id, :asked)
   db.trips.put(id, trip)
 }
 
@@ -23,5 +25,6 @@ export mutation withdraw(user: User, edit db: State, edit tx: Tx, id: Text, seen
   var trip = access.trip(db, user, id, tx.now)
   if trip.rides.get(user.id) is some(ride) { seen.check_unchanged(ride.leg) }
   trip.withdraw(user.id, tx.now)
+  news.tell(edit db, edit tx, trip.driver_id, id, :withdrew)
   db.trips.put(id, trip)
 }

@@ -6,6 +6,7 @@ import ./account_mail
 import ./board
 import ./conversations
 import ./driving
+import ./news
 import ./people
 import ./reset
 import ./riding
@@ -25,6 +26,7 @@ pub fn add(edit router: backend.Router) {
   board.add_routes(edit router)
   conversations.add_routes(edit router)
   driving.add_routes(edit router)
+  news.add_routes(edit router)
   people.add_routes(edit router)
   reset.add_routes(edit router)
   riding.add_routes(edit router)

@@ -4,6 +4,7 @@ import server/members
 import server/private_rows { Private }
 import server/saved_state
 import server/store
+import ../share/events { Event }
 import ./roles { Role }
 import ./trip { Trip }
 import ./trip_rules
@@ -16,6 +17,20 @@ pub type MessageText = Text
   where not it.is_blank() and it.char_count() <= 500, "Write a message of up to 500 characters."
 
 pub data Message { author_id: Text, text: MessageText, sent_at: Moment }
+
+pub data Notice { event: Event, at: Moment, is_read: Bool = false }
+
+// The ids of the reader, the trip and whoever acted, and the topic's name.
+pub type NoticeKey = (Text, Text, Text, Text)
+
+pub data NoticeIndexes { urgency: store.Index<(Text, Int, Moment)> }
+
+pub NoticeIndexes is store.Indexes<NoticeKey, Private<Notice>> {
+  fn add_keys(edit self, _key: NoticeKey, stored: Private<Notice>) {
+    notice = stored.read_for_index(@urgency)
+    @urgency.add((stored.owner, if notice.is_read { 0 } else { 1 }, notice.at))
+  }
+}
 
 pub data TripIndexes {
   departs: store.Index<Moment>,
@@ -37,6 +52,8 @@ pub type State {
 
   // By the trip's id, the passenger's id and a count from 0. The passenger is each row's owner.
   pub messages: store.Table<(Text, Text, Int), Private<Message>> = store.Table(),
+  pub notices: store.Table<NoticeKey, Private<Notice>, store.InMemory, NoticeIndexes> =
+    store.Table(),
 }
 
 pub State is store.Tables
@@ -62,7 +79,7 @@ pub State is saved_state.Stored {
   // This runs after every change, whichever mutation, job or sign-up made it. If a rule is broken,
   // nothing is saved. Each `proved require` has the prover show that no mutation breaks its rule.
   fn rules(before: State, after: State, edit tx: saved_state.Tx) {
-    State { names, trips, messages } = after
+    State { names, trips, messages, notices: _ } = after
 
     only_own_name = names.all_changes(before.names, (member_id, _, _) => member_id == tx.user_id)
     tx.guard_rule(

@@ -6,6 +6,7 @@ import ./layout { Layout }
 import ./account_screen
 import ./board_screen
 import ./my_trips_screen
+import ./news_screen
 import ./people_screen
 import ./plan_screens
 import ./reset_screens

@@ -3,6 +3,7 @@ import icons { Icon }
 import widgets/dialog
 import widgets/relative_time { RelativeTime }
 import ../../src/conversations { Conversation }
+import ./mark_read { MarkRead }
 
 pub view MessageLink(trip_id: Str, passenger_id: Str, name: Str, ...a) {
   <a href="/trips/{trip_id}?chat={passenger_id}" aria-label="Message {name}" ...>
@@ -25,6 +26,7 @@ pub view ConversationSheet(trip_id: Str, passenger_id: Str, on.close) {
       if @loaded.failure is some(error) {
         <p class="alert danger">{error.message}</p>
       } else if @loaded is some(conversation) {
+        <MarkRead trip_id={trip_id} writer_id={conversation.other_id}/>
         <Messages conversation={conversation}/>
         <form
           class="row"

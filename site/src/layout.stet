@@ -8,6 +8,7 @@ import widgets/menus
 import widgets/toasts
 import widgets/tooltips
 import ../../src/account
+import ../../src/news
 import ./sign_in { SignInAgain }
 
 // Goes around every screen.
@@ -25,6 +26,8 @@ pub view Layout(children: view()) {
 // Goes around the screens that need an account.
 pub view Shell(children: view()) in Layout {
   live name = await Server.account.my_name()
+  live latest = await Server.news.latest()
+  live unread = @latest.count(item => not item.is_read)
 
   // Seats and shares change as other people ask, accept and drop out.
   task live { await Server.follow_changes() }
@@ -36,6 +39,11 @@ pub view Shell(children: view()) in Layout {
         <NavLink section=""><Icon name={icons.search}/>"Find a ride"</NavLink>
         <NavLink section="post"><Icon name={icons.circle_plus}/>"Post a trip"</NavLink>
         <NavLink section="mine"><Icon name={icons.car_front}/>"My trips"</NavLink>
+        <NavLink section="news">
+          <Icon name={icons.bell}/>
+          "News"
+          if @unread > 0 { <span class="unread">"{@unread}"</span> }
+        </NavLink>
       </nav>
       <AccountMenu name={@name}/>
     </header>

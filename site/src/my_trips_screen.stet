@@ -84,7 +84,7 @@ Line is fields.Fields
 fn line_for(trip: ShownTrip) -> Line {
   var line = Line {
     id: trip.id,
-    route: wording.route(trip.plan),
+    route: trip.plan.title(),
     departs: wording.day_and_time(trip.plan.departs),
     driver: if trip.part is :driver { "You" } else { trip.driver },
     standing: "Canceled",

@@ -14,7 +14,7 @@ fn lines(trip: ShownTrip) -> List<Line> {
     Line {
       id: "driver",
       name: "{trip.driver} (driver)",
-      leg: wording.route(trip.plan),
+      leg: trip.plan.title(),
       share: money(fares.driver_share(trip.loads), trip.plan),
       at_most: money(fares.total(trip.loads), trip.plan),
     },

@@ -5,13 +5,14 @@ import ../../src/trips { ShownTrip }
 import ./conversation_sheet { ConversationSheet }
 import ./driver_panel { DriverPanel }
 import ./layout { Shell }
+import ./mark_read { MarkRead }
 import ./passenger_panel { PassengerPanel }
 import ./route_map { RouteMap }
 import ./shares_table { SharesTable }
 import ./wording
 
-// `from` and `to` are the positions of the towns that the reader has chosen. `chat` is the id of
-// the passenger whose conversation is open.
+// `from` and `to` are the positions of the towns that the reader has chosen. `chat` opens a
+// conversation, and is the id of either person in it.
 view TripScreen(
   id: Text,
   edit from: Int = 0,
@@ -21,7 +22,7 @@ view TripScreen(
   live trip = await Server.trips.get(id)
   live wanted = chosen_leg(@trip, @from, @to)
 
-  <title>{wording.route(@trip.plan)}</title>
+  <title>{@trip.plan.title()}</title>
   <main class="flow">
     <TripSign trip={@trip}/>
     <div class="two-columns">
@@ -44,7 +45,8 @@ view TripScreen(
       </div>
     </div>
   </main>
-  if @chat is some(passenger_id) {
+  <MarkRead trip_id={id}/>
+  if conversation_id(@trip, @chat) is some(passenger_id) {
     <ConversationSheet trip_id={id} passenger_id={passenger_id} on.close={@chat = none}/>
   }
 }
@@ -54,6 +56,12 @@ fn chosen_leg(trip: ShownTrip, from: Int, to: Int?) -> Leg {
   last = trip.loads.size
   end = to else last
   if 0 <= from < end <= last { Leg { from, to: end } } else { Leg { from: 0, to: last } }
+}
+
+// A conversation goes by its passenger's id, and a passenger has only their own.
+fn conversation_id(trip: ShownTrip, chat: Text?) -> Text? {
+  person_id = try chat
+  if trip.part is :driver { person_id } else { trip.riders.first_where(rider => rider.is_me)?.id }
 }
 
 fn own_leg(trip: ShownTrip, wanted: Leg) -> Leg? {
@@ -77,7 +85,7 @@ view TripSign(trip: ShownTrip) {
       }
       {wording.day_and_time(@plan.departs)}
     </p>
-    <h1>{wording.route(@plan)}</h1>
+    <h1>{@plan.title()}</h1>
     <p class="row">
       <Avatar name={trip.driver}/>
       <span class="facts">

@@ -15,8 +15,6 @@ pub fn short_day(at: Moment) -> Text {
 
 pub fn day_and_time(at: Moment) -> Text { "{day(at)} at {locale.moment_time(at)}" }
 
-pub fn route(plan: Plan) -> Text { "{plan.start} → {plan.destination()}" }
-
 pub fn leg(part: Leg, plan: Plan) -> Text {
   towns = plan.towns()
   "{towns[part.from]} → {towns[part.to]}"

@@ -1,0 +1,57 @@
+// Tells people what others have done about their trips.
+import server/backend { Tx, User }
+import server/private_rows { Private }
+import ../share/events { Event }
+import ./access
+import ./account
+import ./state { Notice, NoticeKey, State }
+import ./trip { Trip }
+
+// `revision` keeps a late "mark as read" from hiding news that has come since.
+pub data NewsId { trip_id: Text, actor_id: Text, event: Event, revision: Int }
+
+pub data News { id: NewsId, actor: Text, route: Text, departs: Moment, at: Moment, is_read: Bool }
+
+// Gives what's unread and then the rest, each with the newest first.
+export query latest(user: User, db: State) -> List<News> {
+  var found = List<News>()
+  for row in db.notices.all_by(it => it.urgency).under(user.id).reversed().limit(50) {
+    (_, trip_id, actor_id, _) = row.key()
+    notice = access.own(user, row.value()) else panic("a notice's owner is in its key")
+    trip = db.trips.get(trip_id) else panic("a trip is never removed")
+    found.push(News {
+      id: NewsId { trip_id, actor_id, event: notice.event, revision: notice.at.ms() },
+      actor: account.name_of(db, actor_id),
+      route: trip.plan.title(),
+      departs: trip.plan.departs,
+      at: notice.at,
+      is_read: notice.is_read,
+    })
+  }
+
+  found
+}
+
+export mutation mark_read(user: User, edit db: State, seen: List<NewsId>) {
+  for id in seen {
+    key: NoticeKey = (user.id, id.trip_id, id.actor_id, id.event.topic.name)
+    stored = db.notices.get(key) else continue
+    notice = access.own(user, stored) else continue
+    if notice.event == id.event and notice.at.ms() == id.revision {
+      db.notices.put(key, Private(user.id, Notice { ..notice, is_read: true }))
+    }
+  }
+}
+
+// Tells someone what the user who is making this change has done.
+pub fn tell(edit db: State, edit tx: Tx, reader_id: Str, trip_id: Str, event: Event) {
+  key: NoticeKey = (reader_id, trip_id, tx.user_id, event.topic.name)
+  db.notices.put(key, Private(reader_id, Notice { event, at: tx.now }))
+}
+
+// Tells everyone who is waiting or has a seat.
+pub fn tell_passengers(edit db: State, edit tx: Tx, trip: Trip, trip_id: Str, event: Event) {
+  for passenger_id, ride in trip.rides {
+    if ride.status.is_open() { tell(edit db, edit tx, passenger_id, trip_id, event) }
+  }
+}

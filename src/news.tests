@@ -1,0 +1,74 @@
+import test_tabs { css }
+import server/scenarios { TestClient, becomes_true, wait }
+import ./account { joined }
+import ./conversations
+import ./driving { posted, request_from }
+import ./main { play }
+import ./riding { drop_out, own_ride, seated, waiting }
+import ./trip_rules { change_plan }
+
+fn unread(reader: TestClient) -> List<Text> {
+  news = reader.send(Server.news.latest()).filter(item => not item.is_read)
+  news.map(item => "{item.actor} {item.id.event.words}")
+}
+
+test "each person is told the latest of what concerns them, and nothing else" with scenarios {
+  play(() => {
+    ann = joined("Ann")
+    id = posted(ann, seats: 3)
+    (bo, cy) = (seated(ann, "Bo", id, 0, 1), seated(ann, "Cy", id, 0, 1))
+    (di, ed) = (waiting("Di", id, 0, 1), waiting("Ed", id, 0, 1))
+    for name in ["Cy", "Di"] {
+      ann.send(Server.driving.turn_away(request_from(ann, id, name)))
+    }
+
+    drop_out(ed, id)
+    change_plan(ann, id, _ => {})
+    expect unread(bo) == ["Ann gave you a seat"]
+    change_plan(ann, id, plan => { plan.departs += 1h })
+    expect unread(bo) == ["Ann changed the trip", "Ann gave you a seat"]
+
+    ann.send(Server.driving.cancel(id))
+    expect unread(bo) == ["Ann canceled the trip", "Ann gave you a seat"]
+    expect unread(cy) == ["Ann took back your seat"]
+    expect unread(di) == ["Ann declined your request"]
+    expect unread(ed).is_empty()
+    expect unread(ann)
+      == ["Ed dropped out", "Di asked to ride", "Cy asked to ride", "Bo asked to ride"]
+  })
+}
+
+test "marking news as read doesn't hide what has come since" with scenarios {
+  play(() => {
+    ann = joined("Ann")
+    id = posted(ann)
+    bo = waiting("Bo", id, 0, 1)
+    writing = Server.conversations.send(id, own_ride(bo, id).id, "Hi")
+    bo.send(writing)
+    seen = ann.send(Server.news.latest()).map(item => item.id)
+    wait(1s)
+    bo.send(writing)
+    ann.send(Server.news.mark_read(seen))
+    expect unread(ann) == ["Bo wrote to you"]
+  })
+}
+
+test "news is counted as it comes, and is read by opening what it's about"
+    with scenarios, test_tabs {
+  play(() => {
+    ann = joined("Ann")
+    id = posted(ann)
+    bo = waiting("Bo", id, 0, 1)
+    tab = bo.open_tab("/news")
+    ann.send(Server.driving.accept(request_from(ann, id, "Bo")))
+    ann.send(Server.conversations.send(id, own_ride(bo, id).id, "Meet at the station."))
+    expect becomes_true(15s, () => tab.texts(css(".unread")) == ["2"])
+
+    tab.click("Ann gave you a seat")
+    expect becomes_true(5s, () => tab.texts(css(".unread")) == ["1"])
+    tab.back()
+    tab.click("Ann wrote to you")
+    expect tab.is_visible("Meet at the station.")
+    expect becomes_true(5s, () => unread(bo).is_empty())
+  })
+}
