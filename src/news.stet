@@ -4,6 +4,7 @@ import server/private_rows { Private }
 import ../share/events { Event }
 import ./access
 import ./account
+import ./news_mail
 import ./state { Notice, NoticeKey, State }
 import ./trip { Trip }
 
@@ -46,6 +47,8 @@ export mutation mark_read(user: User, edit db: State, seen: List<NewsId>) {
 // Tells someone what the user who is making this change has done.
 pub fn tell(edit db: State, edit tx: Tx, reader_id: Str, trip_id: Str, event: Event) {
   key: NoticeKey = (reader_id, trip_id, tx.user_id, event.topic.name)
+  has_unread = db.notices.count_by(it => it.unread, key) > 0
+  news_mail.queue(edit tx, reader_id, event, has_unread)
   db.notices.put(key, Private(reader_id, Notice { event, at: tx.now }))
 }
 

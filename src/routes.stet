@@ -7,6 +7,7 @@ import ./board
 import ./conversations
 import ./driving
 import ./news
+import ./news_mail
 import ./people
 import ./reset
 import ./riding
@@ -34,6 +35,7 @@ pub fn add(edit router: backend.Router) {
   backend.add_sign_out(edit router, database)
   router.background(() => account_mail.send_codes(database))
   router.background(() => account_mail.send_links(database))
+  router.background(() => news_mail.send_queued())
 }
 
 // Says who sent each request.

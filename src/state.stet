@@ -23,12 +23,13 @@ pub data Notice { event: Event, at: Moment, is_read: Bool = false }
 // The ids of the reader, the trip and whoever acted, and the topic's name.
 pub type NoticeKey = (Text, Text, Text, Text)
 
-pub data NoticeIndexes { urgency: store.Index<(Text, Int, Moment)> }
+pub data NoticeIndexes { urgency: store.Index<(Text, Int, Moment)>, unread: store.Index<NoticeKey> }
 
 pub NoticeIndexes is store.Indexes<NoticeKey, Private<Notice>> {
-  fn add_keys(edit self, _key: NoticeKey, stored: Private<Notice>) {
+  fn add_keys(edit self, key: NoticeKey, stored: Private<Notice>) {
     notice = stored.read_for_index(@urgency)
     @urgency.add((stored.owner, if notice.is_read { 0 } else { 1 }, notice.at))
+    if not notice.is_read { @unread.add(key) }
   }
 }
 

@@ -1,0 +1,36 @@
+import server/scenarios { Checkpoint, checkpoint, last_as_reply, wait }
+import ./account { joined }
+import ./driving { posted, request_from }
+import ./main { play }
+import ./news
+import ./riding { ask_for, drop_out }
+
+fn mails_to(name: Str, since: Checkpoint) -> List<Text> {
+  wait(30s)
+  mails = since.outgoing_calls("MAIL {name}@example.com")
+  List.filled_by(mails.size, i => last_as_reply(mails[..i + 1]).body.lines().join(" ").trim())
+}
+
+test "each decision on a seat is mailed, but a repeated request only once it has been read"
+    with scenarios {
+  play(() => {
+    (ann, bo) = (joined("ann"), joined("bo"))
+    (id, since) = (posted(ann), checkpoint())
+    ask_for(bo, id, 0, 1)
+    drop_out(bo, id)
+    ask_for(bo, id, 0, 2)
+    expect mails_to("ann", since) == ["A passenger asked to ride.  https://app.example/news"]
+
+    ann.send(Server.news.mark_read(ann.send(Server.news.latest()).map(item => item.id)))
+    ann.send(Server.driving.accept(request_from(ann, id, "bo")))
+    expect mails_to("bo", since).size == 1
+    ann.send(Server.driving.turn_away(request_from(ann, id, "bo")))
+    expect mails_to("bo", since) == [
+      "Your driver gave you a seat.  https://app.example/news",
+      "Your driver took back your seat.  https://app.example/news",
+    ]
+
+    ask_for(bo, id, 0, 1)
+    expect mails_to("ann", since).size == 2
+  })
+}
