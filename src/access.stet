@@ -15,10 +15,14 @@ pub fn part_in(saved: Trip, user: User) -> Part {
 
 const off_the_board = "That trip isn't on the board any more."
 
-// A trip that has left or been canceled is only shown to those who had a part in it.
+pub fn is_on_board(db: State, saved: Trip, now: Moment) -> Bool {
+  saved.phase(now) is :upcoming and not db.disabled.has(saved.driver_id)
+}
+
+// A trip that's off the board is only shown to those who had a part in it.
 pub fn trip(db: State, user: User, id: Str, now: Moment) -> Trip {
   saved = db.trips.get(id) else fail calls.not_found(off_the_board)
-  if part_in(saved, user) is :stranger and saved.phase(now) is not :upcoming {
+  if part_in(saved, user) is :stranger and not is_on_board(db, saved, now) {
     fail calls.not_found(off_the_board)
   }
 

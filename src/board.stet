@@ -33,6 +33,7 @@ export query search(user: User, db: State, now: Now, wanted: Search) -> Results 
   earliest = max(wanted.since else now, now)
   upcoming = db.trips.all_by(it => it.departs).from(earliest)
   page = upcoming.page(wanted.cursor, page_size, (id, trip) => {
+    if not access.is_on_board(db, trip, now) { return none }
     leg = try matching_leg(trip.plan.towns(), wanted.from, wanted.to)
     some(Listing {
       id,
@@ -53,7 +54,9 @@ export query towns(_user: User, db: State, now: Now, typed: Text) -> List<Text> 
   sought = folded(typed)
   var found = Map<Text, Text>()
   for row in db.trips.all_by(it => it.departs).from(now) {
-    for town in row.value().plan.towns() {
+    trip = row.value()
+    if not access.is_on_board(db, trip, now) { continue }
+    for town in trip.plan.towns() {
       if folded(town).contains(sought) { _ = found.get_or_insert(folded(town), town) }
       if found.size == most_suggestions { return found.values() }
     }

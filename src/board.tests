@@ -1,9 +1,10 @@
 import test_tabs { css, open_blank_tab, role }
 import server/scenarios { wait }
-import ./account { joined, sign_in_by_form }
+import ./account { joined, sign_in_by_form, signed_in }
 import ./driving { posted }
 import ./main { play }
-import ./riding { seated }
+import ./people { invited }
+import ./riding { seated, waiting }
 import ./trip { leg, lisbon_to_porto }
 
 test "a search finds the part of a trip between two towns, in that direction" {
@@ -73,5 +74,21 @@ test "a day begins at the reader's own midnight" with scenarios, test_tabs {
     expect tab.texts(css(".listing .time > *")) == ["1:30 AM", "Sat, Mar 6"]
     tab.type("On or after", "2027-03-07")
     expect tab.is_visible("Nobody is driving that way yet.")
+  })
+}
+
+test "a disabled driver's trips leave the board, and their passengers are warned"
+    with scenarios, test_tabs {
+  play(() => {
+    ((ann, ann_id), admin) = (invited("ann"), signed_in("admin"))
+    id = posted(ann)
+    bo = seated(ann, "Bo", id, 0, 1)
+    admin.send(Server.people.set_disabled(ann_id, true))
+    expect bo.send(Server.board.search(Search {})).listings.is_empty()
+    expect bo.send(Server.board.towns("")).is_empty()
+    expect waiting("Cy", id, 0, 1) fails e and e.kind is :not_found
+    expect bo.open_tab("/trips/{id}").has_text(css(".alert"), "account has been disabled")
+    admin.send(Server.people.set_disabled(ann_id, false))
+    expect bo.send(Server.board.search(Search {})).listings.size == 1
   })
 }

@@ -49,6 +49,9 @@ pub TripIndexes is store.Indexes<Text, Trip> {
 pub type State {
   // By user id. Show these to others, and not email addresses.
   pub names: store.Table<Text, UserName> = store.Table(),
+
+  // When each disabled account was disabled, by user id. This keeps their trips off the board.
+  pub disabled: store.Table<Text, Moment> = store.Table(),
   pub trips: store.Table<Text, Trip, store.InMemory, TripIndexes> = store.Table(),  // by id
 
   // By the trip's id, the passenger's id and a count from 0. The passenger is each row's owner.
@@ -80,7 +83,7 @@ pub State is saved_state.Stored {
   // This runs after every change, whichever mutation, job or sign-up made it. If a rule is broken,
   // nothing is saved. Each `proved require` has the prover show that no mutation breaks its rule.
   fn rules(before: State, after: State, edit tx: saved_state.Tx) {
-    State { names, trips, messages, notices: _ } = after
+    State { names, disabled, trips, messages, notices: _ } = after
 
     only_own_name = names.all_changes(before.names, (member_id, _, _) => member_id == tx.user_id)
     tx.guard_rule(
@@ -88,6 +91,8 @@ pub State is saved_state.Stored {
       only_own_name or tx.role >= Role.staff.rank(),
     )
 
+    only_staff = disabled.all_changes(before.disabled, (_, _, _) => tx.role >= Role.staff.rank())
+    tx.guard_rule("only staff keep a driver off the board", only_staff)
     tx.guard_rule("a message is never changed", messages.all_old_rows(before.messages, _ => false))
 
     own_trips = trips.all_changes(before.trips, (_, old_trip, new_trip) => {

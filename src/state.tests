@@ -104,3 +104,8 @@ test "a message is never changed" {
   expect broken_rule("bo", current => current.messages.remove(("1", "bo", 0)))
     .contains("never changed")
 }
+
+test "only staff keep a driver off the board" {
+  expect broken_rule("bo", current => current.disabled.put("ann", early)).contains("only staff")
+  expect broken_rule("bo", Role.staff.rank(), current => current.disabled.put("ann", early)) == ""
+}

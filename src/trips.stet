@@ -24,6 +24,7 @@ pub data Rider {
 pub data ShownTrip {
   key id: Text,
   driver: Text,
+  is_driver_disabled: Bool,
   plan: Plan,
   phase: Phase,
   part: Part,
@@ -71,6 +72,7 @@ fn shown(db: State, user: User, id: Str, trip: Trip, now: Moment) -> ShownTrip {
   ShownTrip {
     id,
     driver: account.name_of(db, trip.driver_id),
+    is_driver_disabled: db.disabled.has(trip.driver_id),
     plan: trip.plan,
     phase: trip.phase(now),
     part: access.part_in(trip, user),

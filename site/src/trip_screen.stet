@@ -25,6 +25,11 @@ view TripScreen(
   <title>{@trip.plan.title()}</title>
   <main class="flow">
     <TripSign trip={@trip}/>
+    if @trip.is_driver_disabled and @trip.phase is :upcoming {
+      <p class="alert danger">
+        "The driver's account has been disabled, so don't count on this trip."
+      </p>
+    }
     <div class="two-columns">
       <aside class="stack">
         if @trip.part is :driver {
