@@ -1,7 +1,7 @@
 // Each figure here was worked out by hand, from stretches that cost 10.01, 20.00 and 15.50.
-import test_tabs { BrowserTab, css }
+import test_tabs { BrowserTab, css, open_tab }
 import server/scenarios { becomes_true, wait }
-import ./account { joined }
+import ./account { join_by_form, joined }
 import ./driving { posted, request_from }
 import ./main { play }
 import ./riding { ask_for, own_ride, seated, waiting }
@@ -113,5 +113,16 @@ test "someone's own trips say where each stands, before it leaves and after"
       "Santarém → Porto | Ann | To pay | — | €14.41",
       "Lisbon → Porto | You | €6.66 to collect | — | €27.19",
     ]
+  })
+}
+
+test "a visitor with a trip's link is welcomed, and sees the trip once they've joined"
+    with scenarios, test_tabs {
+  play(() => {
+    tab = open_tab("/trips/{posted(joined("Ann"))}")
+    expect tab.texts(css(".each")) == ["€6 each", "€3 each", "€5 each"]
+    expect not tab.screen().contains("Santarém")
+    join_by_form(tab, "bo")
+    expect tab.is_visible("Ride with Ann")
   })
 }
