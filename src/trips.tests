@@ -100,6 +100,7 @@ test "someone's own trips say where each stands, before it leaves and after"
       "Santarém → Porto | Ann | Waiting for an answer | €17.75 | €17.75",
       "Lisbon → Porto | Ann | Canceled | — | —",
     ]
+    expect tab.texts(css("td:nth-child(2)"))[1] == "Friday, Mar 5, 2027 at 4:30 PM, from Lisbon"
     tab.click("Past")
     expect my_trips(tab).is_empty()
     tab.close()

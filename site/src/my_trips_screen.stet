@@ -107,6 +107,7 @@ fn describe_ride(edit line: Line, trip: ShownTrip, rider: Rider) {
   if is_still_on { line.at_most = money(rider.at_most, trip.plan) }
   if is_still_on or rider.status is :accepted {
     line.route = wording.leg(rider.leg, trip.plan)
+    if rider.leg.from > 0 { line.departs += ", from {trip.plan.start}" }
     line.share = money(rider.share, trip.plan)
   }
 }

@@ -87,6 +87,11 @@ view OwnRide(trip: ShownTrip, rider: Rider) {
     }
   </div>
   <p class="own-leg">{wording.leg(rider.leg, trip.plan)}</p>
+  if rider.leg.from > 0 {
+    <small class="muted">
+      "The time above is for leaving {trip.plan.start}, so ask {trip.driver} when to be ready."
+    </small>
+  }
   <Price
     label={if @has_seat { "Your share now" } else { "If you're accepted" }}
     share={rider.share}
