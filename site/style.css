@@ -9,6 +9,9 @@
 :where(.sign, .two-columns) :where(h1, h2, p) { margin: 0 }
 
 .own-name { max-width: 10rem; overflow: hidden; text-overflow: ellipsis; white-space: nowrap }
+@media (width < 64rem) {
+  .own-name { display: none }
+}
 
 nav a:has(.unread) { position: relative }
 .unread {
@@ -82,6 +85,7 @@ form.plan { max-width: none }
 .rider > .row { --gap: 0.4rem; grid-column: 2 / -1 }
 
 .sign-in { width: 100%; max-width: 24rem; margin-inline: auto }
+.sign-in button { width: 100% }
 .signed-out { visibility: hidden }
 .sign-in-again { width: 26rem; border: 0; background: none; box-shadow: none }
 .sign-in-again[open] { display: grid; gap: 1rem }

@@ -67,7 +67,7 @@ view AccountMenu(name: Str) {
   <div class="row">
     <menus.Menu aria-label="Account menu" class="ghost">
       view label() {
-        <Avatar name={name}/> <span class="wide-only own-name">{name}</span>
+        <Avatar name={name}/> <span class="own-name">{name}</span>
       }
       <menus.MenuLink href="/account">"Your account"</menus.MenuLink>
       <menus.MenuItem on.click={Server.sign_out("/")}>"Sign out"</menus.MenuItem>
