@@ -122,3 +122,13 @@ pub proof fn the_most_is_the_share_alone(loads: [Load], leg: Leg) {
   require carries(loads, [leg])
   claim share(loads, leg) == at_most(loads, leg)
 }
+
+// Whoever joins or leaves, only a higher cost could raise it.
+pub proof fn the_most_never_rises(before: [Load], after: [Load], leg: Leg) {
+  require after.size == before.size
+  require every i, load in after {
+    load.stretch == before[i].stretch and load.cost <= before[i].cost
+  }
+
+  claim at_most(after, leg) <= at_most(before, leg)
+}

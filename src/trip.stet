@@ -69,6 +69,8 @@ pub fn Ride.share(self, loads: [Load], seats: Size) -> Int {
 }
 
 pub fn Ride.at_most(self, loads: [Load]) -> Int {
+  claim if @status is :waiting | :accepted { result == fares.at_most(loads, @leg) }
+
   if @status.is_open() { fares.at_most(loads, @leg) } else { 0 }
 }
 
