@@ -1,5 +1,6 @@
 import calls { Seen }
 import server/access_test { Customer }
+import server/request_search
 import server/scenarios { TestClient, anonymous, wait }
 import server/two_worlds
 import ../share/plans { Plan }
@@ -9,6 +10,7 @@ import ./main { play }
 import ./people { invited }
 import ./riding { ask_for, drop_out, own_ride, seated, waiting }
 import ./trip { leg, lisbon_to_porto }
+import ./trip_rules { change_plan }
 import ./conversations
 
 // This fails if a user can see or change what's another's, or use what's only for staff. It finds
@@ -24,7 +26,13 @@ test "each route keeps users apart" with scenarios {
   ])
 }
 
-// The test above lets a `:shared` route send anything. These play a scene twice, changing only
+// Each seed takes about 20 seconds, and the rules are proved as well, so this tries only a few.
+test "no request breaks a rule, or panics" with scenarios {
+  set_time_limit(5m)
+  request_search.run(play, each(1, 2, 3), set_up_users)
+}
+
+// The first test lets a `:shared` route send anything. These play a scene twice, changing only
 // a secret, and fail if any route then sends an outsider something different.
 test "only staff can tell what a member's email address is" with scenarios {
   set_time_limit(5m)
@@ -93,6 +101,7 @@ const only_for_admins = """
 // prints a line to add here, and a release waits for that.
 fn set_up_users(name: Str) -> Customer {
   (user, signed_out, admin) = (joined(name), joined("old-{name}"), signed_in("admin"))
+  joined("spare-{name}").send(Server.account.change_password("a-password", "another-password"))
   expect signed_out.post("/_calls/sign_out", "").status() == 204
   ((clerk, _), (leaver, leaver_id)) =
     (invited("clerk-{name}", :staff), invited("left-{name}", :staff))
@@ -106,6 +115,7 @@ fn set_up_users(name: Str) -> Customer {
   passenger_id = copy own_ride(passenger, id).id
   passenger.send(Server.conversations.send(id, passenger_id, "See you there, {name}."))
   settle_a_trip(user, passenger, "rider-{name}")
+  change_plan(user, id, plan => { plan.seats = 1 })
   Customer {
     people: [user, passenger],
     staff: [copy admin, copy clerk],  // They may see every user's data.
