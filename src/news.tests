@@ -63,6 +63,7 @@ test "news is counted as it comes, and is read by opening what it's about"
     ann.send(Server.driving.accept(request_from(ann, id, "Bo")))
     ann.send(Server.conversations.send(id, own_ride(bo, id).id, "Meet at the station."))
     expect becomes_true(15s, () => tab.texts(css(".unread")) == ["2"])
+    expect tab.texts(css(".news small"))[0].starts_with("Lisbon → Porto, Fri, Mar 5")
 
     tab.click("Ann gave you a seat")
     expect becomes_true(5s, () => tab.texts(css(".unread")) == ["1"])
@@ -70,5 +71,8 @@ test "news is counted as it comes, and is read by opening what it's about"
     tab.click("Ann wrote to you")
     expect tab.is_visible("Meet at the station.")
     expect becomes_true(5s, () => unread(bo).is_empty())
+
+    ann.open_tab("/news").click("Mark all as read")
+    expect unread(ann).is_empty()
   })
 }

@@ -182,6 +182,7 @@ test "a passenger gets a quote, asks, is accepted, and drops out" with scenarios
     tab.type("Get in at", "Santarém")
     expect tab.texts(css(".price dd")) == ["€14.41", "€17.75"]
     expect tab.texts(css(".own .fare")) == ["€6.66 each, with you", "€7.75 each, with you"]
+    expect tab.count(css(".seat.wanted")) == 2
     tab.click("Ask to ride")
     expect tab.is_visible("Waiting for an answer") and tab.is_visible("Santarém → Porto")
 

@@ -70,8 +70,13 @@ test "after the trip, the driver ticks off each share, and only its passenger is
 
     tab = bo.open_tab("/trips/{id}")
     expect tab.texts(css(".price dd")) == ["€11.66"] and not tab.is_visible("Drop out")
-    ann.open_tab("/trips/{id}").click("Bo has paid")
+    driver = ann.open_tab("/trips/{id}")
+    driver.click("Bo has paid")
+    driver.reload()
+    expect driver.is_checked("Bo has paid") and not driver.is_checked("Cy has paid")
     expect becomes_true(15s, () => tab.is_visible("Ann has marked it as paid."))
+    expect my_trips(bo.open_tab("/mine?period=past"))
+      == ["Lisbon → Coimbra | Ann | Settled | — | €11.66"]
     expect cy.send(Server.trips.get(id)).riders.map(it => it.is_paid) == [none, some(false)]
   })
 }
