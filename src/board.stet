@@ -30,11 +30,12 @@ pub data Results { listings: List<Listing>, next: Text? }
 
 // Gives the soonest first.
 export query search(user: User, db: State, now: Now, wanted: Search) -> Results {
+  (from, to) = (folded(wanted.from), folded(wanted.to))
   earliest = max(wanted.since else now, now)
   upcoming = db.trips.all_by(it => it.departs).from(earliest)
   page = upcoming.page(wanted.cursor, page_size, (id, trip) => {
     if not access.is_on_board(db, trip, now) { return none }
-    leg = try matching_leg(trip.plan.towns(), wanted.from, wanted.to)
+    leg = try matching_leg(trip.plan.towns(), from, to)
     some(Listing {
       id,
       driver: account.name_of(db, trip.driver_id),
@@ -68,7 +69,8 @@ export query towns(_user: User, db: State, now: Now, typed: Text) -> List<Text> 
 // Drops the case and the accents, so that "santarem" finds Santarém.
 fn folded(town: Str) -> Text { text_search.fold(unicode.trim(town)) }
 
-// A trip may pass through a town twice, so this picks the shortest leg that fits.
+// `from` and `to` are already folded. A trip may pass through a town twice, so this picks the
+// shortest leg that fits.
 fn matching_leg(stops: [Text], from: Str, to: Str) -> Leg? {
   var legs = List<Leg>()
   ends = matching_stops(stops, to, stops.size - 1)
@@ -82,8 +84,7 @@ fn matching_leg(stops: [Text], from: Str, to: Str) -> Leg? {
 }
 
 // A town with just that name is preferred, so that "Porto" doesn't get out at Porto de Mós.
-fn matching_stops(stops: [Text], typed: Str, if_blank: Int) -> List<Int> {
-  sought = folded(typed)
+fn matching_stops(stops: [Text], sought: Str, if_blank: Int) -> List<Int> {
   if sought.is_empty() { return [if_blank] }
   var exact = List<Int>(), partial = List<Int>()
   for stop, town in stops {

@@ -7,13 +7,17 @@ import ./people { invited }
 import ./riding { seated, waiting }
 import ./trip { leg, lisbon_to_porto }
 
+fn found_leg(stops: [Text], from: Str, to: Str) -> Leg? {
+  matching_leg(stops, folded(from), folded(to))
+}
+
 test "a search finds the part of a trip between two towns, in that direction" {
   stops: List<Text> = ["Lisbon", "Santarém", "Porto de Mós", "Santarém", "Porto"]
-  expect matching_leg(stops, "", "") == leg(0, 4)
-  expect matching_leg(stops, " LIS", "santarem") == leg(0, 1)
-  expect matching_leg(stops, "Santarém", "Porto") == leg(3, 4)
-  expect matching_leg(stops, "mos", "") == leg(2, 4)
-  expect matching_leg(stops, "Porto", each("Lisbon", "", "Faro")) is none
+  expect found_leg(stops, "", "") == leg(0, 4)
+  expect found_leg(stops, " LIS", "santarem") == leg(0, 1)
+  expect found_leg(stops, "Santarém", "Porto") == leg(3, 4)
+  expect found_leg(stops, "mos", "") == leg(2, 4)
+  expect found_leg(stops, "Porto", each("Lisbon", "", "Faro")) is none
 }
 
 test "the board has each trip once, soonest first, until it leaves" with scenarios {
