@@ -93,8 +93,6 @@ pub proof fn shares_add_up(loads: [Load], legs: [Leg]) {
   prove every load in loads {
     legs.sum(leg => if leg.covers(load.stretch) { load.fare() } else { 0 })
       == load.passengers * load.fare()
-  } by {
-    fares_on_a_stretch(load, legs)
   }
 
   sum_by_rows_or_columns(
@@ -104,13 +102,6 @@ pub proof fn shares_add_up(loads: [Load], legs: [Leg]) {
     leg => owed(loads, leg),
     load => load.passengers * load.fare(),
   )
-}
-
-proof fn fares_on_a_stretch(load: Load, legs: [Leg]) {
-  claim legs.sum(leg => if leg.covers(load.stretch) { load.fare() } else { 0 })
-    == legs.count(leg => leg.covers(load.stretch)) * load.fare()
-
-  if legs.size > 0 { fares_on_a_stretch(load, legs[..legs.size - 1]) }
 }
 
 pub proof fn no_share_is_above_its_most(loads: [Load], legs: [Leg], leg: Leg) {
