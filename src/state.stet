@@ -23,6 +23,7 @@ pub data Notice { event: Event, at: Moment, is_read: Bool = false }
 // The ids of the reader, the trip and whoever acted, and the topic's name.
 pub type NoticeKey = (Text, Text, Text, Text)
 
+// `urgency` orders a reader's news. `unread` tells a sender that much, without opening the row.
 pub data NoticeIndexes { urgency: store.Index<(Text, Int, Moment)>, unread: store.Index<NoticeKey> }
 
 pub NoticeIndexes is store.Indexes<NoticeKey, Private<Notice>> {
@@ -70,7 +71,7 @@ pub const store_options: saved_state.Options = saved_state.Options {
     token_transport: :cookie,
     names: :confirmed_emails,
     // So that an admin who leaves can be removed by another. Any admin can then demote or disable
-    // the rest, so say that in your README.
+    // the rest.
     top_role: Role.admin.rank(),
   },
 }
