@@ -57,21 +57,28 @@ pub fn Trip.loads(self) -> List<Load> {
   })
 }
 
-// For someone who is waiting, this is what they'd pay if they were accepted now.
-pub fn Ride.share(self, loads: [Load], seats: Size) -> Int {
-  claim if @status is :accepted { result == fares.owed(loads, @leg) }
-
-  match @status {
-    :accepted => fares.share(loads, @leg)
-    :waiting => fares.share_on_joining(loads, @leg, seats)
-    :declined | :removed | :withdrawn => 0
-  }
+// Whether they have a share to pay, or may still come to have one.
+table has_price(status: Status, phase: Phase) -> Bool {
+  :accepted | :upcoming or :left => true
+  :waiting  | :upcoming          => true
+  _         | _                  => false
 }
 
-pub fn Ride.at_most(self, loads: [Load]) -> Int {
-  claim if @status is :waiting | :accepted { result == fares.at_most(loads, @leg) }
+// For someone who is waiting, this is what they'd pay if they were accepted now.
+pub fn Ride.share(self, loads: [Load], seats: Size, phase: Phase) -> Int {
+  claim if @status is :accepted and phase is not :canceled { result == fares.owed(loads, @leg) }
 
-  if @status.is_open() { fares.at_most(loads, @leg) } else { 0 }
+  if not has_price(@status, phase) { return 0 }
+  if @status is :waiting { return fares.share_on_joining(loads, @leg, seats) }
+  fares.share(loads, @leg)
+}
+
+pub fn Ride.at_most(self, loads: [Load], phase: Phase) -> Int {
+  claim if (@status, phase) is (:waiting | :accepted, :upcoming) | (:accepted, :left) {
+    result == fares.at_most(loads, @leg)
+  }
+
+  if has_price(@status, phase) { fares.at_most(loads, @leg) } else { 0 }
 }
 
 fn Trip.check_room(self, leg: Leg) {

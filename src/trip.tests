@@ -118,8 +118,8 @@ test "whatever people do, their shares match those that are dealt by hand" (step
   (loads, dealt) = (trip.loads(), dealt_shares(trip))
   expect dealt.get("ann") == fares.driver_share(loads)
   for id, ride in trip.rides {
-    share = ride.share(loads, trip.plan.seats)
-    expect share <= ride.at_most(loads)
+    share = ride.share(loads, trip.plan.seats, :upcoming)
+    expect share <= ride.at_most(loads, :upcoming)
     if ride.status is not :waiting { expect share == (dealt.get(id) else 0) }
 
     // A quote is just what they pay if they're accepted next.

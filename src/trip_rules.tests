@@ -95,6 +95,7 @@ test "a canceled trip leaves the board, and costs its passengers nothing"
     expect change_plan(ann, id, plan => { plan.seats = 3 }) fails e and e.message == canceled
     tab = bo.open_tab("/trips/{id}")
     expect tab.is_visible("There's nothing to pay.") and tab.count(css(".amount")) == 0
+    expect tab.count(css(".costs")) == 3 and tab.texts(css(".fare")) == []
     tab.click("Find a ride")
     expect tab.is_visible("Nobody is driving that way yet.")
   })

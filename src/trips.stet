@@ -29,6 +29,7 @@ pub data ShownTrip {
   phase: Phase,
   part: Part,
   loads: List<Load>,
+  driver_share: Int,
   riders: List<Rider>,  // in the order that they asked
 }
 
@@ -56,15 +57,24 @@ export query mine(user: User, db: State, now: Now, period: Period, cursor: Text)
 }
 
 fn shown(db: State, user: User, id: Str, trip: Trip, now: Moment) -> ShownTrip {
-  loads = trip.loads()
+  // Nobody pays anything for a canceled trip, or for one that left without them.
+  claim if trip.is_canceled { result.driver_share == 0 }
+  claim every rider in result.riders {
+    if trip.is_canceled or (trip.plan.departs <= now and rider.status is not :accepted) {
+      rider.share == 0 and rider.at_most == 0
+    }
+  }
+
+  (loads, phase) = (trip.loads(), trip.phase(now))
+  driver_share = if phase is :canceled { 0 } else { fares.driver_share(loads) }
   riders = access.visible_rides(trip, user).map((rider_id, ride) => Rider {
     id: rider_id,
     name: account.name_of(db, rider_id),
     leg: ride.leg,
     status: ride.status,
     asked_at: ride.asked_at,
-    share: ride.share(loads, trip.plan.seats),
-    at_most: ride.at_most(loads),
+    share: ride.share(loads, trip.plan.seats, phase),
+    at_most: ride.at_most(loads, phase),
     is_paid: if access.is_driver_or(rider_id, trip, user) { ride.is_paid } else { none },
     is_me: rider_id == user.id,
   })
@@ -74,9 +84,10 @@ fn shown(db: State, user: User, id: Str, trip: Trip, now: Moment) -> ShownTrip {
     driver: account.name_of(db, trip.driver_id),
     is_driver_disabled: db.disabled.has(trip.driver_id),
     plan: trip.plan,
-    phase: trip.phase(now),
+    phase,
     part: access.part_in(trip, user),
     loads,
+    driver_share,
     riders: riders.sorted_by(rider => rider.asked_at),
   }
 }

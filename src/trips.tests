@@ -1,6 +1,6 @@
 // Each figure here was worked out by hand, from stretches that cost 10.01, 20.00 and 15.50.
 import test_tabs { BrowserTab, css, open_tab }
-import server/scenarios { becomes_true, wait }
+import server/scenarios { TestClient, becomes_true, wait }
 import ./account { join_by_form, joined }
 import ./driving { posted, request_from }
 import ./main { play }
@@ -78,6 +78,37 @@ test "after the trip, the driver ticks off each share, and only its passenger is
     expect my_trips(bo.open_tab("/mine?period=past"))
       == ["Lisbon → Coimbra | Ann | Settled | — | €11.66"]
     expect cy.send(Server.trips.get(id)).riders.map(it => it.is_paid) == [none, some(false)]
+  })
+}
+
+// The driver's share, and each rider's share and most, as both queries send them.
+fn figures(reader: TestClient, id: Str, period: Period) -> (Int, List<(Int, Int)>) {
+  trip = reader.send(Server.trips.get(id))
+  expect reader.send(Server.trips.mine(period, "")).trips.has(trip)
+  (trip.driver_share, trip.riders.map(rider => (rider.share, rider.at_most)))
+}
+
+test "nothing is sent to pay for a canceled trip" with scenarios {
+  play(() => {
+    ann = joined("Ann")
+    id = posted(ann)
+    (bo, cy) = (seated(ann, "Bo", id, 0, 2), waiting("Cy", id, 1, 2))
+    expect figures(ann, id, :upcoming) == (3051, [(1500, 1500), (666, 1000)])
+    ann.send(Server.driving.cancel(id))
+    expect figures(ann, id, :upcoming) == (0, [(0, 0), (0, 0)])
+    wait(24h * 5)
+    for asker in [bo, cy] { expect figures(asker, id, :past) == (0, [(0, 0)]) }
+  })
+}
+
+test "nothing is sent to pay for a request that the trip left unanswered" with scenarios {
+  play(() => {
+    ann = joined("Ann")
+    id = posted(ann)
+    (_, cy) = (seated(ann, "Bo", id, 0, 2), waiting("Cy", id, 1, 2))
+    wait(24h * 5)
+    expect figures(ann, id, :past) == (3051, [(1500, 1500), (0, 0)])
+    expect figures(cy, id, :past) == (3051, [(0, 0)])
   })
 }
 

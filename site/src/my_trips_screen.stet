@@ -127,7 +127,7 @@ fn describe_drive(edit line: Line, trip: ShownTrip) {
   waiting = trip.riders.count(rider => rider.status is :waiting)
   aboard = trip.riders.filter(rider => rider.status is :accepted)
   unpaid = aboard.filter(rider => rider.is_paid != true).sum(rider => rider.share)
-  line.share = money(fares.driver_share(trip.loads), trip.plan)
+  line.share = money(trip.driver_share, trip.plan)
   if trip.phase is :upcoming { line.at_most = money(fares.total(trip.loads), trip.plan) }
   (line.standing, line.tone) = match trip.phase {
     :upcoming if waiting > 0 => ("{waiting} to answer", :warning)

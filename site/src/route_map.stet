@@ -18,6 +18,7 @@ pub view RouteMap(trip: ShownTrip, own_leg: Leg?) {
             plan={trip.plan}
             load={load}
             is_joining={is_own and trip.part is :asker | :stranger}
+            is_canceled={trip.phase is :canceled}
           />
         }
       </li>
@@ -35,10 +36,8 @@ fn comings_and_goings(trip: ShownTrip, stop: Int) -> Text {
   phrases.join(" · ")
 }
 
-// If the reader would be joining this stretch, its sum counts them, as their quote does.
-view StretchRow(plan: Plan, load: Load, is_joining: Bool) {
+view StretchRow(plan: Plan, load: Load, is_joining: Bool, is_canceled: Bool) {
   live stretch = plan.stretches[load.stretch]
-  live priced = if is_joining { load.joined(plan.seats) } else { load }
 
   <div class="stretch">
     <div>
@@ -48,24 +47,31 @@ view StretchRow(plan: Plan, load: Load, is_joining: Bool) {
         if @stretch.tolls > 0 { " + {money(@stretch.tolls.units, plan)} tolls" }
       </small>
     </div>
-    <div class="sum">
-      <p class="fare">
-        <strong>{money(@priced.fare(), plan)}</strong>
-        if is_joining {
-          " each, with you"
-        } else if load.passengers == 0 {
-          " for the driver"
-        } else {
-          " each"
-        }
-      </p>
-      if @priced.passengers > 0 {
-        <small class="working">
-          "{money(load.cost, plan)} ÷ {@priced.passengers + 1}"
-          if @priced.odd_cents() > 0 { ", driver adds {money(@priced.odd_cents(), plan)}" }
-        </small>
+    if not is_canceled { <Fare plan={plan} load={load} is_joining={is_joining}/> }
+  </div>
+}
+
+// If the reader would be joining this stretch, its sum counts them, as their quote does.
+view Fare(plan: Plan, load: Load, is_joining: Bool) {
+  live priced = if is_joining { load.joined(plan.seats) } else { load }
+
+  <div class="sum">
+    <p class="fare">
+      <strong>{money(@priced.fare(), plan)}</strong>
+      if is_joining {
+        " each, with you"
+      } else if load.passengers == 0 {
+        " for the driver"
+      } else {
+        " each"
       }
-    </div>
+    </p>
+    if @priced.passengers > 0 {
+      <small class="working">
+        "{money(load.cost, plan)} ÷ {@priced.passengers + 1}"
+        if @priced.odd_cents() > 0 { ", driver adds {money(@priced.odd_cents(), plan)}" }
+      </small>
+    }
   </div>
 }
 

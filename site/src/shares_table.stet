@@ -15,7 +15,7 @@ fn lines(trip: ShownTrip) -> List<Line> {
       id: "driver",
       name: "{trip.driver} (driver)",
       leg: trip.plan.title(),
-      share: money(fares.driver_share(trip.loads), trip.plan),
+      share: money(trip.driver_share, trip.plan),
       at_most: money(fares.total(trip.loads), trip.plan),
     },
   ]
