@@ -154,5 +154,28 @@ pub State is saved_state.Stored {
     kept_enough_seats =
       checks.keeps_rule("no stretch carries more passengers than it has seats", enough_seats)
     proved require kept_enough_seats
+
+    on_route = after.trips.all_changes(before.trips, (_, old_trip, new_trip) => {
+      trip = new_trip else return true
+      trip_rules.all_on_route(trip)
+        or (old_trip is some(earlier) and not trip_rules.all_on_route(earlier))
+    })
+
+    kept_on_route = checks.keeps_rule("each passenger's towns lie on the route", on_route)
+    proved require kept_on_route
+
+    // Those rules let off a row that was already bad. This shows that there never is one.
+    prove if checks.have_passed() { enough_seats and on_route }
+    proved require if before.has_sound_trips() and checks.have_passed() { after.has_sound_trips() }
   }
 }
+
+spec fn State.has_sound_trips(self) -> Bool {
+  every id: Text {
+    if @trips.row(id) is some(trip) {
+      trip_rules.has_enough_seats(trip) and trip_rules.all_on_route(trip)
+    }
+  }
+}
+
+pub proof fn a_new_server_has_sound_trips() { claim State {}.has_sound_trips() }

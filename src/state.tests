@@ -59,6 +59,18 @@ test "no stretch carries more passengers than it has seats" {
     .contains("has seats")
 }
 
+test "each passenger's towns lie on the route" {
+  expect broken_by("di", trip => force(edit trip, "di", leg(2, 3), :waiting)) == ""
+  expect broken_by("di", trip => force(edit trip, "di", leg(2, 4), :waiting))
+    .contains("on the route")
+  expect broken_by("di", trip => force(edit trip, "di", leg(2, 4), :withdrawn)) == ""
+
+  // Another rule would stop this change first, but a release could start with such a row.
+  var trip = anns_trip()
+  force(edit trip, "di", leg(2, 4), :accepted)
+  expect not trip_rules.all_on_route(trip)
+}
+
 test "nobody is put on a stretch that they didn't ask for" {
   rule = "didn't ask for"
   expect broken_by("di", trip => force(edit trip, "di", leg(2, 3), :waiting)) == ""

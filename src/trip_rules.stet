@@ -12,6 +12,13 @@ pub fn has_enough_seats(trip: Trip) -> Bool {
   every stretch in 0..max_stretches { seats_taken(trip, stretch) <= trip.plan.seats }
 }
 
+// A request that's closed may name towns that the trip has lost since.
+pub fn all_on_route(trip: Trip) -> Bool {
+  every _, ride in trip.rides {
+    ride.status is not :waiting | :accepted or ride.leg.to <= trip.plan.stretches.size
+  }
+}
+
 // Whoever is waiting or accepted has just asked, or else was already waiting or accepted for those
 // same towns.
 pub fn all_asked_to_ride(before: Trip, after: Trip, user_id: Str) -> Bool {
