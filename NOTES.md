@@ -16,11 +16,14 @@ The brief is silent on these. Each has the answer that the app gives today.
 - A passenger's "at most" is just what they'd pay if everyone else dropped out, and their share is never above it.
 - Nobody's "at most" goes up after they've asked to ride, and their towns and currency stay as they were.
 - Only an accepted passenger takes a seat or pays a share.
+- Nobody pays anything for a canceled trip, or for one that left without them.
+- Only an accepted passenger of a trip that has left is marked as paid.
 - Once a trip has left or been canceled, its route, its costs and its passengers never change.
 
 ### Seats
 - No stretch carries more passengers than it has seats, even when the driver accepts from an old screen.
 - A seat that one passenger leaves in a town is free for another from that town on.
+- A waiting or accepted passenger's towns lie on the route.
 - Nobody is put in a car, or on a stretch, that they didn't ask for.
 - Nobody gets a seat unless the driver accepts them.
 - Nobody has two seats on one trip, or is a passenger on their own.
@@ -42,7 +45,8 @@ The brief is silent on these. Each has the answer that the app gives today.
 - While anyone is waiting or has a seat, a trip can be put off but not brought forward.
 - Nobody can ask for a stretch that's full. A request that was made before it filled up keeps waiting, in case a seat comes free.
 - Someone who was declined or removed, or who dropped out, may ask again.
-- Nobody pays anything for a canceled trip, and a cancellation can't be undone.
+- A cancellation can't be undone. A canceled trip still shows its fuel and tolls, but no fares.
+- While anyone is marked as paid, a trip counts as having left, even if the server's clock is set back.
 - A conversation holds up to 500 messages, and stays open after a request is closed or the trip is over.
 - News replaces older news on the same topic, from the same person and about the same trip. It counts as read once its trip or conversation has been opened. The list has up to 50 items, with the unread first.
 - News is also emailed, with no names or towns in it. Each decision on a seat and each cancellation is. Anything else is only emailed if the news that it replaces has been read.

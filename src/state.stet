@@ -133,13 +133,21 @@ pub State is saved_state.Stored {
 
     stays_final = trips.all_changes(before.trips, (_, old_trip, new_trip) => {
       (some(earlier), some(trip)) = (old_trip, new_trip) else return true
-      is_over = earlier.is_canceled or earlier.plan.departs <= tx.now
-      not is_over or trip_rules.has_same_shares(earlier, trip)
+      trip_rules.is_upcoming(earlier, tx.now) or trip_rules.has_same_shares(earlier, trip)
     })
 
     kept_stays_final =
       tx.keeps_rule("a trip is final once it has left or been canceled", stays_final)
     proved require kept_stays_final
+
+    paid_after_leaving = trips.all_changes(before.trips, (_, old_trip, new_trip) => {
+      (some(earlier), some(trip)) = (old_trip, new_trip) else return true
+      trip_rules.nobody_has_paid(trip) or not trip_rules.is_upcoming(earlier, tx.now)
+    })
+
+    kept_paid_after_leaving =
+      tx.keeps_rule("nobody is marked as paid until the trip has left", paid_after_leaving)
+    proved require kept_paid_after_leaving
   }
 
   // A release tests this on all the rows that it starts with too. No row is old then, so none is
@@ -164,8 +172,17 @@ pub State is saved_state.Stored {
     kept_on_route = checks.keeps_rule("each passenger's towns lie on the route", on_route)
     proved require kept_on_route
 
+    rightly_paid = after.trips.all_changes(before.trips, (_, old_trip, new_trip) => {
+      trip = new_trip else return true
+      trip_rules.only_passengers_have_paid(trip)
+        or (old_trip is some(earlier) and not trip_rules.only_passengers_have_paid(earlier))
+    })
+
+    kept_rightly_paid = checks.keeps_rule("only someone who rode is marked as paid", rightly_paid)
+    proved require kept_rightly_paid
+
     // Those rules let off a row that was already bad. This shows that there never is one.
-    prove if checks.have_passed() { enough_seats and on_route }
+    prove if checks.have_passed() { enough_seats and on_route and rightly_paid }
     proved require if before.has_sound_trips() and checks.have_passed() { after.has_sound_trips() }
   }
 }
@@ -173,7 +190,9 @@ pub State is saved_state.Stored {
 spec fn State.has_sound_trips(self) -> Bool {
   every id: Text {
     if @trips.row(id) is some(trip) {
-      trip_rules.has_enough_seats(trip) and trip_rules.all_on_route(trip)
+      trip_rules.has_enough_seats(trip)
+        and trip_rules.all_on_route(trip)
+        and trip_rules.only_passengers_have_paid(trip)
     }
   }
 }

@@ -5,15 +5,16 @@ import ../share/rides { Status }
 import ./trip { Ride, anns_trip, early, leg, lisbon_to_porto }
 
 // Returns the rule that stops `user_id` from making this edit, or "" if none does. It starts from
-// a State whose trip "1" is `anns_trip`, and has one message.
+// a State whose trip "1" is `saved`, and has one message.
 fn broken_rule(
   user_id: Str,
   role: Int = 0,
   now: Moment = early,
+  saved: Trip = anns_trip(),
   make_edit: fn(edit State),
 ) -> Text {
   var before = State {}
-  before.trips.insert("1", anns_trip())
+  before.trips.insert("1", saved)
   before.messages.insert(("1", "bo", 0), greeting())
   var after = copy before, tx = saved_state.fake_tx(user_id, now, role)
   make_edit(edit after)
@@ -26,16 +27,23 @@ fn greeting() -> Private<Message> {
 }
 
 // The same, for an edit of that trip.
-fn broken_by(user_id: Str, now: Moment = early, make_edit: fn(edit Trip)) -> Text {
-  var trip = anns_trip()
+fn broken_by(
+  user_id: Str,
+  now: Moment = early,
+  saved: Trip = anns_trip(),
+  make_edit: fn(edit Trip),
+) -> Text {
+  var trip = copy saved
   make_edit(edit trip)
-  broken_rule(user_id, now: now, current => current.trips.put("1", trip))
+  broken_rule(user_id, now: now, saved: saved, current => current.trips.put("1", trip))
 }
 
 // Sets a ride without any of the checks in trip.stet.
 fn force(edit trip: Trip, id: Str, stretches: Leg, status: Status) {
   trip.rides[id] = Ride { leg: stretches, asked_at: early, status }
 }
+
+fn force_paid(edit trip: Trip, id: Str) { trip.rides[id].is_paid = true }
 
 test "only staff can set someone else's name" {
   expect broken_rule("ann", current => current.names.put("ann", "Ann")) == ""
@@ -98,6 +106,28 @@ test "a trip is final from the moment that it leaves" {
     .contains(rule)
   expect broken_by("ann", departs, trip => { trip.plan.departs = departs + 1h }).contains(rule)
   expect broken_by("ann", departs, trip => { trip.is_canceled = true }).contains(rule)
+}
+
+test "a trip is final once it's canceled or paid for, whatever the time" {
+  var over = anns_trip()
+  if each(true, false) { over.cancel(early) } else { force_paid(edit over, "bo") }
+  expect broken_by("ann", saved: over, trip => { trip.plan.seats = 2 }).contains("is final")
+  expect broken_by("ann", saved: over, trip => { trip.is_canceled = not trip.is_canceled })
+    .contains("is final")
+  expect broken_by("ann", saved: over, trip => { _ = trip.rides.swap_remove("cy") })
+    .contains("is final")
+}
+
+test "only an accepted passenger of a trip that has left is marked as paid" {
+  departs = lisbon_to_porto().departs
+  expect broken_by("ann", departs, trip => force_paid(edit trip, "bo")) == ""
+  expect broken_by("ann", departs - 1ms, trip => force_paid(edit trip, "bo"))
+    .contains("until the trip has left")
+  expect broken_by("ann", departs, trip => force_paid(edit trip, "cy")).contains("who rode")
+
+  canceled = Trip { ..anns_trip(), is_canceled: true }
+  expect broken_by("ann", departs, canceled, trip => force_paid(edit trip, "bo"))
+    .contains("who rode")
 }
 
 test "a trip never gets worse for those who have asked" {

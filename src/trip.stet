@@ -18,8 +18,13 @@ pub data Trip {
   is_canceled: Bool = false,
 }
 
+// The server's clock can be set back. That mustn't reopen a trip that someone has paid for.
 pub fn Trip.phase(self, now: Moment) -> Phase {
-  if @is_canceled { :canceled } else if now < @plan.departs { :upcoming } else { :left }
+  claim (result is :canceled) == @is_canceled
+  claim (result is :upcoming) == trip_rules.is_upcoming(self, now)
+
+  if @is_canceled { return :canceled }
+  if @plan.departs <= now or @rides.any((_, ride) => ride.is_paid) { :left } else { :upcoming }
 }
 
 fn Trip.check_upcoming(self, now: Moment) {
@@ -124,8 +129,7 @@ const had_no_seat = "They didn't have a seat, so they owe nothing."
 pub fn Trip.accept(edit self, passenger_id: Str, now: Moment) {
   // No car would be too full if everyone were refused, so this says just when someone isn't.
   claim succeeds
-    == (not old @is_canceled
-      and now < old @plan.departs
+    == (trip_rules.is_upcoming(old self, now)
       and (old @rides).get(passenger_id) is some(asked)
       and asked.status is :waiting
       and every stretch in asked.leg.from..asked.leg.to {

@@ -70,6 +70,21 @@ test "someone who was declined may ask again" {
   expect trip.rides.get("cy") == Ride { leg: leg(2, 3), asked_at: early }
 }
 
+test "a trip that's been paid for stays final, even if the clock is set back" {
+  var trip = anns_trip()
+  trip.set_paid("bo", true, trip.plan.departs)
+  left = "This trip has already left."
+  expect trip.cancel(early) fails e and e.message == left
+  expect trip.turn_away("bo", early) fails e and e.message == left
+  expect trip.withdraw("bo", early) fails e and e.message == left
+  expect trip.ask("di", leg(2, 3), early) fails e and e.message == left
+  expect trip.change_plan(lisbon_to_porto(seats: 2), early) fails e and e.message == left
+
+  // If it was ticked off while the clock ran fast, the driver can take that back.
+  trip.set_paid("bo", false, early)
+  expect trip.phase(early) is :upcoming
+}
+
 // ## Against a plain model
 
 type Person = bo | cy | di | ed

@@ -19,6 +19,20 @@ pub fn all_on_route(trip: Trip) -> Bool {
   }
 }
 
+pub fn only_passengers_have_paid(trip: Trip) -> Bool {
+  every _, ride in trip.rides {
+    not ride.is_paid or (ride.status is :accepted and not trip.is_canceled)
+  }
+}
+
+pub fn nobody_has_paid(trip: Trip) -> Bool {
+  every _, ride in trip.rides { not ride.is_paid }
+}
+
+pub fn is_upcoming(trip: Trip, now: Moment) -> Bool {
+  not trip.is_canceled and now < trip.plan.departs and nobody_has_paid(trip)
+}
+
 // Whoever is waiting or accepted has just asked, or else was already waiting or accepted for those
 // same towns.
 pub fn all_asked_to_ride(before: Trip, after: Trip, user_id: Str) -> Bool {
