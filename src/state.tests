@@ -110,6 +110,7 @@ test "a trip is final from the moment that it leaves" {
 
 test "a trip is final once it's canceled or paid for, whatever the time" {
   var over = anns_trip()
+  over.turn_away("cy", early)
   if each(true, false) { over.cancel(early) } else { force_paid(edit over, "bo") }
   expect broken_by("ann", saved: over, trip => { trip.plan.seats = 2 }).contains("is final")
   expect broken_by("ann", saved: over, trip => { trip.is_canceled = not trip.is_canceled })
@@ -139,6 +140,11 @@ test "a trip never gets worse for those who have asked" {
   expect broken_by("ann", trip => { trip.plan.start = "Faro" }).contains(rule)
   expect broken_by("ann", trip => { trip.plan.currency = :gbp }).contains(rule)
   expect broken_by("ann", trip => { trip.plan.departs -= 1m }).contains(rule)
+  expect broken_by("ann", trip => { _ = trip.rides.swap_remove("cy") }).contains(rule)
+
+  // A longer leg would raise their most, so not even their own change may swap it in.
+  asker = each("bo", "cy")
+  expect broken_by(asker, trip => force(edit trip, asker, leg(0, 3), :waiting)).contains(rule)
 }
 
 test "a message is never changed" {

@@ -205,3 +205,23 @@ pub fn Trip.set_paid(edit self, passenger_id: Str, is_paid: Bool, now: Moment) {
   if ride.status is not :accepted { fail calls.invalid(had_no_seat) }
   @rides[passenger_id] = Ride { ..ride, is_paid }
 }
+
+// ## What's proved of one trip and the next
+
+// `State.rules` holds every change to `keeps_promises`. So once someone has been shown a most, no
+// change raises it, whenever they look again.
+pub proof fn a_saved_most_never_rises(
+  before: Trip,
+  after: Trip,
+  id: Text,
+  now: Moment,
+  later: Moment,
+) {
+  require trip_rules.keeps_promises(before, after)
+  claim if before.rides.get(id) is some(asked)
+      and has_price(asked.status, before.phase(now))
+      and after.rides.get(id) is some(ride) {
+    ride.at_most(after.loads(), after.phase(later))
+      <= asked.at_most(before.loads(), before.phase(now))
+  }
+}

@@ -73,10 +73,14 @@ pub fn has_same_shares(before: Trip, after: Trip) -> Bool {
     and after.is_canceled == before.is_canceled
 }
 
-// A passenger's "at most" depends only on their leg and the costs, so this keeps it from going up.
+// `trip.a_saved_most_never_rises` proves that this keeps each passenger's "at most" from going up.
 pub fn keeps_promises(before: Trip, after: Trip) -> Bool {
-  is_no_worse(before.plan, after.plan)
-    or every _, ride in after.rides { ride.status is not :waiting | :accepted }
+  nobody_is_asking = every _, ride in after.rides { ride.status is not :waiting | :accepted }
+  same_legs = every id, earlier in before.rides {
+    earlier.status is not :waiting | :accepted or after.rides.get(id)?.leg == earlier.leg
+  }
+
+  same_legs and (nobody_is_asking or is_no_worse(before.plan, after.plan))
 }
 
 pub fn is_no_worse(before: Plan, after: Plan) -> Bool {
