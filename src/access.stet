@@ -6,11 +6,19 @@ import server/private_rows { Private }
 import ../share/rides { Part, Status }
 import ./state { Message, State }
 import ./trip { Ride, Trip }
+import ./trip_rules
 
 pub fn part_in(saved: Trip, user: User) -> Part {
+  claim (result is :driver) == (saved.driver_id == user.id)
+  claim (result is :driver | :passenger) == is_in_car(saved, user)
+
   if saved.driver_id == user.id { return :driver }
   ride = saved.rides.get(user.id) else return :stranger
   if ride.status is :accepted { :passenger } else { :asker }
+}
+
+pub spec fn is_in_car(saved: Trip, user: User) -> Bool {
+  saved.driver_id == user.id or saved.rides.get(user.id)?.status == :accepted
 }
 
 const off_the_board = "That trip isn't on the board any more."
@@ -20,7 +28,16 @@ pub fn is_on_board(db: State, saved: Trip, now: Moment) -> Bool {
 }
 
 // A trip that's off the board is only shown to those who had a part in it.
+pub spec fn may_open(db: State, saved: Trip, user: User, now: Moment) -> Bool {
+  saved.driver_id == user.id
+    or saved.rides.has(user.id)
+    or (trip_rules.is_upcoming(saved, now) and db.disabled.row(saved.driver_id) is none)
+}
+
 pub fn trip(db: State, user: User, id: Str, now: Moment) -> Trip {
+  claim succeeds == (db.trips.row(id) is some(row) and may_open(db, row, user, now))
+  claim if succeeds { db.trips.row(id) is some(row) and identical(row, result) }
+
   saved = db.trips.get(id) else fail calls.not_found(off_the_board)
   if part_in(saved, user) is :stranger and not is_on_board(db, saved, now) {
     fail calls.not_found(off_the_board)
@@ -35,13 +52,25 @@ pub fn own_trip(db: State, user: User, id: Str, now: Moment) -> Trip {
   saved
 }
 
+// Apart from the driver, only those who share the car learn who else is traveling.
+pub spec fn may_know_of(saved: Trip, user: User, rider_id: Str, ride: Ride) -> Bool {
+  rider_id == user.id
+    or saved.driver_id == user.id
+    or (ride.status is :accepted and is_in_car(saved, user))
+}
+
 // The rides that `user` may see, by the passenger's id.
 pub fn visible_rides(saved: Trip, user: User) -> Map<Text, Ride> {
-  // Apart from the driver, only those who share the car learn who else is traveling.
+  claim identical(
+    result.entry_list(),
+    saved.rides.entry_list().filter(entry => may_know_of(saved, user, entry.key, entry.value)),
+  )
   claim every id, ride in result {
-    id == user.id
-      or saved.driver_id == user.id
-      or (ride.status is :accepted and saved.rides.get(user.id)?.status == :accepted)
+    saved.rides.get(id) == ride and may_know_of(saved, user, id, ride)
+  }
+
+  claim every id, ride in saved.rides {
+    if may_know_of(saved, user, id, ride) { result.get(id) == ride }
   }
 
   part = part_in(saved, user)

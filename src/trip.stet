@@ -50,6 +50,7 @@ pub spec fn Trip.accepted_legs(self) -> List<Leg> {
 pub fn Trip.loads(self) -> List<Load> {
   // So what fares.stet proves about shares is true of this trip's cost and passengers.
   claim fares.carries(result, @accepted_legs())
+  claim result.sum(load => load.cost) == @plan.stretches.sum(it => it.fuel.units + it.tolls.units)
   claim result.size == @plan.stretches.size
   claim every i, stretch in @plan.stretches {
     result[i].stretch == i and result[i].cost == stretch.fuel.units + stretch.tolls.units
@@ -206,7 +207,24 @@ pub fn Trip.set_paid(edit self, passenger_id: Str, is_paid: Bool, now: Moment) {
   @rides[passenger_id] = Ride { ..ride, is_paid }
 }
 
-// ## What's proved of one trip and the next
+// ## What's proved of the figures
+
+pub spec fn owed_by(rides: Map<Text, Ride>, loads: [Load]) -> Int {
+  rides.entry_list().sum(entry => if entry.value.status is :accepted {
+    fares.owed(loads, entry.value.leg)
+  } else {
+    0
+  })
+}
+
+pub proof fn rides_add_up(trip: Trip, loads: [Load]) {
+  require fares.carries(loads, trip.accepted_legs())
+  claim fares.driver_share(loads) + owed_by(trip.rides, loads) == fares.total(loads)
+
+  prove owed_by(trip.rides, loads) == trip.accepted_legs().sum(leg => fares.owed(loads, leg))
+
+  fares.shares_add_up(loads, trip.accepted_legs())
+}
 
 // `State.rules` holds every change to `keeps_promises`. So once someone has been shown a most, no
 // change raises it, whenever they look again.

@@ -6,7 +6,7 @@ import ../share/rides { Part, Phase, Status }
 import ./access
 import ./account
 import ./state { State }
-import ./trip { Ride, Trip }
+import ./trip { Trip, owed_by, rides_add_up }
 
 // Someone who has asked to ride. `share` and `at_most` are in cents.
 pub data Rider {
@@ -34,6 +34,9 @@ pub data ShownTrip {
 }
 
 export query get(user: User, db: State, now: Now, id: Text) -> ShownTrip {
+  claim succeeds == (db.trips.row(id) is some(trip) and access.may_open(db, trip, user, now))
+  claim if succeeds { result.id == id and is_right(result, db, user, now) }
+
   shown(db, user, id, access.trip(db, user, id, now), now)
 }
 
@@ -46,28 +49,32 @@ const page_size = 25
 
 // The trips that the user has a part in, beginning with the nearest to now.
 export query mine(user: User, db: State, now: Now, period: Period, cursor: Text) -> TripPage {
+  claim if succeeds {
+    every sent in result.trips { is_right(sent, db, user, now) }
+  }
+
   own = db.trips.all_by(it => it.person).under(user.id)
   in_period = match period {
     :upcoming => own.after((user.id, now))
     :past => own.through((user.id, now)).reversed()
   }
 
-  page = in_period.page(cursor, page_size, (id, trip) => shown(db, user, id, trip, now))
-  TripPage { trips: page.items, next: page.next }
+  page = in_period.page(cursor, page_size, (id, trip) => some((copy id, copy trip)))
+  trips = page.items.map(((id, trip)) => shown(db, user, id, trip, now))
+  TripPage { trips, next: page.next }
 }
 
 fn shown(db: State, user: User, id: Str, trip: Trip, now: Moment) -> ShownTrip {
-  // Nobody pays anything for a canceled trip, or for one that left without them.
-  claim if trip.is_canceled { result.driver_share == 0 }
-  claim every rider in result.riders {
-    if trip.is_canceled or (trip.plan.departs <= now and rider.status is not :accepted) {
-      rider.share == 0 and rider.at_most == 0
-    }
-  }
+  claim result.id == id
+  claim has_saved_figures(result, trip, now)
+  claim lists_the_right_people(result, trip, user)
+  claim adds_up(result, trip, user)
+  claim charges_only_for_a_ride(result, trip, now)
 
   (loads, phase) = (trip.loads(), trip.phase(now))
   driver_share = if phase is :canceled { 0 } else { fares.driver_share(loads) }
-  riders = access.visible_rides(trip, user).map((rider_id, ride) => Rider {
+  visible = access.visible_rides(trip, user)
+  riders = visible.map((rider_id, ride) => Rider {
     id: rider_id,
     name: account.name_of(db, rider_id),
     leg: ride.leg,
@@ -79,6 +86,11 @@ fn shown(db: State, user: User, id: Str, trip: Trip, now: Moment) -> ShownTrip {
     is_me: rider_id == user.id,
   })
 
+  // The saved rides add up. Those in the car see all that are accepted, and sorting loses none.
+  proof rides_add_up(trip, loads)
+  prove if access.is_in_car(trip, user) { owed_by(visible, loads) == owed_by(trip.rides, loads) }
+  prove if not trip.is_canceled { riders.sum(accepted_share) == owed_by(visible, loads) }
+
   ShownTrip {
     id,
     driver: account.name_of(db, trip.driver_id),
@@ -89,5 +101,71 @@ fn shown(db: State, user: User, id: Str, trip: Trip, now: Moment) -> ShownTrip {
     loads,
     driver_share,
     riders: riders.sorted_by(rider => rider.asked_at),
+  }
+}
+
+// ## What's proved of each trip that's sent
+
+spec fn is_right(sent: ShownTrip, db: State, user: User, now: Moment) -> Bool {
+  db.trips.row(sent.id) is some(trip)
+    and has_saved_figures(sent, trip, now)
+    and lists_the_right_people(sent, trip, user)
+    and adds_up(sent, trip, user)
+    and charges_only_for_a_ride(sent, trip, now)
+}
+
+// So what trip.stet proves of a ride's share and its most is true of those that are sent.
+spec fn has_saved_figures(sent: ShownTrip, trip: Trip, now: Moment) -> Bool {
+  sent.plan == trip.plan
+    and sent.phase == trip.phase(now)
+    and sent.loads == trip.loads()
+    and every rider in sent.riders {
+      trip.rides.get(rider.id) is some(ride)
+        and rider.leg == ride.leg
+        and rider.status == ride.status
+        and rider.share == ride.share(sent.loads, trip.plan.seats, sent.phase)
+        and rider.at_most == ride.at_most(sent.loads, sent.phase)
+    }
+}
+
+spec fn lists_the_right_people(sent: ShownTrip, trip: Trip, user: User) -> Bool {
+  nobody_is_missing = every id, ride in trip.rides {
+    if access.may_know_of(trip, user, id, ride) {
+      any rider in sent.riders { rider.id == id }
+    }
+  }
+
+  nobody_is_missing
+    and (sent.part is :driver | :passenger) == access.is_in_car(trip, user)
+    and every rider in sent.riders {
+      trip.rides.get(rider.id) is some(ride)
+        and access.may_know_of(trip, user, rider.id, ride)
+        and rider.is_me == (rider.id == user.id)
+        and if rider.is_me or trip.driver_id == user.id {
+          rider.is_paid == ride.is_paid
+        } else {
+          rider.is_paid is none
+        }
+    }
+}
+
+// These are the lines of "Who pays what", which is shown to those in the car, and its total.
+spec fn adds_up(sent: ShownTrip, trip: Trip, user: User) -> Bool {
+  cost = trip.plan.stretches.sum(stretch => stretch.fuel.units + stretch.tolls.units)
+  fares.total(sent.loads) == cost
+    and if access.is_in_car(trip, user) and not trip.is_canceled {
+      sent.driver_share + sent.riders.sum(accepted_share) == cost
+    }
+}
+
+spec fn accepted_share(rider: Rider) -> Int {
+  if rider.status is :accepted { rider.share } else { 0 }
+}
+
+// Nobody pays anything for a canceled trip, for one that left without them, or once they're out.
+spec fn charges_only_for_a_ride(sent: ShownTrip, trip: Trip, now: Moment) -> Bool {
+  (if trip.is_canceled { sent.driver_share == 0 }) and every rider in sent.riders {
+    may_ride = rider.status is :accepted or (rider.status is :waiting and now < trip.plan.departs)
+    if trip.is_canceled or not may_ride { rider.share == 0 and rider.at_most == 0 }
   }
 }

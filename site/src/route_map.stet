@@ -47,7 +47,9 @@ view StretchRow(plan: Plan, load: Load, is_joining: Bool, is_canceled: Bool) {
         if @stretch.tolls > 0 { " + {money(@stretch.tolls.units, plan)} tolls" }
       </small>
     </div>
-    if not is_canceled { <Fare plan={plan} load={load} is_joining={is_joining}/> }
+    if not is_canceled {
+      <Fare plan={plan} load={load} is_joining={is_joining}/>
+    }
   </div>
 }
 
