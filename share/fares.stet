@@ -1,6 +1,6 @@
 // How a trip's cost is divided. Every amount is in cents. The server works out shares with this,
 // and the page uses it to quote a price while someone chooses their towns.
-import ./plans { max_stretches }
+import ./plans { Seats, max_stretches }
 
 // A town's position in a trip.
 pub type Stop = Int where 0 <= it <= max_stretches
@@ -68,6 +68,15 @@ pub fn share_on_joining(loads: [Load], leg: Leg, seats: Size) -> Int {
 
 // How many more passengers could ride the whole of `leg`.
 pub fn free_seats(loads: [Load], leg: Leg, seats: Size) -> Int {
+  // It's as many as the fullest of those stretches has room for.
+  claim every load in loads {
+    if leg.covers(load.stretch) { load.passengers + result <= seats }
+  }
+
+  claim result == seats or any load in loads {
+    leg.covers(load.stretch) and load.passengers + result == seats
+  }
+
   seats - (loads.filter(load => leg.covers(load.stretch)).map(load => load.passengers).max() else 0)
 }
 
@@ -107,6 +116,24 @@ pub proof fn shares_add_up(loads: [Load], legs: [Leg]) {
 pub proof fn no_share_is_above_its_most(loads: [Load], legs: [Leg], leg: Leg) {
   require carries(loads, legs) and legs.has(leg)
   claim 0 <= share(loads, leg) <= at_most(loads, leg)
+}
+
+pub proof fn no_quote_is_above_its_most(loads: [Load], leg: Leg, seats: Seats) {
+  claim 0 <= share_on_joining(loads, leg, seats) <= at_most(loads, leg)
+}
+
+// `after` is `before` with one more passenger on `leg`, who had a seat to take.
+pub proof fn a_quote_is_the_next_share(before: [Load], after: [Load], leg: Leg, seats: Seats) {
+  require after.size == before.size
+  require every i, load in after {
+    load.stretch == before[i].stretch
+      and load.cost == before[i].cost
+      and if leg.covers(load.stretch) {
+        before[i].passengers + 1 == load.passengers and load.passengers <= seats
+      }
+  }
+
+  claim share_on_joining(before, leg, seats) == owed(after, leg)
 }
 
 pub proof fn the_most_is_the_share_alone(loads: [Load], leg: Leg) {

@@ -101,6 +101,27 @@ fn Trip.check_room(self, leg: Leg) {
 // ## What a passenger does
 
 pub fn Trip.ask(edit self, passenger_id: Str, leg: Leg, now: Moment) {
+  // So the page, which goes by `free_seats`, offers just the legs that can be asked for.
+  claim succeeds
+    == (trip_rules.is_upcoming(old self, now)
+      and passenger_id != old @driver_id
+      and (old @rides).get(passenger_id)?.status is not some(:waiting | :accepted)
+      and leg.to <= old @plan.stretches.size
+      and fares.free_seats((old self).loads(), leg, old @plan.seats) > 0)
+
+  // They wait at the price that the page quoted before they asked.
+  claim if succeeds {
+    @rides.get(passenger_id) == Ride { leg, asked_at: now, status: :waiting }
+  }
+
+  claim if succeeds {
+    @share_of(passenger_id, now) == fares.share_on_joining((old self).loads(), leg, old @plan.seats)
+  }
+
+  claim if succeeds {
+    @most_of(passenger_id, now) == fares.at_most((old self).loads(), leg)
+  }
+
   @check_upcoming(now)
   if passenger_id == @driver_id { fail calls.forbidden("You're driving this trip.") }
   if @rides.get(passenger_id) is some(ride) and ride.status.is_open() {
@@ -140,11 +161,17 @@ pub fn Trip.accept(edit self, passenger_id: Str, now: Moment) {
   claim if succeeds { @rides.get(passenger_id)?.status == :accepted }
   claim if trip_rules.has_enough_seats(old self) { trip_rules.has_enough_seats(self) }
 
+  // Their quote becomes their share.
+  claim if succeeds {
+    @share_of(passenger_id, now) == (old self).share_of(passenger_id, now)
+  }
+
   @check_upcoming(now)
   ride = @open_ride(passenger_id) else fail calls.invalid(no_longer_waiting)
   if ride.status is not :waiting { fail calls.invalid(no_longer_waiting) }
   @check_room(ride.leg)
   @rides[passenger_id] = Ride { ..ride, status: :accepted }
+  proof fares.a_quote_is_the_next_share((old self).loads(), @loads(), ride.leg, @plan.seats)
 }
 
 // Declines someone who is waiting, or removes someone who was accepted.
@@ -209,6 +236,28 @@ pub fn Trip.set_paid(edit self, passenger_id: Str, is_paid: Bool, now: Moment) {
 
 // ## What's proved of the figures
 
+pub spec fn Trip.share_of(self, passenger_id: Str, now: Moment) -> Int {
+  ride = @rides.get(passenger_id) else return 0
+  ride.share(@loads(), @plan.seats, @phase(now))
+}
+
+pub spec fn Trip.most_of(self, passenger_id: Str, now: Moment) -> Int {
+  ride = @rides.get(passenger_id) else return 0
+  ride.at_most(@loads(), @phase(now))
+}
+
+// That's so whether it's a share or still a quote.
+pub proof fn no_saved_share_is_above_its_most(trip: Trip, id: Text, now: Moment) {
+  claim 0 <= trip.share_of(id, now) <= trip.most_of(id, now)
+
+  if trip.rides.get(id) is some(ride) {
+    fares.no_quote_is_above_its_most(trip.loads(), ride.leg, trip.plan.seats)
+    if ride.status is :accepted {
+      fares.no_share_is_above_its_most(trip.loads(), trip.accepted_legs(), ride.leg)
+    }
+  }
+}
+
 pub spec fn owed_by(rides: Map<Text, Ride>, loads: [Load]) -> Int {
   rides.entry_list().sum(entry => if entry.value.status is :accepted {
     fares.owed(loads, entry.value.leg)
@@ -236,10 +285,7 @@ pub proof fn a_saved_most_never_rises(
   later: Moment,
 ) {
   require trip_rules.keeps_promises(before, after)
-  claim if before.rides.get(id) is some(asked)
-      and has_price(asked.status, before.phase(now))
-      and after.rides.get(id) is some(ride) {
-    ride.at_most(after.loads(), after.phase(later))
-      <= asked.at_most(before.loads(), before.phase(now))
+  claim if before.rides.get(id) is some(ride) and has_price(ride.status, before.phase(now)) {
+    after.most_of(id, later) <= before.most_of(id, now)
   }
 }
