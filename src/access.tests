@@ -76,6 +76,23 @@ test "someone outside the car can't tell who has a seat" with scenarios {
   })
 }
 
+test "nobody else can tell who has paid, even in the same car" with scenarios {
+  set_time_limit(5m)
+  two_worlds.run(play, worlds => {
+    ann = joined("Ann")
+    id = ann.send(Server.driving.post(Plan { ..lisbon_to_porto(), departs: Clock.now() + 1m }))
+    (di, bo, cy) =
+      (waiting("Di", id, 0, 3), seated(ann, "Bo", id, 0, 2), seated(ann, "Cy", id, 1, 2))
+    wait(1m)
+    ticking_off = Server.driving.set_paid(id, own_ride(bo, id).id, true)
+    _ = worlds.secretly(
+      owner: ann,
+      outsiders: [cy, di, signed_in("admin")],
+      () => ann.post_call(ticking_off),
+    )
+  })
+}
+
 test "nobody else can tell that a passenger has written to the driver" with scenarios {
   set_time_limit(5m)
   two_worlds.run(play, worlds => {
