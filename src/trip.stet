@@ -250,11 +250,8 @@ pub spec fn Trip.most_of(self, passenger_id: Str, now: Moment) -> Int {
 pub proof fn no_saved_share_is_above_its_most(trip: Trip, id: Text, now: Moment) {
   claim 0 <= trip.share_of(id, now) <= trip.most_of(id, now)
 
-  if trip.rides.get(id) is some(ride) {
-    fares.no_quote_is_above_its_most(trip.loads(), ride.leg, trip.plan.seats)
-    if ride.status is :accepted {
-      fares.no_share_is_above_its_most(trip.loads(), trip.accepted_legs(), ride.leg)
-    }
+  if trip.rides.get(id) is some(ride) and ride.status is :accepted {
+    fares.no_share_is_above_its_most(trip.loads(), trip.accepted_legs(), ride.leg)
   }
 }
 
@@ -269,8 +266,6 @@ pub spec fn owed_by(rides: Map<Text, Ride>, loads: [Load]) -> Int {
 pub proof fn rides_add_up(trip: Trip, loads: [Load]) {
   require fares.carries(loads, trip.accepted_legs())
   claim fares.driver_share(loads) + owed_by(trip.rides, loads) == fares.total(loads)
-
-  prove owed_by(trip.rides, loads) == trip.accepted_legs().sum(leg => fares.owed(loads, leg))
 
   fares.shares_add_up(loads, trip.accepted_legs())
 }
