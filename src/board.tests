@@ -4,7 +4,7 @@ import ./account { joined, sign_in_by_form, signed_in }
 import ./driving { posted }
 import ./main { play }
 import ./people { invited }
-import ./riding { seated, waiting }
+import ./riding { ask_for, drop_out, seated, waiting }
 import ./trip { leg, lisbon_to_porto }
 
 fn found_leg(stops: [Text], from: Str, to: Str) -> Leg? {
@@ -94,5 +94,25 @@ test "a disabled driver's trips leave the board, and their passengers are warned
     expect bo.open_tab("/trips/{id}").has_text(css(".alert"), "account has been disabled")
     admin.send(Server.people.set_disabled(ann_id, false))
     expect bo.send(Server.board.search(Search {})).listings.size == 1
+  })
+}
+
+test "someone who dropped out can't ask again while the driver is disabled"
+    with scenarios, test_tabs {
+  play(() => {
+    ((ann, ann_id), admin) = (invited("ann"), signed_in("admin"))
+    id = posted(ann)
+    bo = waiting("Bo", id, 0, 1)
+    admin.send(Server.people.set_disabled(ann_id, true))
+    drop_out(bo, id)
+    expect ask_for(bo, id, 0, 1) fails e and e.message == "That trip isn't on the board any more."
+    tab = bo.open_tab("/trips/{id}")
+    expect tab.is_visible("This trip isn't taking requests.") and not tab.is_visible("Ask to ride")
+    expect tab.count(css(".seat.wanted")) == 0
+
+    admin.send(Server.people.set_disabled(ann_id, false))
+    tab.reload()
+    tab.click("Ask to ride")
+    expect tab.is_visible("Waiting for an answer")
   })
 }
