@@ -113,6 +113,14 @@ pub State is saved_state.Stored {
     kept_all_asked = tx.keeps_rule("nobody is put on a stretch that they didn't ask for", all_asked)
     proved require kept_all_asked
 
+    answerable = trips.all_changes(before.trips, (_, old_trip, new_trip) => {
+      (some(earlier), some(trip)) = (old_trip, new_trip) else return true
+      not disabled.has(trip.driver_id) or trip_rules.has_no_new_request(earlier, trip)
+    })
+
+    kept_answerable = tx.keeps_rule("nobody asks a disabled driver for a ride", answerable)
+    proved require kept_answerable
+
     driver_decides = trips.all_changes(before.trips, (_, old_trip, new_trip) => {
       (some(earlier), some(trip)) = (old_trip, new_trip) else return true
       earlier.driver_id == tx.user_id

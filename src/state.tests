@@ -157,3 +157,16 @@ test "only staff keep a driver off the board" {
   expect broken_rule("bo", current => current.disabled.put("ann", early)).contains("only staff")
   expect broken_rule("bo", Role.staff.rank(), current => current.disabled.put("ann", early)) == ""
 }
+
+test "nobody asks a disabled driver for a ride, but anyone can drop out" {
+  var trip = anns_trip()
+  trip.withdraw("cy", early)
+  is_asking = each(true, false)
+  if is_asking { force(edit trip, "cy", leg(2, 3), :waiting) }
+  rule = broken_rule("cy", Role.staff.rank(), current => {
+    current.disabled.put("ann", early)
+    current.trips.put("1", trip)
+  })
+
+  expect if is_asking { rule.contains("disabled driver") } else { rule == "" }
+}

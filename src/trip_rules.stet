@@ -45,6 +45,10 @@ pub fn all_asked_to_ride(before: Trip, after: Trip, user_id: Str) -> Bool {
   }
 }
 
+pub fn has_no_new_request(before: Trip, after: Trip) -> Bool {
+  every id, ride in after.rides { ride.status is not :waiting or before.rides.get(id) == ride }
+}
+
 // All that a passenger can do is ask or withdraw, for themselves.
 pub fn is_passengers_own_change(before: Trip, after: Trip, user_id: Str) -> Bool {
   keeps_others = every id, _ in before.rides { after.rides.has(id) }
