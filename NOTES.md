@@ -26,6 +26,7 @@ The brief is silent on these. Each has the answer that the app gives today.
 - A waiting or accepted passenger's towns lie on the route.
 - Nobody is put in a car, or on a stretch, that they didn't ask for.
 - Nobody gets a seat unless the driver accepts them.
+- Nobody asks a disabled driver for a ride.
 - Nobody has two seats on one trip, or is a passenger on their own.
 
 ### Who may see and do what

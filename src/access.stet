@@ -46,6 +46,13 @@ pub fn trip(db: State, user: User, id: Str, now: Moment) -> Trip {
   saved
 }
 
+// Someone who has asked before can still open a disabled driver's trip, but can't ask again.
+pub fn trip_to_ask_for(db: State, user: User, id: Str, now: Moment) -> Trip {
+  saved = trip(db, user, id, now)
+  if db.disabled.has(saved.driver_id) { fail calls.invalid(off_the_board) }
+  saved
+}
+
 pub fn own_trip(db: State, user: User, id: Str, now: Moment) -> Trip {
   saved = trip(db, user, id, now)
   if part_in(saved, user) is not :driver { fail calls.forbidden("Only the driver can do that.") }

@@ -10,7 +10,7 @@ import ./state { State }
 // `seen` is the plan that they were shown, so nobody asks for a price or a town that they haven't
 // read.
 export mutation ask(user: User, edit db: State, edit tx: Tx, id: Text, seen: Seen<Plan>, leg: Leg) {
-  var trip = access.trip(db, user, id, tx.now)
+  var trip = access.trip_to_ask_for(db, user, id, tx.now)
   seen.check_unchanged(
     trip.plan,
     message: "The driver has changed this trip. Check it, and ask again.",

@@ -28,7 +28,11 @@ pub view PassengerPanel(trip: ShownTrip, wanted: Leg, on.choose: Leg) {
         some(:withdrawn) => <p class="alert">"You've withdrawn, and have nothing to pay."</p>
         else => {}
       }
-      <AskForm trip={trip} leg={wanted} on.choose={on.choose(value)}/>
+      if trip.is_driver_disabled {
+        <p>"This trip isn't taking requests."</p>
+      } else {
+        <AskForm trip={trip} leg={wanted} on.choose={on.choose(value)}/>
+      }
     }
     if @own is some(rider) {
       <MessageLink trip_id={trip.id} passenger_id={rider.id} name={trip.driver} class="button"/>

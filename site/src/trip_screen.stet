@@ -74,6 +74,7 @@ fn own_leg(trip: ShownTrip, wanted: Leg) -> Leg? {
   match (trip.phase, trip.part) {
     (:canceled, _) | (:left, :asker | :stranger) => none
     (_, :driver) => Leg { from: 0, to: trip.loads.size }
+    _ if trip.is_driver_disabled => own?.leg
     else => own?.leg else wanted
   }
 }
