@@ -5,6 +5,7 @@ import ./account { joined }
 import ./driving { posted, request_from }
 import ./main { play }
 import ./trip { leg }
+import ./trip_rules { change_plan }
 import ./trips { Rider }
 
 pub fn ask_for(passenger: TestClient, id: Str, from: Int, to: Int) {
@@ -31,8 +32,11 @@ pub fn own_ride(passenger: TestClient, id: Str) -> Rider {
   trip.riders.first_where(rider => rider.is_me) else panic("they haven't asked")
 }
 
+// Their request, as their own screen would show it now.
+fn own_request(passenger: TestClient, id: Str) -> Seen<Leg> { Seen.of(own_ride(passenger, id).leg) }
+
 pub fn drop_out(passenger: TestClient, id: Str) {
-  passenger.send(Server.riding.withdraw(id, Seen.of(own_ride(passenger, id).leg)))
+  passenger.send(Server.riding.withdraw(id, own_request(passenger, id)))
 }
 
 fn price(passenger: TestClient, id: Str) -> (Int, Int) {
@@ -167,6 +171,21 @@ test "an old screen doesn't give up a newer request" with scenarios {
     ask_for(bo, id, 1, 2)
     expect bo.send(Server.riding.withdraw(id, Seen.of(leg(0, 3)))) fails e
       and e.code == "changed_elsewhere"
+  })
+}
+
+test "an old screen doesn't decide on other towns in the same place on the route" with scenarios {
+  play(() => {
+    ann = joined("Ann")
+    id = posted(ann)
+    bo = waiting("Bo", id, 0, 1)
+    accepting = Server.driving.accept(request_from(ann, id, "Bo"))
+    withdrawing = Server.riding.withdraw(id, own_request(bo, id))
+    bo.send(withdrawing)
+    change_plan(ann, id, plan => { plan.stretches[0].to = "Faro" })
+    ask_for(bo, id, 0, 1)
+    expect ann.send(accepting) fails e and e.message.contains("changed their request")
+    expect bo.send(withdrawing) fails e and e.code == "changed_elsewhere"
   })
 }
 
