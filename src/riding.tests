@@ -189,6 +189,30 @@ test "an old screen doesn't decide on other towns in the same place on the route
   })
 }
 
+type Decision = accept | turn_away | withdraw
+
+test "no decision on one request is ever applied to a later one" with scenarios {
+  set_time_limit(2m)
+  play(() => {
+    ann = joined("Ann")
+    id = posted(ann)
+    has_seat = each(false, true)
+    bo = if has_seat { seated(ann, "Bo", id, 0, 1) } else { waiting("Bo", id, 0, 1) }
+    late_call = match each(Decision.all) {
+      :accept => ann.new_call(Server.driving.accept(request_from(ann, id, "Bo")))
+      :turn_away => ann.new_call(Server.driving.turn_away(request_from(ann, id, "Bo")))
+      :withdraw => bo.new_call(Server.riding.withdraw(id, own_request(bo, id)))
+    }
+
+    drop_out(bo, id)
+    ask_for(bo, id, 0, each(1, 2))
+    if has_seat { ann.send(Server.driving.accept(request_from(ann, id, "Bo"))) }
+    later = own_ride(bo, id)
+    expect late_call.send().contains("changed_elsewhere")
+    expect own_ride(bo, id) == later
+  })
+}
+
 // ## Through the page
 
 test "a passenger gets a quote, asks, is accepted, and drops out" with scenarios, test_tabs {
