@@ -93,8 +93,8 @@ fn trimmed(town: Str, field: Str) -> Town {
 // ## Answering requests
 
 // A request as the driver saw it. Their screen may be out of date, so the page passes this back,
-// and nothing is decided if the passenger has withdrawn or asked for other towns since.
-pub data Request { trip_id: Text, key passenger_id: Text, leg: Leg, status: Status }
+// and nothing is decided if the passenger has withdrawn or asked again since.
+pub data Request { trip_id: Text, key passenger_id: Text, leg: Leg, asked_at: Moment, status: Status }
 
 // The seats are counted as they are now, whatever the driver's screen showed.
 export mutation accept(user: User, edit db: State, edit tx: Tx, seen: Seen<Request>) {
@@ -119,7 +119,7 @@ fn trip_to_decide_on(db: State, user: User, seen: Seen<Request>, now: Moment) ->
   trip = access.own_trip(db, user, trip_id, now)
   ride = trip.rides.get(passenger_id) else fail calls.not_found("They haven't asked to ride.")
   seen.check_unchanged(
-    Request { trip_id, passenger_id, leg: ride.leg, status: ride.status },
+    Request { trip_id, passenger_id, leg: ride.leg, asked_at: ride.asked_at, status: ride.status },
     message: what_happened(ride.status),
   )
 

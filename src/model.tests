@@ -11,8 +11,8 @@ import ./board { Search }
 import ./driving { Request }
 import ./main { play }
 import ./people { invited }
+import ./riding { OwnRequest }
 import ./trips { Period }
-import ./riding
 
 type Person = bo | cy | di | ed
 type Position = Int where 0 <= it <= 10
@@ -179,12 +179,10 @@ fn Scene.client(self, person: Person) -> TestClient { @members[Int(person)].0 }
 fn Scene.request(self, person: Person, model: Model) -> Request {
   booking = model.bookings.get(person)
     else Booking { leg: Leg { from: 0, to: 1 }, status: :waiting }
-  Request {
-    trip_id: @id,
-    passenger_id: @members[Int(person)].1,
-    leg: booking.leg,
-    status: booking.status,
-  }
+  passenger_id = @members[Int(person)].1
+  trip = @driver.send(Server.trips.get(@id))
+  asked_at = trip.riders.first_where(it => it.id == passenger_id)?.asked_at else Moment.epoch()
+  Request { trip_id: @id, passenger_id, leg: booking.leg, asked_at, status: booking.status }
 }
 
 fn Scene.take_step(self, step: Step, model: Model) -> Bool {
@@ -197,7 +195,8 @@ fn Scene.take_step(self, step: Step, model: Model) -> Bool {
     :turn_away(person) =>
       @driver.post_call(Server.driving.turn_away(Seen.of(@request(person, model))))
     :withdraw(person) => {
-      @client(person).post_call(Server.riding.withdraw(@id, Seen.of(@request(person, model).leg)))
+      Request { leg, asked_at, .. } = @request(person, model)
+      @client(person).post_call(Server.riding.withdraw(@id, Seen.of(OwnRequest { leg, asked_at })))
     }
     :change(change) => {
       @driver.post_call(

@@ -20,10 +20,22 @@ export mutation ask(user: User, edit db: State, edit tx: Tx, id: Text, seen: See
   db.trips.put(id, trip)
 }
 
-// `seen` is the leg that they mean to give up, so an old screen can't give up another.
-export mutation withdraw(user: User, edit db: State, edit tx: Tx, id: Text, seen: Seen<Leg>) {
+// A later request may have the same leg, even for other towns, so the time tells them apart.
+pub data OwnRequest { leg: Leg, asked_at: Moment }
+
+// `seen` is the request that they mean to give up, so an old screen can't give up another.
+export mutation withdraw(
+  user: User,
+  edit db: State,
+  edit tx: Tx,
+  id: Text,
+  seen: Seen<OwnRequest>,
+) {
   var trip = access.trip(db, user, id, tx.now)
-  if trip.rides.get(user.id) is some(ride) { seen.check_unchanged(ride.leg) }
+  if trip.rides.get(user.id) is some(ride) {
+    seen.check_unchanged(OwnRequest { leg: ride.leg, asked_at: ride.asked_at })
+  }
+
   trip.withdraw(user.id, tx.now)
   news.tell(edit db, edit tx, trip.driver_id, id, :withdrew)
   db.trips.put(id, trip)

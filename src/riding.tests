@@ -33,7 +33,10 @@ pub fn own_ride(passenger: TestClient, id: Str) -> Rider {
 }
 
 // Their request, as their own screen would show it now.
-fn own_request(passenger: TestClient, id: Str) -> Seen<Leg> { Seen.of(own_ride(passenger, id).leg) }
+fn own_request(passenger: TestClient, id: Str) -> Seen<OwnRequest> {
+  ride = own_ride(passenger, id)
+  Seen.of(OwnRequest { leg: ride.leg, asked_at: ride.asked_at })
+}
 
 pub fn drop_out(passenger: TestClient, id: Str) {
   passenger.send(Server.riding.withdraw(id, own_request(passenger, id)))
@@ -84,13 +87,10 @@ test "someone who withdraws just as they're accepted ends up out of the car" wit
     id = posted(ann)
     bo = waiting("Bo", id, 0, 3)
     accepting = Server.driving.accept(request_from(ann, id, "Bo"))
+    withdrawing = Server.riding.withdraw(id, own_request(bo, id))
     simulate(only: [], () => {
       _ = tasks.map_index(2, i => {
-        if i == 0 {
-          ann.post_call(accepting)
-        } else {
-          bo.post_call(Server.riding.withdraw(id, Seen.of(leg(0, 3))))
-        }
+        if i == 0 { ann.post_call(accepting) } else { bo.post_call(withdrawing) }
       })
     })
 
@@ -167,10 +167,10 @@ test "an old screen doesn't give up a newer request" with scenarios {
   play(() => {
     id = posted(joined("Ann"))
     bo = waiting("Bo", id, 0, 3)
-    drop_out(bo, id)
+    withdrawing = Server.riding.withdraw(id, own_request(bo, id))
+    bo.send(withdrawing)
     ask_for(bo, id, 1, 2)
-    expect bo.send(Server.riding.withdraw(id, Seen.of(leg(0, 3)))) fails e
-      and e.code == "changed_elsewhere"
+    expect bo.send(withdrawing) fails e and e.code == "changed_elsewhere"
   })
 }
 

@@ -62,7 +62,13 @@ def race_for_seats():
         Member(f"rider{number}").call("riding/ask", id=trip_id, seen=plan, leg=leg)
 
     def accept(rider):
-        seen = {"trip_id": trip_id, "passenger_id": rider["id"], "leg": leg, "status": "waiting"}
+        seen = {
+            "trip_id": trip_id,
+            "passenger_id": rider["id"],
+            "leg": leg,
+            "asked_at": rider["asked_at"],
+            "status": "waiting",
+        }
         try:
             driver.call("driving/accept", seen=seen)
         except HTTPError as refusal:
