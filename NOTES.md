@@ -6,6 +6,7 @@ The brief is silent on these. Each has the answer that the app gives today.
 - **Are odd cents counted for each stretch, or once for the trip?** For each stretch. Every passenger's part of a stretch is rounded down, and the driver pays the rest of it.
 - **Can a driver raise a cost after someone has asked to ride?** No, since "the most it could become" would then be untrue. They can lower it, or cancel the trip and post another.
 - **Can someone join or drop out once the car has left?** No, even if their town comes later. The shares are final at the time of departure, so a passenger who doesn't turn up still has one.
+- **How much may one member add?** 100 trips, 100 requests and 500 messages a day. Each count starts again 24 hours after its first use. Nothing is ever deleted, so the store still grows, and someone with many accounts has many allowances.
 - **Does the app move money?** No. Passengers pay the driver directly, and the driver ticks them off.
 
 ## Rules that must always hold

@@ -5,6 +5,7 @@ import server/backend { Now, Tx, User }
 import server/private_rows { Private }
 import ./access
 import ./account
+import ./allowances
 import ./news
 import ./state { Message, State }
 
@@ -37,6 +38,7 @@ export mutation send(
   other_id = access.correspondent(db, user, id, passenger_id, tx.now)
   number = db.messages.count_under((id, passenger_id))
   if number >= most_messages { fail calls.invalid("This conversation is full.") }
+  allowances.spend(edit db, tx, :messages)
   message = Message { author_id: user.id, text, sent_at: tx.now }
   db.messages.insert((id, passenger_id, number), Private(passenger_id, message))
   news.tell(edit db, edit tx, other_id, id, :wrote)

@@ -7,6 +7,7 @@ import ../share/fares { Leg }
 import ../share/plans { Plan, Town }
 import ../share/rides { Status }
 import ./access
+import ./allowances
 import ./news
 import ./state { State }
 import ./trip { Trip }
@@ -15,6 +16,7 @@ const longest_notice = 24h * 366
 
 // Returns the new trip's id.
 export mutation post(user: User, edit db: State, edit tx: Tx, plan: Plan) -> Text {
+  allowances.spend(edit db, tx, :trips)
   id = tx.new_id()
   db.trips.insert(id, Trip { driver_id: user.id, plan: checked(plan, tx.now) })
   id

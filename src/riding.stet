@@ -4,6 +4,7 @@ import server/backend { Tx, User }
 import ../share/fares { Leg }
 import ../share/plans { Plan }
 import ./access
+import ./allowances
 import ./news
 import ./state { State }
 
@@ -16,6 +17,7 @@ export mutation ask(user: User, edit db: State, edit tx: Tx, id: Text, seen: See
     message: "The driver has changed this trip. Check it, and ask again.",
   )
   trip.ask(user.id, leg, tx.now)
+  allowances.spend(edit db, tx, :requests)
   news.tell(edit db, edit tx, trip.driver_id, id, :asked)
   db.trips.put(id, trip)
 }

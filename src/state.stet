@@ -34,6 +34,9 @@ pub NoticeIndexes is store.Indexes<NoticeKey, Private<Notice>> {
   }
 }
 
+// How much of a day's allowance someone has used. Their day began at `since`.
+pub data Spent { since: Moment, count: Int }
+
 pub data TripIndexes {
   departs: store.Index<Moment>,
   person: store.Index<(Text, Moment)>,  // the driver and each person who has asked
@@ -59,6 +62,9 @@ pub type State {
   pub messages: store.Table<(Text, Text, Int), Private<Message>> = store.Table(),
   pub notices: store.Table<NoticeKey, Private<Notice>, store.InMemory, NoticeIndexes> =
     store.Table(),
+
+  // By the user's id and the allowance's name.
+  pub spent: store.Table<(Text, Text), Spent> = store.Table(),
 }
 
 pub State is store.Tables
@@ -84,7 +90,7 @@ pub State is saved_state.Stored {
   // This runs after every change, whichever mutation, job or sign-up made it. If a rule is broken,
   // nothing is saved. Each `proved require` has the prover show that no mutation breaks its rule.
   fn rules(before: State, after: State, edit tx: saved_state.Tx) {
-    State { names, disabled, trips, messages, notices: _ } = after
+    State { names, disabled, trips, messages, notices: _, spent: _ } = after
 
     only_own_name = names.all_changes(before.names, (member_id, _, _) => member_id == tx.user_id)
     tx.guard_rule(
