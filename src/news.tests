@@ -4,7 +4,7 @@ import ./account { joined }
 import ./conversations
 import ./driving { posted, request_from }
 import ./main { play }
-import ./riding { drop_out, own_ride, seated, waiting }
+import ./riding { ask_for, drop_out, own_ride, seated, waiting }
 import ./trip_rules { change_plan }
 
 fn unread(reader: TestClient) -> List<Text> {
@@ -74,5 +74,28 @@ test "news is counted as it comes, and is read by opening what it's about"
 
     ann.open_tab("/news").click("Mark all as read")
     expect unread(ann).is_empty()
+  })
+}
+
+// The list only has 50 items, so this reads its way through all of them.
+fn read_all(reader: TestClient) -> List<NewsId> {
+  var all = List<NewsId>()
+  loop {
+    ids = reader.send(Server.news.latest()).filter(item => not item.is_read).map(item => item.id)
+    if ids.is_empty() { return all }
+    reader.send(Server.news.mark_read(ids))
+    all.append(ids)
+  }
+}
+
+test "opening a trip reads its news, even behind 50 newer items" with scenarios, test_tabs {
+  set_time_limit(2m)
+  play(() => {
+    (ann, bo) = (joined("Ann"), joined("Bo"))
+    ids = List.filled_by(51, _ => posted(ann))
+    for id in ids { ask_for(bo, id, 0, 1) }
+    _tab = ann.open_tab("/trips/{ids[0]}")
+    wait(5s)
+    expect not read_all(ann).any(it => it.trip_id == ids[0])
   })
 }
