@@ -99,3 +99,30 @@ test "opening a trip reads its news, even behind 50 newer items" with scenarios,
     expect not read_all(ann).any(it => it.trip_id == ids[0])
   })
 }
+
+test "a screen reads all the news that it's about, and no other, wherever that is in the list"
+    with scenarios, test_tabs {
+  set_time_limit(5m)
+  play(() => {
+    (ann, askers) = (joined("Ann"), [joined("Bo"), joined("Cy")])
+    ids = List.filled_by(14, _ => posted(ann))
+    for id in ids {
+      for asker in askers {
+        ask_for(asker, id, 0, 1)
+        asker.send(Server.conversations.send(id, own_ride(asker, id).id, "Hi"))
+      }
+    }
+
+    // Each trip has four items, so these are past the list's end, across it and at its top.
+    id = ids[each(0, 1, 13)]
+    (bo_id, opens_chat) = (copy own_ride(askers[0], id).id, each(false, true))
+    _tab = ann.open_tab(if opens_chat { "/trips/{id}?chat={bo_id}" } else { "/trips/{id}" })
+    wait(5s)
+
+    left_unread = read_all(ann)
+    expect left_unread.count(it => it.trip_id != id) == 13 * 4
+    here = left_unread.filter(it => it.trip_id == id)
+    expect here.all(it => it.event is :wrote) and here.count(it => it.actor_id != bo_id) == 1
+    expect here.any(it => it.actor_id == bo_id) == not opens_chat
+  })
+}
