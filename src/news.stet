@@ -17,12 +17,12 @@ pub data News { id: NewsId, actor: Text, route: Text, departs: Moment, at: Momen
 export query latest(user: User, db: State) -> List<News> {
   var found = List<News>()
   for row in db.notices.all_by(it => it.urgency).under(user.id).reversed().limit(50) {
-    (_, trip_id, actor_id, _) = row.key()
     notice = access.own(user, row.value()) else panic("a notice's owner is in its key")
-    trip = db.trips.get(trip_id) else panic("a trip is never removed")
+    id = news_id(row.key(), notice)
+    trip = db.trips.get(id.trip_id) else panic("a trip is never removed")
     found.push(News {
-      id: NewsId { trip_id, actor_id, event: notice.event, revision: notice.at.ms() },
-      actor: account.name_of(db, actor_id),
+      id,
+      actor: account.name_of(db, id.actor_id),
       route: trip.plan.title(),
       departs: trip.plan.departs,
       at: notice.at,
@@ -31,6 +31,22 @@ export query latest(user: User, db: State) -> List<News> {
   }
 
   found
+}
+
+// Gives all that's unread about one trip, even if `latest` has no room for it.
+export query unread_about(user: User, db: State, trip_id: Text) -> List<NewsId> {
+  var found = List<NewsId>()
+  for row in db.notices.all_by(it => it.unread).under((user.id, trip_id)) {
+    notice = access.own(user, row.value()) else panic("a notice's owner is in its key")
+    found.push(news_id(row.key(), notice))
+  }
+
+  found
+}
+
+fn news_id(key: NoticeKey, notice: Notice) -> NewsId {
+  (_, trip_id, actor_id, _) = key
+  NewsId { trip_id, actor_id, event: notice.event, revision: notice.at.ms() }
 }
 
 export mutation mark_read(user: User, edit db: State, seen: List<NewsId>) {

@@ -4,10 +4,8 @@ import ../../src/news { NewsId }
 // This draws nothing. It covers the messages from `writer_id`, or if that's none, the rest of the
 // trip's news.
 pub view MarkRead(trip_id: Str, writer_id: Text? = none) {
-  live latest = Server.news.latest()
-  live shown = (@latest else [])
-    .filter(item => not item.is_read and is_about(item.id, trip_id, writer_id))
-    .map(item => item.id)
+  live unread = Server.news.unread_about(trip_id)
+  live shown = (@unread else []).filter(id => is_covered(id, writer_id))
 
   task mark {
     run while not @shown.is_empty()
@@ -18,7 +16,6 @@ pub view MarkRead(trip_id: Str, writer_id: Text? = none) {
   }
 }
 
-fn is_about(id: NewsId, trip_id: Str, writer_id: Text?) -> Bool {
-  id.trip_id == trip_id
-    and if id.event is :wrote { writer_id == id.actor_id } else { writer_id is none }
+fn is_covered(id: NewsId, writer_id: Text?) -> Bool {
+  if id.event is :wrote { writer_id == id.actor_id } else { writer_id is none }
 }
