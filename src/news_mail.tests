@@ -1,9 +1,9 @@
-import server/scenarios { Checkpoint, checkpoint, last_as_reply, wait }
+import server/scenarios { Checkpoint, checkpoint, last_as_reply, set_peer, wait }
 import ./account { joined }
 import ./driving { posted, request_from }
 import ./main { play }
 import ./news
-import ./riding { ask_for, drop_out }
+import ./riding { ask_for, drop_out, waiting }
 
 fn mails_to(name: Str, since: Checkpoint) -> List<Text> {
   wait(30s)
@@ -32,5 +32,22 @@ test "each decision on a seat is mailed, but a repeated request only once it has
 
     ask_for(bo, id, 0, 1)
     expect mails_to("ann", since).size == 2
+  })
+}
+
+test "a seat that was taken back during a mail outage isn't announced afterward" with scenarios {
+  play(() => {
+    ann = joined("ann")
+    id = posted(ann)
+    _ = waiting("bo", id, 0, 1)
+    wait(30s)
+    set_peer("smtp", :down)
+    ann.send(Server.driving.accept(request_from(ann, id, "bo")))
+    wait(20s)
+    ann.send(Server.driving.turn_away(request_from(ann, id, "bo")))
+    since = checkpoint()
+    set_peer("smtp", :ok)
+    wait(1h)
+    expect mails_to("bo", since) == ["Your driver took back your seat.  https://app.example/news"]
   })
 }
