@@ -3,7 +3,7 @@ import ./account { joined }
 import ./driving { posted, request_from }
 import ./main { play }
 import ./news
-import ./riding { ask_for, drop_out, waiting }
+import ./riding { ask_for, drop_out, own_ride, waiting }
 
 fn mails_to(name: Str, since: Checkpoint) -> List<Text> {
   wait(30s)
@@ -49,5 +49,50 @@ test "a seat that was taken back during a mail outage isn't announced afterward"
     set_peer("smtp", :ok)
     wait(1h)
     expect mails_to("bo", since) == ["Your driver took back your seat.  https://app.example/news"]
+  })
+}
+
+type Relay = up | slow | down
+type Seconds = Int where 0 <= it <= 90
+data Answer { relay: Relay, is_yes: Bool, pause: Seconds }
+type Answers = List<Answer> where 1 <= it.size <= 5
+
+test "whatever the relay does, a passenger's last mail is of the driver's last decision" (
+  answers: Answers,
+  is_canceled: Bool,
+) with scenarios {
+  set_time_limit(2m)
+  play(() => {
+    (ann, bo) = (joined("ann"), joined("bo"))
+    (id, since) = (posted(ann), checkpoint())
+    var last_words = ""
+    for answer in answers {
+      has_seat = last_words == "gave you a seat"
+      if not has_seat { ask_for(bo, id, 0, 1) }
+      match answer.relay {
+        :up => set_peer("smtp", :ok)
+        :slow => set_peer("smtp", :slow(5s), optional: true)
+        :down => set_peer("smtp", :down, optional: true)
+      }
+
+      if answer.is_yes and not has_seat {
+        ann.send(Server.driving.accept(request_from(ann, id, "bo")))
+        last_words = "gave you a seat"
+      } else {
+        ann.send(Server.driving.turn_away(request_from(ann, id, "bo")))
+        last_words = if has_seat { "took back your seat" } else { "declined your request" }
+      }
+
+      wait(1s * answer.pause)
+    }
+
+    set_peer("smtp", :ok)
+    if is_canceled {
+      ann.send(Server.driving.cancel(id))
+      if own_ride(bo, id).status.is_open() { last_words = "canceled the trip" }
+    }
+
+    wait(30m)
+    expect mails_to("bo", since).last() == "Your driver {last_words}.  https://app.example/news"
   })
 }
