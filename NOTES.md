@@ -51,5 +51,5 @@ The brief is silent on these. Each has the answer that the app gives today.
 - While anyone is marked as paid, a trip counts as having left, even if the server's clock is set back.
 - A conversation holds up to 500 messages, and stays open after a request is closed or the trip is over.
 - News replaces older news on the same topic, from the same person and about the same trip. It counts as read once its trip or conversation has been opened. The list has up to 50 items, with the unread first.
-- News is also emailed, with no names or towns in it. Each decision on a seat and each cancellation is. Anything else is only emailed if the news that it replaces has been read.
+- News is also emailed, with no names or towns in it. Each decision on a seat and each cancellation is. Anything else is only emailed if the news that it replaces has been read. A decision that no longer stands when its email can be sent is left out, and so is a change to a trip that's been canceled since.
 - While a driver's account is disabled, their trips are off the board, and those who had asked see a warning on the trip's screen. A disabled passenger keeps their seat until the driver removes them.

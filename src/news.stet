@@ -64,7 +64,7 @@ export mutation mark_read(user: User, edit db: State, seen: List<NewsId>) {
 pub fn tell(edit db: State, edit tx: Tx, reader_id: Str, trip_id: Str, event: Event) {
   key: NoticeKey = (reader_id, trip_id, tx.user_id, event.topic.name)
   has_unread = db.notices.count_by(it => it.unread, key) > 0
-  news_mail.queue(edit tx, reader_id, event, has_unread)
+  news_mail.queue(edit tx, reader_id, trip_id, event, has_unread)
   db.notices.put(key, Private(reader_id, Notice { event, at: tx.now }))
 }
 

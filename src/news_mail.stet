@@ -7,10 +7,10 @@ import server/jobs
 import server/mail
 import ../share/events { Event }
 import ./mail_settings { Mailer }
-import ./state { database }
+import ./state { database, State }
 
 // The email only says that something has happened. Names, towns and messages stay behind its link.
-data Letter { reader_id: Text, subject: Text }
+data Letter { reader_id: Text, subject: Text, trip_id: Text = "", event: Event? = none }
 
 Letter is Json { is_saved = true }
 
@@ -22,10 +22,10 @@ Letters is jobs.Queue {
 }
 
 // `has_unread` is whether the reader has yet to read the news that this replaces.
-pub fn queue(edit tx: Tx, reader_id: Str, event: Event, has_unread: Bool) {
+pub fn queue(edit tx: Tx, reader_id: Str, trip_id: Str, event: Event, has_unread: Bool) {
   if has_unread and not decides_a_seat(event) { return }
   subject: Text = "{actor(event)} {event.words}"
-  Letters {}.add(edit tx, reader_id, Letter { reader_id, subject })
+  Letters {}.add(edit tx, reader_id, Letter { reader_id, subject, trip_id, event })
 }
 
 // The other events can be repeated at will, and would let one person flood another's mailbox.
@@ -37,16 +37,33 @@ table actor(event: Event) -> Str {
   :wrote              => "Someone"
 }
 
+// A letter that's tried again may go after a newer one, and mustn't then seem to undo it.
+fn Letter.is_outdated(self, db: State) -> Bool {
+  (some(event), some(trip)) = (@event, db.trips.get(@trip_id)) else return false
+  status = trip.rides.get(@reader_id)?.status
+  match event {
+    :accepted => status != :accepted or trip.is_canceled
+    :declined => status != :declined
+    :removed => status != :removed
+    :changed => trip.is_canceled
+    :asked | :withdrew | :canceled | :wrote => false
+  }
+}
+
 // Sends what's queued until the server stops. account_mail.stet logs what's wrong with the
 // settings.
 pub fn send_queued() {
   (mailer, site_url) = (mail_settings.mailer(), mail_settings.site_url()) catch _ { return }
-  Letters {}.run_calls(database, :one_peer, job => send(mailer, site_url, job))
+
+  // One at a time for each reader, so that a slow letter isn't overtaken once it has been checked.
+  options = jobs.Options { max_concurrent_per_owner: 1 }
+  Letters {}.run_calls(database, :one_peer, job => send(mailer, site_url, job), options: options)
 }
 
 // If this fails, it's called again later.
 fn send(mailer: Mailer, site_url: Href, job: jobs.Job<Letter>) {
-  Letter { reader_id, subject } = job.value
+  if job.value.is_outdated(database.state()) { return }
+  Letter { reader_id, subject, .. } = job.value
   reader = database.members().get(reader_id) else return
   if reader.disabled { return }
   address = smtp.Address.parse_international(reader.name)
