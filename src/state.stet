@@ -162,6 +162,25 @@ pub State is saved_state.Stored {
     kept_paid_after_leaving =
       tx.keeps_rule("nobody is marked as paid until the trip has left", paid_after_leaving)
     proved require kept_paid_after_leaving
+
+    own_requests = trips.all_changes(before.trips, (_, old_trip, new_trip) => {
+      (some(earlier), some(trip)) = (old_trip, new_trip) else return true
+      trip_rules.adds_only_own_request(earlier, trip, tx.user_id)
+    })
+
+    kept_own_requests =
+      tx.keeps_rule("only its passenger adds a request, and none is removed", own_requests)
+    proved require kept_own_requests
+
+    own_messages = messages.all_changes(before.messages, (key, _, _) => {
+      (trip_id, passenger_id, _) = key
+      trip = trips.get(trip_id) else return false
+      trip.rides.has(passenger_id) and (tx.user_id == passenger_id or tx.user_id == trip.driver_id)
+    })
+
+    kept_own_messages =
+      tx.keeps_rule("only its driver and its passenger write in a conversation", own_messages)
+    proved require kept_own_messages
   }
 
   // A release tests this on all the rows that it starts with too. No row is old then, so none is

@@ -170,3 +170,22 @@ test "nobody asks a disabled driver for a ride, but anyone can drop out" {
 
   expect if is_asking { rule.contains("disabled driver") } else { rule == "" }
 }
+
+test "only its passenger adds a request, and none is removed" {
+  rule = "adds a request"
+  expect broken_by("ann", trip => force(edit trip, "di", leg(0, 1), :declined)).contains(rule)
+
+  var declined = anns_trip()
+  declined.turn_away("cy", early)
+  expect broken_by("ann", saved: declined, trip => { _ = trip.rides.swap_remove("cy") })
+    .contains(rule)
+}
+
+test "only its driver and its passenger write in a conversation" {
+  rule = "write in a conversation"
+  expect broken_rule("ann", current => current.messages.put(("1", "bo", 1), greeting())) == ""
+  expect broken_rule("cy", current => current.messages.put(("1", "bo", 1), greeting()))
+    .contains(rule)
+  expect broken_rule("ann", current => current.messages.put(("1", "di", 0), greeting()))
+    .contains(rule)
+}

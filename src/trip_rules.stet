@@ -45,6 +45,12 @@ pub fn all_asked_to_ride(before: Trip, after: Trip, user_id: Str) -> Bool {
   }
 }
 
+// Even a closed request opens a conversation, and lets its passenger see the trip.
+pub fn adds_only_own_request(before: Trip, after: Trip, user_id: Str) -> Bool {
+  keeps_everyone = every id, _ in before.rides { after.rides.has(id) }
+  keeps_everyone and every id, _ in after.rides { before.rides.has(id) or id == user_id }
+}
+
 pub fn has_no_new_request(before: Trip, after: Trip) -> Bool {
   every id, ride in after.rides { ride.status is not :waiting or before.rides.get(id) == ride }
 }
