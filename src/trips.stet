@@ -119,6 +119,7 @@ spec fn has_saved_figures(sent: ShownTrip, trip: Trip, now: Moment) -> Bool {
   sent.plan == trip.plan
     and sent.phase == trip.phase(now)
     and sent.loads == trip.loads()
+    and (trip.is_canceled or sent.driver_share == fares.driver_share(sent.loads))
     and every rider in sent.riders {
       trip.rides.get(rider.id) is some(ride)
         and rider.leg == ride.leg
