@@ -1,4 +1,4 @@
-import calls { Seen }
+import calls { Edit, Seen }
 import server/access_test { Customer }
 import server/request_search
 import server/scenarios { TestClient, anonymous, wait }
@@ -85,11 +85,12 @@ test "nobody else can tell who has paid, even in the same car" with scenarios {
       (waiting("Di", id, 0, 3), seated(ann, "Bo", id, 0, 2), seated(ann, "Cy", id, 1, 2))
     wait(1m)
     ticking_off = Server.driving.set_paid(id, own_ride(bo, id).id, true)
-    _ = worlds.secretly(
-      owner: ann,
-      outsiders: [cy, di, signed_in("admin")],
-      () => ann.post_call(ticking_off),
-    )
+    outsiders = [cy, di, signed_in("admin")]
+    _ = worlds.secretly(owner: ann, outsiders: outsiders, () => ann.post_call(ticking_off))
+
+    // two_worlds can't make up an Edit by itself.
+    change = Edit.of(ann.send(Server.driving.plan_of(id)), lisbon_to_porto())
+    for outsider in outsiders { _ = outsider.post_call(Server.driving.update(id, change)) }
   })
 }
 

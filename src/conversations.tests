@@ -3,7 +3,7 @@ import server/scenarios { becomes_true }
 import ./account { joined, signed_in }
 import ./driving { posted }
 import ./main { play }
-import ./riding { drop_out, own_ride, seated, waiting }
+import ./riding { ask_for, drop_out, own_ride, seated, waiting }
 
 test "a driver and a passenger write to each other, even after a withdrawal"
     with scenarios, test_tabs {
@@ -45,5 +45,19 @@ test "nobody else reads a conversation or writes in it" with scenarios {
     // Posting a trip doesn't let someone write to people who haven't asked for it.
     expect mal.send(Server.conversations.send(posted(mal), bo_id, "Hi")) fails e
       and e.kind is :not_found
+  })
+}
+
+test "a driver isn't shown what their passenger wrote to another" with scenarios {
+  play(() => {
+    (drivers, bo) = ([joined("Ann"), joined("Cy")], joined("Bo"))
+    ids = drivers.map(driver => posted(driver))
+    for id in ids { ask_for(bo, id, 0, 1) }
+    bo_id = copy own_ride(bo, ids[0]).id
+    for id in ids { bo.send(Server.conversations.send(id, bo_id, "About {id}")) }
+    for i, id in ids {
+      conversation = drivers[i].send(Server.conversations.get(id, bo_id))
+      expect conversation.messages.map(it => Text(it.text)) == ["About {id}"]
+    }
   })
 }
