@@ -96,7 +96,13 @@ fn trimmed(town: Str, field: Str) -> Town {
 
 // A request as the driver saw it. Their screen may be out of date, so the page passes this back,
 // and nothing is decided if the passenger has withdrawn or asked again since.
-pub data Request { trip_id: Text, key passenger_id: Text, leg: Leg, asked_at: Moment, status: Status }
+pub data Request {
+  trip_id: Text,
+  key passenger_id: Text,
+  leg: Leg,
+  asked_at: Moment,
+  status: Status,
+}
 
 // The seats are counted as they are now, whatever the driver's screen showed.
 export mutation accept(user: User, edit db: State, edit tx: Tx, seen: Seen<Request>) {

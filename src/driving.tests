@@ -15,7 +15,13 @@ pub fn posted(driver: TestClient, seats: Int = 2) -> Text {
 pub fn request_from(driver: TestClient, trip_id: Str, name: Str) -> Seen<Request> {
   trip = driver.send(Server.trips.get(trip_id))
   rider = trip.riders.first_where(it => it.name == name) else panic("they haven't asked")
-  Seen.of(Request { trip_id, passenger_id: rider.id, leg: rider.leg, asked_at: rider.asked_at, status: rider.status })
+  Seen.of(Request {
+    trip_id,
+    passenger_id: rider.id,
+    leg: rider.leg,
+    asked_at: rider.asked_at,
+    status: rider.status,
+  })
 }
 
 test "a trip is posted once, even if it's sent again after the server is killed" with scenarios {

@@ -61,7 +61,13 @@ view TripButtons(trip: ShownTrip) {
 }
 
 fn request_of(rider: Rider, trip: ShownTrip) -> Request {
-  Request { trip_id: trip.id, passenger_id: rider.id, leg: rider.leg, asked_at: rider.asked_at, status: rider.status }
+  Request {
+    trip_id: trip.id,
+    passenger_id: rider.id,
+    leg: rider.leg,
+    asked_at: rider.asked_at,
+    status: rider.status,
+  }
 }
 
 view RiderRow(trip: ShownTrip, rider: Rider, children: view()) {
