@@ -1,6 +1,6 @@
 import tasks
 import test_tabs { css }
-import server/scenarios { TestClient, becomes_true, kill, start, wait }
+import server/scenarios { TestClient, becomes_true, kill, move_clock, start, wait }
 import ./account { joined }
 import ./driving { posted, request_from }
 import ./main { play }
@@ -196,6 +196,7 @@ test "no decision on one request is ever applied to a later one" with scenarios 
   play(() => {
     ann = joined("Ann")
     id = posted(ann)
+    move_clock(each(0s, -50s))  // After a small step back, the store's time stands still.
     has_seat = each(false, true)
     bo = if has_seat { seated(ann, "Bo", id, 0, 1) } else { waiting("Bo", id, 0, 1) }
     late_call = match each(Decision.all) {
