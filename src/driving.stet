@@ -100,7 +100,7 @@ pub data Request {
   trip_id: Text,
   key passenger_id: Text,
   leg: Leg,
-  asked_at: Moment,
+  request_id: Text,
   status: Status,
 }
 
@@ -127,7 +127,13 @@ fn trip_to_decide_on(db: State, user: User, seen: Seen<Request>, now: Moment) ->
   trip = access.own_trip(db, user, trip_id, now)
   ride = trip.rides.get(passenger_id) else fail calls.not_found("They haven't asked to ride.")
   seen.check_unchanged(
-    Request { trip_id, passenger_id, leg: ride.leg, asked_at: ride.asked_at, status: ride.status },
+    Request {
+      trip_id,
+      passenger_id,
+      leg: ride.leg,
+      request_id: ride.request_id,
+      status: ride.status,
+    },
     message: what_happened(ride.status),
   )
 

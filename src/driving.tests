@@ -19,7 +19,7 @@ pub fn request_from(driver: TestClient, trip_id: Str, name: Str) -> Seen<Request
     trip_id,
     passenger_id: rider.id,
     leg: rider.leg,
-    asked_at: rider.asked_at,
+    request_id: rider.request_id,
     status: rider.status,
   })
 }

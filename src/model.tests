@@ -11,7 +11,7 @@ import ./board { Search }
 import ./driving { Request }
 import ./main { play }
 import ./people { invited }
-import ./riding { OwnRequest }
+import ./riding
 import ./trips { Period }
 
 type Person = bo | cy | di | ed
@@ -181,8 +181,8 @@ fn Scene.request(self, person: Person, model: Model) -> Request {
     else Booking { leg: Leg { from: 0, to: 1 }, status: :waiting }
   passenger_id = @members[Int(person)].1
   trip = @driver.send(Server.trips.get(@id))
-  asked_at = trip.riders.first_where(it => it.id == passenger_id)?.asked_at else Moment.epoch()
-  Request { trip_id: @id, passenger_id, leg: booking.leg, asked_at, status: booking.status }
+  request_id = trip.riders.first_where(it => it.id == passenger_id)?.request_id else ""
+  Request { trip_id: @id, passenger_id, leg: booking.leg, request_id, status: booking.status }
 }
 
 fn Scene.take_step(self, step: Step, model: Model) -> Bool {
@@ -195,8 +195,8 @@ fn Scene.take_step(self, step: Step, model: Model) -> Bool {
     :turn_away(person) =>
       @driver.post_call(Server.driving.turn_away(Seen.of(@request(person, model))))
     :withdraw(person) => {
-      Request { leg, asked_at, .. } = @request(person, model)
-      @client(person).post_call(Server.riding.withdraw(@id, Seen.of(OwnRequest { leg, asked_at })))
+      request_id = copy @request(person, model).request_id
+      @client(person).post_call(Server.riding.withdraw(@id, Seen.of(request_id)))
     }
     :change(change) => {
       @driver.post_call(

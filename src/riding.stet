@@ -16,28 +16,17 @@ export mutation ask(user: User, edit db: State, edit tx: Tx, id: Text, seen: See
     trip.plan,
     message: "The driver has changed this trip. Check it, and ask again.",
   )
-  trip.ask(user.id, leg, tx.now)
+  trip.ask(user.id, leg, tx.now, tx.new_id())
   allowances.spend(edit db, tx, :requests)
   news.tell(edit db, edit tx, trip.driver_id, id, :asked)
   db.trips.put(id, trip)
 }
 
-// A later request may have the same leg, even for other towns, so the time tells them apart.
-pub data OwnRequest { leg: Leg, asked_at: Moment }
-
-// `seen` is the request that they mean to give up, so an old screen can't give up another.
-export mutation withdraw(
-  user: User,
-  edit db: State,
-  edit tx: Tx,
-  id: Text,
-  seen: Seen<OwnRequest>,
-) {
+// `seen` is the id of the request that they mean to give up, so an old screen can't give up
+// another.
+export mutation withdraw(user: User, edit db: State, edit tx: Tx, id: Text, seen: Seen<Text>) {
   var trip = access.trip(db, user, id, tx.now)
-  if trip.rides.get(user.id) is some(ride) {
-    seen.check_unchanged(OwnRequest { leg: ride.leg, asked_at: ride.asked_at })
-  }
-
+  if trip.rides.get(user.id) is some(ride) { seen.check_unchanged(ride.request_id) }
   trip.withdraw(user.id, tx.now)
   news.tell(edit db, edit tx, trip.driver_id, id, :withdrew)
   db.trips.put(id, trip)

@@ -33,9 +33,8 @@ pub fn own_ride(passenger: TestClient, id: Str) -> Rider {
 }
 
 // Their request, as their own screen would show it now.
-fn own_request(passenger: TestClient, id: Str) -> Seen<OwnRequest> {
-  ride = own_ride(passenger, id)
-  Seen.of(OwnRequest { leg: ride.leg, asked_at: ride.asked_at })
+fn own_request(passenger: TestClient, id: Str) -> Seen<Text> {
+  Seen.of(own_ride(passenger, id).request_id)
 }
 
 pub fn drop_out(passenger: TestClient, id: Str) {

@@ -6,8 +6,15 @@ import ../share/plans { Plan, max_stretches }
 import ../share/rides { Phase, Status }
 import ./trip_rules
 
-// Someone's latest request to ride.
-pub data Ride { leg: Leg, asked_at: Moment, status: Status = :waiting, is_paid: Bool = false }
+// Someone's latest request to ride. `request_id` tells it from their earlier ones, which may have
+// had the same leg, even for other towns.
+pub data Ride {
+  leg: Leg,
+  asked_at: Moment,
+  status: Status = :waiting,
+  is_paid: Bool = false,
+  request_id: Text = "",
+}
 
 // The rides are in the trip's own row, so a rule about its seats only has one row to look at.
 // They're kept by the passenger's id, so nobody can have two.
@@ -100,7 +107,7 @@ fn Trip.check_room(self, leg: Leg) {
 
 // ## What a passenger does
 
-pub fn Trip.ask(edit self, passenger_id: Str, leg: Leg, now: Moment) {
+pub fn Trip.ask(edit self, passenger_id: Str, leg: Leg, now: Moment, request_id: Str) {
   // So the page, which goes by `free_seats`, offers just the legs that can be asked for.
   claim succeeds
     == (trip_rules.is_upcoming(old self, now)
@@ -111,7 +118,7 @@ pub fn Trip.ask(edit self, passenger_id: Str, leg: Leg, now: Moment) {
 
   // They wait at the price that the page quoted before they asked.
   claim if succeeds {
-    @rides.get(passenger_id) == Ride { leg, asked_at: now, status: :waiting }
+    @rides.get(passenger_id) == Ride { leg, asked_at: now, status: :waiting, request_id }
   }
 
   claim if succeeds {
@@ -130,13 +137,13 @@ pub fn Trip.ask(edit self, passenger_id: Str, leg: Leg, now: Moment) {
 
   if leg.to > @plan.stretches.size { fail calls.invalid("This trip doesn't go that far.") }
   @check_room(leg)
-  @rides[passenger_id] = Ride { leg, asked_at: now }
+  @rides[passenger_id] = Ride { leg, asked_at: now, request_id }
 }
 
 pub fn Trip.withdraw(edit self, passenger_id: Str, now: Moment) {
   @check_upcoming(now)
   ride = @open_ride(passenger_id) else fail calls.invalid("You're no longer in this trip.")
-  @rides[passenger_id] = Ride { leg: ride.leg, asked_at: ride.asked_at, status: :withdrawn }
+  @rides[passenger_id] = Ride { ..ride, status: :withdrawn }
 }
 
 fn Trip.open_ride(self, passenger_id: Str) -> Ride? {
@@ -170,8 +177,9 @@ pub fn Trip.accept(edit self, passenger_id: Str, now: Moment) {
   ride = @open_ride(passenger_id) else fail calls.invalid(no_longer_waiting)
   if ride.status is not :waiting { fail calls.invalid(no_longer_waiting) }
   @check_room(ride.leg)
+  spec leg = ride.leg
   @rides[passenger_id] = Ride { ..ride, status: :accepted }
-  proof fares.a_quote_is_the_next_share((old self).loads(), @loads(), ride.leg, @plan.seats)
+  proof fares.a_quote_is_the_next_share((old self).loads(), @loads(), leg, @plan.seats)
 }
 
 // Declines someone who is waiting, or removes someone who was accepted.

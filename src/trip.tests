@@ -23,8 +23,8 @@ pub fn leg(from: Int, to: Int) -> Leg { Leg { from, to } }
 // Ann has one seat. Bo has it as far as Coimbra, and Cy has asked for it from Santarém on.
 pub fn anns_trip() -> Trip {
   var trip = Trip { driver_id: "ann", plan: lisbon_to_porto(seats: 1) }
-  trip.ask("bo", leg(0, 2), early)
-  trip.ask("cy", leg(1, 3), early)
+  trip.ask("bo", leg(0, 2), early, "r1")
+  trip.ask("cy", leg(1, 3), early, "r1")
   trip.accept("bo", early)
   trip
 }
@@ -34,7 +34,7 @@ fn passenger_counts(trip: Trip) -> List<Int> { trip.loads().map(load => Int(load
 test "only an accepted passenger takes a seat, and only between their own towns" {
   var trip = anns_trip()
   expect passenger_counts(trip) == [1, 1, 0]
-  trip.ask("di", leg(2, 3), early)
+  trip.ask("di", leg(2, 3), early, "r1")
   trip.accept("di", early)
   expect passenger_counts(trip) == [1, 1, 1]
 }
@@ -43,7 +43,7 @@ test "a refusal names the stretch that's full" {
   var trip = anns_trip()
   full = "There's no seat left from Santarém to Coimbra."
   expect trip.accept("cy", early) fails e and e.message == full
-  expect trip.ask("di", leg(1, 3), early) fails e and e.message == full
+  expect trip.ask("di", leg(1, 3), early, "r1") fails e and e.message == full
 }
 
 test "a seat is free again once its passenger drops out or is removed" {
@@ -56,18 +56,20 @@ test "a seat is free again once its passenger drops out or is removed" {
 
 test "nobody asks twice, on their own trip, or for a town that isn't on it" {
   var trip = anns_trip()
-  expect trip.ask(each("bo", "cy"), leg(2, 3), early) fails e
+  expect trip.ask(each("bo", "cy"), leg(2, 3), early, "r1") fails e
     and e.message.contains("already asked")
-  expect trip.ask("ann", leg(2, 3), early) fails e and e.message == "You're driving this trip."
-  expect trip.ask("di", leg(2, 4), early) fails e and e.message.contains("doesn't go that far")
+  expect trip.ask("ann", leg(2, 3), early, "r1") fails e
+    and e.message == "You're driving this trip."
+  expect trip.ask("di", leg(2, 4), early, "r1") fails e
+    and e.message.contains("doesn't go that far")
 }
 
 test "someone who was declined may ask again" {
   var trip = anns_trip()
   trip.turn_away("cy", early)
   expect trip.rides.get("cy")?.status == :declined
-  trip.ask("cy", leg(2, 3), early)
-  expect trip.rides.get("cy") == Ride { leg: leg(2, 3), asked_at: early }
+  trip.ask("cy", leg(2, 3), early, "r2")
+  expect trip.rides.get("cy") == Ride { leg: leg(2, 3), asked_at: early, request_id: "r2" }
 }
 
 test "a trip that's been paid for stays final, even if the clock is set back" {
@@ -77,7 +79,7 @@ test "a trip that's been paid for stays final, even if the clock is set back" {
   expect trip.cancel(early) fails e and e.message == left
   expect trip.turn_away("bo", early) fails e and e.message == left
   expect trip.withdraw("bo", early) fails e and e.message == left
-  expect trip.ask("di", leg(2, 3), early) fails e and e.message == left
+  expect trip.ask("di", leg(2, 3), early, "r1") fails e and e.message == left
   expect trip.change_plan(lisbon_to_porto(seats: 2), early) fails e and e.message == left
 
   // If it was ticked off while the clock ran fast, the driver can take that back.
@@ -95,7 +97,7 @@ type Step = ask(Person, Position, Position) | accept(Person) | turn_away(Person)
 
 fn take_step(edit trip: Trip, step: Step) {
   match step {
-    :ask(person, a, b) => trip.ask(person.name, leg(min(a, b), max(a, b) + 1), early)
+    :ask(person, a, b) => trip.ask(person.name, leg(min(a, b), max(a, b) + 1), early, "r1")
     :accept(person) => trip.accept(person.name, early)
     :turn_away(person) => trip.turn_away(person.name, early)
     :withdraw(person) => trip.withdraw(person.name, early)

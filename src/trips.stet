@@ -14,6 +14,7 @@ pub data Rider {
   name: Text,
   leg: Leg,
   status: Status,
+  request_id: Text,
   asked_at: Moment,
   share: Int,
   at_most: Int,
@@ -79,6 +80,7 @@ fn shown(db: State, user: User, id: Str, trip: Trip, now: Moment) -> ShownTrip {
     name: account.name_of(db, rider_id),
     leg: ride.leg,
     status: ride.status,
+    request_id: ride.request_id,
     asked_at: ride.asked_at,
     share: ride.share(loads, trip.plan.seats, phase),
     at_most: ride.at_most(loads, phase),

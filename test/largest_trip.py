@@ -66,7 +66,7 @@ def race_for_seats():
             "trip_id": trip_id,
             "passenger_id": rider["id"],
             "leg": leg,
-            "asked_at": rider["asked_at"],
+            "request_id": rider["request_id"],
             "status": "waiting",
         }
         try:

@@ -65,7 +65,7 @@ fn request_of(rider: Rider, trip: ShownTrip) -> Request {
     trip_id: trip.id,
     passenger_id: rider.id,
     leg: rider.leg,
-    asked_at: rider.asked_at,
+    request_id: rider.request_id,
     status: rider.status,
   }
 }

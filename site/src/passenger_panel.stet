@@ -3,7 +3,7 @@ import calls
 import widgets/dialog
 import ../../share/fares { Leg }
 import ../../share/plans { Plan }
-import ../../src/riding { OwnRequest }
+import ../../src/riding
 import ../../src/trips { Rider, ShownTrip }
 import ./conversation_sheet { MessageLink }
 import ./wording { money }
@@ -80,7 +80,7 @@ view AskForm(trip: ShownTrip, leg: Leg, on.choose: Leg) {
 
 view OwnRide(trip: ShownTrip, rider: Rider) {
   live has_seat = rider.status is :accepted
-  live decision = calls.deciding_on(OwnRequest { leg: rider.leg, asked_at: rider.asked_at })
+  live decision = calls.deciding_on(rider.request_id)
 
   <div class="row">
     <h2>"Your ride"</h2>
