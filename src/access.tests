@@ -8,10 +8,11 @@ import ./account { joined, signed_in }
 import ./driving { posted, request_from }
 import ./main { play }
 import ./people { invited }
-import ./riding { ask_for, drop_out, own_ride, seated, waiting }
+import ./riding { ask_for, drop_out, own_request, own_ride, seated, waiting }
 import ./trip { leg, lisbon_to_porto }
 import ./trip_rules { change_plan }
 import ./conversations
+import ./trips
 
 // This fails if a user can see or change what's another's, or use what's only for staff. It finds
 // each export by itself, so only what the app is meant to share is listed.
@@ -67,12 +68,19 @@ test "someone outside the car can't tell who has a seat" with scenarios {
     id = posted(ann)
     for name in ["Bo", "Cy"] { _ = waiting(name, id, 0, 2) }
     (bos, cys) = (request_from(ann, id, "Bo"), request_from(ann, id, "Cy"))
+    outsiders = [waiting("Di", id, 0, 3), signed_in("admin")]
     _ = worlds.secretly_either(
       owner: ann,
-      outsiders: [waiting("Di", id, 0, 3), signed_in("admin")],
+      outsiders: outsiders,
       () => ann.post_call(Server.driving.accept(bos)),
       () => ann.post_call(Server.driving.accept(cys)),
     )
+
+    for outsider in outsiders {
+      _ = outsider.post_call(Server.driving.turn_away(bos))
+      _ = outsider.post_call(Server.conversations.get(id, bos.value.passenger_id))
+      _ = outsider.post_call(Server.trips.mine(:upcoming, ""))
+    }
   })
 }
 
@@ -85,12 +93,13 @@ test "nobody else can tell who has paid, even in the same car" with scenarios {
       (waiting("Di", id, 0, 3), seated(ann, "Bo", id, 0, 2), seated(ann, "Cy", id, 1, 2))
     wait(1m)
     ticking_off = Server.driving.set_paid(id, own_ride(bo, id).id, true)
-    outsiders = [cy, di, signed_in("admin")]
+    outsiders = [copy cy, di, signed_in("admin")]
     _ = worlds.secretly(owner: ann, outsiders: outsiders, () => ann.post_call(ticking_off))
 
-    // two_worlds can't make up an Edit by itself.
+    // two_worlds can't make up an Edit or a request's id by itself.
     change = Edit.of(ann.send(Server.driving.plan_of(id)), lisbon_to_porto())
     for outsider in outsiders { _ = outsider.post_call(Server.driving.update(id, change)) }
+    _ = cy.post_call(Server.riding.withdraw(id, own_request(cy, id)))
   })
 }
 
@@ -101,11 +110,14 @@ test "nobody else can tell that a passenger has written to the driver" with scen
     id = posted(ann)
     bo = seated(ann, "Bo", id, 0, 2)
     sending = Server.conversations.send(id, own_ride(bo, id).id, "I'm at 12 Rua Augusta.")
+    di = waiting("Di", id, 0, 3)
     _ = worlds.secretly(
       owner: bo,
-      outsiders: [seated(ann, "Cy", id, 0, 3), signed_in("admin")],
+      outsiders: [seated(ann, "Cy", id, 0, 3), copy di, signed_in("admin")],
       () => bo.post_call(sending),
     )
+
+    drop_out(di, id)
   })
 }
 

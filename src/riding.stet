@@ -9,17 +9,26 @@ import ./news
 import ./state { State }
 
 // `seen` is the plan that they were shown, so nobody asks for a price or a town that they haven't
-// read.
-export mutation ask(user: User, edit db: State, edit tx: Tx, id: Text, seen: Seen<Plan>, leg: Leg) {
+// read. Returns the new request's id.
+export mutation ask(
+  user: User,
+  edit db: State,
+  edit tx: Tx,
+  id: Text,
+  seen: Seen<Plan>,
+  leg: Leg,
+) -> Text {
   var trip = access.trip_to_ask_for(db, user, id, tx.now)
   seen.check_unchanged(
     trip.plan,
     message: "The driver has changed this trip. Check it, and ask again.",
   )
-  trip.ask(user.id, leg, tx.now, tx.new_id())
+  request_id = tx.new_id()
+  trip.ask(user.id, leg, tx.now, request_id)
   allowances.spend(edit db, tx, :requests)
   news.tell(edit db, edit tx, trip.driver_id, id, :asked)
   db.trips.put(id, trip)
+  request_id
 }
 
 // `seen` is the id of the request that they mean to give up, so an old screen can't give up

@@ -10,7 +10,7 @@ import ./trips { Rider }
 
 pub fn ask_for(passenger: TestClient, id: Str, from: Int, to: Int) {
   plan = copy passenger.send(Server.trips.get(id)).plan
-  passenger.send(Server.riding.ask(id, Seen.of(plan), leg(from, to)))
+  _ = passenger.send(Server.riding.ask(id, Seen.of(plan), leg(from, to)))
 }
 
 // Returns a new member who has asked to ride.
@@ -33,7 +33,7 @@ pub fn own_ride(passenger: TestClient, id: Str) -> Rider {
 }
 
 // Their request, as their own screen would show it now.
-fn own_request(passenger: TestClient, id: Str) -> Seen<Text> {
+pub fn own_request(passenger: TestClient, id: Str) -> Seen<Text> {
   Seen.of(own_ride(passenger, id).request_id)
 }
 

@@ -45,7 +45,7 @@ view AskForm(trip: ShownTrip, leg: Leg, on.choose: Leg) {
   live has_room = fares.free_seats(trip.loads, leg, trip.plan.seats) > 0
   live decision = calls.deciding_on(trip.plan)
 
-  <form on.submit={await Server.riding.ask(trip.id, @decision.seen, leg)}>
+  <form on.submit={_ = await Server.riding.ask(trip.id, @decision.seen, leg)}>
     <label>
       "Get in at"
       <select
