@@ -1,29 +1,21 @@
 # Notes
 
 ## Open questions
-The brief is silent on these. Each has the answer that the app gives today.
+Each has the answer that the app gives today.
 
-- **Should a trip stay final if the server's clock is set back past its departure?** It only does while someone is marked as paid. Otherwise it reopens, and a passenger who rode can drop out and owe nothing. Saving each departure would stop that, but a clock that ran fast would then close future trips for good.
-- **Can a driver accept a passenger whose account is disabled?** Yes, and they aren't warned. That passenger can't drop out, and lowers everyone's share until the driver removes them. Disabling could withdraw their requests instead.
-- **Does a disabled driver's trip still leave?** Yes. Its passengers get no news, only a warning on its screen, and are then shown a share to pay. Disabling could cancel it instead, which can't be undone.
-- **Is news emailed to someone who has just read it on the screen?** Yes. While a trip or a conversation is open, each request, withdrawal or message is a mail, so only the daily allowances limit a nuisance. Mail could wait a few minutes instead, and be dropped once it's read.
-- **Are odd cents counted for each stretch, or once for the trip?** For each stretch. Every passenger's part of a stretch is rounded down, and the driver pays the rest of it.
-- **Can a driver raise a cost after someone has asked to ride?** No, since "the most it could become" would then be untrue. They can lower it, or cancel the trip and post another.
-- **Can someone join or drop out once the car has left?** No, even if their town comes later. The shares are final at the time of departure, so a passenger who doesn't turn up still has one.
-- **How much may one member add?** 100 trips, 100 requests and 500 messages a day. Each count starts again 24 hours after its first use. Nothing is ever deleted, so the store still grows, and someone with many accounts has many allowances.
-- **Does the app move money?** No. Passengers pay the driver directly, and the driver ticks them off.
+- **Should enabling an account that an earlier release disabled bring its trips back?** It does, since they were never canceled, and its requests can be accepted again. To take it out of its trips, staff enable it and disable it again.
 
 ## Rules that must always hold
 
 ### Money
-- Each stretch is divided equally among those aboard, including the driver, who also pays its odd cents.
+- Each stretch is divided equally among those aboard, including the driver, who also pays its odd cents. Those are counted for each stretch, and not once for the trip.
 - The shares always add up to the trip's cost.
 - A passenger's "at most" is just what they'd pay if everyone else dropped out, and their share is never above it.
-- Nobody's "at most" goes up after they've asked to ride, and their towns and currency stay as they were.
+- No cost is raised on someone who has asked to ride, so their "at most" never goes up. Their towns and currency stay as they were.
 - Only an accepted passenger takes a seat or pays a share.
 - Nobody pays anything for a canceled trip, or for one that left without them.
 - Only an accepted passenger of a trip that has left is marked as paid.
-- Once a trip has left or been canceled, its route, its costs and its passengers never change, but for the question of the clock above.
+- Once a trip has left or been canceled, its route, its costs and its passengers never change, whoever is disabled. So nobody joins or drops out once the car has left, even if their town comes later, and a passenger who doesn't turn up still has a share.
 
 ### Seats
 - No stretch carries more passengers than it has seats, even when the driver accepts from an old screen.
@@ -33,6 +25,11 @@ The brief is silent on these. Each has the answer that the app gives today.
 - Nobody gets a seat unless the driver accepts them.
 - Nobody asks a disabled driver for a ride.
 - Nobody has two seats on one trip, or is a passenger on their own.
+
+### Disabled accounts
+- Once staff disable someone, they neither drive, wait for nor have a seat on any upcoming trip, however many they had. The trips that they drove are canceled, their requests and seats are withdrawn, and nothing else in any trip has changed.
+- That's the one exception to "only the driver changes a trip". Staff have no other power over one.
+- Nobody is given a seat while their account is disabled.
 
 ### Who may see and do what
 | Person | May see | May do |
@@ -45,6 +42,9 @@ The brief is silent on these. Each has the answer that the app gives today.
 | Staff and admins | Also everyone's email address, but no more of a trip than any member | Invite people and disable accounts. Admins give roles |
 
 ## Other rules
+- The app moves no money. Passengers pay the driver directly, and the driver ticks them off.
+- "Has left" goes by the server's clock. If that's set back past a departure, the trip reopens, unless someone is marked as paid.
+- A member may add 100 trips, 100 requests and 500 messages a day. Each count starts again 24 hours after its first use.
 - A trip has 2 to 12 towns and 1 to 8 spare seats, and leaves within a year. It may pass through a town twice, but not twice in a row.
 - Times are shown in the time zone of the reader's device.
 - A search ignores case and accents. If a trip has a town with just the name that was typed, that one is used, and otherwise any whose name contains it.
@@ -54,5 +54,8 @@ The brief is silent on these. Each has the answer that the app gives today.
 - A cancellation can't be undone. A canceled trip still shows its fuel and tolls, but no fares.
 - A conversation holds up to 500 messages, and stays open after a request is closed or the trip is over.
 - News replaces older news on the same topic, from the same person and about the same trip. It counts as read once its trip or conversation has been opened. The list has up to 50 items, with the unread first.
-- News is also emailed, with no names or towns in it. Each decision on a seat and each cancellation is. Anything else is only emailed if the news that it replaces has been read. A decision that no longer stands when its email can be sent is left out, and so is a change to a trip that's been canceled since.
-- While a driver's account is disabled, their trips are off the board, and those who had asked see a warning on the trip's screen.
+- News is also emailed, with no names or towns in it, even if it was just read on the screen. Each decision on a seat, each cancellation and all news of a disabling is. Anything else is only emailed if the news that it replaces has been read. A decision that no longer stands when its email can be sent is left out, and so is a change to a trip that's been canceled since.
+- When a driver is disabled, everyone who was waiting or seated gets the news, and when a passenger is, their driver does. It counts as coming from the disabled person, and never names who disabled them. That a passenger won't be riding no longer stands once they've asked again, unless they've withdrawn again too.
+- The Disable button asks first, and tells staff nothing about the person's trips.
+- Enabling an account brings nothing back. Its owner may post and ask again.
+- An account that an earlier release disabled is still in its trips. Those that it drives are off the board, and whoever had asked sees a warning on the trip's screen. Its waiting requests can be declined, but not accepted.
