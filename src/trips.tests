@@ -153,6 +153,45 @@ test "someone's own trips say where each stands, before it leaves and after"
   })
 }
 
+// Ann drives 60 trips, and she and Cy have a seat on each of Bo's 30. All leave at the same time.
+// Returns the ids of hers, and of his.
+pub fn ninety_trips(ann: TestClient, bo: TestClient, cy: TestClient) -> (List<Text>, List<Text>) {
+  (anns, bos) = (List.filled_by(60, _ => posted(ann)), List.filled_by(30, _ => posted(bo)))
+  for id in bos {
+    for passenger in [copy ann, copy cy] { ask_for(passenger, id, 0, 3) }
+    for name in ["Ann", "Cy"] { bo.send(Server.driving.accept(request_from(bo, id, name))) }
+  }
+
+  (anns, bos)
+}
+
+// The links on each page of My trips, from this one to the last.
+fn pages_of_links(tab: BrowserTab) -> List<List<Text>> {
+  var pages = List<List<Text>>()
+  loop {
+    pages.push(List.filled_by(tab.count(css(".row-link")), i => {
+      tab.attribute(css("tr:nth-child({i + 1}) .row-link"), "href") else panic("it's a link")
+    }))
+
+    if not tab.is_visible("Next page") { return pages }
+    tab.click("Next page")
+  }
+}
+
+test "My trips reaches each of someone's trips once, even if all leave at the same time"
+    with scenarios, test_tabs {
+  set_time_limit(5m)
+  play(() => {
+    ann = joined("Ann")
+    (anns, bos) = ninety_trips(ann, joined("Bo"), joined("Cy"))
+    period = each(Period.all)
+    if period is :past { wait(24h * 5) }
+    pages = pages_of_links(ann.open_tab("/mine?period={period.name}"))
+    expect pages.map(page => Int(page.size)) == [25, 25, 25, 15]
+    expect pages.flat_map(page => page).sorted() == (anns + bos).map(id => "/trips/{id}").sorted()
+  })
+}
+
 test "a visitor with a trip's link is welcomed, and sees the trip once they've joined"
     with scenarios, test_tabs {
   play(() => {
