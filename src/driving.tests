@@ -119,3 +119,19 @@ test "a driver posts the way back, or the same trip again, by giving just a time
     expect tab.count(css(".listing")) == 3
   })
 }
+
+test "the form gives no estimate while a cost can't be read" with scenarios, test_tabs {
+  play(() => {
+    tab = joined("Ann").open_tab("/post")
+    tab.type("Tolls to stop 1", "8")
+    for fuel in ["20 euros", "10000"] {
+      tab.type("Fuel to stop 1", fuel)
+      expect tab.texts(css(".price dd")) == ["—", "—"]
+    }
+
+    tab.type("Fuel to stop 1", "")
+    expect tab.texts(css(".price dd")) == ["€2.00", "€8.00"]
+    tab.type("Fuel to stop 1", "20")
+    expect tab.texts(css(".price dd")) == ["€7.00", "€28.00"]
+  })
+}
