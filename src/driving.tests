@@ -135,3 +135,61 @@ test "the form gives no estimate while a cost can't be read" with scenarios, tes
     expect tab.texts(css(".price dd")) == ["€7.00", "€28.00"]
   })
 }
+
+// What's typed as a cost, and what that's worth.
+table TypedCost | text: Str  | cents: Int? {
+  empty         | ""         | 0
+  spaces        | "  "       | 0
+  zero          | "0"        | 0
+  odd           | "10.01"    | 1001
+  most          | "9999"     | 999_900
+  too_much      | "9999.01"  | none
+  negative      | "-1"       | none
+  words         | "20 euros" | none
+}
+
+table TypedSeats | text: Str | count: Int? {
+  one            | "1"       | 1
+  most           | "8"       | 8
+  empty          | ""        | none
+  zero           | "0"       | none
+  too_many       | "9"       | none
+}
+
+type CostField = Int where 0 <= it <= 3  // the fuel and the tolls of two stretches
+type Typing = cost(CostField, TypedCost) | seats(TypedSeats)
+type Typings = List<Typing> where 1 <= it.size <= 8
+
+fn euros(cents: Int) -> Text { "€{(cents / 100).with_commas()}.{(cents % 100).zero_pad(2)}" }
+
+fn expected_estimate(costs: [TypedCost], seats: TypedSeats) -> List<Text> {
+  [a, b, c, d] = costs.filter_map(cost => cost.cents) else return ["—", "—"]
+  total = a + b + c + d
+  count = seats.count else return ["—", euros(total)]
+  [euros(total - count * ((a + b) / (count + 1) + (c + d) / (count + 1))), euros(total)]
+}
+
+test "whatever is typed, each figure of the estimate is right, or else a dash" (typings: Typings)
+    with scenarios, test_tabs {
+  set_time_limit(2m)
+  play(() => {
+    tab = joined("Ann").open_tab("/post")
+    var costs = List.filled(4, TypedCost.empty), seats = TypedSeats.one
+    tab.click("Add the next town")
+    tab.type("Spare seats", seats.text)
+    for typing in typings {
+      match typing {
+        :cost(field, typed) => {
+          tab.type("{["Fuel", "Tolls"][field % 2]} to stop {field / 2 + 1}", typed.text)
+          costs[field] = typed
+        }
+        :seats(typed) => {
+          tab.type("Spare seats", typed.text)
+          seats = typed
+        }
+      }
+
+      expect tab.texts(css(".price dd")) == expected_estimate(costs, seats)
+    }
+  })
+}
