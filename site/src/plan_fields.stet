@@ -3,7 +3,7 @@ import editing { Draft }
 import icons { Icon }
 import locale
 import ../../share/fares
-import ../../share/plans { Currency, Plan, Stretch, max_seats, max_stretches }
+import ../../share/plans { Cost, Currency, Plan, Stretch, max_seats, max_stretches }
 import ./layout { Field }
 
 fn blank_stretch() -> Draft<Stretch> {
@@ -117,18 +117,29 @@ view StretchFields(edit stretch: Draft<Stretch>, number: Int) {
 // What the driver would pay alone, and with every seat taken, going by what's typed so far.
 view Estimate(plan: Draft<Plan>) {
   live code = (plan.currency.value() else Currency.eur).code
-  live full_car = List.filled_by(plan.stretches.size, i => fares.Load {
-    stretch: i,
-    cost: (plan.stretches[i].fuel.value()?.units else 0)
-      + (plan.stretches[i].tolls.value()?.units else 0),
-    passengers: plan.seats.value() else 0,
-  })
+  live if_full = if plan.seats.value() is some(seats) { driver_share(plan, seats) } else { none }
 
   <dl class="price">
-    <div>
-      <dt>"Your share if full"</dt>
-      <dd>{locale.money_minor(fares.driver_share(@full_car), @code)}</dd>
-    </div>
-    <div><dt>"On your own"</dt><dd>{locale.money_minor(fares.total(@full_car), @code)}</dd></div>
+    <Figure label="Your share if full" cents={@if_full} code={@code}/>
+    <Figure label="On your own" cents={driver_share(plan, 0)} code={@code}/>
   </dl>
+}
+
+view Figure(label: Str, cents: Int?, code: Str) {
+  <div><dt>{label}</dt><dd>{cents.map(it => locale.money_minor(it, code)) else "—"}</dd></div>
+}
+
+// Returns none while any cost can't be read, or is out of range.
+fn driver_share(plan: Draft<Plan>, passengers: Size) -> Int? {
+  var loads = List<fares.Load>()
+  for i, stretch in plan.stretches {
+    (fuel, tolls) = (try typed_cents(stretch.fuel), try typed_cents(stretch.tolls))
+    loads.push(fares.Load { stretch: i, cost: fuel + tolls, passengers })
+  }
+
+  fares.driver_share(loads)
+}
+
+fn typed_cents(cost: Draft<Cost>) -> Int? {
+  if cost.text().is_blank() { 0 } else { cost.value()?.units }
 }
