@@ -193,3 +193,21 @@ test "whatever is typed, each figure of the estimate is right, or else a dash" (
     }
   })
 }
+
+test "a town with no letter or digit isn't posted" with scenarios, test_tabs {
+  play(() => {
+    tab = joined("Ann").open_tab("/post")
+    type_stop(tab, 1, "Porto", "20")
+    tab.type("Leaves", "2027-03-06T08:15")
+    for unreadable in ["\u{200e}", "--", " "] {
+      tab.type("Start in", unreadable)
+      tab.click("Post this trip")
+      expect tab.texts(css(".field-error")) == ["Enter a town."]
+    }
+
+    town = each("Å", "東京")
+    tab.type("Start in", town)
+    tab.click("Post this trip")
+    expect tab.texts(css("h1")) == ["{town} → Porto"]
+  })
+}
