@@ -54,6 +54,45 @@ test "towns are trimmed, and one may come twice but not twice in a row" {
   expect checked(plan, now) fails e and e.message == "That's the same as the town before it."
 }
 
+table Piece      | text: Str  | is_readable: Bool {
+  latin          | "Å"        | true
+  han            | "東"       | true
+  hebrew         | "א"        | true
+  digit          | "7"        | true
+  arabic_digit   | "٣"        | true
+  direction_mark | "\u{200e}" | false
+  zero_width     | "\u{200b}" | false
+  byte_order     | "\u{feff}" | false
+  accent         | "\u{301}"  | false
+  hangul_filler  | "\u{3164}" | false  // Unicode calls this a letter, but it's invisible.
+  dash           | " - "      | false
+  car            | "🚗"       | false
+}
+
+type Pieces = List<Piece> where it.size <= 2
+type Position = Int where 0 <= it <= 3
+
+test "a town is posted, or saved by an edit, just when it shows a letter or a digit" (
+  rest: Pieces,
+  stop: Position,
+) with scenarios {
+  set_time_limit(2m)
+  play(() => {
+    ann = joined("Ann")
+    for first in Piece.all {
+      pieces = [first] + rest
+      town = pieces.map(piece => piece.text).join("")
+      var plan = lisbon_to_porto()
+      if stop == 0 { plan.start = town } else { plan.stretches[stop - 1].to = town }
+      editing = Server.driving.update(posted(ann), Edit.of(lisbon_to_porto(), plan))
+      for reply in [ann.post_call(Server.driving.post(plan)), ann.post_call(editing)] {
+        expect (reply.status() == 200) == pieces.any(piece => piece.is_readable)
+        expect reply.status() == 200 or reply.text_at("message") == "Enter a town."
+      }
+    }
+  })
+}
+
 // ## Through the page
 
 fn type_stop(tab: BrowserTab, number: Int, town: Str, fuel: Str) {
