@@ -46,6 +46,7 @@ Each has the answer that the app gives today.
 - "Has left" goes by the server's clock. If that's set back past a departure, the trip reopens, unless someone is marked as paid.
 - A member may add 100 trips, 100 requests and 500 messages a day. Each count starts again 24 hours after its first use.
 - A trip has 2 to 12 towns and 1 to 8 spare seats, and leaves within a year. It may pass through a town twice, but not twice in a row.
+- When posting or editing, a town needs a visible letter or digit, in any script. A trip that was saved without one still opens, but any edit has to mend that town.
 - The trip form shows "—" for both of its figures while a cost can't be read or is out of range, and for "Your share if full" while the seats aren't from 1 to 8. An empty cost counts as 0.
 - Times are shown in the time zone of the reader's device.
 - A search ignores case and accents. If a trip has a town with just the name that was typed, that one is used, and otherwise any whose name contains it.

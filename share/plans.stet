@@ -3,8 +3,8 @@
 pub const max_stretches = 11
 pub const max_seats = 8
 
-pub type Town = Text
-  where not it.is_blank() and it.char_count() <= 40, "Enter a town of up to 40 characters."
+pub type TownText = Text where not it.is_blank(), "Enter a town."
+pub type Town = TownText where it.char_count() <= 40, "Enter a town of up to 40 characters."
 
 pub type Money = Decimal(2)
 pub type Cost = Money where 0 <= it <= 9_999, "Enter an amount from 0 to 9,999."

@@ -72,11 +72,11 @@ fn checked(take plan: Plan, now: Moment) -> Plan {
     fail calls.invalid("Choose a time within the next year.", field: "departs")
   }
 
-  plan.start = trimmed(plan.start, "start")
+  plan.start = checked_town(plan.start, "start")
   var previous = unicode.name_key(plan.start)
   for i in 0..plan.stretches.size {
     field: Text = "stretches[{i}].to"
-    town = trimmed(plan.stretches[i].to, field)
+    town = checked_town(plan.stretches[i].to, field)
     if unicode.name_key(town) == previous {
       fail calls.invalid("That's the same as the town before it.", field: field)
     }
@@ -88,8 +88,15 @@ fn checked(take plan: Plan, now: Moment) -> Plan {
   plan
 }
 
-fn trimmed(town: Str, field: Str) -> Town {
-  Town.of(unicode.trim(town)) else fail calls.invalid("Enter a town.", field: field)
+// Town's own `where` can't ask for this, or a trip that was saved without it wouldn't open.
+fn checked_town(town: Town, field: Str) -> Town {
+  if not town.chars.any(is_readable) { fail calls.invalid("Enter a town.", field: field) }
+  Text(unicode.trim(town))
+}
+
+// Unicode counts a few invisible characters as letters, such as the Hangul filler.
+fn is_readable(c: Char) -> Bool {
+  (unicode.is_letter(c) or unicode.is_digit(c)) and not unicode.is_default_ignorable(c)
 }
 
 // ## Answering requests

@@ -61,8 +61,8 @@ table Piece      | text: Str  | is_readable: Bool {
   digit          | "7"        | true
   arabic_digit   | "٣"        | true
   direction_mark | "\u{200e}" | false
-  zero_width     | "\u{200b}" | false
-  byte_order     | "\u{feff}" | false
+  braille_blank  | "\u{2800}" | false
+  soft_hyphen    | "\u{ad}"   | false
   accent         | "\u{301}"  | false
   hangul_filler  | "\u{3164}" | false  // Unicode calls this a letter, but it's invisible.
   dash           | " - "      | false
@@ -238,7 +238,7 @@ test "a town with no letter or digit isn't posted" with scenarios, test_tabs {
     tab = joined("Ann").open_tab("/post")
     type_stop(tab, 1, "Porto", "20")
     tab.type("Leaves", "2027-03-06T08:15")
-    for unreadable in ["\u{200e}", "--", " "] {
+    for unreadable in ["\u{200e}", "--", " ", "\u{200b}", "\u{feff}"] {
       tab.type("Start in", unreadable)
       tab.click("Post this trip")
       expect tab.texts(css(".field-error")) == ["Enter a town."]
