@@ -81,6 +81,27 @@ test "after the trip, the driver ticks off each share, and only its passenger is
   })
 }
 
+test "a full car's heading doesn't call its seats spare" with scenarios, test_tabs {
+  play(() => {
+    ann = joined("Ann")
+    id = posted(ann)
+    for name in ["Bo", "Cy"] { _ = seated(ann, name, id, 0, 3) }
+    expect ann.open_tab("/trips/{id}").texts(css(".facts"))
+      == ["Your car · 2 passenger seats · €45.51 in all"]
+  })
+}
+
+test "a canceled trip's route picks nobody up, and has no seat free" with scenarios, test_tabs {
+  play(() => {
+    ann = joined("Ann")
+    id = posted(ann)
+    _ = seated(ann, "Bo", id, 0, 3)
+    ann.send(Server.driving.cancel(id))
+    route = copy ann.open_tab("/trips/{id}").texts(css(".route"))[0]
+    for words in ["Pick up", "Drop off", "free"] { expect not route.contains(words) }
+  })
+}
+
 // The driver's share, and each rider's share and most, as both queries send them.
 fn figures(reader: TestClient, id: Str, period: Period) -> (Int, List<(Int, Int)>) {
   trip = reader.send(Server.trips.get(id))
