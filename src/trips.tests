@@ -1,6 +1,7 @@
 // Each figure here was worked out by hand, from stretches that cost 10.01, 20.00 and 15.50.
 import test_tabs { BrowserTab, css, open_tab }
 import server/scenarios { TestClient, becomes_true, wait }
+import ../share/rides { Phase }
 import ./account { join_by_form, joined }
 import ./driving { posted, request_from }
 import ./main { play }
@@ -99,6 +100,29 @@ test "a canceled trip's route picks nobody up, and has no seat free" with scenar
     ann.send(Server.driving.cancel(id))
     route = copy ann.open_tab("/trips/{id}").texts(css(".route"))[0]
     for words in ["Pick up", "Drop off", "free"] { expect not route.contains(words) }
+  })
+}
+
+test "a screen only offers a seat that can be had, and only names a stop that's made"
+    with scenarios, test_tabs {
+  set_time_limit(2m)
+  play(() => {
+    ann = joined("Ann")
+    id = posted(ann, seats: 1)
+    (cy, bo) = (waiting("Cy", id, 0, 3), seated(ann, "Bo", id, 0, 2))
+    phase = each(Phase.all)
+    if phase is :canceled { ann.send(Server.driving.cancel(id)) }
+    if phase is :left { wait(24h * 5) }
+    for (reader, is_aboard) in [(ann, true), (bo, true), (cy, false)] {
+      tab = reader.open_tab("/trips/{id}")
+      words = tab.screen().lower_ascii()
+      expect words.contains("free") == (phase is :upcoming)
+      expect tab.count(css("[data-tip=Free]")) == if phase is :upcoming { 1 } else { 0 }
+      expect not words.contains("spare")
+      for stop in ["pick up bo", "drop off bo"] {
+        expect words.contains(stop) == (is_aboard and phase is not :canceled)
+      }
+    }
   })
 }
 
