@@ -53,7 +53,7 @@ Each has the answer that the app gives today.
 - While anyone is waiting or has a seat, a trip can be put off but not brought forward.
 - Nobody can ask for a stretch that's full. A request that was made before it filled up keeps waiting, in case a seat comes free.
 - Someone who was declined or removed, or who dropped out, may ask again.
-- A cancellation can't be undone. A canceled trip still shows its fuel and tolls, but no fares.
+- A cancellation can't be undone. A canceled trip still shows its fuel and tolls, but no fares, pickups or drop-offs. Only an upcoming trip calls a seat free.
 - A conversation holds up to 500 messages, and stays open after a request is closed or the trip is over.
 - News replaces older news on the same topic, from the same person and about the same trip. It counts as read once its trip or conversation has been opened. The list has up to 50 items, with the unread first.
 - News is also emailed, with no names or towns in it, even if it was just read on the screen. Each decision on a seat, each cancellation and all news of a disabling is. Anything else is only emailed if the news that it replaces has been read. A decision that no longer stands when its email can be sent is left out, and so is a change to a trip that's been canceled since.

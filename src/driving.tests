@@ -118,7 +118,7 @@ test "a driver adds, inserts and removes towns, and posts the trip" with scenari
     tab.click("Post this trip")
     expect tab.texts(css(".town strong")) == ["Leeds", "Derby", "London"]
     expect tab.texts(css(".when")) == ["Saturday, Mar 6, 2027 at 8:15 AM"]
-    expect tab.texts(css(".facts")) == ["Your car · 3 spare seats · £32.51 in all"]
+    expect tab.texts(css(".facts")) == ["Your car · 3 passenger seats · £32.51 in all"]
   })
 }
 

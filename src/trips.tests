@@ -16,7 +16,7 @@ test "the driver sees each stretch's sum, and shares that add up" with scenarios
     _ = (waiting("Di", id, 0, 3), seated(ann, "Bo", id, 0, 2), seated(ann, "Cy", id, 1, 2))
     tab = ann.open_tab("/trips/{id}")
     expect tab.texts(css(".when")) == ["Friday, Mar 5, 2027 at 4:30 PM"]
-    expect tab.texts(css(".facts")) == ["Your car · 2 spare seats · €45.51 in all"]
+    expect tab.texts(css(".facts")) == ["Your car · 2 passenger seats · €45.51 in all"]
     expect tab.texts(css(".town strong")) == ["Lisbon", "Santarém", "Coimbra", "Porto"]
     expect tab.texts(css(".town small")) == ["Pick up Bo", "Pick up Cy", "Drop off Bo and Cy", ""]
     expect tab.texts(css(".free")) == ["1 seat free", "Full", "2 seats free"]
@@ -117,7 +117,8 @@ test "a screen only offers a seat that can be had, and only names a stop that's 
       tab = reader.open_tab("/trips/{id}")
       words = tab.screen().lower_ascii()
       expect words.contains("free") == (phase is :upcoming)
-      expect tab.count(css("[data-tip=Free]")) == if phase is :upcoming { 1 } else { 0 }
+      on_offer = tab.count(css("[data-tip=Free], .seat.wanted"))
+      expect on_offer == if phase is :upcoming { 1 } else { 0 }
       expect not words.contains("spare")
       for stop in ["pick up bo", "drop off bo"] {
         expect words.contains(stop) == (is_aboard and phase is not :canceled)

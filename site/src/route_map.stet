@@ -3,6 +3,7 @@ import icons { Icon }
 import locale
 import ../../share/fares { Leg, Load }
 import ../../share/plans { Plan }
+import ../../share/rides { Phase }
 import ../../src/trips { ShownTrip }
 import ./wording { money }
 
@@ -18,7 +19,7 @@ pub view RouteMap(trip: ShownTrip, own_leg: Leg?) {
             plan={trip.plan}
             load={load}
             is_joining={is_own and trip.part is :asker | :stranger}
-            is_canceled={trip.phase is :canceled}
+            phase={trip.phase}
           />
         }
       </li>
@@ -27,6 +28,7 @@ pub view RouteMap(trip: ShownTrip, own_leg: Leg?) {
 }
 
 fn comings_and_goings(trip: ShownTrip, stop: Int) -> Text {
+  if trip.phase is :canceled { return "" }
   aboard = trip.riders.filter(rider => rider.status is :accepted)
   leaving = aboard.filter(rider => rider.leg.to == stop).map(rider => Text(rider.name))
   joining = aboard.filter(rider => rider.leg.from == stop).map(rider => Text(rider.name))
@@ -36,18 +38,18 @@ fn comings_and_goings(trip: ShownTrip, stop: Int) -> Text {
   phrases.join(" · ")
 }
 
-view StretchRow(plan: Plan, load: Load, is_joining: Bool, is_canceled: Bool) {
+view StretchRow(plan: Plan, load: Load, is_joining: Bool, phase: Phase) {
   live stretch = plan.stretches[load.stretch]
 
   <div class="stretch">
     <div>
-      <Seats count={plan.seats} taken={load.passengers} is_joining={is_joining}/>
+      <Seats count={plan.seats} taken={load.passengers} is_joining={is_joining} phase={phase}/>
       <small class="costs">
         "{money(@stretch.fuel.units, plan)} fuel"
         if @stretch.tolls > 0 { " + {money(@stretch.tolls.units, plan)} tolls" }
       </small>
     </div>
-    if not is_canceled {
+    if phase is not :canceled {
       <Fare plan={plan} load={load} is_joining={is_joining}/>
     }
   </div>
@@ -77,7 +79,7 @@ view Fare(plan: Plan, load: Load, is_joining: Bool) {
   </div>
 }
 
-view Seats(count: Int, taken: Int, is_joining: Bool) {
+view Seats(count: Int, taken: Int, is_joining: Bool, phase: Phase) {
   <p class="seats">
     <span class="seat driver" data-tip="The driver"><Icon name={icons.car_front}/></span>
     for seat in 0..count {
@@ -86,11 +88,13 @@ view Seats(count: Int, taken: Int, is_joining: Bool) {
       } else if seat == taken and is_joining {
         <span class="seat wanted" data-tip="You'd sit here"><Icon name={icons.user}/></span>
       } else {
-        <span class="seat" data-tip="Free"></span>
+        <span class="seat" data-tip={if phase is :upcoming { "Free" } else { "Empty" }}></span>
       }
     }
-    <small class="free" class.danger={taken == count and is_joining}>
-      {wording.free_seats(count - taken)}
-    </small>
+    if phase is :upcoming or taken == count {
+      <small class="free" class.danger={taken == count and is_joining}>
+        {wording.free_seats(count - taken)}
+      </small>
+    }
   </p>
 }

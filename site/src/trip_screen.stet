@@ -96,7 +96,7 @@ view TripSign(trip: ShownTrip) {
       <Avatar name={trip.driver}/>
       <span class="facts">
         if trip.part is :driver { "Your car" } else { "{trip.driver}'s car" }
-        " · {@plan.seats.with_noun("spare seat", "spare seats")}"
+        " · {@plan.seats.with_noun("passenger seat", "passenger seats")}"
         " · {wording.money(fares.total(trip.loads), @plan)} in all"
       </span>
     </p>
