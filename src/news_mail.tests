@@ -5,7 +5,7 @@ import ./main { play }
 import ./news
 import ./riding { ask_for, drop_out, own_ride, waiting }
 
-fn mails_to(name: Str, since: Checkpoint) -> List<Text> {
+pub fn mails_to(name: Str, since: Checkpoint) -> List<Text> {
   wait(30s)
   mails = since.outgoing_calls("MAIL {name}@example.com")
   List.filled_by(mails.size, i => last_as_reply(mails[..i + 1]).body.lines().join(" ").trim())

@@ -41,7 +41,7 @@ pub fn drop_out(passenger: TestClient, id: Str) {
   passenger.send(Server.riding.withdraw(id, own_request(passenger, id)))
 }
 
-fn price(passenger: TestClient, id: Str) -> (Int, Int) {
+pub fn price(passenger: TestClient, id: Str) -> (Int, Int) {
   ride = own_ride(passenger, id)
   (ride.share, ride.at_most)
 }

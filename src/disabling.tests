@@ -1,0 +1,87 @@
+// Ann's stretches cost 10.01, 20.00 and 15.50, and she has two seats.
+import test_tabs { css }
+import server/scenarios { TestClient, checkpoint, wait }
+import ./account { joined, signed_in }
+import ./board { Search }
+import ./driving { posted, request_from }
+import ./main { play }
+import ./news_mail { mails_to }
+import ./people { disable, enable }
+import ./riding { ask_for, own_ride, price, seated, waiting }
+import ./trips
+
+fn news_of(reader: TestClient) -> List<Text> {
+  tab = reader.open_tab("/news")
+  lines = tab.texts(css(".news a"))
+  tab.close()
+  lines
+}
+
+const ann_is_disabled = "Ann's account was disabled, so the trip is canceled"
+const cy_is_disabled = "Cy's account was disabled, so they won't be riding"
+
+const drivers_mail =
+  "Your driver's account was disabled, so the trip is canceled.  https://app.example/news"
+
+const passengers_mail =
+  "A passenger's account was disabled, so they won't be riding.  https://app.example/news"
+
+test "disabling a driver cancels their trip, and tells those who were waiting or seated"
+    with scenarios, test_tabs {
+  play(() => {
+    ann = joined("Ann")
+    id = posted(ann)
+    (bo, di, ed) = (seated(ann, "bo", id, 0, 3), waiting("di", id, 2, 3), waiting("ed", id, 0, 3))
+    ann.send(Server.driving.turn_away(request_from(ann, id, "ed")))
+    wait(30s)
+    since = checkpoint()
+    disable("Ann")
+    for (name, told) in [("bo", copy bo), ("di", di)] {
+      expect told.open_tab("/mine").texts(css("td .badge")) == ["Canceled"]
+      expect news_of(told).first() == ann_is_disabled
+      expect mails_to(name, since) == [drivers_mail]
+    }
+
+    expect news_of(ed) == ["Ann declined your request"] and mails_to("ed", since).is_empty()
+    wait(24h * 5)
+    expect bo.open_tab("/trips/{id}").is_visible("There's nothing to pay.")
+  })
+}
+
+test "disabling a passenger frees their seat, and tells their driver" with scenarios, test_tabs {
+  play(() => {
+    ann = joined("ann")
+    id = posted(ann)
+    (bo, _) = (seated(ann, "Bo", id, 0, 3), seated(ann, "Cy", id, 0, 3))
+    expect price(bo, id) == (1515, 2275) and ann.send(Server.trips.get(id)).driver_share == 1521
+    wait(30s)
+    since = checkpoint()
+    disable("Cy")
+    expect price(bo, id) == (2275, 2275)
+    expect news_of(ann) == [cy_is_disabled, "Bo asked to ride"]
+    expect mails_to("ann", since) == [passengers_mail]
+    expect news_of(bo) == ["ann gave you a seat"]
+
+    tab = ann.open_tab("/trips/{id}")
+    expect tab.texts(css(".shares td.amount")) == ["€22.76", "€22.75"]
+    expect tab.texts(css(".free")) == ["1 seat free", "1 seat free", "1 seat free"]
+  })
+}
+
+test "a disabled passenger is only accepted once they're enabled and ask again" with scenarios {
+  play(() => {
+    ann = joined("Ann")
+    id = posted(ann)
+    _ = waiting("Cy", id, 0, 3)
+    old_accept = Server.driving.accept(request_from(ann, id, "Cy"))
+    disable("Cy")
+    expect ann.send(old_accept) fails e and e.message == "They've withdrawn from this trip."
+
+    cy = enable("Cy")
+    expect own_ride(cy, id).status is :withdrawn
+    ask_for(cy, id, 0, 3)
+    expect ann.send(old_accept) fails e and e.message.contains("changed their request")
+    ann.send(Server.driving.accept(request_from(ann, id, "Cy")))
+    expect own_ride(cy, id).status is :accepted and price(cy, id) == (2275, 2275)
+  })
+}
