@@ -127,6 +127,19 @@ pub State is saved_state.Stored {
     kept_answerable = tx.keeps_rule("nobody asks a disabled driver for a ride", answerable)
     proved require kept_answerable
 
+    seats_enabled = trips.all_changes(before.trips, (_, old_trip, new_trip) => {
+      (some(earlier), some(trip)) = (old_trip, new_trip) else return true
+      every id, ride in trip.rides {
+        ride.status is not :accepted
+          or earlier.rides.get(id)?.status == :accepted
+          or not disabled.has(id)
+      }
+    })
+
+    kept_seats_enabled =
+      tx.keeps_rule("nobody is given a seat while their account is disabled", seats_enabled)
+    proved require kept_seats_enabled
+
     driver_decides = trips.all_changes(before.trips, (_, old_trip, new_trip) => {
       (some(earlier), some(trip)) = (old_trip, new_trip) else return true
       earlier.driver_id == tx.user_id
@@ -181,6 +194,15 @@ pub State is saved_state.Stored {
     kept_own_messages =
       tx.keeps_rule("only its driver and its passenger write in a conversation", own_messages)
     proved require kept_own_messages
+
+    // This is also about the trips that a change leaves alone, so it's proved, and never run.
+    if not tx.skips_proof {
+      proved require every person_id: Text {
+        if disabled.row(person_id) is some(since) and before.disabled.row(person_id) != since {
+          after.no_trip_counts_on(person_id, tx.now)
+        }
+      }
+    }
   }
 
   // A release tests this on all the rows that it starts with too. No row is old then, so none is
@@ -217,6 +239,12 @@ pub State is saved_state.Stored {
     // Those rules let off a row that was already bad. This shows that there never is one.
     prove if checks.have_passed() { enough_seats and on_route and rightly_paid }
     proved require if before.has_sound_trips() and checks.have_passed() { after.has_sound_trips() }
+  }
+}
+
+pub spec fn State.no_trip_counts_on(self, person_id: Str, now: Moment) -> Bool {
+  every id: Text {
+    if @trips.row(id) is some(trip) { not trip_rules.is_counting_on(trip, person_id, now) }
   }
 }
 

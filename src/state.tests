@@ -171,6 +171,19 @@ test "nobody asks a disabled driver for a ride, but anyone can drop out" {
   expect if is_asking { rule.contains("disabled driver") } else { rule == "" }
 }
 
+test "nobody is given a seat while their account is disabled" {
+  var trip = anns_trip()
+  trip.turn_away("bo", early)
+  trip.accept("cy", early)
+  disabled_id = each("cy", "di")
+  rule = broken_rule("ann", Role.staff.rank(), current => {
+    current.disabled.put(disabled_id, early)
+    current.trips.put("1", trip)
+  })
+
+  expect if disabled_id == "cy" { rule.contains("given a seat") } else { rule == "" }
+}
+
 test "only its passenger adds a request, and none is removed" {
   rule = "adds a request"
   expect broken_by("ann", trip => force(edit trip, "di", leg(0, 1), :declined)).contains(rule)

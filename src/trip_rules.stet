@@ -33,6 +33,12 @@ pub fn is_upcoming(trip: Trip, now: Moment) -> Bool {
   not trip.is_canceled and now < trip.plan.departs and nobody_has_paid(trip)
 }
 
+pub spec fn is_counting_on(trip: Trip, person_id: Str, now: Moment) -> Bool {
+  is_upcoming(trip, now)
+    and (trip.driver_id == person_id
+      or trip.rides.get(person_id)?.status is some(:waiting | :accepted))
+}
+
 // Whoever is waiting or accepted has just asked, or else was already waiting or accepted for those
 // same towns.
 pub fn all_asked_to_ride(before: Trip, after: Trip, user_id: Str) -> Bool {
