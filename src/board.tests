@@ -3,7 +3,7 @@ import server/scenarios { wait }
 import ./account { joined, sign_in_by_form, signed_in }
 import ./driving { posted }
 import ./main { play }
-import ./people { invited }
+import ./people { disable_as_before, invited }
 import ./riding { ask_for, drop_out, seated, waiting }
 import ./trip { leg, lisbon_to_porto }
 
@@ -87,7 +87,7 @@ test "a disabled driver's trips leave the board, and their passengers are warned
     ((ann, ann_id), admin) = (invited("ann"), signed_in("admin"))
     id = posted(ann)
     bo = seated(ann, "Bo", id, 0, 1)
-    admin.send(Server.people.set_disabled(ann_id, true))
+    disable_as_before("ann")
     expect bo.send(Server.board.search(Search {})).listings.is_empty()
     expect bo.send(Server.board.towns("")).is_empty()
     expect waiting("Cy", id, 0, 1) fails e and e.kind is :not_found
@@ -103,7 +103,7 @@ test "someone who dropped out can't ask again while the driver is disabled"
     ((ann, ann_id), admin) = (invited("ann"), signed_in("admin"))
     id = posted(ann)
     bo = waiting("Bo", id, 0, 1)
-    admin.send(Server.people.set_disabled(ann_id, true))
+    disable_as_before("ann")
     drop_out(bo, id)
     expect ask_for(bo, id, 0, 1) fails e and e.message == "That trip isn't on the board any more."
     tab = bo.open_tab("/trips/{id}")

@@ -2,11 +2,10 @@
 import test_tabs { css }
 import server/scenarios { TestClient, checkpoint, wait }
 import ./account { joined, signed_in }
-import ./board { Search }
 import ./driving { posted, request_from }
 import ./main { play }
 import ./news_mail { mails_to }
-import ./people { disable, enable }
+import ./people { disable, disable_as_before, enable }
 import ./riding { ask_for, own_ride, price, seated, waiting }
 import ./trips
 
@@ -83,5 +82,21 @@ test "a disabled passenger is only accepted once they're enabled and ask again" 
     expect ann.send(old_accept) fails e and e.message.contains("changed their request")
     ann.send(Server.driving.accept(request_from(ann, id, "Cy")))
     expect own_ride(cy, id).status is :accepted and price(cy, id) == (2275, 2275)
+  })
+}
+
+test "someone whom an earlier release disabled can be declined, but not accepted"
+    with scenarios, test_tabs {
+  play(() => {
+    ann = joined("Ann")
+    id = posted(ann)
+    _ = waiting("Cy", id, 0, 3)
+    disable_as_before("Cy")
+    tab = ann.open_tab("/trips/{id}")
+    tab.click("Accept Cy")
+    expect tab.is_visible("Their account has been disabled, so they can't be given a seat.")
+    expect tab.is_visible("Nobody has a seat.")
+    tab.click("Decline Cy")
+    expect tab.is_visible("Nobody is waiting for an answer.")
   })
 }

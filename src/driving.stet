@@ -115,6 +115,10 @@ pub data Request {
 export mutation accept(user: User, edit db: State, edit tx: Tx, seen: Seen<Request>) {
   Request { trip_id, passenger_id, .. } = seen.value
   var trip = trip_to_decide_on(db, user, seen, tx.now)
+  if db.disabled.has(passenger_id) {
+    fail calls.invalid("Their account has been disabled, so they can't be given a seat.")
+  }
+
   trip.accept(passenger_id, tx.now)
   news.tell(edit db, edit tx, passenger_id, trip_id, :accepted)
   db.trips.put(trip_id, trip)

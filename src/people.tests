@@ -1,5 +1,5 @@
 import test_tabs { open_tab }
-import server/scenarios { TestClient, anonymous, checkpoint }
+import server/scenarios { TestClient, anonymous, checkpoint, move_clock }
 import ./account { mailed_code, signed_in }
 import ./main { play }
 import ./people
@@ -22,6 +22,14 @@ fn id_of(staff: TestClient, name: Str) -> Text {
 pub fn disable(name: Str) {
   admin = signed_in("admin")
   admin.send(Server.people.set_disabled(id_of(admin, name), true))
+}
+
+// Saves what an earlier release did, which left a disabled account in its trips. Those seem to
+// have left while the clock is ahead, so they're passed over.
+pub fn disable_as_before(name: Str) {
+  move_clock(24h * 5)
+  disable(name)
+  move_clock(-24h * 5)
 }
 
 // Returns them, signed in again.
