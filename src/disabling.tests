@@ -9,12 +9,15 @@ import ./people { disable, disable_as_before, enable }
 import ./riding { ask_for, own_ride, price, seated, waiting }
 import ./trips
 
-fn news_of(reader: TestClient) -> List<Text> {
-  tab = reader.open_tab("/news")
-  lines = tab.texts(css(".news a"))
+// This closes its tab, which would otherwise follow changes through days of waiting.
+fn glance(reader: TestClient, address: Str, selector: Str) -> List<Text> {
+  tab = reader.open_tab(address)
+  texts = tab.texts(css(selector))
   tab.close()
-  lines
+  texts
 }
+
+fn news_of(reader: TestClient) -> List<Text> { glance(reader, "/news", ".news a") }
 
 const ann_is_disabled = "Ann's account was disabled, so the trip is canceled"
 const cy_is_disabled = "Cy's account was disabled, so they won't be riding"
@@ -36,7 +39,7 @@ test "disabling a driver cancels their trip, and tells those who were waiting or
     since = checkpoint()
     disable("Ann")
     for (name, told) in [("bo", copy bo), ("di", di)] {
-      expect told.open_tab("/mine").texts(css("td .badge")) == ["Canceled"]
+      expect glance(told, "/mine", "td .badge") == ["Canceled"]
       expect news_of(told).first() == ann_is_disabled
       expect mails_to(name, since) == [drivers_mail]
     }

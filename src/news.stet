@@ -62,15 +62,28 @@ export mutation mark_read(user: User, edit db: State, seen: List<NewsId>) {
 
 // Tells someone what the user who is making this change has done.
 pub fn tell(edit db: State, edit tx: Tx, reader_id: Str, trip_id: Str, event: Event) {
-  key: NoticeKey = (reader_id, trip_id, tx.user_id, event.topic.name)
+  tell_from(edit db, edit tx, copy tx.user_id, reader_id, trip_id, event)
+}
+
+pub fn tell_from(
+  edit db: State,
+  edit tx: Tx,
+  actor_id: Str,
+  reader_id: Str,
+  trip_id: Str,
+  event: Event,
+) {
+  key: NoticeKey = (reader_id, trip_id, actor_id, event.topic.name)
   has_unread = db.notices.count_by(it => it.unread, key) > 0
-  news_mail.queue(edit tx, reader_id, trip_id, event, has_unread)
+  news_mail.queue(edit tx, actor_id, reader_id, trip_id, event, has_unread)
   db.notices.put(key, Private(reader_id, Notice { event, at: tx.now }))
 }
 
-// Tells everyone who is waiting or has a seat.
+// Gives news from the driver to everyone who is waiting or has a seat.
 pub fn tell_passengers(edit db: State, edit tx: Tx, trip: Trip, trip_id: Str, event: Event) {
   for passenger_id, ride in trip.rides {
-    if ride.status.is_open() { tell(edit db, edit tx, passenger_id, trip_id, event) }
+    if ride.status.is_open() {
+      tell_from(edit db, edit tx, trip.driver_id, passenger_id, trip_id, event)
+    }
   }
 }

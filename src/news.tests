@@ -9,7 +9,7 @@ import ./trip_rules { change_plan }
 
 fn unread(reader: TestClient) -> List<Text> {
   news = reader.send(Server.news.latest()).filter(item => not item.is_read)
-  news.map(item => "{item.actor} {item.id.event.words}")
+  news.map(item => item.id.event.sentence(item.actor))
 }
 
 test "each person is told the latest of what concerns them, and nothing else" with scenarios {

@@ -10,7 +10,13 @@ import ./mail_settings { Mailer }
 import ./state { database, State }
 
 // The email only says that something has happened. Names, towns and messages stay behind its link.
-data Letter { reader_id: Text, subject: Text, trip_id: Text = "", event: Event? = none }
+data Letter {
+  reader_id: Text,
+  subject: Text,
+  trip_id: Text = "",
+  event: Event? = none,
+  actor_id: Text = "",
+}
 
 Letter is Json { is_saved = true }
 
@@ -22,19 +28,28 @@ Letters is jobs.Queue {
 }
 
 // `has_unread` is whether the reader has yet to read the news that this replaces.
-pub fn queue(edit tx: Tx, reader_id: Str, trip_id: Str, event: Event, has_unread: Bool) {
+pub fn queue(
+  edit tx: Tx,
+  actor_id: Str,
+  reader_id: Str,
+  trip_id: Str,
+  event: Event,
+  has_unread: Bool,
+) {
   if has_unread and not decides_a_seat(event) { return }
-  subject: Text = "{actor(event)} {event.words}"
-  Letters {}.add(edit tx, reader_id, Letter { reader_id, subject, trip_id, event })
+  subject = event.sentence(actor(event))
+  Letters {}.add(edit tx, reader_id, Letter { reader_id, subject, trip_id, event, actor_id })
 }
 
 // The other events can be repeated at will, and would let one person flood another's mailbox.
-fn decides_a_seat(event: Event) -> Bool { event is :accepted | :declined | :removed | :canceled }
+fn decides_a_seat(event: Event) -> Bool {
+  event is :accepted | :declined | :removed | :canceled or event.is_disabling()
+}
 
 table actor(event: Event) -> Str {
-  :asked or :withdrew => "A passenger"
-  :accepted or :declined or :removed or :changed or :canceled => "Your driver"
-  :wrote              => "Someone"
+  :asked or :withdrew or :passenger_disabled => "A passenger"
+  :accepted or :declined or :removed or :changed or :canceled or :driver_disabled => "Your driver"
+  :wrote                                     => "Someone"
 }
 
 // A letter that's tried again may go after a newer one, and mustn't then seem to undo it.
@@ -46,7 +61,8 @@ fn Letter.is_outdated(self, db: State) -> Bool {
     :declined => status != :declined
     :removed => status != :removed
     :changed => trip.is_canceled
-    :asked | :withdrew | :canceled | :wrote => false
+    :passenger_disabled => trip.rides.get(@actor_id)?.status != :withdrawn
+    :asked | :withdrew | :canceled | :driver_disabled | :wrote => false
   }
 }
 

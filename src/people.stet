@@ -10,6 +10,7 @@ import server/password_reset
 import ./account
 import ./account { UserName }
 import ./account_mail
+import ./disabling
 import ./roles
 import ./roles { Role }
 import ./state { database, State }
@@ -79,7 +80,8 @@ export mutation set_role(staff: Staff, edit _db: State, edit tx: Tx, id: Text, r
   members.set_role(edit tx, id, role.rank(), members.as_staff(staff), database)
 }
 
-// For someone who has left. They're signed out and can't sign in, and their rows stay.
+// For someone who has left. They're signed out and can't sign in, and their rows stay. They're also
+// taken out of their upcoming trips, which enabling them doesn't undo.
 export mutation set_disabled(
   staff: Staff,
   edit db: State,
@@ -90,6 +92,7 @@ export mutation set_disabled(
   if is_disabled {
     members.disable(edit tx, id, members.as_staff(staff), database)
     db.disabled.put(id, tx.now)
+    disabling.take_out_of_trips(edit db, edit tx, id)
   } else {
     members.enable(edit tx, id, members.as_staff(staff), database)
     db.disabled.remove(id)

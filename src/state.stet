@@ -54,7 +54,8 @@ pub type State {
   // By user id. Show these to others, and not email addresses.
   pub names: store.Table<Text, UserName> = store.Table(),
 
-  // When each disabled account was disabled, by user id. This keeps their trips off the board.
+  // When each disabled account was disabled, by user id. An earlier release left such an account
+  // in its trips, so this keeps those off the board, and its requests from being accepted.
   pub disabled: store.Table<Text, Moment> = store.Table(),
   pub trips: store.Table<Text, Trip, store.InMemory, TripIndexes> = store.Table(),  // by id
 
@@ -140,10 +141,13 @@ pub State is saved_state.Stored {
       tx.keeps_rule("nobody is given a seat while their account is disabled", seats_enabled)
     proved require kept_seats_enabled
 
+    // Staff may only take someone out as they disable them, and not at any later time.
     driver_decides = trips.all_changes(before.trips, (_, old_trip, new_trip) => {
       (some(earlier), some(trip)) = (old_trip, new_trip) else return true
       earlier.driver_id == tx.user_id
         or trip_rules.is_passengers_own_change(earlier, trip, tx.user_id)
+        or (tx.role >= Role.staff.rank()
+          and trip_rules.only_takes_out(earlier, trip, id => disabled.get(id) == tx.now))
     })
 
     kept_driver_decides =

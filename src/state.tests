@@ -99,6 +99,61 @@ test "only the driver gives seats or changes a trip" {
   expect broken_by("cy", trip => { trip.is_canceled = true }).contains(rule)
 }
 
+// The rule that stops an admin from making this edit while they disable `person_id`.
+fn broken_by_disabling(
+  person_id: Str,
+  now: Moment = early,
+  saved: Trip = anns_trip(),
+  make_edit: fn(edit Trip),
+) -> Text {
+  var trip = copy saved
+  make_edit(edit trip)
+  broken_rule("admin", Role.admin.rank(), now, saved, current => {
+    current.disabled.put(person_id, now)
+    current.trips.put("1", trip)
+  })
+}
+
+fn force_status(edit trip: Trip, id: Str, status: Status) { trip.rides[id].status = status }
+
+test "staff only cancel the trip, or withdraw the request, of the person whom they're disabling" {
+  (rule, person) = ("only the driver", each("ann", "bo", "cy", "di"))
+  canceling = broken_by_disabling(person, trip => { trip.is_canceled = true })
+  expect if person == "ann" { canceling == "" } else { canceling.contains(rule) }
+  for rider in ["bo", "cy"] {
+    withdrawing = broken_by_disabling(person, trip => force_status(edit trip, rider, :withdrawn))
+    expect if person == rider { withdrawing == "" } else { withdrawing.contains(rule) }
+  }
+
+  expect broken_by_disabling(person, trip => force_status(edit trip, "bo", :removed)).contains(rule)
+  expect broken_by_disabling(person, trip => force(edit trip, "bo", leg(0, 1), :withdrawn))
+    .contains(rule)
+  expect broken_by_disabling(person, trip => { trip.plan.seats = 2 }).contains(rule)
+
+  var declined = anns_trip()
+  declined.turn_away("cy", early)
+  expect broken_by_disabling(
+    person,
+    saved: declined,
+    trip => force_status(edit trip, "cy", :withdrawn),
+  ).contains(rule)
+}
+
+test "staff can't change a trip that has left, or one of someone who was disabled earlier" {
+  departs = lisbon_to_porto().departs
+  expect broken_by_disabling("ann", departs, trip => { trip.is_canceled = true })
+    .contains("is final")
+  expect broken_by_disabling("bo", departs, trip => force_status(edit trip, "bo", :withdrawn))
+    .contains("is final")
+
+  afterward = broken_rule("admin", Role.admin.rank(), early + 1ms, current => {
+    current.disabled.put("ann", early)
+    current.trips.put("1", Trip { ..anns_trip(), is_canceled: true })
+  })
+
+  expect afterward.contains("only the driver")
+}
+
 test "a trip is final from the moment that it leaves" {
   (rule, departs) = ("is final", lisbon_to_porto().departs)
   expect broken_by("bo", departs - 1ms, trip => force(edit trip, "bo", leg(0, 2), :withdrawn)) == ""

@@ -1,7 +1,7 @@
 // The rules about one trip, which `State` holds every change to. They don't call the helpers in
 // trip.stet, since a mistake in one would then be in the rule too.
 import ../share/plans { Plan, max_stretches }
-import ./trip { Trip }
+import ./trip { Ride, Trip }
 
 pub fn seats_taken(trip: Trip, stretch: Int) -> Int {
   trip.rides.values()
@@ -73,6 +73,22 @@ pub fn is_passengers_own_change(before: Trip, after: Trip, user_id: Str) -> Bool
     and only_own_request
     and after.plan == before.plan
     and after.is_canceled == before.is_canceled
+}
+
+// All that disabling someone can do is cancel a trip that they drive, or withdraw their request.
+pub fn only_takes_out(before: Trip, after: Trip, is_being_disabled: pure fn(Str) -> Bool) -> Bool {
+  keeps_everyone = every id, _ in before.rides { after.rides.has(id) }
+  only_their_request = every id, ride in after.rides {
+    before.rides.get(id) is some(earlier)
+      and (ride == earlier
+        or (is_being_disabled(id)
+          and earlier.status is :waiting | :accepted
+          and ride == Ride { ..earlier, status: :withdrawn }))
+  }
+
+  only_their_trip = after.is_canceled == before.is_canceled
+    or (after.is_canceled and is_being_disabled(before.driver_id))
+  keeps_everyone and only_their_request and only_their_trip and after.plan == before.plan
 }
 
 pub fn has_same_shares(before: Trip, after: Trip) -> Bool {

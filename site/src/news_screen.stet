@@ -41,7 +41,7 @@ view NewsRow(item: News) {
           }
         }
       >
-        "{item.actor} {@id.event.words}"
+        {@id.event.sentence(item.actor)}
       </a>
       <small>
         "{item.route}, {wording.short_day(item.departs)} · "
