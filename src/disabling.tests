@@ -2,6 +2,7 @@
 import test_tabs { css }
 import server/scenarios { TestClient, checkpoint, wait }
 import ./account { joined, signed_in }
+import ./board { Search }
 import ./driving { posted, request_from }
 import ./main { play }
 import ./news_mail { mails_to }
@@ -102,4 +103,50 @@ test "someone whom an earlier release disabled can be declined, but not accepted
     tab.click("Decline Cy")
     expect tab.is_visible("Nobody is waiting for an answer.")
   })
+}
+
+test "backing out of Disable changes nothing, and staff have no other way to change a trip"
+    with scenarios, test_tabs {
+  play(() => {
+    (ann, admin) = (joined("Ann"), signed_in("admin"))
+    id = posted(ann)
+    _ = seated(ann, "Bo", id, 0, 3)
+    (before, office) = (ann.send(Server.trips.get(id)), admin.open_tab("/people"))
+    office.click("Disable Ann@example.com")
+    expect office.is_visible(
+      "Their upcoming trips will be canceled and their seats given up for good."
+    )
+    expect not office.received_text().contains("Lisbon")
+    office.click("Keep them")
+
+    expect admin.send(Server.driving.cancel(id)) fails e and e.kind is :forbidden
+    removing = Server.driving.turn_away(request_from(ann, id, "Bo"))
+    expect admin.send(removing) fails e and e.kind is :forbidden
+    expect signed_in("Ann").send(Server.trips.get(id)) == before
+  })
+}
+
+test "enabling a driver brings no trip back, but they may post another" with scenarios, test_tabs {
+  play(() => {
+    id = posted(joined("Ann"))
+    office = signed_in("admin").open_tab("/people")
+    office.click("Disable Ann@example.com")
+    office.click("Yes, disable them")
+    office.click("Enable Ann@example.com")
+    expect not office.received_text().contains(id)
+
+    ann = signed_in("Ann")
+    expect ann.send(Server.trips.get(id)).phase is :canceled
+    another = posted(ann)
+    expect on_board(ann) == [another]
+  })
+}
+
+fn on_board(reader: TestClient) -> List<Text> {
+  var ids = List<Text>(), cursor = ""
+  loop {
+    page = reader.send(Server.board.search(Search { cursor }))
+    ids.extend(page.listings.map(listing => Text(listing.id)))
+    cursor = page.next else return ids
+  }
 }

@@ -1,4 +1,5 @@
 // The staff's list of accounts. For anyone else the query is refused, and they get the error page.
+import widgets/dialog
 import ../../src/account
 import ../../src/people { Person }
 import ../../src/roles { Role }
@@ -62,7 +63,19 @@ view PersonRow(person: Person, is_admin: Bool) {
       verb = if person.is_disabled { "Enable" } else { "Disable" }
       <button
         aria-label="{verb} {person.email}"
-        on.click={await Server.people.set_disabled(person.id, not person.is_disabled)}
+        on.click={
+          if person.is_disabled {
+            await Server.people.set_disabled(person.id, false)
+          } else if await dialog.confirm(
+            "Disable {person.name} ({person.email})?",
+            detail: "Their upcoming trips will be canceled and their seats given up for good.",
+            accept: "Yes, disable them",
+            decline: "Keep them",
+            is_destructive: true,
+          ) {
+            await Server.people.set_disabled(person.id, true)
+          }
+        }
       >
         {verb}
       </button>
