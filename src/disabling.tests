@@ -1,14 +1,18 @@
 // Ann's stretches cost 10.01, 20.00 and 15.50, and she has two seats.
+import calls { Seen }
+import tasks
 import test_tabs { css }
-import server/scenarios { TestClient, checkpoint, wait }
+import server/scenarios { TestClient, checkpoint, kill, set_peer, start, wait }
 import ./account { joined, signed_in }
 import ./board { Search }
 import ./driving { posted, request_from }
 import ./main { play }
+import ./news { News }
 import ./news_mail { mails_to }
 import ./people { disable, disable_as_before, enable }
 import ./riding { ask_for, own_ride, price, seated, waiting }
-import ./trips
+import ./trip { leg, lisbon_to_porto }
+import ./trips { ShownTrip, ninety_trips }
 
 // This closes its tab, which would otherwise follow changes through days of waiting.
 fn glance(reader: TestClient, address: Str, selector: Str) -> List<Text> {
@@ -149,4 +153,124 @@ fn on_board(reader: TestClient) -> List<Text> {
     ids.extend(page.listings.map(listing => Text(listing.id)))
     cursor = page.next else return ids
   }
+}
+
+test "a trip that has left or been canceled doesn't change, whoever is disabled" with scenarios {
+  play(() => {
+    ann = joined("Ann")
+    id = posted(ann)
+    (bo, has_left) = (seated(ann, "Bo", id, 0, 3), each(true, false))
+    if has_left {
+      wait(24h * 5)
+      ann.send(Server.driving.set_paid(id, own_ride(bo, id).id, true))
+      expect price(bo, id).0 == 2275 and own_ride(bo, id).is_paid == true
+      expect ann.send(Server.trips.get(id)).driver_share == 2276
+    } else {
+      ann.send(Server.driving.cancel(id))
+    }
+
+    before = [ann, bo].map(reader => trip_and_news(reader, id))
+    for name in ["Bo", "Ann"] { disable(name) }
+    expect ["Ann", "Bo"].map(name => trip_and_news(enable(name), id)) == before
+  })
+}
+
+fn trip_and_news(reader: TestClient, id: Str) -> (ShownTrip, List<News>) {
+  (reader.send(Server.trips.get(id)), reader.send(Server.news.latest()))
+}
+
+test "one disabling cancels 60 trips and gives up 30 seats, for good" with scenarios {
+  set_time_limit(5m)
+  play(() => {
+    (bo, cy) = (joined("Bo"), joined("Cy"))
+    (anns, bos) = ninety_trips(joined("Ann"), bo, cy)
+    disable("Ann")
+    if each(false, true) {
+      kill()
+      start([])
+    }
+
+    ann = enable("Ann")
+    for id in anns { expect ann.send(Server.trips.get(id)).phase is :canceled }
+    for id in bos {
+      expect own_ride(ann, id).status is :withdrawn and own_ride(cy, id).status is :accepted
+    }
+
+    expect on_board(cy) == bos
+  })
+}
+
+test "the news of a disabling comes once, and from the disabled person" with scenarios {
+  play(() => {
+    ann = joined("ann")
+    id = posted(ann)
+    cy_id = copy own_ride(waiting("Cy", id, 0, 3), id).id
+    wait(30s)
+    since = checkpoint()
+    disable("Cy")
+    first = ann.send(Server.news.latest())
+    expect first.map(item => Text(item.id.actor_id)) == [cy_id]
+    disable("Cy")
+    expect ann.send(Server.news.latest()) == first and mails_to("ann", since) == [passengers_mail]
+  })
+}
+
+test "a driver isn't mailed that someone won't be riding once they've asked again" with scenarios {
+  play(() => {
+    id = posted(joined("ann"))
+    _ = waiting("Cy", id, 0, 3)
+    wait(30s)
+    set_peer("smtp", :down)
+    disable("Cy")
+    wait(20s)
+    (cy, asks_again) = (enable("Cy"), each(false, true))
+    if asks_again { ask_for(cy, id, 0, 3) }
+    since = checkpoint()
+    set_peer("smtp", :ok)
+    wait(1h)
+    expect mails_to("ann", since).has(passengers_mail) == not asks_again
+  })
+}
+
+// How many upcoming trips they drive, wait for or have a seat on.
+fn trips_counting_on(person: TestClient) -> Int {
+  person.send(Server.trips.mine(:upcoming, "")).trips.count(trip => {
+    trip.phase is :upcoming
+      and (trip.part is :driver or trip.riders.any(it => it.is_me and it.status.is_open()))
+  })
+}
+
+test "someone who posts, asks or is accepted just as they're disabled ends up in no trip"
+    with scenarios {
+  set_time_limit(2m)
+  play(() => {
+    (ann, admin) = (joined("Ann"), signed_in("admin"))
+    (id, other_id) = (posted(ann), posted(ann))
+    cy = waiting("Cy", id, 0, 3)
+    racing = [
+      admin.new_call(Server.people.set_disabled(own_ride(cy, id).id, true)),
+      ann.new_call(Server.driving.accept(request_from(ann, id, "Cy"))),
+      cy.new_call(Server.riding.ask(other_id, Seen.of(lisbon_to_porto()), leg(0, 3))),
+      cy.new_call(Server.driving.post(lisbon_to_porto())),
+    ]
+
+    simulate(only: [], () => {
+      expect tasks.map_index(4, i => racing[i].send())[0].status() == 200
+    })
+
+    expect trips_counting_on(enable("Cy")) == 0
+  })
+}
+
+test "a disabling is saved whole or not at all, even if the server crashes" with scenarios {
+  set_time_limit(2m)
+  play(() => {
+    (id, admin) = (posted(joined("Ann")), signed_in("admin"))
+    cy = waiting("Cy", id, 0, 3)
+    _ = posted(cy)
+    disabling = Server.people.set_disabled(own_ride(cy, id).id, true)
+    _ = simulate(() => admin.post_call(disabling))
+    is_saved = admin.send(Server.people.list()).any(person => person.is_disabled)
+    expect trips_counting_on(enable("Cy")) == if is_saved { 0 } else { 2 }
+  })
 }
