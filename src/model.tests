@@ -10,7 +10,7 @@ import ./account { joined }
 import ./board { Search }
 import ./driving { Request }
 import ./main { play }
-import ./people { invited }
+import ./people { disable, enable, invited }
 import ./riding
 import ./trips { Period }
 
@@ -34,6 +34,9 @@ type Step =
   | withdraw(Person)
   | change(Change)
   | set_paid(Person, Bool)
+  | suspend(Person)  // disable them, and then enable them
+
+type Ending = leaves | canceled | driver_suspended
 
 // To `join` is to ask and then be accepted, which fills the car sooner than chance would.
 type Move = one(Step) | join(Person, Position, Position)
@@ -137,6 +140,12 @@ fn Model.allows(self, plan: Plan) -> Bool {
 
 // Returns false if the step should be refused.
 fn Model.take_step(edit self, step: Step) -> Bool {
+  // It's as if they'd dropped out, where they could have.
+  if step is :suspend(person) {
+    if @phase is :upcoming and @is_asking(person) { @bookings[person].status = :withdrawn }
+    return true
+  }
+
   // An edit that changes nothing saves nothing, so a canceled trip has no need to refuse it.
   if @phase is :canceled and step is :change(change) { return changed(@plan, change) == @plan }
   if @phase != (if step is :set_paid(_, _) { Phase.left } else { Phase.upcoming }) { return false }
@@ -185,7 +194,7 @@ fn Scene.request(self, person: Person, model: Model) -> Request {
   Request { trip_id: @id, passenger_id, leg: booking.leg, request_id, status: booking.status }
 }
 
-fn Scene.take_step(self, step: Step, model: Model) -> Bool {
+fn Scene.take_step(edit self, step: Step, model: Model) -> Bool {
   reply = match step {
     :ask(person, a, b) => {
       leg = leg_between(a, b, model.plan)
@@ -205,6 +214,11 @@ fn Scene.take_step(self, step: Step, model: Model) -> Bool {
     }
     :set_paid(person, is_paid) => {
       @driver.post_call(Server.driving.set_paid(@id, @members[Int(person)].1, is_paid))
+    }
+    :suspend(person) => {
+      disable(person.name)
+      @members[Int(person)].0 = enable(person.name)
+      return true
     }
   }
 
@@ -263,7 +277,7 @@ fn Scene.expect_same(self, model: Model) {
   @expect_board(model)
 }
 
-fn Scene.play_steps(self, edit model: Model, moves: [Move]) {
+fn Scene.play_steps(edit self, edit model: Model, moves: [Move]) {
   @expect_same(model)
   for step in moves.flat_map(steps_of) {
     is_done = @take_step(step, model)
@@ -277,7 +291,7 @@ test "whatever happens to a trip, everyone is sent what a plain model gives" (
   costs: Costs,
   seats: Seats,
   before: Moves,
-  is_canceled: Bool,
+  ending: Ending,
   after: Moves,
 ) with scenarios {
   set_time_limit(5m)
@@ -294,16 +308,19 @@ test "whatever happens to a trip, everyone is sent what a plain model gives" (
       },
     }
 
-    scene = Scene { id: driver.send(Server.driving.post(model.plan)), driver, members }
+    var scene = Scene { id: driver.send(Server.driving.post(model.plan)), driver, members }
     scene.play_steps(edit model, before)
 
-    if is_canceled {
-      scene.driver.send(Server.driving.cancel(scene.id))
-    } else {
-      wait(model.plan.departs - Clock.now())
+    match ending {
+      :leaves => wait(model.plan.departs - Clock.now())
+      :canceled => scene.driver.send(Server.driving.cancel(scene.id))
+      :driver_suspended => {
+        disable("Ann")
+        scene.driver = enable("Ann")
+      }
     }
 
-    model.phase = if is_canceled { :canceled } else { :left }
+    model.phase = if ending is :leaves { :left } else { :canceled }
     scene.play_steps(edit model, after)
   })
 }
