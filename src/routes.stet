@@ -1,4 +1,5 @@
 // The server's routes.
+import system
 import server/backend
 import server/http
 import ./account
@@ -20,6 +21,9 @@ pub fn config() -> http.Config {
   }
 }
 
+// Disabling an account is one change, however many trips it has, so nobody is ever half out.
+const staff_limits = http.Options { memory: system.no_limit, time_limit: 10m }
+
 // A file's add_routes serves its queries and mutations.
 pub fn add(edit router: backend.Router) {
   account.add_routes(edit router)
@@ -27,7 +31,7 @@ pub fn add(edit router: backend.Router) {
   conversations.add_routes(edit router)
   driving.add_routes(edit router)
   news.add_routes(edit router)
-  people.add_routes(edit router)
+  router.with(staff_limits, group => people.add_routes(edit group))
   reset.add_routes(edit router)
   riding.add_routes(edit router)
   trips.add_routes(edit router)
