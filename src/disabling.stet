@@ -2,14 +2,44 @@
 import server/backend { Tx }
 import ./news
 import ./state { State }
+import ./trip { Ride, Trip }
+import ./trip_rules
 
 // Cancels each upcoming trip that they drive, and withdraws them from the others.
 pub fn take_out_of_trips(edit db: State, edit tx: Tx, person_id: Str) {
-  ids = db.trips.all_by(it => it.person).under(person_id).after((person_id, tx.now)).keys()
-  for id in ids { take_out_of_trip(edit db, edit tx, person_id, id) }
+  claim if succeeds { is_taken_out(old db, db, person_id, old tx.now) }
+  claim if succeeds and (old db).has_sound_trips() { db.has_sound_trips() }
+
+  ids = db.trips.all_with_key(it => it.involved, person_id).keys()
+  prove every id: Text {
+    if db.trips.row(id) is some(trip) and trip_rules.is_counting_on(trip, person_id, tx.now) {
+      ids.has(id)
+    }
+  }
+
+  for done, id in ids {
+    invariant tx.now == old tx.now
+    invariant if (old db).has_sound_trips() { db.has_sound_trips() }
+    invariant every other: Text {
+      if ids[..done].has(other) {
+        is_without((old db).trips.row(other), db.trips.row(other), person_id, tx.now)
+      } else {
+        identical(db.trips.row(other), (old db).trips.row(other))
+      }
+    }
+
+    take_out_of_trip(edit db, edit tx, person_id, id)
+  }
 }
 
 fn take_out_of_trip(edit db: State, edit tx: Tx, person_id: Str, id: Str) {
+  claim if succeeds {
+    is_without((old db).trips.row(id), db.trips.row(id), person_id, old tx.now)
+  }
+
+  claim db.trips.differs_only_at(old db.trips, id)
+  claim if succeeds and (old db).has_sound_trips() { db.has_sound_trips() }
+
   var trip = db.trips.get(id) else panic("the index only has trips that are there")
   if trip.phase(tx.now) is not :upcoming { return }
   if trip.driver_id == person_id {
@@ -20,5 +50,30 @@ fn take_out_of_trip(edit db: State, edit tx: Tx, person_id: Str, id: Str) {
     trip.withdraw(person_id, tx.now)
     news.tell_from(edit db, edit tx, person_id, trip.driver_id, id, :passenger_disabled)
     db.trips.put(id, trip)
+  }
+}
+
+// ## What's proved
+
+pub spec fn is_taken_out(before: State, after: State, person_id: Str, now: Moment) -> Bool {
+  every id: Text {
+    is_without(before.trips.row(id), after.trips.row(id), person_id, now)
+  }
+}
+
+spec fn is_without(before: Trip?, after: Trip?, person_id: Str, now: Moment) -> Bool {
+  (some(earlier), some(trip)) = (before, after) else return before is none and after is none
+  if not trip_rules.is_counting_on(earlier, person_id, now) { return identical(trip, earlier) }
+  if earlier.driver_id == person_id {
+    return identical(trip, Trip { ..earlier, is_canceled: true })
+  }
+
+  identical(trip, Trip { ..earlier, rides: trip.rides }) and every id: Text {
+    trip.rides.get(id)
+      == if id == person_id {
+        earlier.rides.get(id).map(ride => Ride { ..ride, status: :withdrawn })
+      } else {
+        earlier.rides.get(id)
+      }
   }
 }

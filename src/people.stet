@@ -89,6 +89,10 @@ export mutation set_disabled(
   id: Text,
   is_disabled: Bool,
 ) {
+  // This is all that it does to any trip, even one that the caller drives.
+  claim if succeeds and is_disabled { disabling.is_taken_out(old db, db, id, old tx.now) }
+  claim if not is_disabled { identical(db.trips, old db.trips) }
+
   if is_disabled {
     members.disable(edit tx, id, members.as_staff(staff), database)
     db.disabled.put(id, tx.now)

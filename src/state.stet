@@ -41,13 +41,27 @@ pub data Spent { since: Moment, count: Int }
 pub data TripIndexes {
   departs: store.Index<Moment>,
   person: store.Index<(Text, Moment)>,  // the driver and each person who has asked
+
+  // The same people. A proof can tell that a walk of one key misses no trip, but not a range's.
+  involved: store.Index<Text>,
 }
 
 pub TripIndexes is store.Indexes<Text, Trip> {
   fn add_keys(edit self, _id: Text, trip: Trip) {
+    claim every id: Text {
+      if id == trip.driver_id or trip.rides.has(id) { @involved.has(id) }
+    }
+
     if not trip.is_canceled { @departs.add(trip.plan.departs) }
     @person.add((trip.driver_id, trip.plan.departs))
-    for passenger_id, _ in trip.rides { @person.add((passenger_id, trip.plan.departs)) }
+    @involved.add(trip.driver_id)
+    for passenger_id, _ in trip.rides {
+      invariant @involved.has(trip.driver_id)
+      invariant every id, _ in trip.rides { _rest.has(id) or @involved.has(id) }
+
+      @person.add((passenger_id, trip.plan.departs))
+      @involved.add(passenger_id)
+    }
   }
 }
 
@@ -254,7 +268,7 @@ pub spec fn State.no_trip_counts_on(self, person_id: Str, now: Moment) -> Bool {
   }
 }
 
-spec fn State.has_sound_trips(self) -> Bool {
+pub spec fn State.has_sound_trips(self) -> Bool {
   every id: Text {
     if @trips.row(id) is some(trip) {
       trip_rules.has_enough_seats(trip)

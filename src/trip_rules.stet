@@ -33,6 +33,7 @@ pub fn is_upcoming(trip: Trip, now: Moment) -> Bool {
   not trip.is_canceled and now < trip.plan.departs and nobody_has_paid(trip)
 }
 
+// Whether the trip is still to leave, and they drive it, wait for it or have a seat.
 pub spec fn is_counting_on(trip: Trip, person_id: Str, now: Moment) -> Bool {
   is_upcoming(trip, now)
     and (trip.driver_id == person_id
