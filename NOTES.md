@@ -4,6 +4,7 @@
 Each has the answer that the app gives today.
 
 - **Should enabling an account that an earlier release disabled bring its trips back?** It does, since they were never canceled, and its requests can be accepted again. To take it out of its trips, staff enable it and disable it again.
+- **Should a driver be able to edit a saved trip whose town has no letter or digit, while someone is waiting or seated?** They can't, since the edit has to mend that town, and the towns can't change then. They can cancel it and post another.
 
 ## Rules that must always hold
 
@@ -39,7 +40,7 @@ Each has the answer that the app gives today.
 | Someone who has asked to ride | Also their own request and share, and their messages with the driver, even after the trip is off the board | Withdraw, and write to the driver |
 | An accepted passenger | Also who else is aboard, and their shares | Drop out, until the trip leaves |
 | The trip's driver | Every request for it, who has paid, and their messages with each person who asked | Accept, decline and remove passengers, edit or cancel the trip, and mark shares as paid |
-| Staff and admins | Also everyone's email address, but no more of a trip than any member | Invite people and disable accounts. Admins give roles |
+| Staff and admins | Also everyone's email address, but no more of a trip than any member | Invite people, and disable accounts, which takes those out of their upcoming trips. Admins give roles |
 
 ## Other rules
 - The app moves no money. Passengers pay the driver directly, and the driver ticks them off.
