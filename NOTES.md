@@ -3,8 +3,8 @@
 ## Open questions
 Each has the answer that the app gives today.
 
-- **Should enabling an account that an earlier release disabled bring its trips back?** It does, since they were never canceled, and its requests can be accepted again. To take it out of its trips, staff enable it and disable it again.
-- **Should a driver be able to edit a saved trip whose town has no letter or digit, while someone is waiting or seated?** They can't, since the edit has to mend that town, and the towns can't change then. They can cancel it and post another.
+- **Should a search from "Porto" offer Porto de Mós, on a trip that has already left Porto itself?** It doesn't, since a town with just the name that was typed is still the one that's meant.
+- **Should someone who has got out be able to get in again further on?** They can't, since nobody has two seats on one trip.
 
 ## Rules that must always hold
 
@@ -12,11 +12,13 @@ Each has the answer that the app gives today.
 - Each stretch is divided equally among those aboard, including the driver, who also pays its odd cents. Those are counted for each stretch, and not once for the trip.
 - The shares always add up to the trip's cost.
 - A passenger's "at most" is just what they'd pay if everyone else dropped out, and their share is never above it.
-- No cost is raised on someone who has asked to ride, so their "at most" never goes up. Their towns and currency stay as they were.
+- No cost is raised on someone who has asked to ride, so their "at most" never goes up. Their towns and currency stay as they were, and no town's time becomes earlier.
 - Only an accepted passenger takes a seat or pays a share.
 - Nobody pays anything for a canceled trip, or for one that left without them.
-- Only an accepted passenger of a trip that has left is marked as paid.
-- Once a trip has left or been canceled, its route, its costs and its passengers never change, whoever is disabled. So nobody joins or drops out once the car has left, even if their town comes later, and a passenger who doesn't turn up still has a share.
+- Only a final share is marked as paid. An accepted passenger's share is final once their last stretch begins.
+- A share never changes while it's marked as paid, even if the clock is set back.
+- Once a trip has left, it's never edited or canceled. Once it's canceled, its route, its costs and its passengers never change.
+- Once a stretch has begun, who rides it and what each pays for it never change, whoever is disabled. So a passenger who doesn't turn up still has a share.
 
 ### Seats
 - No stretch carries more passengers than it has seats, even when the driver accepts from an old screen.
@@ -24,12 +26,14 @@ Each has the answer that the app gives today.
 - A waiting or accepted passenger's towns lie on the route.
 - Nobody is put in a car, or on a stretch, that they didn't ask for.
 - Nobody gets a seat unless the driver accepts them.
+- Nobody asks, drops out, or is accepted, declined or removed once the car has left the town where they get in.
 - Nobody asks a disabled driver for a ride.
 - Nobody has two seats on one trip, or is a passenger on their own.
 
 ### Disabled accounts
-- Once staff disable someone, they neither drive, wait for nor have a seat on any upcoming trip, however many they had. The trips that they drove are canceled, their requests and seats are withdrawn, and nothing else in any trip has changed.
-- That's the one exception to "only the driver changes a trip". Staff have no other power over one.
+- Once staff disable someone, they neither drive, wait for nor have a seat on any upcoming trip, however many they had. The trips that they drove are canceled, and their requests and seats are withdrawn.
+- On a trip that's on its way, a disabled passenger is withdrawn unless the car has left their town. A disabled driver's trip takes no more requests, for good, and everyone waiting or seated whose town it hasn't left is out. Those aboard stay.
+- Disabling changes nothing else in any trip. It's the one exception to "only the driver changes a trip". Staff have no other power over one.
 - Nobody is given a seat while their account is disabled.
 
 ### Who may see and do what
@@ -38,27 +42,34 @@ Each has the answer that the app gives today.
 | A visitor | The welcome screen | Join and sign in |
 | A member | Each trip that's on the board: its driver's name, its towns and costs, and how many seats are taken, but not by whom | Post a trip, and ask to ride in someone else's |
 | Someone who has asked to ride | Also their own request and share, and their messages with the driver, even after the trip is off the board | Withdraw, and write to the driver |
-| An accepted passenger | Also who else is aboard, and their shares | Drop out, until the trip leaves |
+| An accepted passenger | Also who else is aboard, and their shares | Drop out, until the car leaves their town |
 | The trip's driver | Every request for it, who has paid, and their messages with each person who asked | Accept, decline and remove passengers, edit or cancel the trip, and mark shares as paid |
-| Staff and admins | Also everyone's email address, but no more of a trip than any member | Invite people, and disable accounts, which takes those out of their upcoming trips. Admins give roles |
+| Staff and admins | Also everyone's email address, but no more of a trip than any member | Invite people, and disable accounts, which takes those out of their trips as above. Admins give roles |
 
 ## Other rules
 - The app moves no money. Passengers pay the driver directly, and the driver ticks them off.
-- "Has left" goes by the server's clock. If that's set back past a departure, the trip reopens, unless someone is marked as paid.
+- A trip has minutes for every stretch or for none, each a whole number from 1 to 1,440. A town's time is the departure plus the minutes before it. The car has left a town, and the stretch from it has begun, from that time on.
+- A trip with no minutes shows only its departure, and counts as leaving all of its towns then.
+- "Has left" goes by the server's clock. If that's set back, a stretch may reopen, but none before the town where a paid passenger gets out. A trip with no minutes doesn't reopen at all while someone is marked as paid.
 - A member may add 100 trips, 100 requests and 500 messages a day. Each count starts again 24 hours after its first use.
 - A trip has 2 to 12 towns and 1 to 8 spare seats, and leaves within a year. It may pass through a town twice, but not twice in a row.
-- When posting or editing, a town needs a visible letter or digit, in any script. A trip that was saved without one still opens, but any edit has to mend that town.
+- When posting or editing, a town needs a visible letter or digit, in any script. A trip that was saved without one still opens, but any edit has to mend that town. So it can't be edited while anyone is waiting or seated, though it can be canceled.
 - The trip form shows "—" for both of its figures while a cost can't be read or is out of range, and for "Your share if full" while the seats aren't from 1 to 8. An empty cost counts as 0.
-- Times are shown in the time zone of the reader's device.
+- Times are shown in the time zone of the reader's device. A town's time has its date if that isn't the departure's, and a listing's arrival if that isn't the pickup's.
+- A trip is on the board until its last stretch begins. Searches and suggestions pass over the towns that it has left, and a blank From means the first that it hasn't. The board's order and "On or after" go by the pickup time of the part that was searched for.
+- My trips shows, and orders by, the pickup time of anyone waiting or seated. It uses the departure for the driver, for anyone who is out or wasn't answered, and on a canceled trip. A trip is under "Coming up" until its last town's time, and its heading says "On the way" from departure until then.
+- The later pages of the board and of My trips divide the trips as they stood when the first was read. So a car that leaves a town meanwhile isn't listed twice, or missed.
 - A search ignores case and accents. If a trip has a town with just the name that was typed, that one is used, and otherwise any whose name contains it.
-- While anyone is waiting or has a seat, a trip can be put off but not brought forward.
+- While anyone is waiting or has a seat, a trip can be put off, and minutes can be added to it, but they can't be emptied.
 - Nobody can ask for a stretch that's full. A request that was made before it filled up keeps waiting, in case a seat comes free.
-- Someone who was declined or removed, or who dropped out, may ask again.
-- A cancellation can't be undone. A canceled trip still shows its fuel and tolls, but no fares, pickups or drop-offs. Only an upcoming trip calls a seat free.
+- A request that's still waiting when the car leaves its town lapses as "Not answered", with no news and nothing to pay.
+- Someone who was declined or removed, who dropped out or whose request lapsed may ask again, from a town that the car hasn't left.
+- Until their share is final, a passenger sees it with their "at most", which stays the same as stretches begin. Only a final share counts as "To pay" or "to collect".
+- A cancellation can't be undone. A canceled trip still shows its fuel and tolls, but no fares, pickups or drop-offs. A seat is only called free on a stretch that hasn't begun, and not once a disabling has canceled or closed the trip.
 - A conversation holds up to 500 messages, and stays open after a request is closed or the trip is over.
 - News replaces older news on the same topic, from the same person and about the same trip. It counts as read once its trip or conversation has been opened. The list has up to 50 items, with the unread first.
 - News is also emailed, with no names or towns in it, even if it was just read on the screen. Each decision on a seat, each cancellation and all news of a disabling is. Anything else is only emailed if the news that it replaces has been read. A decision that no longer stands when its email can be sent is left out, and so is a change to a trip that's been canceled since.
-- When a driver is disabled, everyone who was waiting or seated gets the news, and when a passenger is, their driver does. It counts as coming from the disabled person, and never names who disabled them. That a passenger won't be riding no longer stands once they've asked again, unless they've withdrawn again too.
+- When a driver is disabled, everyone who loses a request or a seat by it gets the news, and when a passenger is, the driver of each trip that they're withdrawn from does. It counts as coming from the disabled person, and never names who disabled them. That a passenger won't be riding no longer stands once they've asked again, unless they've withdrawn again too.
 - The Disable button asks first, and tells staff nothing about the person's trips.
-- Enabling an account brings nothing back. Its owner may post and ask again.
+- Enabling an account brings nothing back. Its owner may post and ask again. The exception is an account that an earlier release disabled, whose trips were never canceled, and whose requests can then be accepted again. To take it out of its trips, staff enable it and disable it again.
 - An account that an earlier release disabled is still in its trips. Those that it drives are off the board, and whoever had asked sees a warning on the trip's screen. Its waiting requests can be declined, but not accepted.
