@@ -2,6 +2,7 @@
 
 pub const max_stretches = 11
 pub const max_seats = 8
+pub const max_minutes = 1440
 
 pub type TownText = Text where not it.is_blank(), "Enter a town."
 pub type Town = TownText where it.char_count() <= 40, "Enter a town of up to 40 characters."
@@ -9,6 +10,7 @@ pub type Town = TownText where it.char_count() <= 40, "Enter a town of up to 40 
 pub type Money = Decimal(2)
 pub type Cost = Money where 0 <= it <= 9_999, "Enter an amount from 0 to 9,999."
 pub type Seats = Int where 1 <= it <= max_seats, "Offer from 1 to 8 seats."
+pub type Minutes = Int where 1 <= it <= max_minutes, "Enter a whole number from 1 to 1,440."
 pub type Note = Text where it.char_count() <= 500, "Keep the note to 500 characters."
 
 // Each of these is divided into a hundred cents.
@@ -22,8 +24,9 @@ pub table Currency | code: Str {
   aud              | "AUD"
 }
 
-// The drive to a town from the one before it. `id` only tells a form's rows apart.
-pub data Stretch { key id: Int, to: Town, fuel: Cost, tolls: Cost = 0 }
+// The drive to a town from the one before it. `id` only tells a form's rows apart. `minutes`
+// includes any stop, and a trip has it for every stretch or for none.
+pub data Stretch { key id: Int, to: Town, fuel: Cost, tolls: Cost = 0, minutes: Minutes? = none }
 
 pub type Stretches = List<Stretch>
   where 1 <= it.size <= max_stretches, "A trip has from 2 to 12 towns."
@@ -46,9 +49,16 @@ pub fn Plan.towns(self) -> List<Text> {
   towns
 }
 
+pub fn Plan.has_times(self) -> Bool { @stretches.any(stretch => stretch.minutes is not none) }
+
+// A trip with no minutes counts as leaving all of its towns at once.
+pub fn Plan.time_at(self, stop: Int) -> Moment {
+  @departs + 1m * @stretches[..stop].sum(stretch => Int(stretch.minutes else 0))
+}
+
 pub fn Plan.title(self) -> Text { "{@start} → {@stretches[@stretches.size - 1].to}" }
 
-// The same roads, at the same costs, from the last town to the first.
+// The same roads, at the same costs and minutes, from the last town to the first.
 pub fn Plan.reversed(self) -> Plan {
   var back = List<Stretch>(), from = copy @start
   for stretch in @stretches {

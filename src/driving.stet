@@ -85,7 +85,15 @@ fn checked(take plan: Plan, now: Moment) -> Plan {
     plan.stretches[i].to = town
   }
 
+  check_minutes(plan)
   plan
+}
+
+fn check_minutes(plan: Plan) {
+  if plan.has_times() and plan.stretches.find_where(it => it.minutes is none) is some(i) {
+    field: Text = "stretches[{i}].minutes"
+    fail calls.invalid("Enter the minutes for every stretch, or for none.", field: field)
+  }
 }
 
 // Town's own `where` can't ask for this, or a trip that was saved without it wouldn't open.

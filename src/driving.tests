@@ -1,14 +1,19 @@
-import test_tabs { BrowserTab, css }
+import test_tabs { BrowserTab, css, open_blank_tab }
 import server/scenarios { TestClient, anonymous, kill, start }
-import ./account { joined }
+import ./account { joined, sign_in_by_form }
 import ./board
 import ./main { play }
-import ./trip { lisbon_to_porto }
+import ./riding { seated }
+import ./trip { friday, lisbon_to_porto, timed_plan }
 import ./trips
 
 // Returns the trip's id.
 pub fn posted(driver: TestClient, seats: Int = 2) -> Text {
   driver.send(Server.driving.post(lisbon_to_porto(seats)))
+}
+
+pub fn posted_with_times(driver: TestClient) -> Text {
+  driver.send(Server.driving.post(timed_plan()))
 }
 
 // Someone's request, as the driver's screen would show it now.
@@ -248,5 +253,71 @@ test "a town with no letter or digit isn't posted" with scenarios, test_tabs {
     tab.type("Start in", town)
     tab.click("Post this trip")
     expect tab.texts(css("h1")) == ["{town} → Porto"]
+  })
+}
+
+// ## Times
+
+fn route_times(tab: BrowserTab) -> List<Text> { tab.texts(css(".town .time")) }
+
+test "the route has each town's time, and the way back keeps each stretch's minutes"
+    with scenarios, test_tabs {
+  play(() => {
+    ann = joined("Ann")
+    expect route_times(ann.open_tab("/trips/{posted(ann)}")).is_empty()
+    tab = ann.open_tab("/trips/{posted_with_times(ann)}")
+    expect route_times(tab) == ["4:30 PM", "5:20 PM", "6:40 PM", "7:55 PM"]
+    for link in ["Post the way back", "Post it again"] {
+      tab.click(link)
+      tab.type("Leaves", "2027-03-07T09:00")
+      tab.click("Post this trip")
+      expect tab.texts(css(".town strong")) == ["Porto", "Coimbra", "Santarém", "Lisbon"]
+      expect route_times(tab) == ["9:00 AM", "10:15 AM", "11:35 AM", "12:25 PM"]
+    }
+  })
+}
+
+test "minutes are whole, from 1 to 1,440, and given for every stretch or none"
+    with scenarios, test_tabs {
+  play(() => {
+    ann = joined("Ann")
+    tab = ann.open_tab("/post/again/{posted(ann)}")
+    tab.type("Leaves", "2027-03-05T16:30")
+    tab.type("Minutes to stop 1", "1")
+    tab.type("Minutes to stop 3", "75")
+    for (typed, refusal) in [
+      ("0", "Enter a whole number from 1 to 1,440."),
+      ("1441", "Enter a whole number from 1 to 1,440."),
+      ("1.5", "Enter a whole number."),
+      ("", "Enter the minutes for every stretch, or for none."),
+    ] {
+      tab.type("Minutes to stop 2", typed)
+      tab.click("Post this trip")
+      expect tab.texts(css(".field-error")) == [refusal]
+      expect tab.attribute("Minutes to stop 2", "aria-invalid") == "true"
+    }
+
+    tab.type("Minutes to stop 2", "1440")
+    tab.click("Post this trip")
+    expect route_times(tab)
+      == ["4:30 PM", "4:31 PM", "4:31 PM on Sat, Mar 6", "5:46 PM on Sat, Mar 6"]
+  })
+}
+
+test "a town's time has its date if, for the reader, that isn't the departure's"
+    with scenarios, test_tabs {
+  play(() => {
+    ann = joined("Ann")
+    id = ann.send(Server.driving.post(Plan { ..timed_plan(), departs: friday("23:00") }))
+    tab = seated(ann, "Cy", id, 1, 2).open_tab("/trips/{id}")
+    expect route_times(tab)
+      == ["11:00 PM", "11:50 PM", "1:10 AM on Sat, Mar 6", "2:25 AM on Sat, Mar 6"]
+    expect tab.is_visible("Get in at 11:50 PM, and out at 1:10 AM on Sat, Mar 6.")
+
+    abroad = open_blank_tab(browser: "phone")
+    abroad.set_time_zone("Asia/Tokyo")
+    abroad.visit("/trips/{id}")
+    sign_in_by_form(abroad, "Cy", "a-password")
+    expect route_times(abroad) == ["8:00 AM", "8:50 AM", "10:10 AM", "11:25 AM"]
   })
 }

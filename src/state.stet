@@ -128,6 +128,14 @@ pub State is saved_state.Stored {
     kept_own_trips = tx.keeps_rule("a trip starts empty, and stays its poster's", own_trips)
     proved require kept_own_trips
 
+    whole_times = trips.all_changes(before.trips, (_, old_trip, new_trip) => {
+      trip = new_trip else return true
+      old_trip?.plan == trip.plan or trip_rules.has_all_minutes_or_none(trip.plan)
+    })
+
+    kept_whole_times = tx.keeps_rule("a trip has minutes for every stretch or none", whole_times)
+    proved require kept_whole_times
+
     all_asked = trips.all_changes(before.trips, (_, old_trip, new_trip) => {
       (some(earlier), some(trip)) = (old_trip, new_trip) else return true
       trip_rules.all_asked_to_ride(earlier, trip, tx.user_id)

@@ -1,8 +1,9 @@
 // These tests break each rule in `State.rules` on purpose. The mutations never do, so nothing else
 // would notice if a rule were weakened or removed.
 import ../share/fares { Leg }
+import ../share/plans { Plan }
 import ../share/rides { Status }
-import ./trip { Ride, anns_trip, early, leg, lisbon_to_porto }
+import ./trip { Ride, anns_trip, early, leg, lisbon_to_porto, set_minutes, timed_plan }
 
 // Returns the rule that stops `user_id` from making this edit, or "" if none does. It starts from
 // a State whose trip "1" is `saved`, and has one message.
@@ -200,6 +201,21 @@ test "a trip never gets worse for those who have asked" {
   // A longer leg would raise their most, so not even their own change may swap it in.
   asker = each("bo", "cy")
   expect broken_by(asker, trip => force(edit trip, asker, leg(0, 3), :waiting)).contains(rule)
+}
+
+test "no town's time becomes earlier for those who have asked, and no minutes are emptied" {
+  (rule, timed) = ("never gets worse", Trip { ..anns_trip(), plan: timed_plan() })
+  expect broken_by("ann", trip => set_minutes(edit trip.plan, [1, 1, 1])) == ""
+  expect broken_by("ann", saved: timed, trip => set_minutes(edit trip.plan, [60, 70, 75])) == ""
+  sooner = each([49, 81, 75], [50, 79, 76], [50, 80, 74])
+  expect broken_by("ann", saved: timed, trip => set_minutes(edit trip.plan, sooner)).contains(rule)
+
+  next_day = Plan { ..lisbon_to_porto(), departs: timed.plan.departs + 24h }
+  expect broken_by("ann", saved: timed, trip => { trip.plan = next_day }).contains(rule)
+}
+
+test "a trip has minutes for every stretch or none" {
+  expect broken_by("ann", trip => set_minutes(edit trip.plan, [50, 80])).contains("every stretch")
 }
 
 test "a message is never changed" {

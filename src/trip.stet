@@ -219,6 +219,14 @@ fn check_no_worse(promised: Plan, plan: Plan) {
     if stretch.cents() > promised.stretches[i].cents() {
       fail too_late_to("raise the cost to {stretch.to}")
     }
+
+    if stretch.minutes is none and promised.stretches[i].minutes is not none {
+      fail too_late_to("empty the minutes")
+    }
+
+    if plan.time_at(i + 1) < promised.time_at(i + 1) {
+      fail too_late_to("make the time at {stretch.to} earlier")
+    }
   }
 }
 

@@ -16,6 +16,22 @@ pub fn lisbon_to_porto(seats: Int = 2) -> Plan {
   }
 }
 
+// The same, with its towns at 16:30, 17:20, 18:40 and 19:55.
+pub fn timed_plan() -> Plan {
+  var plan = lisbon_to_porto()
+  set_minutes(edit plan, [50, 80, 75])
+  plan
+}
+
+pub fn set_minutes(edit plan: Plan, all_minutes: [Int]) {
+  for i, minutes in all_minutes { plan.stretches[i].minutes = minutes }
+}
+
+// A time such as "17:20", on the day that it leaves.
+pub fn friday(time_of_day: Str) -> Moment {
+  time.parse("2027-03-05T{time_of_day}:00Z") else panic("that's a time")
+}
+
 pub const early = Moment.epoch()
 
 pub fn leg(from: Int, to: Int) -> Leg { Leg { from, to } }

@@ -29,6 +29,14 @@ pub fn nobody_has_paid(trip: Trip) -> Bool {
   every _, ride in trip.rides { not ride.is_paid }
 }
 
+pub fn has_all_minutes_or_none(plan: Plan) -> Bool {
+  plan.stretches.all(it => it.minutes is none) or plan.stretches.all(it => it.minutes is not none)
+}
+
+pub fn town_time(plan: Plan, town: Int) -> Moment {
+  plan.departs + 1m * plan.stretches[..town].sum(it => Int(it.minutes else 0))
+}
+
 pub fn is_upcoming(trip: Trip, now: Moment) -> Bool {
   not trip.is_canceled and now < trip.plan.departs and nobody_has_paid(trip)
 }
@@ -124,5 +132,7 @@ pub fn is_no_worse(before: Plan, after: Plan) -> Bool {
     and every i, stretch in after.stretches {
       stretch.to == before.stretches[i].to
         and stretch.fuel + stretch.tolls <= before.stretches[i].fuel + before.stretches[i].tolls
+        and (stretch.minutes is not none or before.stretches[i].minutes is none)
+        and town_time(after, i + 1) >= town_time(before, i + 1)
     }
 }

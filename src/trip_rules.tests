@@ -6,7 +6,7 @@ import ./account { joined }
 import ./driving { posted, request_from }
 import ./main { play }
 import ./riding { drop_out, own_ride, seated, waiting }
-import ./trip { leg, lisbon_to_porto }
+import ./trip { friday, leg, lisbon_to_porto, set_minutes }
 
 pub fn change_plan(driver: TestClient, id: Str, make_edit: fn(edit Plan)) {
   saved = driver.send(Server.driving.plan_of(id))
@@ -37,6 +37,37 @@ test "a driver can lower a cost or leave later, but can't go back on an offer" w
     })
 
     expect own_ride(bo, id).at_most == 500 + 600 + 775
+  })
+}
+
+test "minutes can be added for a passenger, but then not emptied, or cut to an earlier time"
+    with scenarios, test_tabs {
+  play(() => {
+    ann = joined("Ann")
+    id = posted(ann)
+    cy = seated(ann, "Cy", id, 2, 3)
+    expect cy.open_tab("/trips/{id}").screen().contains("ask Ann when to be ready")
+    change_plan(ann, id, plan => set_minutes(edit plan, [50, 80, 75]))
+    expect cy.open_tab("/news").is_visible("Ann changed the trip")
+
+    editor = ann.open_tab("/trips/{id}/edit")
+    for stop in 1..=3 { editor.type("Minutes to stop {stop}", "") }
+    editor.click("Save")
+    expect editor.is_visible("Someone has asked to ride, so you can't empty the minutes.")
+    expect change_plan(ann, id, plan => set_minutes(edit plan, [50, 70, 75])) fails e
+      and e.message == "Someone has asked to ride, so you can't make the time at Coimbra earlier."
+    change_plan(ann, id, plan => {
+      plan.departs = friday("16:40")
+      set_minutes(edit plan, [50, 70, 75])
+    })
+
+    tab = cy.open_tab("/trips/{id}")
+    expect tab.is_visible("Get in at 6:40 PM, and out at 7:55 PM.")
+    expect not tab.screen().contains("when to be ready")
+
+    drop_out(cy, id)
+    editor.close()
+    change_plan(ann, id, plan => { plan = lisbon_to_porto() })
   })
 }
 

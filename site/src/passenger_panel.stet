@@ -90,8 +90,8 @@ view OwnRide(trip: ShownTrip, rider: Rider) {
       <span class="badge warning end">"Waiting for an answer"</span>
     }
   </div>
-  <p class="own-leg">{wording.leg(rider.leg, trip.plan)}</p>
-  if rider.leg.from > 0 {
+  <OwnLeg leg={rider.leg} plan={trip.plan}/>
+  if rider.leg.from > 0 and not trip.plan.has_times() {
     <small class="muted">
       "The time above is for leaving {trip.plan.start}, so ask {trip.driver} when to be ready."
     </small>
@@ -122,6 +122,15 @@ view OwnRide(trip: ShownTrip, rider: Rider) {
   </button>
 }
 
+view OwnLeg(leg: Leg, plan: Plan) {
+  <p class="own-leg">{wording.leg(leg, plan)}</p>
+  if plan.has_times() {
+    <p class="own-times">
+      "Get in at {wording.town_time(leg.from, plan)}, and out at {wording.town_time(leg.to, plan)}."
+    </p>
+  }
+}
+
 view Price(label: Str, share: Int, at_most: Int, plan: Plan) {
   <dl class="price">
     <div><dt>{label}</dt><dd>{money(share, plan)}</dd></div>
@@ -135,7 +144,7 @@ view Price(label: Str, share: Int, at_most: Int, plan: Plan) {
 view FinalShare(trip: ShownTrip, own: Rider?) {
   <h2>"This trip has left"</h2>
   if own is some(rider) and rider.status is :accepted {
-    <p class="own-leg">{wording.leg(rider.leg, trip.plan)}</p>
+    <OwnLeg leg={rider.leg} plan={trip.plan}/>
     <dl class="price">
       <div><dt>"Your final share"</dt><dd>{money(rider.share, trip.plan)}</dd></div>
     </dl>

@@ -2,7 +2,7 @@
 
 .stretch {
   display: grid;
-  grid-template-columns: minmax(0, 1fr) 6.5rem 6.5rem auto;
+  grid-template-columns: minmax(0, 1fr) repeat(3, 5.5rem) auto;
   gap: 0.75rem;
   align-items: start;
   padding: 0.75rem;
@@ -12,7 +12,7 @@
 }
 .buttons { display: flex; margin-top: 1.6rem }
 
-@media (width < 40rem) {
-  .stretch { grid-template-columns: minmax(0, 1fr) minmax(0, 1fr) auto }
+@media (width < 72rem) {
+  .stretch { grid-template-columns: repeat(3, minmax(0, 1fr)) auto }
   .to { grid-column: 1 / -1 }
 }

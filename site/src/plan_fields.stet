@@ -19,6 +19,7 @@ pub view PlanFields(edit plan: Draft<Plan>, children: view()) {
       <h2>"Towns and costs"</h2>
       <p class="muted">
         "List each town where you'd stop, with what the whole car costs from the town before."
+        " To give each town a time, add every stretch's minutes, including any stop."
       </p>
       <Field label="Start in" value={edit @plan.start} required autocomplete="off"/>
       <StretchRows stretches={edit @plan.stretches}/>
@@ -111,6 +112,12 @@ view StretchFields(edit stretch: Draft<Stretch>, number: Int) {
     inputmode="decimal"
     value={edit @stretch.tolls}
     required
+  />
+  <Field
+    label="Minutes"
+    aria-label="Minutes to stop {number}"
+    inputmode="numeric"
+    value={edit @stretch.minutes}
   />
 }
 

@@ -64,7 +64,7 @@ view EditScreen(id: Text) at "/trips/{id}/edit" in Shell {
     <hgroup>
       <h1>"Edit your trip"</h1>
       <p>
-        "While anyone is waiting or has a seat, you can't change the towns, raise a cost or leave earlier."
+        "While anyone is waiting or has a seat, you can't change the towns, raise a cost, make any town's time earlier or empty the minutes."
       </p>
     </hgroup>
     <form

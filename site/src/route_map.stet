@@ -13,7 +13,11 @@ pub view RouteMap(trip: ShownTrip, own_leg: Leg?) {
     for stop, town in trip.plan.towns() key stop {
       is_own = own_leg?.covers(stop) else false
       <li class.own={is_own} class.own-stop={is_own or own_leg?.to == stop}>
-        <p class="town"><strong>{town}</strong> <small>{comings_and_goings(trip, stop)}</small></p>
+        <p class="town">
+          <strong>{town}</strong>
+          if trip.plan.has_times() { <span class="time">{wording.town_time(stop, trip.plan)}</span> }
+          <small>{comings_and_goings(trip, stop)}</small>
+        </p>
         if trip.loads.get(stop) is some(load) {
           <StretchRow
             plan={trip.plan}

@@ -15,6 +15,14 @@ pub fn short_day(at: Moment) -> Text {
 
 pub fn day_and_time(at: Moment) -> Text { "{day(at)} at {locale.moment_time(at)}" }
 
+// Adds the date if it isn't that of `start`.
+pub fn time_after(at: Moment, start: Moment) -> Text {
+  time = locale.moment_time(at)
+  if locale.local_date(at) == locale.local_date(start) { time } else { "{time} on {short_day(at)}" }
+}
+
+pub fn town_time(stop: Int, plan: Plan) -> Text { time_after(plan.time_at(stop), plan.departs) }
+
 pub fn leg(part: Leg, plan: Plan) -> Text {
   towns = plan.towns()
   "{towns[part.from]} → {towns[part.to]}"
