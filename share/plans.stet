@@ -56,6 +56,8 @@ pub fn Plan.time_at(self, stop: Int) -> Moment {
   @departs + 1m * @stretches[..stop].sum(stretch => Int(stretch.minutes else 0))
 }
 
+pub fn Plan.arrives(self) -> Moment { @time_at(@stretches.size) }
+
 pub fn Plan.title(self) -> Text { "{@start} → {@stretches[@stretches.size - 1].to}" }
 
 // The same roads, at the same costs and minutes, from the last town to the first.

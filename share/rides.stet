@@ -1,6 +1,20 @@
 // Where a trip, and a request to ride in it, have got to.
+import ./fares { Leg }
 
+// This is said of a trip, and of each of its towns.
 pub type Phase = upcoming | left | canceled
+
+// `next_stop` is the first town where someone could still get in. It's none once the last stretch
+// has begun, or the trip is canceled.
+pub data Progress { is_canceled: Bool, next_stop: Int? }
+
+pub fn Progress.at(self, stop: Int) -> Phase {
+  if @is_canceled { return :canceled }
+  if @next_stop is some(next) and next <= stop { :upcoming } else { :left }
+}
+
+// Whether the share of someone who rides `leg` can't change any more.
+pub fn Progress.is_final(self, leg: Leg) -> Bool { @at(leg.to - 1) is :left }
 
 // The driver declines a request, or removes a passenger. Someone who leaves by themselves, at
 // either stage, has withdrawn.

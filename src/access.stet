@@ -3,6 +3,8 @@
 import calls
 import server/backend { User }
 import server/private_rows { Private }
+import ../share/fares { Leg }
+import ../share/plans { Plan }
 import ../share/rides { Part, Status }
 import ./state { Message, State }
 import ./trip { Ride, Trip }
@@ -24,14 +26,14 @@ pub spec fn is_in_car(saved: Trip, user: User) -> Bool {
 const off_the_board = "That trip isn't on the board any more."
 
 pub fn is_on_board(db: State, saved: Trip, now: Moment) -> Bool {
-  saved.phase(now) is :upcoming and not db.disabled.has(saved.driver_id)
+  saved.progress(now).next_stop is not none and not db.disabled.has(saved.driver_id)
 }
 
 // A trip that's off the board is only shown to those who had a part in it.
 pub spec fn may_open(db: State, saved: Trip, user: User, now: Moment) -> Bool {
   saved.driver_id == user.id
     or saved.rides.has(user.id)
-    or (trip_rules.is_upcoming(saved, now) and db.disabled.row(saved.driver_id) is none)
+    or (trip_rules.has_a_stretch_ahead(saved, now) and db.disabled.row(saved.driver_id) is none)
 }
 
 pub fn trip(db: State, user: User, id: Str, now: Moment) -> Trip {
@@ -47,7 +49,12 @@ pub fn trip(db: State, user: User, id: Str, now: Moment) -> Trip {
 }
 
 // Someone who has asked before can still open a disabled driver's trip, but can't ask again.
-pub fn trip_to_ask_for(db: State, user: User, id: Str, now: Moment) -> Trip {
+pub fn trip_to_ask_for(db: State, user: User, id: Str, seen: Plan, leg: Leg, now: Moment) -> Trip {
+  // Someone who sends the whole plan already knows its towns, even if it's off the board now.
+  if seen.has_times() and leg.to <= seen.stretches.size {
+    if db.trips.get(id) is some(known) and known.plan == seen { known.check_not_left(leg.from, now) }
+  }
+
   saved = trip(db, user, id, now)
   if db.disabled.has(saved.driver_id) { fail calls.invalid(off_the_board) }
   saved

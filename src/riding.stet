@@ -18,7 +18,7 @@ export mutation ask(
   seen: Seen<Plan>,
   leg: Leg,
 ) -> Text {
-  var trip = access.trip_to_ask_for(db, user, id, tx.now)
+  var trip = access.trip_to_ask_for(db, user, id, seen.value, leg, tx.now)
   seen.check_unchanged(
     trip.plan,
     message: "The driver has changed this trip. Check it, and ask again.",

@@ -2,9 +2,9 @@ import tasks
 import test_tabs { css }
 import server/scenarios { TestClient, becomes_true, kill, move_clock, start, wait }
 import ./account { joined }
-import ./driving { posted, request_from }
+import ./driving { posted, posted_with_times, request_from }
 import ./main { play }
-import ./trip { leg }
+import ./trip { friday, leg, timed_plan }
 import ./trip_rules { change_plan }
 import ./trips { Rider }
 
@@ -210,6 +210,80 @@ test "no decision on one request is ever applied to a later one" with scenarios 
     later = own_ride(bo, id)
     expect late_call.send().contains("changed_elsewhere")
     expect own_ride(bo, id) == later
+  })
+}
+
+// ## On the way
+
+pub fn wait_until(time_of_day: Str) { wait(friday(time_of_day) - Clock.now()) }
+
+test "someone joins a car that's on its way, and may drop out until it leaves their town"
+    with scenarios {
+  play(() => {
+    ann = joined("Ann")
+    id = posted_with_times(ann)
+    bo = seated(ann, "Bo", id, 0, 3)
+    wait_until("17:30")
+    cy = waiting("Cy", id, 2, 3)
+    expect price(bo, id) == (2275, 2275) and price(cy, id) == (516, 775)
+    ann.send(Server.driving.accept(request_from(ann, id, "Cy")))
+    expect price(bo, id) == (2016, 2275) and ann.send(Server.trips.get(id)).driver_share == 2019
+    expect cy.send(Server.news.latest()).map(item => item.id.event) == [:accepted]
+
+    left = "The car has already left Lisbon."
+    expect drop_out(bo, id) fails e and e.message == left
+    expect ann.send(Server.driving.turn_away(request_from(ann, id, "Bo"))) fails e
+      and e.message == left
+    expect ann.send(Server.driving.cancel(id)) fails e
+      and e.message == "This trip has already left."
+    expect change_plan(ann, id, plan => { plan.departs += 24h }) fails e
+      and e.message == "This trip has already left."
+
+    if each(true, false) {
+      wait_until("18:39")
+      drop_out(cy, id)
+      expect price(bo, id) == (2275, 2275)
+    } else {
+      wait_until("18:40")
+      expect drop_out(cy, id) fails e and e.message == "The car has already left Coimbra."
+      expect price(cy, id).0 == 516
+    }
+  })
+}
+
+test "once the last stretch begins, only someone who has seen the trip is told of its towns"
+    with scenarios {
+  play(() => {
+    (id, cy) = (posted_with_times(joined("Ann")), joined("Cy"))
+    wait_until("18:40")
+    expect cy.send(Server.trips.get(id)) fails e and e.kind is :not_found
+    expect cy.send(Server.riding.ask(id, Seen.of(timed_plan()), leg(2, 3))) fails e
+      and e.message == "The car has already left Coimbra."
+
+    var guess = timed_plan()
+    guess.stretches[1].to = "Leiria"
+    expect cy.send(Server.riding.ask(id, Seen.of(guess), leg(2, 3))) fails e
+      and e.message == "That trip isn't on the board any more."
+  })
+}
+
+test "of three who are accepted at once on the way, one gets the last seat" with scenarios {
+  play(() => {
+    ann = joined("Ann")
+    id = posted_with_times(ann)
+    _ = seated(ann, "Bo", id, 0, 3)
+    wait_until("17:30")
+    requests = ["Cy", "Di", "Ed"].map(name => {
+      _ = waiting(name, id, 2, 3)
+      request_from(ann, id, name)
+    })
+
+    simulate(only: [], () => {
+      replies = tasks.map_index(3, i => ann.post_call(Server.driving.accept(requests[i])))
+      expect replies.count(reply => reply.status() == 200) == 1
+    })
+
+    expect ann.send(Server.trips.get(id)).loads.map(load => Int(load.passengers)) == [1, 1, 2]
   })
 }
 

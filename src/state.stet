@@ -180,7 +180,7 @@ pub State is saved_state.Stored {
 
     no_worse = trips.all_changes(before.trips, (_, old_trip, new_trip) => {
       (some(earlier), some(trip)) = (old_trip, new_trip) else return true
-      trip_rules.keeps_promises(earlier, trip)
+      trip_rules.keeps_promises(earlier, trip, tx.now)
     })
 
     kept_no_worse = tx.keeps_rule("a trip never gets worse for those who have asked", no_worse)
@@ -188,12 +188,22 @@ pub State is saved_state.Stored {
 
     stays_final = trips.all_changes(before.trips, (_, old_trip, new_trip) => {
       (some(earlier), some(trip)) = (old_trip, new_trip) else return true
-      trip_rules.is_upcoming(earlier, tx.now) or trip_rules.has_same_shares(earlier, trip)
+      trip_rules.has_a_stretch_ahead(earlier, tx.now) or trip_rules.has_same_shares(earlier, trip)
     })
 
     kept_stays_final =
-      tx.keeps_rule("a trip is final once it has left or been canceled", stays_final)
+      tx.keeps_rule("a trip is final once its last stretch begins, or it's canceled", stays_final)
     proved require kept_stays_final
+
+    past_is_fixed = trips.all_changes(before.trips, (_, old_trip, new_trip) => {
+      (some(earlier), some(trip)) = (old_trip, new_trip) else return true
+      trip_rules.is_upcoming(earlier, tx.now)
+        or trip_rules.only_changes_ahead(earlier, trip, tx.now)
+    })
+
+    kept_past_is_fixed =
+      tx.keeps_rule("a trip that has left only changes in the towns ahead", past_is_fixed)
+    proved require kept_past_is_fixed
 
     paid_after_leaving = trips.all_changes(before.trips, (_, old_trip, new_trip) => {
       (some(earlier), some(trip)) = (old_trip, new_trip) else return true
@@ -203,6 +213,14 @@ pub State is saved_state.Stored {
     kept_paid_after_leaving =
       tx.keeps_rule("nobody is marked as paid until the trip has left", paid_after_leaving)
     proved require kept_paid_after_leaving
+
+    paid_when_final = trips.all_changes(before.trips, (_, old_trip, new_trip) => {
+      (some(earlier), some(trip)) = (old_trip, new_trip) else return true
+      trip_rules.only_final_shares_are_paid(earlier, trip, tx.now)
+    })
+
+    kept_paid_when_final = tx.keeps_rule("only a final share is marked as paid", paid_when_final)
+    proved require kept_paid_when_final
 
     own_requests = trips.all_changes(before.trips, (_, old_trip, new_trip) => {
       (some(earlier), some(trip)) = (old_trip, new_trip) else return true

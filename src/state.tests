@@ -3,7 +3,7 @@
 import ../share/fares { Leg }
 import ../share/plans { Plan }
 import ../share/rides { Status }
-import ./trip { Ride, anns_trip, early, leg, lisbon_to_porto, set_minutes, timed_plan }
+import ./trip { Ride, anns_trip, early, friday, leg, lisbon_to_porto, set_minutes, timed_plan }
 
 // Returns the rule that stops `user_id` from making this edit, or "" if none does. It starts from
 // a State whose trip "1" is `saved`, and has one message.
@@ -187,6 +187,44 @@ test "only an accepted passenger of a trip that has left is marked as paid" {
     .contains("who rode")
 }
 
+// Bo has one of two seats as far as Coimbra, and Cy is waiting in Santarém.
+fn timed_trip() -> Trip { Trip { ..anns_trip(), plan: timed_plan() } }
+
+test "on the way, a ride only changes in a town that the car hasn't left" {
+  (rule, saved) = ("towns ahead", timed_trip())
+  (sooner, later) = (friday("17:20") - 1ms, friday("17:20"))
+  expect broken_by("cy", sooner, saved, trip => force_status(edit trip, "cy", :withdrawn)) == ""
+  expect broken_by("cy", later, saved, trip => force_status(edit trip, "cy", :withdrawn))
+    .contains(rule)
+  expect broken_by("ann", sooner, saved, trip => force_status(edit trip, "bo", :removed))
+    .contains(rule)
+  expect broken_by("di", later, saved, trip => force(edit trip, "di", leg(1, 3), :waiting))
+    .contains(rule)
+  expect broken_by("ann", sooner, saved, trip => { trip.plan.seats = 3 }).contains(rule)
+  expect broken_by("ann", sooner, saved, trip => { trip.is_canceled = true }).contains(rule)
+  expect broken_by("ann", later, saved, trip => force_status(edit trip, "cy", :declined))
+    .contains(rule)
+}
+
+test "only a request that has lapsed is replaced by one for other towns" {
+  (asker, now) = (each("bo", "cy"), each(friday("17:19"), friday("17:20")))
+  rule = broken_by(asker, now, timed_trip(), trip => force(edit trip, asker, leg(2, 3), :waiting))
+  has_lapsed = asker == "cy" and now == friday("17:20")
+  expect if has_lapsed { rule == "" } else { rule.contains("never gets worse") }
+}
+
+test "a share is only marked as paid once it's final, and its stretches then stay shut" {
+  var saved = timed_trip()
+  expect broken_by("ann", friday("17:19"), saved, trip => force_paid(edit trip, "bo"))
+    .contains("only a final share")
+  expect broken_by("ann", friday("17:20"), saved, trip => force_paid(edit trip, "bo")) == ""
+
+  force_paid(edit saved, "bo")
+  expect broken_by("di", early, saved, trip => force(edit trip, "di", leg(2, 3), :waiting)) == ""
+  expect broken_by("di", early, saved, trip => force(edit trip, "di", leg(1, 3), :waiting))
+    .contains("towns ahead")
+}
+
 test "a trip never gets worse for those who have asked" {
   rule = "never gets worse"
   expect broken_by("ann", trip => { trip.plan.stretches[0].fuel = 7.00 }) == ""
@@ -204,7 +242,7 @@ test "a trip never gets worse for those who have asked" {
 }
 
 test "no town's time becomes earlier for those who have asked, and no minutes are emptied" {
-  (rule, timed) = ("never gets worse", Trip { ..anns_trip(), plan: timed_plan() })
+  (rule, timed) = ("never gets worse", timed_trip())
   expect broken_by("ann", trip => set_minutes(edit trip.plan, [1, 1, 1])) == ""
   expect broken_by("ann", saved: timed, trip => set_minutes(edit trip.plan, [60, 70, 75])) == ""
   sooner = each([49, 81, 75], [50, 79, 76], [50, 80, 74])

@@ -3,7 +3,7 @@
 import calls
 import ../share/fares { Leg, Load }
 import ../share/plans { Plan, max_stretches }
-import ../share/rides { Phase, Status }
+import ../share/rides { Phase, Progress, Status }
 import ./trip_rules
 
 // Someone's latest request to ride. `request_id` tells it from their earlier ones, which may have
@@ -42,6 +42,45 @@ fn Trip.check_upcoming(self, now: Moment) {
   }
 }
 
+pub fn Trip.progress(self, now: Moment) -> Progress {
+  claim result.is_canceled == @is_canceled
+  claim (result.next_stop is not none) == trip_rules.has_a_stretch_ahead(self, now)
+  claim if result.next_stop is some(next) { 0 <= next < @plan.stretches.size }
+  claim every stop in 0..=max_stretches {
+    (result.at(stop) is :upcoming) == trip_rules.is_ahead(self, stop, now)
+  }
+
+  if not @is_canceled {
+    for stop in 0..@plan.stretches.size {
+      if not @has_left(stop, now) { return Progress { is_canceled: false, next_stop: stop } }
+    }
+  }
+
+  Progress { is_canceled: @is_canceled, next_stop: none }
+}
+
+// A clock that's set back mustn't reopen a stretch that someone has paid for, or one before it.
+fn Trip.has_left(self, stop: Int, now: Moment) -> Bool {
+  @plan.time_at(stop) <= now
+    or @rides.any((_, ride) => ride.is_paid and (stop < ride.leg.to or not @plan.has_times()))
+}
+
+pub fn Trip.is_on_the_way(self, now: Moment) -> Bool {
+  @plan.has_times() and @phase(now) is :left and now < @plan.arrives()
+}
+
+// Only a trip with times can change its passengers after departure, and then only further on.
+fn Trip.check_riders_may_change(self, now: Moment) {
+  if @is_canceled or not @plan.has_times() { @check_upcoming(now) }
+}
+
+// `stop` is where someone gets in.
+pub fn Trip.check_not_left(self, stop: Int, now: Moment) {
+  if @progress(now).at(stop) is :left {
+    fail calls.invalid("The car has already left {@plan.towns()[stop]}.")
+  }
+}
+
 // ## Seats and shares
 
 fn Trip.passengers_on(self, stretch: Int) -> Size {
@@ -70,7 +109,8 @@ pub fn Trip.loads(self) -> List<Load> {
   })
 }
 
-// Whether they have a share to pay, or may still come to have one.
+// Whether they have a share to pay, or may still come to have one. Here and below, `phase` is that
+// of the town where they get in. A request lapses if it's still waiting when the car leaves there.
 table has_price(status: Status, phase: Phase) -> Bool {
   :accepted | :upcoming or :left => true
   :waiting  | :upcoming          => true
@@ -110,9 +150,10 @@ fn Trip.check_room(self, leg: Leg) {
 pub fn Trip.ask(edit self, passenger_id: Str, leg: Leg, now: Moment, request_id: Str) {
   // So the page, which goes by `free_seats`, offers just the legs that can be asked for.
   claim succeeds
-    == (trip_rules.is_upcoming(old self, now)
+    == (trip_rules.is_ahead(old self, leg.from, now)
       and passenger_id != old @driver_id
-      and (old @rides).get(passenger_id)?.status is not some(:waiting | :accepted)
+      and (old @rides).get(passenger_id)?.status != :accepted
+      and not trip_rules.awaits_pickup(old self, passenger_id, now)
       and leg.to <= old @plan.stretches.size
       and fares.free_seats((old self).loads(), leg, old @plan.seats) > 0)
 
@@ -129,25 +170,36 @@ pub fn Trip.ask(edit self, passenger_id: Str, leg: Leg, now: Moment, request_id:
     @most_of(passenger_id, now) == fares.at_most((old self).loads(), leg)
   }
 
-  @check_upcoming(now)
+  @check_riders_may_change(now)
   if passenger_id == @driver_id { fail calls.forbidden("You're driving this trip.") }
-  if @rides.get(passenger_id) is some(ride) and ride.status.is_open() {
+  if @current_ride(passenger_id, now) is not none {
     fail calls.invalid("You've already asked to ride in this trip.")
   }
 
   if leg.to > @plan.stretches.size { fail calls.invalid("This trip doesn't go that far.") }
+  @check_not_left(leg.from, now)
   @check_room(leg)
   @rides[passenger_id] = Ride { leg, asked_at: now, request_id }
 }
 
 pub fn Trip.withdraw(edit self, passenger_id: Str, now: Moment) {
-  @check_upcoming(now)
-  ride = @open_ride(passenger_id) else fail calls.invalid("You're no longer in this trip.")
+  ride = @ride_to_change(passenger_id, now, "You're no longer in this trip.")
   @rides[passenger_id] = Ride { ..ride, status: :withdrawn }
 }
 
-fn Trip.open_ride(self, passenger_id: Str) -> Ride? {
-  if @rides.get(passenger_id) is some(ride) and ride.status.is_open() { ride } else { none }
+// Returns none unless they have a seat, or a request that hasn't lapsed.
+pub fn Trip.current_ride(self, passenger_id: Str, now: Moment) -> Ride? {
+  ride = try @rides.get(passenger_id)
+  if has_price(ride.status, @progress(now).at(ride.leg.from)) { ride } else { none }
+}
+
+// Fails unless they're waiting or seated, and the car hasn't left their town.
+fn Trip.ride_to_change(self, passenger_id: Str, now: Moment, if_out: Str) -> Ride {
+  @check_riders_may_change(now)
+  ride = @rides.get(passenger_id) else fail calls.invalid(if_out)
+  if not ride.status.is_open() { fail calls.invalid(if_out) }
+  @check_not_left(ride.leg.from, now)
+  ride
 }
 
 // ## What the driver does
@@ -158,9 +210,9 @@ const had_no_seat = "They didn't have a seat, so they owe nothing."
 pub fn Trip.accept(edit self, passenger_id: Str, now: Moment) {
   // No car would be too full if everyone were refused, so this says just when someone isn't.
   claim succeeds
-    == (trip_rules.is_upcoming(old self, now)
-      and (old @rides).get(passenger_id) is some(asked)
+    == ((old @rides).get(passenger_id) is some(asked)
       and asked.status is :waiting
+      and trip_rules.is_ahead(old self, asked.leg.from, now)
       and every stretch in asked.leg.from..asked.leg.to {
         (old self).passengers_on(stretch) < old @plan.seats
       })
@@ -173,8 +225,7 @@ pub fn Trip.accept(edit self, passenger_id: Str, now: Moment) {
     @share_of(passenger_id, now) == (old self).share_of(passenger_id, now)
   }
 
-  @check_upcoming(now)
-  ride = @open_ride(passenger_id) else fail calls.invalid(no_longer_waiting)
+  ride = @ride_to_change(passenger_id, now, no_longer_waiting)
   if ride.status is not :waiting { fail calls.invalid(no_longer_waiting) }
   @check_room(ride.leg)
   spec leg = ride.leg
@@ -184,8 +235,7 @@ pub fn Trip.accept(edit self, passenger_id: Str, now: Moment) {
 
 // Declines someone who is waiting, or removes someone who was accepted.
 pub fn Trip.turn_away(edit self, passenger_id: Str, now: Moment) {
-  @check_upcoming(now)
-  ride = @open_ride(passenger_id) else fail calls.invalid(no_longer_waiting)
+  ride = @ride_to_change(passenger_id, now, no_longer_waiting)
   status: Status = if ride.status is :waiting { :declined } else { :removed }
   @rides[passenger_id] = Ride { ..ride, status }
 }
@@ -239,7 +289,7 @@ pub fn Trip.cancel(edit self, now: Moment) {
   @is_canceled = true
 }
 
-// A share can still change until the trip leaves, so it can't be ticked off before then.
+// A share can still change until its last stretch begins, so it can't be ticked off before then.
 pub fn Trip.set_paid(edit self, passenger_id: Str, is_paid: Bool, now: Moment) {
   if @phase(now) is not :left {
     fail calls.invalid("Nothing is owed until the trip has left.")
@@ -247,6 +297,11 @@ pub fn Trip.set_paid(edit self, passenger_id: Str, is_paid: Bool, now: Moment) {
 
   ride = @rides.get(passenger_id) else fail calls.invalid(had_no_seat)
   if ride.status is not :accepted { fail calls.invalid(had_no_seat) }
+  if not @progress(now).is_final(ride.leg) {
+    town = copy @plan.towns()[ride.leg.to - 1]
+    fail calls.invalid("Their share isn't final until the car leaves {town}.")
+  }
+
   @rides[passenger_id] = Ride { ..ride, is_paid }
 }
 
@@ -254,12 +309,12 @@ pub fn Trip.set_paid(edit self, passenger_id: Str, is_paid: Bool, now: Moment) {
 
 pub spec fn Trip.share_of(self, passenger_id: Str, now: Moment) -> Int {
   ride = @rides.get(passenger_id) else return 0
-  ride.share(@loads(), @plan.seats, @phase(now))
+  ride.share(@loads(), @plan.seats, @progress(now).at(ride.leg.from))
 }
 
 pub spec fn Trip.most_of(self, passenger_id: Str, now: Moment) -> Int {
   ride = @rides.get(passenger_id) else return 0
-  ride.at_most(@loads(), @phase(now))
+  ride.at_most(@loads(), @progress(now).at(ride.leg.from))
 }
 
 // That's so whether it's a share or still a quote.
@@ -287,16 +342,20 @@ pub proof fn rides_add_up(trip: Trip, loads: [Load]) {
 }
 
 // `State.rules` holds every change to `keeps_promises`. So once someone has been shown a most, no
-// change raises it, whenever they look again.
+// change raises it, whenever they look again. Only a lapsed request can be replaced by a new one.
 pub proof fn a_saved_most_never_rises(
   before: Trip,
   after: Trip,
   id: Text,
-  now: Moment,
+  shown_at: Moment,
+  changed_at: Moment,
   later: Moment,
 ) {
-  require trip_rules.keeps_promises(before, after)
-  claim if before.rides.get(id) is some(ride) and has_price(ride.status, before.phase(now)) {
-    after.most_of(id, later) <= before.most_of(id, now)
+  require trip_rules.keeps_promises(before, after, changed_at)
+  claim if before.rides.get(id) is some(ride)
+      and has_price(ride.status, before.progress(shown_at).at(ride.leg.from))
+      and (not trip_rules.has_lapsed(before, ride, changed_at)
+        or after.rides.get(id)?.leg == ride.leg) {
+    after.most_of(id, later) <= before.most_of(id, shown_at)
   }
 }

@@ -103,6 +103,57 @@ test "a trip that's been paid for stays final, even if the clock is set back" {
   expect trip.phase(early) is :upcoming
 }
 
+// ## On the way
+
+// Bo has a seat for the whole way, Cy has one from Coimbra, and Di is waiting in Santarém.
+fn trip_on_the_way() -> Trip {
+  var trip = Trip { driver_id: "ann", plan: timed_plan() }
+  for (id, from) in [("bo", 0), ("cy", 2), ("di", 1)] { trip.ask(id, leg(from, 3), early, "r1") }
+  for id in ["bo", "cy"] { trip.accept(id, early) }
+  trip
+}
+
+test "everything is allowed until the car leaves someone's town, and then refused by its name" {
+  var trip = trip_on_the_way()
+  step: Step = each(:ask(:ed, 1, 1), :accept(:di), :turn_away(:di), :withdraw(:di))
+  if step is :accept(_) { trip.withdraw("cy", early) }
+  expect take_step(edit trip, step, friday("17:20")) fails e
+    and e.message == "The car has already left Santarém."
+  take_step(edit trip, step, friday("17:20") - 1ms)
+}
+
+test "a passenger is only removed, or drops out, before the car leaves their town" {
+  var trip = trip_on_the_way()
+  step: Step = each(:turn_away(:cy), :withdraw(:cy))
+  expect take_step(edit trip, step, friday("18:40")) fails e
+    and e.message == "The car has already left Coimbra."
+  take_step(edit trip, step, friday("18:39"))
+  expect passenger_counts(trip) == [1, 1, 1]
+}
+
+test "someone whose request has lapsed may ask from further on, but nobody takes a second seat" {
+  var trip = trip_on_the_way()
+  trip.withdraw("cy", early)
+  for (id, now) in [("di", friday("17:19")), ("bo", friday("17:20"))] {
+    expect trip.ask(id, leg(2, 3), now, "r2") fails e and e.message.contains("already asked")
+  }
+
+  trip.ask("di", leg(2, 3), friday("17:20"), "r2")
+}
+
+test "a clock that's set back reopens no stretch before a paid passenger gets out" {
+  var trip = Trip { driver_id: "ann", plan: timed_plan() }
+  trip.ask("bo", leg(1, 2), early, "r1")
+  trip.accept("bo", early)
+  expect trip.set_paid("bo", true, friday("17:19")) fails e
+    and e.message == "Their share isn't final until the car leaves Santarém."
+  trip.set_paid("bo", true, friday("17:20"))
+  expect trip.progress(early).next_stop == 2
+  expect trip.cancel(early) fails e and e.message == "This trip has already left."
+  trip.set_paid("bo", false, early)
+  expect trip.progress(early).next_stop == 0
+}
+
 // ## Against a plain model
 
 type Person = bo | cy | di | ed
@@ -111,12 +162,12 @@ type Position = Int where 0 <= it <= 2
 // `ask` is for the stretches from one of its positions through the other.
 type Step = ask(Person, Position, Position) | accept(Person) | turn_away(Person) | withdraw(Person)
 
-fn take_step(edit trip: Trip, step: Step) {
+fn take_step(edit trip: Trip, step: Step, now: Moment = early) {
   match step {
-    :ask(person, a, b) => trip.ask(person.name, leg(min(a, b), max(a, b) + 1), early, "r1")
-    :accept(person) => trip.accept(person.name, early)
-    :turn_away(person) => trip.turn_away(person.name, early)
-    :withdraw(person) => trip.withdraw(person.name, early)
+    :ask(person, a, b) => trip.ask(person.name, leg(min(a, b), max(a, b) + 1), now, "r1")
+    :accept(person) => trip.accept(person.name, now)
+    :turn_away(person) => trip.turn_away(person.name, now)
+    :withdraw(person) => trip.withdraw(person.name, now)
   }
 }
 

@@ -41,6 +41,34 @@ pub fn is_upcoming(trip: Trip, now: Moment) -> Bool {
   not trip.is_canceled and now < trip.plan.departs and nobody_has_paid(trip)
 }
 
+// Whether the car has yet to leave `town`. A town beyond the last pickup goes by that one.
+pub fn is_ahead(trip: Trip, town: Int, now: Moment) -> Bool {
+  stretch = min(town, trip.plan.stretches.size - 1)
+  has_minutes = trip.plan.stretches.any(it => it.minutes is not none)
+  not trip.is_canceled
+    and now < town_time(trip.plan, stretch)
+    and every _, ride in trip.rides { not ride.is_paid or (has_minutes and ride.leg.to <= stretch) }
+}
+
+pub fn has_a_stretch_ahead(trip: Trip, now: Moment) -> Bool {
+  is_ahead(trip, trip.plan.stretches.size - 1, now)
+}
+
+pub fn has_lapsed(trip: Trip, ride: Ride, now: Moment) -> Bool {
+  ride.status is :waiting and not trip.is_canceled and not is_ahead(trip, ride.leg.from, now)
+}
+
+// Whether they're waiting or seated, in a town that the car hasn't left.
+pub spec fn awaits_pickup(trip: Trip, person_id: Str, now: Moment) -> Bool {
+  trip.rides.get(person_id) is some(ride)
+    and ride.status is :waiting | :accepted
+    and is_ahead(trip, ride.leg.from, now)
+}
+
+pub fn only_final_shares_are_paid(before: Trip, after: Trip, now: Moment) -> Bool {
+  every _, ride in after.rides { not ride.is_paid or not is_ahead(before, ride.leg.to - 1, now) }
+}
+
 // Whether the trip is still to leave, and they drive it, wait for it or have a seat.
 pub spec fn is_counting_on(trip: Trip, person_id: Str, now: Moment) -> Bool {
   is_upcoming(trip, now)
@@ -114,11 +142,31 @@ pub fn has_same_shares(before: Trip, after: Trip) -> Bool {
     and after.is_canceled == before.is_canceled
 }
 
+// After departure, a ride only changes if the car hasn't left its town. A request that has lapsed
+// or is closed may be replaced by one from further on.
+pub fn only_changes_ahead(before: Trip, after: Trip, now: Moment) -> Bool {
+  keeps_everyone = every id, _ in before.rides { after.rides.has(id) }
+  keeps_the_past = every id, ride in after.rides {
+    match before.rides.get(id) {
+      some(earlier) if earlier.leg == ride.leg and earlier.status == ride.status => true
+      some(earlier) if earlier.status is :accepted and earlier.leg != ride.leg => false
+      else => is_ahead(before, ride.leg.from, now)
+    }
+  }
+
+  keeps_everyone
+    and keeps_the_past
+    and after.plan == before.plan
+    and after.is_canceled == before.is_canceled
+}
+
 // `trip.a_saved_most_never_rises` proves that this keeps each passenger's "at most" from going up.
-pub fn keeps_promises(before: Trip, after: Trip) -> Bool {
+pub fn keeps_promises(before: Trip, after: Trip, now: Moment) -> Bool {
   nobody_is_asking = every _, ride in after.rides { ride.status is not :waiting | :accepted }
   same_legs = every id, earlier in before.rides {
-    earlier.status is not :waiting | :accepted or after.rides.get(id)?.leg == earlier.leg
+    earlier.status is not :waiting | :accepted
+      or after.rides.get(id)?.leg == earlier.leg
+      or (after.rides.has(id) and has_lapsed(before, earlier, now))
   }
 
   same_legs and (nobody_is_asking or is_no_worse(before.plan, after.plan))

@@ -2,11 +2,12 @@
 import server/backend { Now, User }
 import ../share/fares { Leg, Load }
 import ../share/plans { Plan }
-import ../share/rides { Part, Phase, Status }
+import ../share/rides { Part, Phase, Progress, Status }
 import ./access
 import ./account
 import ./state { State }
 import ./trip { Trip, owed_by, rides_add_up }
+import ./trip_rules
 
 // Someone who has asked to ride. `share` and `at_most` are in cents.
 pub data Rider {
@@ -28,6 +29,8 @@ pub data ShownTrip {
   is_driver_disabled: Bool,
   plan: Plan,
   phase: Phase,
+  progress: Progress,
+  is_on_the_way: Bool,
   part: Part,
   loads: List<Load>,
   driver_share: Int,
@@ -72,7 +75,7 @@ fn shown(db: State, user: User, id: Str, trip: Trip, now: Moment) -> ShownTrip {
   claim adds_up(result, trip, user)
   claim charges_only_for_a_ride(result, trip, now)
 
-  (loads, phase) = (trip.loads(), trip.phase(now))
+  (loads, phase, progress) = (trip.loads(), trip.phase(now), trip.progress(now))
   driver_share = if phase is :canceled { 0 } else { fares.driver_share(loads) }
   visible = access.visible_rides(trip, user)
   riders = visible.map((rider_id, ride) => Rider {
@@ -82,8 +85,8 @@ fn shown(db: State, user: User, id: Str, trip: Trip, now: Moment) -> ShownTrip {
     status: ride.status,
     request_id: ride.request_id,
     asked_at: ride.asked_at,
-    share: ride.share(loads, trip.plan.seats, phase),
-    at_most: ride.at_most(loads, phase),
+    share: ride.share(loads, trip.plan.seats, progress.at(ride.leg.from)),
+    at_most: ride.at_most(loads, progress.at(ride.leg.from)),
     is_paid: if access.is_driver_or(rider_id, trip, user) { ride.is_paid } else { none },
     is_me: rider_id == user.id,
   })
@@ -99,6 +102,8 @@ fn shown(db: State, user: User, id: Str, trip: Trip, now: Moment) -> ShownTrip {
     is_driver_disabled: db.disabled.has(trip.driver_id),
     plan: trip.plan,
     phase,
+    progress,
+    is_on_the_way: trip.is_on_the_way(now),
     part: access.part_in(trip, user),
     loads,
     driver_share,
@@ -120,14 +125,15 @@ spec fn is_right(sent: ShownTrip, db: State, user: User, now: Moment) -> Bool {
 spec fn has_saved_figures(sent: ShownTrip, trip: Trip, now: Moment) -> Bool {
   sent.plan == trip.plan
     and sent.phase == trip.phase(now)
+    and sent.progress == trip.progress(now)
     and sent.loads == trip.loads()
     and (trip.is_canceled or sent.driver_share == fares.driver_share(sent.loads))
     and every rider in sent.riders {
       trip.rides.get(rider.id) is some(ride)
         and rider.leg == ride.leg
         and rider.status == ride.status
-        and rider.share == ride.share(sent.loads, trip.plan.seats, sent.phase)
-        and rider.at_most == ride.at_most(sent.loads, sent.phase)
+        and rider.share == ride.share(sent.loads, trip.plan.seats, sent.progress.at(ride.leg.from))
+        and rider.at_most == ride.at_most(sent.loads, sent.progress.at(ride.leg.from))
     }
 }
 
@@ -168,7 +174,8 @@ spec fn accepted_share(rider: Rider) -> Int {
 // Nobody pays anything for a canceled trip, for one that left without them, or once they're out.
 spec fn charges_only_for_a_ride(sent: ShownTrip, trip: Trip, now: Moment) -> Bool {
   (if trip.is_canceled { sent.driver_share == 0 }) and every rider in sent.riders {
-    may_ride = rider.status is :accepted or (rider.status is :waiting and now < trip.plan.departs)
+    may_ride = rider.status is :accepted
+      or (rider.status is :waiting and trip_rules.is_ahead(trip, rider.leg.from, now))
     if trip.is_canceled or not may_ride { rider.share == 0 and rider.at_most == 0 }
   }
 }
