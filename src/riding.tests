@@ -1,5 +1,5 @@
 import tasks
-import test_tabs { css }
+import test_tabs { BrowserTab, css }
 import server/scenarios { TestClient, becomes_true, kill, move_clock, start, wait }
 import ./account { joined }
 import ./driving { posted, posted_with_times, request_from }
@@ -374,5 +374,68 @@ test "a request is made once, whatever the network does" with scenarios, test_ta
     tab.click("Ask to ride")
     wait(45s)
     expect tab.is_visible("Waiting for an answer") and not tab.screen().contains("already asked")
+  })
+}
+
+fn choices(tab: BrowserTab) -> List<Text> { tab.texts(css("select option")) }
+
+test "a request lapses as the car leaves its town, and they ask again from the next"
+    with scenarios, test_tabs {
+  play(() => {
+    ann = joined("Ann")
+    id = posted_with_times(ann)
+    (_, di) = (seated(ann, "Bo", id, 0, 3), waiting("Di", id, 1, 3))
+    wait_until("17:19")
+    driver = ann.open_tab("/trips/{id}")
+    wait_until("17:20")
+    driver.click("Accept Di")
+    expect driver.is_visible("The car has already left Santarém.")
+    expect driver.is_visible("not answered") and not driver.is_visible("Decline Di")
+    expect price(di, id) == (0, 0) and di.send(Server.news.latest()).is_empty()
+
+    tab = di.open_tab("/trips/{id}?from=1&to=3")
+    expect tab.is_visible("Not answered in time, so you have nothing to pay.")
+    expect choices(tab) == ["Coimbra", "Porto"] and tab.count(css(".seat.wanted")) == 1
+    expect tab.texts(css(".price dd")) == ["€5.16", "€7.75"]
+    tab.click("Ask to ride")
+    expect becomes_true(15s, () => driver.is_visible("Accept Di"))
+    driver.click("Accept Di")
+    expect driver.texts(css(".passengers .amount")) == ["€20.16", "€5.16"]
+  })
+}
+
+// Bo rides from Santarém to Porto.
+table Hour     | time: Str | may_drop_out: Bool | is_final: Bool | free: Int | heading: Str {
+  before       | "16:29"   | true               | false          | 3         | "Friday"
+  leaving      | "16:30"   | true               | false          | 2         | "On the way"
+  aboard       | "17:20"   | false              | false          | 1         | "On the way"
+  last_stretch | "18:40"   | false              | true           | 0         | "On the way"
+  arrived      | "19:55"   | false              | true           | 0         | "Left on"
+}
+
+test "at each hour, the screens offer just what's still allowed" with scenarios, test_tabs {
+  set_time_limit(2m)
+  play(() => {
+    ann = joined("Ann")
+    id = posted_with_times(ann)
+    bo = seated(ann, "Bo", id, 1, 3)
+    for hour in Hour.all {
+      wait_until(hour.time)
+      (driver, tab) = (ann.open_tab("/trips/{id}"), bo.open_tab("/trips/{id}"))
+      expect driver.is_visible("Remove Bo") == hour.may_drop_out
+      expect driver.is_visible("Bo has paid") == hour.is_final
+      for button in ["Edit trip", "Cancel trip"] {
+        expect driver.is_visible(button) == (hour is :before)
+      }
+
+      expect tab.is_visible("Drop out") == hour.may_drop_out
+      expect tab.texts(css(".price dt")).join(", ")
+        == if hour.is_final { "Your final share" } else { "Your share now, At most" }
+      expect tab.texts(css(".price dd"))[0] == "€17.75"
+      expect tab.is_visible("Get in at 5:20 PM, and out at 7:55 PM.")
+      expect tab.count(css(".free")) == hour.free
+      expect tab.texts(css(".when"))[0].starts_with(hour.heading)
+      for opened in [driver, tab] { opened.close() }
+    }
   })
 }

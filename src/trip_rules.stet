@@ -66,7 +66,9 @@ pub spec fn awaits_pickup(trip: Trip, person_id: Str, now: Moment) -> Bool {
 }
 
 pub fn only_final_shares_are_paid(before: Trip, after: Trip, now: Moment) -> Bool {
-  every _, ride in after.rides { not ride.is_paid or not is_ahead(before, ride.leg.to - 1, now) }
+  every _, ride in after.rides {
+    not ride.is_paid or not is_ahead(before, ride.leg.to - 1, now)
+  }
 }
 
 // Whether the trip is still to leave, and they drive it, wait for it or have a seat.

@@ -7,14 +7,15 @@ import ../../share/fares
 import ../../src/driving { Request }
 import ../../src/trips { Rider, ShownTrip }
 import ./conversation_sheet { MessageLink }
+import ./standing
 import ./wording { money }
 
 pub view DriverPanel(trip: ShownTrip) {
-  live waiting = trip.riders.filter(rider => rider.status is :waiting and trip.phase is :upcoming)
+  live waiting = trip.riders.filter(rider => standing.is_waiting(trip, rider))
   live accepted = trip.riders.filter(rider => rider.status is :accepted)
   live others = trip.riders.filter(rider => not @waiting.has(rider) and not @accepted.has(rider))
 
-  if trip.phase is :upcoming {
+  if trip.progress.next_stop is not none {
     <div class="card stack panel requests">
       <h2>"Requests"</h2>
       if @waiting.is_empty() { <p class="muted">"Nobody is waiting for an answer."</p> }
@@ -122,7 +123,7 @@ view PassengerRow(trip: ShownTrip, rider: Rider) {
   live decision = calls.deciding_on(request_of(rider, trip))
 
   <RiderRow trip={trip} rider={rider}>
-    if trip.phase is :upcoming {
+    if standing.awaits_pickup(trip, rider) {
       <button
         class="small"
         aria-label="Remove {rider.name}"
@@ -139,7 +140,7 @@ view PassengerRow(trip: ShownTrip, rider: Rider) {
       >
         "Remove"
       </button>
-    } else if trip.phase is :left {
+    } else if standing.has_final_share(trip, rider) {
       <label>
         <input
           type="checkbox"

@@ -6,6 +6,7 @@ import ../../share/plans { Plan }
 import ../../src/riding
 import ../../src/trips { Rider, ShownTrip }
 import ./conversation_sheet { MessageLink }
+import ./standing
 import ./wording { money }
 
 // `wanted` is the leg that they'd ask for.
@@ -16,22 +17,28 @@ pub view PassengerPanel(trip: ShownTrip, wanted: Leg, on.choose: Leg) {
     if trip.phase is :canceled {
       <h2>"This trip was canceled"</h2>
       <p>"There's nothing to pay."</p>
-    } else if trip.phase is :left {
-      <FinalShare trip={trip} own={@own}/>
-    } else if @own is some(rider) and rider.status.is_open() {
-      <OwnRide trip={trip} rider={rider}/>
+    } else if standing.own_ride(trip) is some(rider) {
+      if standing.has_final_share(trip, rider) {
+        <FinalShare trip={trip} rider={rider}/>
+      } else {
+        <OwnRide trip={trip} rider={rider}/>
+      }
+    } else if trip.progress.next_stop is none {
+      <h2>"This trip has left"</h2>
+      <p>"You didn't have a seat, so there's nothing to pay."</p>
     } else {
       <h2>"Ride with {trip.driver}"</h2>
       match @own?.status {
+        some(:waiting) => <p class="alert">"Not answered in time, so you have nothing to pay."</p>
         some(:declined) => <p class="alert warning">"{trip.driver} declined your request."</p>
         some(:removed) => <p class="alert warning">"{trip.driver} has taken back your seat."</p>
         some(:withdrawn) => <p class="alert">"You've withdrawn, and have nothing to pay."</p>
         else => {}
       }
-      if trip.is_driver_disabled {
-        <p>"This trip isn't taking requests."</p>
-      } else {
+      if standing.takes_requests(trip) {
         <AskForm trip={trip} leg={wanted} on.choose={on.choose(value)}/>
+      } else {
+        <p>"This trip isn't taking requests."</p>
       }
     }
     if @own is some(rider) {
@@ -42,6 +49,7 @@ pub view PassengerPanel(trip: ShownTrip, wanted: Leg, on.choose: Leg) {
 
 view AskForm(trip: ShownTrip, leg: Leg, on.choose: Leg) {
   live towns = trip.plan.towns()
+  live first = trip.progress.next_stop else 0
   live has_room = fares.free_seats(trip.loads, leg, trip.plan.seats) > 0
   live decision = calls.deciding_on(trip.plan)
 
@@ -52,7 +60,7 @@ view AskForm(trip: ShownTrip, leg: Leg, on.choose: Leg) {
         value={Int(leg.from)}
         on.change={on.choose(Leg { from: value, to: max(leg.to, value + 1) })}
       >
-        for stop in 0..@towns.size - 1 { <option value={stop}>{@towns[stop]}</option> }
+        for stop in @first..@towns.size - 1 { <option value={stop}>{@towns[stop]}</option> }
       </select>
     </label>
     <label>
@@ -61,7 +69,7 @@ view AskForm(trip: ShownTrip, leg: Leg, on.choose: Leg) {
         value={Int(leg.to)}
         on.change={on.choose(Leg { from: min(leg.from, value - 1), to: value })}
       >
-        for stop in 1..@towns.size { <option value={stop}>{@towns[stop]}</option> }
+        for stop in @first + 1..@towns.size { <option value={stop}>{@towns[stop]}</option> }
       </select>
     </label>
     if @has_room {
@@ -80,7 +88,6 @@ view AskForm(trip: ShownTrip, leg: Leg, on.choose: Leg) {
 
 view OwnRide(trip: ShownTrip, rider: Rider) {
   live has_seat = rider.status is :accepted
-  live decision = calls.deciding_on(rider.request_id)
 
   <div class="row">
     <h2>"Your ride"</h2>
@@ -105,6 +112,12 @@ view OwnRide(trip: ShownTrip, rider: Rider) {
   if not @has_seat and fares.free_seats(trip.loads, rider.leg, trip.plan.seats) == 0 {
     <p class="alert warning">"The car has filled up, so you'd need someone to drop out."</p>
   }
+  if standing.awaits_pickup(trip, rider) { <DropOut trip={trip} rider={rider}/> }
+}
+
+view DropOut(trip: ShownTrip, rider: Rider) {
+  live decision = calls.deciding_on(rider.request_id)
+
   <button
     on.click={
       if await dialog.confirm(
@@ -141,19 +154,15 @@ view Price(label: Str, share: Int, at_most: Int, plan: Plan) {
   </small>
 }
 
-view FinalShare(trip: ShownTrip, own: Rider?) {
+view FinalShare(trip: ShownTrip, rider: Rider) {
   <h2>"This trip has left"</h2>
-  if own is some(rider) and rider.status is :accepted {
-    <OwnLeg leg={rider.leg} plan={trip.plan}/>
-    <dl class="price">
-      <div><dt>"Your final share"</dt><dd>{money(rider.share, trip.plan)}</dd></div>
-    </dl>
-    if rider.is_paid == true {
-      <p class="alert success">"{trip.driver} has marked it as paid."</p>
-    } else if rider.share > 0 {
-      <p class="muted">"Pay {trip.driver} directly, and they'll tick it off here."</p>
-    }
-  } else {
-    <p>"You didn't have a seat, so there's nothing to pay."</p>
+  <OwnLeg leg={rider.leg} plan={trip.plan}/>
+  <dl class="price">
+    <div><dt>"Your final share"</dt><dd>{money(rider.share, trip.plan)}</dd></div>
+  </dl>
+  if rider.is_paid == true {
+    <p class="alert success">"{trip.driver} has marked it as paid."</p>
+  } else if rider.share > 0 {
+    <p class="muted">"Pay {trip.driver} directly, and they'll tick it off here."</p>
   }
 }

@@ -23,7 +23,7 @@ pub view RouteMap(trip: ShownTrip, own_leg: Leg?) {
             plan={trip.plan}
             load={load}
             is_joining={is_own and trip.part is :asker | :stranger}
-            phase={trip.phase}
+            phase={trip.progress.at(stop)}
           />
         }
       </li>

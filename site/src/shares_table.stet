@@ -3,6 +3,7 @@ import fields
 import extra/data_table { Query, column }
 import ../../share/fares
 import ../../src/trips { ShownTrip }
+import ./standing
 import ./wording { money }
 
 data Line { id: Text, name: Text, leg: Text, share: Text, at_most: Text }
@@ -26,7 +27,7 @@ fn lines(trip: ShownTrip) -> List<Line> {
       name: if rider.is_me { "{rider.name} (you)" } else { rider.name },
       leg: wording.leg(rider.leg, trip.plan),
       share: money(rider.share, trip.plan),
-      at_most: money(rider.at_most, trip.plan),
+      at_most: if standing.has_final_share(trip, rider) { "—" } else { money(rider.at_most, trip.plan) },
     })
   }
 
@@ -41,7 +42,7 @@ pub view SharesTable(trip: ShownTrip) {
       "at_most",
       "At most",
       sortable: false,
-      hidden: trip.phase is :left,
+      hidden: trip.progress.next_stop is none,
       numeric: true,
       cell_class: "muted",
     ),

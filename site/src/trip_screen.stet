@@ -9,6 +9,7 @@ import ./mark_read { MarkRead }
 import ./passenger_panel { PassengerPanel }
 import ./route_map { RouteMap }
 import ./shares_table { SharesTable }
+import ./standing
 import ./wording
 
 // `from` and `to` are the positions of the towns that the reader has chosen. `chat` opens a
@@ -56,11 +57,15 @@ view TripScreen(
   }
 }
 
-// An address can hold any numbers. If they don't fit this trip, they stand for the whole of it.
+// An address can hold any numbers. If they don't fit this trip, they stand for what's left of it.
 fn chosen_leg(trip: ShownTrip, from: Int, to: Int?) -> Leg {
-  last = trip.loads.size
-  end = to else last
-  if 0 <= from < end <= last { Leg { from, to: end } } else { Leg { from: 0, to: last } }
+  (first, last) = (trip.progress.next_stop else 0, trip.loads.size)
+  (start, end) = (max(from, first), to else last)
+  if from >= 0 and start < end <= last {
+    Leg { from: start, to: end }
+  } else {
+    Leg { from: first, to: last }
+  }
 }
 
 // A conversation goes by its passenger's id, and a passenger has only their own.
@@ -70,22 +75,20 @@ fn conversation_id(trip: ShownTrip, chat: Text?) -> Text? {
 }
 
 fn own_leg(trip: ShownTrip, wanted: Leg) -> Leg? {
-  own = trip.riders.first_where(rider => rider.is_me and rider.status.is_open())
-  match (trip.phase, trip.part) {
-    (:canceled, _) | (:left, :asker | :stranger) => none
-    (_, :driver) => Leg { from: 0, to: trip.loads.size }
-    _ if trip.is_driver_disabled => own?.leg
-    else => own?.leg else wanted
-  }
+  if trip.phase is :canceled { return none }
+  if trip.part is :driver { return Leg { from: 0, to: trip.loads.size } }
+  if standing.own_ride(trip) is some(rider) { return rider.leg }
+  if standing.takes_requests(trip) { wanted } else { none }
 }
 
 view TripSign(trip: ShownTrip) {
   live plan = trip.plan
 
-  <div class="sign" class.faded={trip.phase is not :upcoming}>
+  <div class="sign" class.faded={trip.phase is not :upcoming and not trip.is_on_the_way}>
     <p class="when">
       match trip.phase {
         :upcoming => {}
+        :left if trip.is_on_the_way => "On the way · left on "
         :left => "Left on "
         :canceled => "Canceled · was to leave on "
       }
