@@ -1,4 +1,4 @@
-// The trips that are still to leave, which every member may see. Nothing here names a passenger.
+// The trips that can still be joined, which every member may see. Nothing here names a passenger.
 import text_search
 import unicode
 import server/backend { Now, User }
@@ -7,12 +7,14 @@ import ../share/plans { Plan }
 import ../share/rides { Status }
 import ./access
 import ./account
+import ./paging { Place }
 import ./state { State }
+import ./trip { Trip }
 
 const page_size = 20
 const most_suggestions = 8
 
-// A blank town stands for a trip's first or last.
+// A blank town stands for the first that a trip hasn't left, or for its last.
 pub data Search { from: Text = "", to: Text = "", since: Moment? = none, cursor: Text = "" }
 
 pub data Listing {
@@ -22,42 +24,72 @@ pub data Listing {
   loads: List<Load>,
   leg: Leg,  // the part that was searched for
   is_own: Bool,
-  own_status: Status?,
+  own_status: Status?,  // none unless they're waiting or seated
 }
 
 // `next` is the following page's cursor, if there is one.
 pub data Results { listings: List<Listing>, next: Text? }
 
-// Gives the soonest first.
+// Gives the soonest pickup first.
 export query search(user: User, db: State, now: Now, wanted: Search) -> Results {
-  (from, to) = (folded(wanted.from), folded(wanted.to))
-  earliest = max(wanted.since else now, now)
-  upcoming = db.trips.all_by(it => it.departs).from(earliest)
-  page = upcoming.page(wanted.cursor, page_size, (id, trip) => {
-    if not access.is_on_board(db, trip, now) { return none }
-    leg = try matching_leg(trip.plan.towns(), from, to)
-    some(Listing {
-      id,
-      driver: account.name_of(db, trip.driver_id),
-      plan: trip.plan,
-      loads: trip.loads(),
-      leg,
-      is_own: access.part_in(trip, user) is :driver,
-      own_status: trip.rides.get(user.id)?.status,
-    })
-  })
+  sought = Sought { from: folded(wanted.from), to: folded(wanted.to), since: wanted.since }
+  cursor = paging.read(wanted.cursor, now)
+  earliest = max(wanted.since else cursor.as_of, cursor.last?.0 else cursor.as_of)
+  var results = Results { listings: [], next: none }, ruled_out = Set<Text>(), cursor_so_far = ""
+  for row in db.trips.all_by(it => it.pickups).from(earliest) {
+    // The walk meets a trip at each of its towns, and it's listed at just one of them.
+    place: Place = (row.walk_key(), row.key())
+    if ruled_out.has(place.1) or (cursor.last is some(last) and place <= last) { continue }
+    pickup =
+      row.read(trip => sought.leg_in(trip, cursor.as_of).map(leg => trip.plan.time_at(leg.from)))
+    if pickup is none { _ = ruled_out.add(place.1) }
+    if pickup != place.0 { continue }
 
-  Results { listings: page.items, next: page.next }
+    listing = row.read(trip => listing_for(db, user, place.1, trip, sought, now)) else continue
+    if results.listings.size == page_size {
+      results.next = cursor_so_far
+      break
+    }
+
+    results.listings.push(listing)
+    cursor_so_far = cursor.after(place)
+  }
+
+  // A car may have left a town since the first page was read.
+  results.listings.sort_by(listing => listing.plan.time_at(listing.leg.from))
+  results
 }
 
-// Suggests towns that are on the board.
+fn listing_for(
+  db: State,
+  user: User,
+  id: Str,
+  trip: Trip,
+  sought: Sought,
+  now: Moment,
+) -> Listing? {
+  if not access.is_on_board(db, trip, now) { return none }
+  Listing {
+    id,
+    driver: account.name_of(db, trip.driver_id),
+    plan: trip.plan,
+    loads: trip.loads(),
+    leg: try sought.leg_in(trip, now),
+    is_own: access.part_in(trip, user) is :driver,
+    own_status: trip.current_ride(user.id, now)?.status,
+  }
+}
+
+// Suggests towns that a trip on the board hasn't left.
 export query towns(_user: User, db: State, now: Now, typed: Text) -> List<Text> {
   sought = folded(typed)
-  var found = Map<Text, Text>()
-  for row in db.trips.all_by(it => it.departs).from(now) {
+  var found = Map<Text, Text>(), seen = Set<Text>()
+  for row in db.trips.all_by(it => it.pickups).from(now) {
+    if not seen.add(row.key()) { continue }
     trip = row.value()
     if not access.is_on_board(db, trip, now) { continue }
-    for town in trip.plan.towns() {
+    next_stop = trip.progress(now).next_stop else continue
+    for town in trip.plan.towns()[next_stop..] {
       if folded(town).contains(sought) { _ = found.get_or_insert(folded(town), town) }
       if found.size == most_suggestions { return found.values() }
     }
@@ -69,12 +101,20 @@ export query towns(_user: User, db: State, now: Now, typed: Text) -> List<Text> 
 // Drops the case and the accents, so that "santarem" finds Santarém.
 fn folded(town: Str) -> Text { text_search.fold(unicode.trim(town)) }
 
-// `from` and `to` are already folded. A trip may pass through a town twice, so this picks the
-// shortest leg that fits.
-fn matching_leg(stops: [Text], from: Str, to: Str) -> Leg? {
+// A search, with its towns folded.
+data Sought { from: Text, to: Text, since: Moment? }
+
+// A trip may pass through a town twice, so this picks the shortest leg that fits.
+fn Sought.leg_in(self, trip: Trip, now: Moment) -> Leg? {
+  next_stop = try trip.progress(now).next_stop
+  stops = trip.plan.towns()
   var legs = List<Leg>()
-  ends = matching_stops(stops, to, stops.size - 1)
-  for start in matching_stops(stops, from, 0) {
+  ends = matching_stops(stops, @to, stops.size - 1)
+  for start in matching_stops(stops, @from, next_stop) {
+    if start < next_stop or (@since is some(since) and trip.plan.time_at(start) < since) {
+      continue
+    }
+
     for end in ends {
       if start < end { legs.push(Leg { from: start, to: end }) }
     }

@@ -1,14 +1,23 @@
 import test_tabs { css, open_blank_tab, role }
-import server/scenarios { wait }
+import server/scenarios { TestClient, wait }
+import ../share/plans { Stretch }
 import ./account { joined, sign_in_by_form, signed_in }
-import ./driving { posted }
+import ./driving { posted, posted_with_times }
 import ./main { play }
 import ./people { disable_as_before, invited }
-import ./riding { ask_for, drop_out, seated, waiting }
-import ./trip { leg, lisbon_to_porto }
+import ./riding { ask_for, drop_out, seated, wait_until, waiting }
+import ./trip { friday, leg, lisbon_to_porto, timed_plan }
 
-fn found_leg(stops: [Text], from: Str, to: Str) -> Leg? {
-  matching_leg(stops, folded(from), folded(to))
+// The trip leaves at 16:30, and each stretch takes an hour.
+fn found_leg(stops: [Text], from: Str, to: Str, now: Str = "16:00", since: Moment? = none) -> Leg? {
+  stretches =
+    List.filled_by(stops.size - 1, id => Stretch { id, to: stops[id + 1], fuel: 1, minutes: 60 })
+  trip = Trip {
+    driver_id: "ann",
+    plan: Plan { start: stops[0], stretches, departs: friday("16:30") },
+  }
+
+  Sought { from: folded(from), to: folded(to), since }.leg_in(trip, friday(now))
 }
 
 test "a search finds the part of a trip between two towns, in that direction" {
@@ -18,6 +27,17 @@ test "a search finds the part of a trip between two towns, in that direction" {
   expect found_leg(stops, "Santarém", "Porto") == leg(3, 4)
   expect found_leg(stops, "mos", "") == leg(2, 4)
   expect found_leg(stops, "Porto", each("Lisbon", "", "Faro")) is none
+}
+
+test "a search passes over a town that the car has left, or leaves too soon" {
+  stops: List<Text> = ["Porto", "Leiria", "Porto de Mós", "Leiria", "Tomar", "Faro"]
+  expect found_leg(stops, "", "", now: "17:30") == leg(2, 5)
+  expect found_leg(stops, "Leiria", "Porto de Mós", now: "17:29") == leg(1, 2)
+  expect found_leg(stops, each("Leiria", ""), "Porto de Mós", now: "17:30") is none
+  expect found_leg(stops, "Leiria", "", now: "17:30") == leg(3, 5)
+  expect found_leg(stops, "Porto", "", now: "16:30") is none
+  expect found_leg(stops, "Leiria", "", since: friday("19:30")) == leg(3, 5)
+  expect found_leg(stops, "", "", since: friday("16:31")) is none
 }
 
 test "the board has each trip once, soonest first, until it leaves" with scenarios {
@@ -114,5 +134,90 @@ test "someone who dropped out can't ask again while the driver is disabled"
     tab.reload()
     tab.click("Ask to ride")
     expect tab.is_visible("Waiting for an answer")
+  })
+}
+
+// ## On the way
+
+// Each listing's part of the trip, and its times.
+fn listed(reader: TestClient, address: Str) -> List<Text> {
+  tab = reader.open_tab(address)
+  lines = List.filled_by(tab.count(css(".listing")), i => {
+    card: Text = ".listing:nth-child({i + 1})"
+    (tab.texts(css("{card} h2")) + tab.texts(css("{card} .time > *"))).join(" | ")
+  })
+
+  tab.close()
+  lines
+}
+
+test "the board goes by the pickup time, until a trip's last stretch begins"
+    with scenarios, test_tabs {
+  set_time_limit(2m)
+  play(() => {
+    (_, cy) = (posted_with_times(joined("Ann")), joined("Cy"))
+    stretches: List<Stretch> = [Stretch { id: 1, to: "Porto", fuel: 15 }]
+    _ = joined("Ed")
+      .send(Server.driving.post(Plan { start: "Coimbra", stretches, departs: friday("18:00") }))
+    ed = "Coimbra → Porto | 6:00 PM | Fri, Mar 5"
+    from_coimbra = "Coimbra → Porto | 6:40 PM | Fri, Mar 5 | to 7:55 PM"
+
+    wait_until("16:00")
+    expect listed(cy, "/?from=Coimbra") == [ed, from_coimbra]
+    expect listed(cy, "/") == ["Lisbon → Porto | 4:30 PM | Fri, Mar 5 | to 7:55 PM", ed]
+    wait_until("17:00")
+    expect listed(cy, "/?from=Lisbon").is_empty()
+    expect listed(cy, "/") == ["Santarém → Porto | 5:20 PM | Fri, Mar 5 | to 7:55 PM", ed]
+    expect cy.send(Server.board.towns("")) == ["Santarém", "Coimbra", "Porto"]
+    wait_until("17:20")
+    expect listed(cy, "/") == [ed, from_coimbra]
+    wait_until("18:40")
+    expect listed(cy, "/").is_empty() and cy.send(Server.board.towns("")).is_empty()
+  })
+}
+
+test "On or after goes by the day of the pickup" with scenarios, test_tabs {
+  play(() => {
+    ann = joined("Ann")
+    _ = ann.send(Server.driving.post(Plan { ..timed_plan(), departs: friday("23:00") }))
+    expect listed(ann, "/?from=Coimbra&day=2027-03-06")
+      == ["Coimbra → Porto | 1:10 AM | Sat, Mar 6 | to 2:25 AM"]
+    for from in ["Santarem", ""] {
+      expect listed(ann, "/?from={from}&day=2027-03-06").is_empty()
+    }
+
+    expect listed(ann, "/?from=Santarem&day=2027-03-05")
+      == ["Santarém → Porto | 11:50 PM | Fri, Mar 5 | to 2:25 AM on Sat, Mar 6"]
+  })
+}
+
+test "a listing is priced again for someone whose request has lapsed" with scenarios, test_tabs {
+  play(() => {
+    di = waiting("Di", posted_with_times(joined("Ann")), 1, 3)
+    wait_until("17:20")
+    expect di.open_tab("/").texts(css(".quote > *")) == ["€7.75", "at most €7.75", "2 seats free"]
+  })
+}
+
+test "pages reach each trip once, with ties, and while cars leave their towns" with scenarios {
+  set_time_limit(2m)
+  play(() => {
+    ann = joined("Ann")
+    timed = List.filled_by(25, _ => posted_with_times(ann))
+    plain = List.filled_by(20, _ => {
+      ann.send(Server.driving.post(Plan { ..lisbon_to_porto(), departs: friday("18:40") }))
+    })
+
+    wait_until("16:00")
+    (from, pause) = (each("", "Coimbra"), each(0m, 45m))
+    var ids = List<Text>(), cursor = each("", "not a cursor")
+    loop {
+      page = ann.send(Server.board.search(Search { from, cursor }))
+      ids.extend(page.listings.map(listing => Text(listing.id)))
+      cursor = page.next else break
+      wait(pause)
+    }
+
+    expect ids == timed + plain
   })
 }

@@ -39,7 +39,7 @@ pub NoticeIndexes is store.Indexes<NoticeKey, Private<Notice>> {
 pub data Spent { since: Moment, count: Int }
 
 pub data TripIndexes {
-  departs: store.Index<Moment>,
+  pickups: store.Index<Moment>,  // the time at each town but the last
   person: store.Index<(Text, Moment)>,  // the driver and each person who has asked
 
   // The same people. A proof can tell that a walk of one key misses no trip, but not a range's.
@@ -52,7 +52,10 @@ pub TripIndexes is store.Indexes<Text, Trip> {
       if id == trip.driver_id or trip.rides.has(id) { @involved.has(id) }
     }
 
-    if not trip.is_canceled { @departs.add(trip.plan.departs) }
+    if not trip.is_canceled {
+      for stop in 0..trip.plan.stretches.size { @pickups.add(trip.plan.time_at(stop)) }
+    }
+
     @person.add((trip.driver_id, trip.plan.departs))
     @involved.add(trip.driver_id)
     for passenger_id, _ in trip.rides {

@@ -8,12 +8,17 @@ import ./wording { money }
 pub view ListingCard(listing: Listing) {
   live plan = listing.plan
   live leg = listing.leg
+  live pickup = @plan.time_at(@leg.from)
 
   <li class="card listing">
     <div class="time">
-      <strong>{locale.moment_time(@plan.departs)}</strong>
-      <span class="muted">{wording.short_day(@plan.departs)}</span>
-      if @leg.from > 0 { <small class="muted">"from {@plan.start}"</small> }
+      <strong>{locale.moment_time(@pickup)}</strong>
+      <span class="muted">{wording.short_day(@pickup)}</span>
+      if @plan.has_times() {
+        <span>"to {wording.time_after(@plan.time_at(@leg.to), @pickup)}"</span>
+      } else if @leg.from > 0 {
+        <small class="muted">"from {@plan.start}"</small>
+      }
     </div>
     <div class="way">
       <h2>
