@@ -40,7 +40,9 @@ pub data Spent { since: Moment, count: Int }
 
 pub data TripIndexes {
   pickups: store.Index<Moment>,  // the time at each town but the last
-  person: store.Index<(Text, Moment)>,  // the driver and each person who has asked
+
+  // The driver and each person who has asked, at each time that `Trip.time_for` may give them.
+  person: store.Index<(Text, Moment)>,
 
   // The same people. A proof can tell that a walk of one key misses no trip, but not a range's.
   involved: store.Index<Text>,
@@ -58,11 +60,12 @@ pub TripIndexes is store.Indexes<Text, Trip> {
 
     @person.add((trip.driver_id, trip.plan.departs))
     @involved.add(trip.driver_id)
-    for passenger_id, _ in trip.rides {
+    for passenger_id, ride in trip.rides {
       invariant @involved.has(trip.driver_id)
       invariant every id, _ in trip.rides { _rest.has(id) or @involved.has(id) }
 
       @person.add((passenger_id, trip.plan.departs))
+      if ride.status.is_open() { @person.add((passenger_id, trip.plan.time_at(ride.leg.from))) }
       @involved.add(passenger_id)
     }
   }

@@ -69,6 +69,11 @@ pub fn Trip.is_on_the_way(self, now: Moment) -> Bool {
   @plan.has_times() and @phase(now) is :left and now < @plan.arrives()
 }
 
+// When the trip begins for them, which is their pickup if they're waiting or seated.
+pub fn Trip.time_for(self, person_id: Str, now: Moment) -> Moment {
+  @plan.time_at(@current_ride(person_id, now)?.leg.from else 0)
+}
+
 // Only a trip with times can change its passengers after departure, and then only further on.
 fn Trip.check_riders_may_change(self, now: Moment) {
   if @is_canceled or not @plan.has_times() { @check_upcoming(now) }

@@ -1,10 +1,11 @@
 // Trips, as the person who opens them may see them.
 import server/backend { Now, User }
 import ../share/fares { Leg, Load }
-import ../share/plans { Plan }
+import ../share/plans { Plan, max_minutes, max_stretches }
 import ../share/rides { Part, Phase, Progress, Status }
 import ./access
 import ./account
+import ./paging { Cursor, Place }
 import ./state { State }
 import ./trip { Trip, owed_by, rides_add_up }
 import ./trip_rules
@@ -50,22 +51,53 @@ pub type Period = upcoming | past
 pub data TripPage { trips: List<ShownTrip>, next: Text? }
 
 const page_size = 25
+const longest_trip = 1m * max_minutes * max_stretches
 
-// The trips that the user has a part in, beginning with the nearest to now.
+// The trips that the user has a part in, by when each begins for them. Those that are over have the
+// latest first.
 export query mine(user: User, db: State, now: Now, period: Period, cursor: Text) -> TripPage {
   claim if succeeds {
     every sent in result.trips { is_right(sent, db, user, now) }
   }
 
+  (ids, next) = own_page(db, user, now, period, paging.read(cursor, now))
+  trips = ids.map(id => shown(db, user, id, db.trips.get(id) else panic("it was just listed"), now))
+  TripPage { trips, next }
+}
+
+// Returns the trips' ids, and the following page's cursor.
+fn own_page(
+  db: State,
+  user: User,
+  now: Moment,
+  period: Period,
+  cursor: Cursor,
+) -> (List<Text>, Text?) {
   own = db.trips.all_by(it => it.person).under(user.id)
   in_period = match period {
-    :upcoming => own.after((user.id, now))
-    :past => own.through((user.id, now)).reversed()
+    :upcoming => own.from((user.id, cursor.last?.0 else (now - longest_trip)))
+    :past => own.through((user.id, cursor.last?.0 else now)).reversed()
   }
 
-  page = in_period.page(cursor, page_size, (id, trip) => some((copy id, copy trip)))
-  trips = page.items.map(((id, trip)) => shown(db, user, id, trip, now))
-  TripPage { trips, next: page.next }
+  var ids = List<Text>(), cursor_so_far = ""
+  for row in in_period {
+    place: Place = (row.walk_key().1, row.key())
+    if cursor.last is some(last) and (if period is :past { place >= last } else { place <= last }) {
+      continue
+    }
+
+    is_listed = row.read(trip => {
+      (trip.plan.arrives() <= now) == (period is :past)
+        and trip.time_for(user.id, cursor.as_of) == place.0
+    })
+
+    if not is_listed { continue }
+    if ids.size == page_size { return (ids, cursor_so_far) }
+    ids.push(place.1)
+    cursor_so_far = cursor.after(place)
+  }
+
+  (ids, none)
 }
 
 fn shown(db: State, user: User, id: Str, trip: Trip, now: Moment) -> ShownTrip {

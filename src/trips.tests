@@ -1,11 +1,13 @@
 // Each figure here was worked out by hand, from stretches that cost 10.01, 20.00 and 15.50.
 import test_tabs { BrowserTab, css, open_tab }
-import server/scenarios { TestClient, becomes_true, wait }
+import server/scenarios { TestClient, becomes_true, move_clock, wait }
 import ../share/rides { Phase }
 import ./account { join_by_form, joined }
-import ./driving { posted, request_from }
+import ./board
+import ./driving { posted, posted_with_times, request_from }
 import ./main { play }
-import ./riding { ask_for, own_ride, seated, waiting }
+import ./riding { ask_for, drop_out, own_ride, price, seated, wait_until, waiting }
+import ./trip { friday, lisbon_to_porto, timed_plan }
 
 fn shares(tab: BrowserTab) -> List<Text> { tab.texts(css(".shares td.amount")) }
 
@@ -246,5 +248,133 @@ test "a visitor with a trip's link is welcomed, and sees the trip once they've j
     expect not tab.screen().contains("Santarém")
     join_by_form(tab, "bo")
     expect tab.is_visible("Ride with Ann")
+  })
+}
+
+// ## On the way
+
+// Each row of My trips, without the day that all of these trips share.
+pub fn rows_of(reader: TestClient, period: Period = :upcoming) -> List<Text> {
+  tab = reader.open_tab("/mine?period={period.name}")
+  rows = tab.texts(css("td")).chunks(6).map(row => row.join(" | "))
+  tab.close()
+  rows.map(row => row.replace("Friday, Mar 5, 2027 at ", ""))
+}
+
+test "a passenger's trip is coming up, at their pickup time, until its last town's time"
+    with scenarios, test_tabs {
+  play(() => {
+    ann = joined("Ann")
+    id = posted_with_times(ann)
+    (bo, cy) = (seated(ann, "Bo", id, 0, 3), seated(ann, "Cy", id, 2, 3))
+    wait_until("18:39")
+    expect rows_of(bo) == ["Lisbon → Porto | 4:30 PM | Ann | You have a seat | €22.75 | €20.16"]
+    expect rows_of(ann) == ["Lisbon → Porto | 4:30 PM | You | 2 passengers | €45.51 | €20.19"]
+
+    to_pay: List<Text> = ["Coimbra → Porto | 6:40 PM | Ann | To pay | — | €5.16"]
+    wait_until("19:54")
+    expect rows_of(cy) == to_pay and rows_of(cy, :past).is_empty()
+    wait_until("19:55")
+    expect rows_of(cy).is_empty() and rows_of(cy, :past) == to_pay
+    expect rows_of(ann, :past)
+      == ["Lisbon → Porto | 4:30 PM | You | €25.32 to collect | — | €20.19"]
+  })
+}
+
+test "a request is ordered by its pickup time, and by the departure once it lapses"
+    with scenarios, test_tabs {
+  play(() => {
+    ann = joined("Ann")
+    di = waiting("Di", posted_with_times(ann), 2, 3)
+    own_plan = Plan { ..timed_plan(), departs: friday("18:00") }
+    _ = di.send(Server.driving.post(own_plan))
+    own = "Lisbon → Porto | 6:00 PM | You | 0 passengers | €45.51 | €45.51"
+    wait_until("18:39")
+    expect rows_of(di)
+      == [own, "Coimbra → Porto | 6:40 PM | Ann | Waiting for an answer | €7.75 | €7.75"]
+    wait_until("18:40")
+    expect rows_of(di) == ["Lisbon → Porto | 4:30 PM | Ann | Not answered | — | —", own]
+    wait(24h)
+    expect rows_of(di, :past).map(row => Text(row.split('|').list()[1].trim()))
+      == ["6:00 PM", "4:30 PM"]
+  })
+}
+
+test "the longest trip is coming up for all of its eleven days" with scenarios {
+  play(() => {
+    ann = joined("Ann")
+    stretches =
+      List.filled_by(11, id => plans.Stretch { id, to: "Town {id}", fuel: 1, minutes: 1440 })
+    _ = ann.send(Server.driving.post(Plan { ..lisbon_to_porto(), stretches }))
+    wait(friday("16:29") + 24h * 11 - Clock.now())
+    for period in Period.all {
+      expect ann.send(Server.trips.mine(period, "")).trips.size == 1
+      wait(1m)
+    }
+  })
+}
+
+test "My trips reaches each request once, even if they lapse between its pages" with scenarios {
+  set_time_limit(2m)
+  play(() => {
+    (ann, di) = (joined("Ann"), joined("Di"))
+    ids = List.filled_by(30, _ => posted_with_times(ann))
+    for id in ids { ask_for(di, id, 1, 3) }
+    wait_until("17:19")
+    first = di.send(Server.trips.mine(:upcoming, ""))
+    wait_until("17:20")
+    second = di.send(Server.trips.mine(:upcoming, first.next else ""))
+    expect (first.trips + second.trips).map(trip => Text(trip.id)) == ids and second.next is none
+  })
+}
+
+test "a final share is collected on the way, and stays as it is if the clock is set back"
+    with scenarios, test_tabs {
+  set_time_limit(2m)
+  play(() => {
+    ann = joined("Ann")
+    id = posted_with_times(ann)
+    bo = seated(ann, "Bo", id, 0, 2)
+    wait_until("17:19")
+    expect ann.send(Server.driving.set_paid(id, own_ride(bo, id).id, true)) fails e
+      and e.message == "Their share isn't final until the car leaves Santarém."
+    wait_until("17:20")
+    expect rows_of(bo) == ["Lisbon → Coimbra | 4:30 PM | Ann | To pay | — | €15.00"]
+    expect rows_of(ann) == ["Lisbon → Porto | 4:30 PM | You | €15.00 to collect | €45.51 | €30.51"]
+    driver = ann.open_tab("/trips/{id}")
+    driver.click("Bo has paid")
+    expect driver.texts(css(".shares td.muted")) == ["€45.51", "—"]
+    driver.close()
+
+    move_clock(-20m)
+    expect Clock.now() < friday("17:01")
+    cy = joined("Cy")
+    expect ask_for(cy, id, 1, 3) fails e and e.message == "The car has already left Santarém."
+    ask_for(cy, id, 2, 3)
+    ann.send(Server.driving.accept(request_from(ann, id, "Cy")))
+    expect price(cy, id).0 == 775 and price(bo, id).0 == 1500
+    expect ann.send(Server.trips.get(id)).driver_share == 2276
+
+    cy_has_paid = Server.driving.set_paid(id, own_ride(cy, id).id, true)
+    wait_until("18:39")
+    expect ann.send(cy_has_paid) fails e and e.message.contains("until the car leaves Coimbra")
+    wait(1m)
+    ann.send(cy_has_paid)
+  })
+}
+
+test "a trip with no minutes is over as it leaves, even for someone who gets in later"
+    with scenarios, test_tabs {
+  play(() => {
+    ann = joined("Ann")
+    id = posted(ann)
+    cy = seated(ann, "Cy", id, 2, 3)
+    wait_until("16:30")
+    expect cy.send(Server.board.search(board.Search {})).listings.is_empty()
+    expect rows_of(cy).is_empty()
+    expect rows_of(cy, :past)
+      == ["Coimbra → Porto | 4:30 PM, from Lisbon | Ann | To pay | — | €7.75"]
+    expect drop_out(cy, id) fails e and e.message == "This trip has already left."
+    ann.send(Server.driving.set_paid(id, own_ride(cy, id).id, true))
   })
 }

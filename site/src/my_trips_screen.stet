@@ -3,9 +3,10 @@ import fields
 import extra/data_table { column }
 import widgets/tabs
 import ../../share/fares
-import ../../share/rides { Phase, Status }
+import ../../share/rides { Status }
 import ../../src/trips { Period, Rider, ShownTrip }
 import ./layout { Shell }
+import ./standing
 import ./wording { money }
 
 view MyTripsScreen(edit period: Period = :upcoming, edit cursor: Text = "") at "/mine" in Shell {
@@ -101,21 +102,23 @@ fn line_for(trip: ShownTrip) -> Line {
 }
 
 fn describe_ride(edit line: Line, trip: ShownTrip, rider: Rider) {
+  is_still_on = standing.is_waiting(trip, rider)
+    or (rider.status is :accepted and not standing.has_final_share(trip, rider))
   (line.standing, line.tone) =
-    ride_standing(rider.status, trip.phase, rider.is_paid == true or rider.share == 0)
-  is_still_on = trip.phase is :upcoming and rider.status.is_open()
+    ride_standing(rider.status, is_still_on, rider.is_paid == true or rider.share == 0)
   if is_still_on { line.at_most = money(rider.at_most, trip.plan) }
   if is_still_on or rider.status is :accepted {
     line.route = wording.leg(rider.leg, trip.plan)
-    if rider.leg.from > 0 { line.departs += ", from {trip.plan.start}" }
+    line.departs = wording.day_and_time(trip.plan.time_at(rider.leg.from))
+    if rider.leg.from > 0 and not trip.plan.has_times() { line.departs += ", from {trip.plan.start}" }
     line.share = money(rider.share, trip.plan)
   }
 }
 
-table ride_standing(status: Status, phase: Phase, is_settled: Bool) -> (Text, Tone) {
-  :waiting   | :upcoming | _     => ("Waiting for an answer", :warning)
+table ride_standing(status: Status, is_still_on: Bool, is_settled: Bool) -> (Text, Tone) {
+  :waiting   | true | _     => ("Waiting for an answer", :warning)
   :waiting   | _         | _     => ("Not answered", :neutral)
-  :accepted  | :upcoming | _     => ("You have a seat", :success)
+  :accepted  | true | _     => ("You have a seat", :success)
   :accepted  | _         | false => ("To pay", :warning)
   :accepted  | _         | true  => ("Settled", :success)
   :declined  | _         | _     => ("Declined", :neutral)
@@ -124,15 +127,22 @@ table ride_standing(status: Status, phase: Phase, is_settled: Bool) -> (Text, To
 }
 
 fn describe_drive(edit line: Line, trip: ShownTrip) {
-  waiting = trip.riders.count(rider => rider.status is :waiting)
+  waiting = trip.riders.count(rider => standing.is_waiting(trip, rider))
   aboard = trip.riders.filter(rider => rider.status is :accepted)
-  unpaid = aboard.filter(rider => rider.is_paid != true).sum(rider => rider.share)
+  owing = aboard.filter(rider => standing.has_final_share(trip, rider) and rider.is_paid != true)
+  unpaid = owing.sum(rider => rider.share)
+  is_still_on = trip.progress.next_stop is not none
   line.share = money(trip.driver_share, trip.plan)
-  if trip.phase is :upcoming { line.at_most = money(fares.total(trip.loads), trip.plan) }
-  (line.standing, line.tone) = match trip.phase {
-    :upcoming if waiting > 0 => ("{waiting} to answer", :warning)
-    :upcoming => (aboard.size.with_noun("passenger", "passengers"), :primary)
-    _ if unpaid > 0 => ("{money(unpaid, trip.plan)} to collect", :warning)
-    else => ("Settled", :success)
+  if is_still_on { line.at_most = money(fares.total(trip.loads), trip.plan) }
+
+  var to_do = List<Text>()
+  if waiting > 0 { to_do.push("{waiting} to answer") }
+  if unpaid > 0 { to_do.push("{money(unpaid, trip.plan)} to collect") }
+  (line.standing, line.tone) = if not to_do.is_empty() {
+    (to_do.join(" · "), :warning)
+  } else if is_still_on {
+    (aboard.size.with_noun("passenger", "passengers"), :primary)
+  } else {
+    ("Settled", :success)
   }
 }
