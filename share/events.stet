@@ -15,9 +15,12 @@ pub table Event      | topic: Topic | words: Str {
   wrote              | :messages    | "wrote to you"
   driver_disabled    | :trip        | "account was disabled, so the trip is canceled"
   passenger_disabled | :request     | "account was disabled, so they won't be riding"
+  stranded           | :request     | "account was disabled, so you won't be picked up"
 }
 
-pub fn Event.is_disabling(self) -> Bool { self is :driver_disabled | :passenger_disabled }
+pub fn Event.is_disabling(self) -> Bool {
+  self is :driver_disabled | :passenger_disabled | :stranded
+}
 
 // `actor` is whoever did it, or whose account was disabled.
 pub fn Event.sentence(self, actor: Str) -> Text {

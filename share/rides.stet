@@ -17,8 +17,8 @@ pub fn Progress.at(self, stop: Int) -> Phase {
 pub fn Progress.is_final(self, leg: Leg) -> Bool { @at(leg.to - 1) is :left }
 
 // The driver declines a request, or removes a passenger. Someone who leaves by themselves, at
-// either stage, has withdrawn.
-pub type Status = waiting | accepted | declined | removed | withdrawn
+// either stage, has withdrawn. Someone is stranded if the driver is disabled on the way to them.
+pub type Status = waiting | accepted | declined | removed | withdrawn | stranded
 
 // Whether they have a seat, or may still be given one.
 pub fn Status.is_open(self) -> Bool { self is :waiting | :accepted }

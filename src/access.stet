@@ -26,14 +26,18 @@ pub spec fn is_in_car(saved: Trip, user: User) -> Bool {
 const off_the_board = "That trip isn't on the board any more."
 
 pub fn is_on_board(db: State, saved: Trip, now: Moment) -> Bool {
-  saved.progress(now).next_stop is not none and not db.disabled.has(saved.driver_id)
+  saved.progress(now).next_stop is not none
+    and not saved.is_closed
+    and not db.disabled.has(saved.driver_id)
 }
 
 // A trip that's off the board is only shown to those who had a part in it.
 pub spec fn may_open(db: State, saved: Trip, user: User, now: Moment) -> Bool {
   saved.driver_id == user.id
     or saved.rides.has(user.id)
-    or (trip_rules.has_a_stretch_ahead(saved, now) and db.disabled.row(saved.driver_id) is none)
+    or (trip_rules.has_a_stretch_ahead(saved, now)
+      and not saved.is_closed
+      and db.disabled.row(saved.driver_id) is none)
 }
 
 pub fn trip(db: State, user: User, id: Str, now: Moment) -> Trip {
@@ -52,7 +56,9 @@ pub fn trip(db: State, user: User, id: Str, now: Moment) -> Trip {
 pub fn trip_to_ask_for(db: State, user: User, id: Str, seen: Plan, leg: Leg, now: Moment) -> Trip {
   // Someone who sends the whole plan already knows its towns, even if it's off the board now.
   if seen.has_times() and leg.to <= seen.stretches.size {
-    if db.trips.get(id) is some(known) and known.plan == seen { known.check_not_left(leg.from, now) }
+    if db.trips.get(id) is some(known) and known.plan == seen {
+      known.check_not_left(leg.from, now)
+    }
   }
 
   saved = trip(db, user, id, now)

@@ -5,7 +5,8 @@ import ./state { State }
 import ./trip { Ride, Trip }
 import ./trip_rules
 
-// Cancels each upcoming trip that they drive, and withdraws them from the others.
+// Cancels each upcoming trip that they drive, and closes each that's on its way. Withdraws them
+// from the others, unless the car has left their town.
 pub fn take_out_of_trips(edit db: State, edit tx: Tx, person_id: Str) {
   claim if succeeds { is_taken_out(old db, db, person_id, old tx.now) }
   claim if succeeds and (old db).has_sound_trips() { db.has_sound_trips() }
@@ -41,12 +42,22 @@ fn take_out_of_trip(edit db: State, edit tx: Tx, person_id: Str, id: Str) {
   claim if succeeds and (old db).has_sound_trips() { db.has_sound_trips() }
 
   var trip = db.trips.get(id) else panic("the index only has trips that are there")
-  if trip.phase(tx.now) is not :upcoming { return }
+  progress = trip.progress(tx.now)
+  if progress.next_stop is none { return }
   if trip.driver_id == person_id {
-    trip.cancel(tx.now)
-    news.tell_passengers(edit db, edit tx, trip, id, :driver_disabled)
+    if trip.phase(tx.now) is :upcoming {
+      trip.cancel(tx.now)
+      news.tell_passengers(edit db, edit tx, trip, id, :driver_disabled)
+    } else {
+      for passenger_id in trip.close(tx.now) {
+        news.tell_from(edit db, edit tx, person_id, passenger_id, id, :stranded)
+      }
+    }
+
     db.trips.put(id, trip)
-  } else if trip.rides.get(person_id)?.status.is_open() == true {
+  } else if trip.rides.get(person_id) is some(ride)
+      and ride.status.is_open()
+      and progress.at(ride.leg.from) is :upcoming {
     trip.withdraw(person_id, tx.now)
     news.tell_from(edit db, edit tx, person_id, trip.driver_id, id, :passenger_disabled)
     db.trips.put(id, trip)
@@ -65,7 +76,11 @@ spec fn is_without(before: Trip?, after: Trip?, person_id: Str, now: Moment) -> 
   (some(earlier), some(trip)) = (before, after) else return before is none and after is none
   if not trip_rules.is_counting_on(earlier, person_id, now) { return identical(trip, earlier) }
   if earlier.driver_id == person_id {
-    return identical(trip, Trip { ..earlier, is_canceled: true })
+    if trip_rules.is_upcoming(earlier, now) {
+      return identical(trip, Trip { ..earlier, is_canceled: true })
+    }
+
+    return trip_rules.is_closing_of(earlier, trip, now)
   }
 
   identical(trip, Trip { ..earlier, rides: trip.rides }) and every id: Text {

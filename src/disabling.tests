@@ -5,14 +5,14 @@ import test_tabs { css }
 import server/scenarios { TestClient, checkpoint, kill, set_peer, start, wait }
 import ./account { joined, signed_in }
 import ./board { Search }
-import ./driving { posted, request_from }
+import ./driving { posted, posted_with_times, request_from }
 import ./main { play }
 import ./news { News }
 import ./news_mail { mails_to }
-import ./people { disable, disable_as_before, enable }
-import ./riding { ask_for, own_ride, price, seated, waiting }
-import ./trip { leg, lisbon_to_porto }
-import ./trips { ShownTrip, ninety_trips }
+import ./people { disable, disable_as_before, enable, invited }
+import ./riding { ask_for, own_ride, price, seated, wait_until, waiting }
+import ./trip { leg, lisbon_to_porto, timed_plan }
+import ./trips { ShownTrip, ninety_trips, rows_of }
 
 // This closes its tab, which would otherwise follow changes through days of waiting.
 fn glance(reader: TestClient, address: Str, selector: Str) -> List<Text> {
@@ -272,5 +272,100 @@ test "a disabling is saved whole or not at all, even if the server crashes" with
     _ = simulate(() => admin.post_call(disabling))
     is_saved = admin.send(Server.people.list()).any(person => person.is_disabled)
     expect trips_counting_on(enable("Cy")) == if is_saved { 0 } else { 2 }
+  })
+}
+
+// ## After departure
+
+// At 17:00, Bo is aboard for the whole way, Cy has a seat from Coimbra, and Di is waiting to ride
+// from Santarém to Coimbra. Returns the trip's id, and those three.
+fn on_the_way(ann: TestClient) -> (Text, TestClient, TestClient, TestClient) {
+  id = posted_with_times(ann)
+  (bo, cy, di) = (seated(ann, "bo", id, 0, 3), seated(ann, "cy", id, 2, 3), waiting("di", id, 1, 2))
+  wait_until("17:00")
+  (id, bo, cy, di)
+}
+
+test "a driver who is disabled on the way keeps those aboard, and picks up nobody else"
+    with scenarios, test_tabs {
+  set_time_limit(2m)
+  play(() => {
+    (id, bo, cy, di) = on_the_way(joined("Ann"))
+    since = checkpoint()
+    for _ in 0..2 { disable("Ann") }
+    for (name, told) in [("cy", copy cy), ("di", di)] {
+      expect price(told, id) == (0, 0)
+      expect rows_of(told) == ["Lisbon → Porto | 4:30 PM | Ann | No pickup | — | —"]
+      expect news_of(told) == ["Ann's account was disabled, so you won't be picked up"]
+      expect mails_to(name, since) == [
+        "Your driver's account was disabled, so you won't be picked up.  https://app.example/news",
+      ]
+      expect glance(told, "/trips/{id}", ".panel p")
+        == ["Ann's account was disabled. There's nothing to pay."]
+    }
+
+    expect own_ride(bo, id).status is :accepted and price(bo, id) == (2275, 2275)
+    expect news_of(bo) == ["Ann gave you a seat"] and mails_to("bo", since).is_empty()
+
+    wait_until("17:05")
+    ann = enable("Ann")
+    expect on_board(ann).is_empty() and ann.send(Server.board.towns("")).is_empty()
+    expect ask_for(cy, id, 2, 3) fails e and e.message == "This trip isn't taking requests."
+    expect waiting("Ed", id, 2, 3) fails e and e.kind is :not_found
+    expect glance(ann, "/trips/{id}", ".free").is_empty()
+    expect glance(ann, "/trips/{id}", ".rider small")
+      == ["Lisbon → Porto", "no pickup", "no pickup"]
+    wait_until("18:40")
+    ann.send(Server.driving.set_paid(id, own_ride(bo, id).id, true))
+  })
+}
+
+test "a passenger who is disabled on the way is withdrawn, unless they're aboard"
+    with scenarios, test_tabs {
+  play(() => {
+    ann = joined("Ann")
+    (id, _, _, _) = on_the_way(ann)
+    for name in ["bo", "cy"] { disable(name) }
+    expect ann.send(Server.trips.get(id)).riders.map(it => (it.status, it.share))
+      == [(:accepted, 2275), (:withdrawn, 0), (:waiting, 666)]
+    expect news_of(ann) == [
+      "cy's account was disabled, so they won't be riding",
+      "di asked to ride",
+      "bo asked to ride",
+    ]
+  })
+}
+
+test "a request that has lapsed brings no news, whoever is disabled" with scenarios {
+  play(() => {
+    ann = joined("Ann")
+    (id, _, _, _) = on_the_way(ann)
+    wait_until("17:20")
+    news_before = ann.send(Server.news.latest())
+    for name in ["di", "Ann"] { disable(name) }
+    back = enable("di")
+    expect own_ride(back, id).status is :waiting and back.send(Server.news.latest()).is_empty()
+    expect enable("Ann").send(Server.news.latest()) == news_before
+  })
+}
+
+test "nobody who asks or is accepted just as the driver is disabled on the way is left waiting"
+    with scenarios {
+  set_time_limit(2m)
+  play(() => {
+    (ann, ann_id) = invited("ann")
+    (id, _, _, _) = on_the_way(ann)
+    racing = [
+      signed_in("admin").new_call(Server.people.set_disabled(ann_id, true)),
+      ann.new_call(Server.driving.accept(request_from(ann, id, "di"))),
+      joined("Ed").new_call(Server.riding.ask(id, Seen.of(timed_plan()), leg(1, 2))),
+    ]
+
+    simulate(only: [], () => {
+      expect tasks.map_index(3, i => racing[i].send())[0].status() == 200
+    })
+
+    riders = copy enable("ann").send(Server.trips.get(id)).riders
+    expect riders.filter(it => it.status.is_open()).map(it => Text(it.name)) == ["bo"]
   })
 }

@@ -164,4 +164,5 @@ table what_happened(status: Status) -> Str {
   :accepted             => "You've already accepted them."
   :declined or :removed => "You've already turned them away."
   :withdrawn            => "They've withdrawn from this trip."
+  :stranded             => "They're no longer in this trip."
 }

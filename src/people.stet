@@ -81,7 +81,7 @@ export mutation set_role(staff: Staff, edit _db: State, edit tx: Tx, id: Text, r
 }
 
 // For someone who has left. They're signed out and can't sign in, and their rows stay. They're also
-// taken out of their upcoming trips, which enabling them doesn't undo.
+// taken out of what's still to come of their trips, which enabling them doesn't undo.
 export mutation set_disabled(
   staff: Staff,
   edit db: State,

@@ -65,7 +65,10 @@ pub TripIndexes is store.Indexes<Text, Trip> {
       invariant every id, _ in trip.rides { _rest.has(id) or @involved.has(id) }
 
       @person.add((passenger_id, trip.plan.departs))
-      if ride.status.is_open() { @person.add((passenger_id, trip.plan.time_at(ride.leg.from))) }
+      if ride.status.is_open() {
+        @person.add((passenger_id, trip.plan.time_at(ride.leg.from)))
+      }
+
       @involved.add(passenger_id)
     }
   }
@@ -183,6 +186,22 @@ pub State is saved_state.Stored {
     kept_driver_decides =
       tx.keeps_rule("only the driver gives seats or changes a trip", driver_decides)
     proved require kept_driver_decides
+
+    rightly_closed = trips.all_changes(before.trips, (_, old_trip, new_trip) => {
+      (some(earlier), some(trip)) = (old_trip, new_trip) else return true
+      if earlier.is_closed {
+        return trip.is_closed and trip_rules.has_no_new_request(earlier, trip)
+      }
+
+      not trip.is_closed
+        or (disabled.get(trip.driver_id) == tx.now and not trip_rules.is_upcoming(earlier, tx.now))
+    })
+
+    kept_rightly_closed = tx.keeps_rule(
+      "a trip is only closed by a disabling on the way, and then takes no request",
+      rightly_closed,
+    )
+    proved require kept_rightly_closed
 
     no_worse = trips.all_changes(before.trips, (_, old_trip, new_trip) => {
       (some(earlier), some(trip)) = (old_trip, new_trip) else return true

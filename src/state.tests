@@ -206,6 +206,31 @@ test "on the way, a ride only changes in a town that the car hasn't left" {
     .contains(rule)
 }
 
+test "staff only strand people as they disable the driver on the way, and never someone aboard" {
+  (saved, now) = (timed_trip(), friday("17:00"))
+  closing = Trip { ..saved, is_closed: true }
+  expect broken_by_disabling("ann", now, saved, trip => { _ = trip.close(now) }) == ""
+  expect broken_by_disabling("bo", now, saved, trip => { _ = trip.close(now) })
+    .contains("only the driver")
+  expect broken_by_disabling("ann", now, saved, trip => force_status(edit trip, "cy", :stranded))
+    .contains("only the driver")
+  expect broken_by_disabling("ann", now, closing, trip => force_status(edit trip, "bo", :stranded))
+    .contains("towns ahead")
+  expect broken_by_disabling("bo", now, saved, trip => force_status(edit trip, "bo", :withdrawn))
+    .contains("towns ahead")
+}
+
+test "a trip is only closed by a disabling on the way, and then takes no request" {
+  (rule, saved, now) = ("only closed", timed_trip(), friday("17:00"))
+  expect broken_by(each("ann", "bo"), now, saved, trip => { trip.is_closed = true }).contains(rule)
+  expect broken_by_disabling("ann", early, saved, trip => { trip.is_closed = true }).contains(rule)
+
+  closed = Trip { ..saved, is_closed: true }
+  expect broken_by("ann", now, closed, trip => { trip.is_closed = false }).contains(rule)
+  expect broken_by("di", now, closed, trip => force(edit trip, "di", leg(2, 3), :waiting))
+    .contains(rule)
+}
+
 test "only a request that has lapsed is replaced by one for other towns" {
   (asker, now) = (each("bo", "cy"), each(friday("17:19"), friday("17:20")))
   rule = broken_by(asker, now, timed_trip(), trip => force(edit trip, asker, leg(2, 3), :waiting))

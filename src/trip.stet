@@ -23,6 +23,7 @@ pub data Trip {
   plan: Plan,
   rides: Map<Text, Ride> = Map(),
   is_canceled: Bool = false,
+  is_closed: Bool = false,  // Its driver was disabled on the way, so it takes no more requests.
 }
 
 // The server's clock can be set back. That mustn't reopen a trip that someone has paid for.
@@ -156,6 +157,7 @@ pub fn Trip.ask(edit self, passenger_id: Str, leg: Leg, now: Moment, request_id:
   // So the page, which goes by `free_seats`, offers just the legs that can be asked for.
   claim succeeds
     == (trip_rules.is_ahead(old self, leg.from, now)
+      and not old @is_closed
       and passenger_id != old @driver_id
       and (old @rides).get(passenger_id)?.status != :accepted
       and not trip_rules.awaits_pickup(old self, passenger_id, now)
@@ -183,6 +185,7 @@ pub fn Trip.ask(edit self, passenger_id: Str, leg: Leg, now: Moment, request_id:
 
   if leg.to > @plan.stretches.size { fail calls.invalid("This trip doesn't go that far.") }
   @check_not_left(leg.from, now)
+  if @is_closed { fail calls.invalid("This trip isn't taking requests.") }
   @check_room(leg)
   @rides[passenger_id] = Ride { leg, asked_at: now, request_id }
 }
@@ -308,6 +311,23 @@ pub fn Trip.set_paid(edit self, passenger_id: Str, is_paid: Bool, now: Moment) {
   }
 
   @rides[passenger_id] = Ride { ..ride, is_paid }
+}
+
+// ## What disabling the driver does after departure
+
+// Takes no more requests, and picks nobody else up. Returns the ids of those who are now out.
+pub fn Trip.close(edit self, now: Moment) -> List<Text> {
+  progress = @progress(now)
+  var stranded = List<Text>()
+  for id, edit ride in @rides {
+    if ride.status.is_open() and progress.at(ride.leg.from) is :upcoming {
+      ride.status = :stranded
+      stranded.push(id)
+    }
+  }
+
+  @is_closed = true
+  stranded
 }
 
 // ## What's proved of the figures

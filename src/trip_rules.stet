@@ -71,11 +71,24 @@ pub fn only_final_shares_are_paid(before: Trip, after: Trip, now: Moment) -> Boo
   }
 }
 
-// Whether the trip is still to leave, and they drive it, wait for it or have a seat.
+// Whether they're still to be picked up, or drive a trip that could still pick someone up.
 pub spec fn is_counting_on(trip: Trip, person_id: Str, now: Moment) -> Bool {
+  if trip.driver_id != person_id { return awaits_pickup(trip, person_id, now) }
   is_upcoming(trip, now)
-    and (trip.driver_id == person_id
-      or trip.rides.get(person_id)?.status is some(:waiting | :accepted))
+    or (has_a_stretch_ahead(trip, now) and not trip.is_closed)
+    or any id, _ in trip.rides { awaits_pickup(trip, id, now) }
+}
+
+// It takes no more requests, just those who awaited a pickup are out, and nothing else has changed.
+pub spec fn is_closing_of(before: Trip, after: Trip, now: Moment) -> Bool {
+  identical(after, Trip { ..before, is_closed: true, rides: after.rides }) and every id: Text {
+    after.rides.get(id)
+      == if awaits_pickup(before, id, now) {
+        before.rides.get(id).map(ride => Ride { ..ride, status: :stranded })
+      } else {
+        before.rides.get(id)
+      }
+  }
 }
 
 // Whoever is waiting or accepted has just asked, or else was already waiting or accepted for those
@@ -114,15 +127,19 @@ pub fn is_passengers_own_change(before: Trip, after: Trip, user_id: Str) -> Bool
     and after.is_canceled == before.is_canceled
 }
 
-// All that disabling someone can do is cancel a trip that they drive, or withdraw their request.
+// All that disabling someone can do is withdraw their request, or else cancel a trip that they
+// drive, or close it and strand its passengers.
 pub fn only_takes_out(before: Trip, after: Trip, is_being_disabled: pure fn(Str) -> Bool) -> Bool {
   keeps_everyone = every id, _ in before.rides { after.rides.has(id) }
   only_their_request = every id, ride in after.rides {
     before.rides.get(id) is some(earlier)
       and (ride == earlier
-        or (is_being_disabled(id)
-          and earlier.status is :waiting | :accepted
-          and ride == Ride { ..earlier, status: :withdrawn }))
+        or (earlier.status is :waiting | :accepted
+          and ride == Ride { ..earlier, status: ride.status }
+          and ((ride.status is :withdrawn and is_being_disabled(id))
+            or (ride.status is :stranded
+              and after.is_closed
+              and is_being_disabled(before.driver_id)))))
   }
 
   only_their_trip = after.is_canceled == before.is_canceled

@@ -32,6 +32,7 @@ pub data ShownTrip {
   phase: Phase,
   progress: Progress,
   is_on_the_way: Bool,
+  is_closed: Bool,
   part: Part,
   loads: List<Load>,
   driver_share: Int,
@@ -136,6 +137,7 @@ fn shown(db: State, user: User, id: Str, trip: Trip, now: Moment) -> ShownTrip {
     phase,
     progress,
     is_on_the_way: trip.is_on_the_way(now),
+    is_closed: trip.is_closed,
     part: access.part_in(trip, user),
     loads,
     driver_share,

@@ -18,7 +18,11 @@ pub view DriverPanel(trip: ShownTrip) {
   if trip.progress.next_stop is not none {
     <div class="card stack panel requests">
       <h2>"Requests"</h2>
-      if @waiting.is_empty() { <p class="muted">"Nobody is waiting for an answer."</p> }
+      if trip.is_closed {
+        <p class="muted">"Your account was disabled on the way, so this trip takes no more."</p>
+      } else if @waiting.is_empty() {
+        <p class="muted">"Nobody is waiting for an answer."</p>
+      }
       for rider in @waiting { <RequestRow trip={trip} rider={rider}/> }
     </div>
   }
@@ -161,7 +165,11 @@ view FormerRow(trip: ShownTrip, rider: Rider) {
     <p>
       <strong>{rider.name}</strong>
       <small>
-        if rider.status is :waiting { "not answered" } else { {rider.status.name} }
+        match rider.status {
+          :waiting => "not answered"
+          :stranded => "no pickup"
+          else => "{rider.status.name}"
+        }
       </small>
     </p>
     <MessageLink

@@ -110,20 +110,24 @@ fn describe_ride(edit line: Line, trip: ShownTrip, rider: Rider) {
   if is_still_on or rider.status is :accepted {
     line.route = wording.leg(rider.leg, trip.plan)
     line.departs = wording.day_and_time(trip.plan.time_at(rider.leg.from))
-    if rider.leg.from > 0 and not trip.plan.has_times() { line.departs += ", from {trip.plan.start}" }
+    if rider.leg.from > 0 and not trip.plan.has_times() {
+      line.departs += ", from {trip.plan.start}"
+    }
+
     line.share = money(rider.share, trip.plan)
   }
 }
 
 table ride_standing(status: Status, is_still_on: Bool, is_settled: Bool) -> (Text, Tone) {
   :waiting   | true | _     => ("Waiting for an answer", :warning)
-  :waiting   | _         | _     => ("Not answered", :neutral)
+  :waiting   | _    | _     => ("Not answered", :neutral)
   :accepted  | true | _     => ("You have a seat", :success)
-  :accepted  | _         | false => ("To pay", :warning)
-  :accepted  | _         | true  => ("Settled", :success)
-  :declined  | _         | _     => ("Declined", :neutral)
-  :removed   | _         | _     => ("Seat taken back", :danger)
-  :withdrawn | _         | _     => ("You dropped out", :neutral)
+  :accepted  | _    | false => ("To pay", :warning)
+  :accepted  | _    | true  => ("Settled", :success)
+  :declined  | _    | _     => ("Declined", :neutral)
+  :removed   | _    | _     => ("Seat taken back", :danger)
+  :withdrawn | _    | _     => ("You dropped out", :neutral)
+  :stranded  | _    | _     => ("No pickup", :danger)
 }
 
 fn describe_drive(edit line: Line, trip: ShownTrip) {

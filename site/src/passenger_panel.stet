@@ -23,6 +23,9 @@ pub view PassengerPanel(trip: ShownTrip, wanted: Leg, on.choose: Leg) {
       } else {
         <OwnRide trip={trip} rider={rider}/>
       }
+    } else if @own?.status == :stranded {
+      <h2>"You won't be picked up"</h2>
+      <p>"{trip.driver}'s account was disabled. There's nothing to pay."</p>
     } else if trip.progress.next_stop is none {
       <h2>"This trip has left"</h2>
       <p>"You didn't have a seat, so there's nothing to pay."</p>

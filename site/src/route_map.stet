@@ -15,7 +15,9 @@ pub view RouteMap(trip: ShownTrip, own_leg: Leg?) {
       <li class.own={is_own} class.own-stop={is_own or own_leg?.to == stop}>
         <p class="town">
           <strong>{town}</strong>
-          if trip.plan.has_times() { <span class="time">{wording.town_time(stop, trip.plan)}</span> }
+          if trip.plan.has_times() {
+            <span class="time">{wording.town_time(stop, trip.plan)}</span>
+          }
           <small>{comings_and_goings(trip, stop)}</small>
         </p>
         if trip.loads.get(stop) is some(load) {
@@ -23,7 +25,8 @@ pub view RouteMap(trip: ShownTrip, own_leg: Leg?) {
             plan={trip.plan}
             load={load}
             is_joining={is_own and trip.part is :asker | :stranger}
-            phase={trip.progress.at(stop)}
+            phase={trip.phase}
+            is_open={trip.progress.at(stop) is :upcoming and not trip.is_closed}
           />
         }
       </li>
@@ -42,12 +45,13 @@ fn comings_and_goings(trip: ShownTrip, stop: Int) -> Text {
   phrases.join(" · ")
 }
 
-view StretchRow(plan: Plan, load: Load, is_joining: Bool, phase: Phase) {
+// `is_open` is whether someone could still be given a seat on this stretch.
+view StretchRow(plan: Plan, load: Load, is_joining: Bool, phase: Phase, is_open: Bool) {
   live stretch = plan.stretches[load.stretch]
 
   <div class="stretch">
     <div>
-      <Seats count={plan.seats} taken={load.passengers} is_joining={is_joining} phase={phase}/>
+      <Seats count={plan.seats} taken={load.passengers} is_joining={is_joining} is_open={is_open}/>
       <small class="costs">
         "{money(@stretch.fuel.units, plan)} fuel"
         if @stretch.tolls > 0 { " + {money(@stretch.tolls.units, plan)} tolls" }
@@ -83,7 +87,7 @@ view Fare(plan: Plan, load: Load, is_joining: Bool) {
   </div>
 }
 
-view Seats(count: Int, taken: Int, is_joining: Bool, phase: Phase) {
+view Seats(count: Int, taken: Int, is_joining: Bool, is_open: Bool) {
   <p class="seats">
     <span class="seat driver" data-tip="The driver"><Icon name={icons.car_front}/></span>
     for seat in 0..count {
@@ -92,10 +96,10 @@ view Seats(count: Int, taken: Int, is_joining: Bool, phase: Phase) {
       } else if seat == taken and is_joining {
         <span class="seat wanted" data-tip="You'd sit here"><Icon name={icons.user}/></span>
       } else {
-        <span class="seat" data-tip={if phase is :upcoming { "Free" } else { "Empty" }}></span>
+        <span class="seat" data-tip={if is_open { "Free" } else { "Empty" }}></span>
       }
     }
-    if phase is :upcoming or taken == count {
+    if is_open or taken == count {
       <small class="free" class.danger={taken == count and is_joining}>
         {wording.free_seats(count - taken)}
       </small>

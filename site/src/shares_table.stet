@@ -27,7 +27,11 @@ fn lines(trip: ShownTrip) -> List<Line> {
       name: if rider.is_me { "{rider.name} (you)" } else { rider.name },
       leg: wording.leg(rider.leg, trip.plan),
       share: money(rider.share, trip.plan),
-      at_most: if standing.has_final_share(trip, rider) { "—" } else { money(rider.at_most, trip.plan) },
+      at_most: if standing.has_final_share(trip, rider) {
+        "—"
+      } else {
+        money(rider.at_most, trip.plan)
+      },
     })
   }
 

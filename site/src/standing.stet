@@ -21,5 +21,5 @@ pub fn own_ride(trip: ShownTrip) -> Rider? {
 }
 
 pub fn takes_requests(trip: ShownTrip) -> Bool {
-  trip.progress.next_stop is not none and not trip.is_driver_disabled
+  trip.progress.next_stop is not none and not trip.is_closed and not trip.is_driver_disabled
 }
