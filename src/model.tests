@@ -1,8 +1,8 @@
 // Plays a generated trip on the server and on a plain model, from its posting until after it has
-// left or been canceled. The model is written from NOTES.md, and uses none of the app's sums.
+// arrived or been canceled. The model is written from NOTES.md, and uses none of the app's sums.
 import calls { Edit, Seen }
 import time
-import server/scenarios { TestClient, wait }
+import server/scenarios { TestClient, move_clock, wait }
 import ../share/fares { Leg }
 import ../share/plans { Cost, Currency, Plan, Seats, Stretch }
 import ../share/rides { Phase, Status }
@@ -18,12 +18,18 @@ type Person = bo | cy | di | ed
 type Position = Int where 0 <= it <= 10
 type Costs = List<(Cost, Cost)> where 1 <= it.size <= 11  // each stretch's fuel and tolls
 
+// The store's time stands still after a small step back, which these are long enough to avoid.
+type Minutes = Int where 5 <= it <= 1440
+type Timings = List<Minutes> where 1 <= it.size <= 11  // These repeat, to cover every stretch.
+
 type Change =
   | costs(Position, Cost, Cost)
   | seats(Seats)
   | currency(Currency)
   | add_town
   | drop_town
+  | minutes(Position, Minutes)
+  | all_minutes(Minutes?)
   | later
   | earlier
 
@@ -38,9 +44,14 @@ type Step =
 
 type Ending = leaves | canceled | driver_suspended
 
+// What else can happen after that. `reach` sets the clock to a town's time, even an earlier one.
+type Turn = drive_on | reach(Position) | before_departure | suspend_driver
+
 // To `join` is to ask and then be accepted, which fills the car sooner than chance would.
 type Move = one(Step) | join(Person, Position, Position)
 type Moves = List<Move> where 12 <= it.size <= 30
+type FewMoves = List<Move> where 3 <= it.size <= 8
+type Journey = List<(Turn, FewMoves)> where 3 <= it.size <= 6
 
 fn steps_of(move: Move) -> List<Step> {
   match move {
@@ -57,7 +68,7 @@ fn leg_between(a: Position, b: Position, plan: Plan) -> Leg {
 
 fn add_stretch(edit stretches: List<Stretch>, fuel: Cost, tolls: Cost) {
   id = stretches.size + 1
-  stretches.push(Stretch { id, to: "Town {id}", fuel, tolls })
+  stretches.push(Stretch { id, to: "Town {id}", fuel, tolls, minutes: stretches.last()?.minutes })
 }
 
 fn changed(take plan: Plan, change: Change) -> Plan {
@@ -71,6 +82,13 @@ fn changed(take plan: Plan, change: Change) -> Plan {
     :currency(currency) => plan.currency = currency
     :add_town => if stretches.size < 11 { add_stretch(edit stretches, 10.01, 0) }
     :drop_town => if stretches.size > 1 { _ = stretches.pop() }
+    :minutes(position, minutes) => {
+      at = position % stretches.size
+      stretches[at].minutes = minutes
+    }
+    :all_minutes(minutes) => for edit stretch in stretches {
+      stretch.minutes = minutes.map(it => Int(it))
+    }
     :later => plan.departs += 1m
     :earlier => plan.departs -= 1m
   }
@@ -81,7 +99,41 @@ fn changed(take plan: Plan, change: Change) -> Plan {
 // ## The model
 
 data Booking { leg: Leg, status: Status, is_paid: Bool = false }
-data Model { plan: Plan, phase: Phase = :upcoming, bookings: Map<Person, Booking> = Map() }
+
+data Model {
+  plan: Plan,
+  now: Moment,
+  is_canceled: Bool = false,
+  is_closed: Bool = false,
+  bookings: Map<Person, Booking> = Map(),
+}
+
+fn is_timed(plan: Plan) -> Bool { plan.stretches[0].minutes is not none }
+
+fn time_of(plan: Plan, town: Int) -> Moment {
+  var at = plan.departs
+  for stretch in 0..town {
+    if plan.stretches[stretch].minutes is some(minutes) { at += 1m * minutes }
+  }
+
+  at
+}
+
+fn Model.has_left(self, town: Int) -> Bool {
+  for _, booking in @bookings {
+    if booking.is_paid and (town < booking.leg.to or not is_timed(@plan)) { return true }
+  }
+
+  @now >= time_of(@plan, town)
+}
+
+fn Model.phase(self) -> Phase {
+  if @is_canceled { :canceled } else if @has_left(0) { :left } else { :upcoming }
+}
+
+fn Model.is_on_board(self) -> Bool {
+  not @is_canceled and not @is_closed and not @has_left(@plan.stretches.size - 1)
+}
 
 fn cost_of(plan: Plan, stretch: Int) -> Int {
   plan.stretches[stretch].fuel.units + plan.stretches[stretch].tolls.units
@@ -97,14 +149,16 @@ fn Model.free_seats(self, leg: Leg) -> Int {
   free
 }
 
+// Whether they're waiting or seated, in a town that the car hasn't left.
 fn Model.is_asking(self, person: Person) -> Bool {
-  @bookings.get(person)?.status is some(:waiting | :accepted)
+  booking = @bookings.get(person) else return false
+  booking.status is :waiting | :accepted and not @is_canceled and not @has_left(booking.leg.from)
 }
 
 // Gives their share and their most.
 fn Model.price(self, booking: Booking) -> (Int, Int) {
-  is_quote = booking.status is :waiting and @phase is :upcoming
-  if @phase is :canceled or not (is_quote or booking.status is :accepted) { return (0, 0) }
+  is_quote = booking.status is :waiting and not @has_left(booking.leg.from)
+  if @is_canceled or not (is_quote or booking.status is :accepted) { return (0, 0) }
   var share = 0, most = 0
   for stretch in booking.leg.from..booking.leg.to {
     var people = 1 + @aboard(stretch)
@@ -118,7 +172,7 @@ fn Model.price(self, booking: Booking) -> (Int, Int) {
 
 // The driver pays whatever the passengers don't.
 fn Model.driver_share(self) -> Int {
-  if @phase is :canceled { return 0 }
+  if @is_canceled { return 0 }
   var rest = 0
   for stretch in 0..@plan.stretches.size { rest += cost_of(@plan, stretch) }
   for _, booking in @bookings {
@@ -129,12 +183,16 @@ fn Model.driver_share(self) -> Int {
 }
 
 fn Model.allows(self, plan: Plan) -> Bool {
+  if plan.stretches.any(it => (it.minutes is not none) != is_timed(plan)) { return false }
   if not Person.all.any(person => @is_asking(person)) { return true }
   plan.stretches.size == @plan.stretches.size
     and plan.currency == @plan.currency
+    and (is_timed(plan) or not is_timed(@plan))
     and plan.departs >= @plan.departs
     and every stretch in 0..plan.stretches.size {
-      cost_of(plan, stretch) <= cost_of(@plan, stretch) and @aboard(stretch) <= plan.seats
+      cost_of(plan, stretch) <= cost_of(@plan, stretch)
+        and @aboard(stretch) <= plan.seats
+        and time_of(plan, stretch + 1) >= time_of(@plan, stretch + 1)
     }
 }
 
@@ -142,26 +200,31 @@ fn Model.allows(self, plan: Plan) -> Bool {
 fn Model.take_step(edit self, step: Step) -> Bool {
   // It's as if they'd dropped out, where they could have.
   if step is :suspend(person) {
-    if @phase is :upcoming and @is_asking(person) { @bookings[person].status = :withdrawn }
+    if @is_asking(person) { @bookings[person].status = :withdrawn }
     return true
   }
 
   // An edit that changes nothing saves nothing, so a canceled trip has no need to refuse it.
-  if @phase is :canceled and step is :change(change) { return changed(@plan, change) == @plan }
-  if @phase != (if step is :set_paid(_, _) { Phase.left } else { Phase.upcoming }) { return false }
+  if step is :change(change) {
+    if changed(@plan, change).departs <= @now { return false }
+    if @phase() is not :upcoming { return changed(@plan, change) == @plan }
+  }
+
+  if @is_canceled { return false }
   match step {
     :ask(person, a, b) => {
       leg = leg_between(a, b, @plan)
       if @is_asking(person) or leg.to > @plan.stretches.size { return false }
-      if @free_seats(leg) == 0 { return false }
+      if @bookings.get(person)?.status == :accepted { return false }
+      if @is_closed or @has_left(leg.from) or @free_seats(leg) == 0 { return false }
       @bookings[person] = Booking { leg, status: :waiting }
     }
-    :accept(person) => {
+    :accept(person) if @is_asking(person) => {
       booking = @bookings.get(person) else return false
       if booking.status is not :waiting or @free_seats(booking.leg) == 0 { return false }
       @bookings[person].status = :accepted
     }
-    :turn_away(person) => match @bookings.get(person)?.status {
+    :turn_away(person) if @is_asking(person) => match @bookings.get(person)?.status {
       some(:waiting) => @bookings[person].status = :declined
       some(:accepted) => @bookings[person].status = :removed
       else => return false
@@ -169,12 +232,22 @@ fn Model.take_step(edit self, step: Step) -> Bool {
     :withdraw(person) if @is_asking(person) => @bookings[person].status = :withdrawn
     :change(change) if @allows(changed(@plan, change)) => @plan = changed(@plan, change)
     :set_paid(person, is_paid) if @bookings.get(person)?.status == :accepted => {
+      if not @has_left(@bookings[person].leg.to - 1) { return false }
       @bookings[person].is_paid = is_paid
     }
     else => return false
   }
 
   true
+}
+
+fn Model.suspend_driver(edit self) {
+  if @phase() is :upcoming { @is_canceled = true }
+  if @is_canceled or @has_left(@plan.stretches.size - 1) { return }
+  @is_closed = true
+  for person in Person.all {
+    if @is_asking(person) { @bookings[person].status = :stranded }
+  }
 }
 
 // ## The server
@@ -229,19 +302,26 @@ fn Scene.take_step(edit self, step: Step, model: Model) -> Bool {
 // `reader` is none for the driver.
 fn Scene.expect_trip(self, model: Model, reader: Person?) {
   client = if reader is some(person) { @client(person) } else { copy @driver }
-  period: Period = if model.phase is :left { :past } else { :upcoming }
+  period: Period = if model.now >= time_of(model.plan, model.plan.stretches.size) {
+    :past
+  } else {
+    :upcoming
+  }
+
   own_trips = copy client.send(Server.trips.mine(period, "")).trips
   own_status = if reader is some(person) { model.bookings.get(person)?.status } else { none }
   is_stranger = reader is not none and own_status is none
   expect own_trips.size == if is_stranger { 0 } else { 1 }
-  if is_stranger and model.phase is not :upcoming {
+  if is_stranger and not model.is_on_board() {
     expect client.send(Server.trips.get(@id)) fails e and e.kind is :not_found
     return
   }
 
   trip = client.send(Server.trips.get(@id))
   expect is_stranger or own_trips.has(trip)
-  expect trip.plan == model.plan and trip.phase == model.phase
+  expect trip.plan == model.plan and trip.phase == model.phase()
+  expect trip.is_on_the_way
+    == (is_timed(model.plan) and model.phase() is :left and period is :upcoming)
   expect trip.driver_share == model.driver_share()
   visible = model.bookings.filter((person, booking) => {
     reader is none or reader == person or (own_status == :accepted and booking.status is :accepted)
@@ -261,11 +341,17 @@ fn Scene.expect_trip(self, model: Model, reader: Person?) {
 // The page works out a listing's quote with these same calls.
 fn Scene.expect_board(self, model: Model) {
   listings = copy @driver.send(Server.board.search(Search {})).listings
-  expect listings.size == if model.phase is :upcoming { 1 } else { 0 }
+  expect listings.size == if model.is_on_board() { 1 } else { 0 }
   for listing in listings {
     (loads, leg, seats) = (listing.loads, listing.leg, listing.plan.seats)
     quote = (fares.share_on_joining(loads, leg, seats), fares.at_most(loads, leg))
-    whole_way = Leg { from: 0, to: model.plan.stretches.size }
+    last = model.plan.stretches.size
+    whole_way = Leg {
+      from: List.filled_by(last, town => town).count(town => model.has_left(town)),
+      to: last,
+    }
+
+    expect leg == whole_way
     expect quote == model.price(Booking { leg: whole_way, status: :waiting })
     expect fares.free_seats(loads, leg, seats) == model.free_seats(whole_way)
   }
@@ -287,8 +373,44 @@ fn Scene.play_steps(edit self, edit model: Model, moves: [Move]) {
   }
 }
 
+fn Scene.suspend_driver(edit self, edit model: Model) {
+  disable("Ann")
+  @driver = enable("Ann")
+  model.suspend_driver()
+}
+
+fn Scene.take_turn(edit self, edit model: Model, turn: Turn) {
+  towns = List.filled_by(model.plan.stretches.size + 1, town => time_of(model.plan, town))
+  at = match turn {
+    :drive_on => towns.first_where(it => it > model.now) else model.now
+    :reach(position) => towns[position % towns.size]
+    :before_departure => model.plan.departs - 2h
+    :suspend_driver => return @suspend_driver(edit model)
+  }
+
+  move_clock(at - Clock.now())
+  model.now = at
+}
+
+fn post_trip(costs: Costs, timings: Timings?, seats: Seats) -> (Scene, Model) {
+  var stretches = List<Stretch>()
+  for (fuel, tolls) in costs { add_stretch(edit stretches, fuel, tolls) }
+  if timings is some(minutes) {
+    for i, edit stretch in stretches { stretch.minutes = minutes[i % minutes.size] }
+  }
+
+  (driver, members) = (joined("Ann"), Person.all.map(person => invited(person.name)))
+  departs = time.parse("2027-03-01T11:00:00Z") else panic("that's a time")
+  plan = Plan { start: "Town 0", stretches, departs, seats }
+  (
+    Scene { id: driver.send(Server.driving.post(plan)), driver, members },
+    Model { plan, now: Clock.now() },
+  )
+}
+
 test "whatever happens to a trip, everyone is sent what a plain model gives" (
   costs: Costs,
+  timings: Timings?,
   seats: Seats,
   before: Moves,
   ending: Ending,
@@ -296,31 +418,42 @@ test "whatever happens to a trip, everyone is sent what a plain model gives" (
 ) with scenarios {
   set_time_limit(5m)
   play(() => {
-    var stretches = List<Stretch>()
-    for (fuel, tolls) in costs { add_stretch(edit stretches, fuel, tolls) }
-    (driver, members) = (joined("Ann"), Person.all.map(person => invited(person.name)))
-    var model = Model {
-      plan: Plan {
-        start: "Town 0",
-        stretches,
-        departs: time.parse("2027-03-01T11:00:00Z") else panic("that's a time"),
-        seats,
-      },
-    }
-
-    var scene = Scene { id: driver.send(Server.driving.post(model.plan)), driver, members }
+    var (scene, model) = post_trip(costs, timings, seats)
     scene.play_steps(edit model, before)
 
     match ending {
-      :leaves => wait(model.plan.departs - Clock.now())
-      :canceled => scene.driver.send(Server.driving.cancel(scene.id))
-      :driver_suspended => {
-        disable("Ann")
-        scene.driver = enable("Ann")
+      :leaves => {
+        wait(model.plan.departs - Clock.now())
+        model.now = model.plan.departs
       }
+      :canceled => {
+        scene.driver.send(Server.driving.cancel(scene.id))
+        model.is_canceled = true
+      }
+      :driver_suspended => scene.suspend_driver(edit model)
     }
 
-    model.phase = if ending is :leaves { :left } else { :canceled }
     scene.play_steps(edit model, after)
+  })
+}
+
+test "whatever happens on the way, or to the clock, everyone is sent what a plain model gives" (
+  costs: Costs,
+  timings: Timings,
+  seats: Seats,
+  before: FewMoves,
+  journey: Journey,
+) with scenarios {
+  set_time_limit(5m)
+  play(() => {
+    var (scene, model) = post_trip(costs, timings, seats)
+    scene.play_steps(edit model, before)
+    scene.take_turn(edit model, :drive_on)
+    for (turn, moves) in journey {
+      scene.play_steps(edit model, moves)
+      scene.take_turn(edit model, turn)
+    }
+
+    scene.expect_same(model)
   })
 }
