@@ -35,17 +35,21 @@ export query search(user: User, db: State, now: Now, wanted: Search) -> Results 
   sought = Sought { from: folded(wanted.from), to: folded(wanted.to), since: wanted.since }
   cursor = paging.read(wanted.cursor, now)
   earliest = max(wanted.since else cursor.as_of, cursor.last?.0 else cursor.as_of)
-  var results = Results { listings: [], next: none }, ruled_out = Set<Text>(), cursor_so_far = ""
+  var results = Results { listings: [], next: none }, cursor_so_far = ""
+  var pickups = Map<Text, Moment?>()
   for row in db.trips.all_by(it => it.pickups).from(earliest) {
-    // The walk meets a trip at each of its towns, and it's listed at just one of them.
     place: Place = (row.walk_key(), row.key())
-    if ruled_out.has(place.1) or (cursor.last is some(last) and place <= last) { continue }
-    pickup =
-      row.read(trip => sought.leg_in(trip, cursor.as_of).map(leg => trip.plan.time_at(leg.from)))
-    if pickup is none { _ = ruled_out.add(place.1) }
-    if pickup != place.0 { continue }
+    (at, id) = place
+    if cursor.last is some(last) and place <= last { continue }
 
-    listing = row.read(trip => listing_for(db, user, place.1, trip, sought, now)) else continue
+    // The walk meets a trip at each of its towns, and it's listed at just one of them.
+    if not pickups.has(id) {
+      pickups[id] = row.read(trip => sought.pickup_in(trip, cursor.as_of))
+    }
+
+    if pickups[id] != at { continue }
+
+    listing = row.read(trip => listing_for(db, user, id, trip, sought, now)) else continue
     if results.listings.size == page_size {
       results.next = cursor_so_far
       break
@@ -121,6 +125,10 @@ fn Sought.leg_in(self, trip: Trip, now: Moment) -> Leg? {
   }
 
   legs.min_by(leg => leg.to - leg.from)
+}
+
+fn Sought.pickup_in(self, trip: Trip, now: Moment) -> Moment? {
+  trip.plan.time_at((try @leg_in(trip, now)).from)
 }
 
 // A town with just that name is preferred, so that "Porto" doesn't get out at Porto de Mós.
