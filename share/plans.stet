@@ -53,6 +53,9 @@ pub fn Plan.has_times(self) -> Bool { @stretches.any(stretch => stretch.minutes 
 
 // A trip with no minutes counts as leaving all of its towns at once.
 pub fn Plan.time_at(self, stop: Int) -> Moment {
+  require 0 <= stop <= @stretches.size
+  claim never panics
+
   @departs + 1m * @stretches[..stop].sum(stretch => Int(stretch.minutes else 0))
 }
 

@@ -1,5 +1,6 @@
 // What disabling an account does to its trips.
 import server/backend { Tx }
+import ../share/plans { max_stretches }
 import ./news
 import ./state { State }
 import ./trip { Ride, Trip }
@@ -73,6 +74,18 @@ pub spec fn is_taken_out(before: State, after: State, person_id: Str, now: Momen
 }
 
 spec fn is_without(before: Trip?, after: Trip?, person_id: Str, now: Moment) -> Bool {
+  claim if result and (before, after) is (some(earlier), some(trip)) {
+    keeps_the_rules(earlier, trip, person_id, now)
+  } by {
+    if result and (before, after) is (some(earlier), some(trip)) {
+      prove every stretch in 0..max_stretches {
+        trip_rules.seats_taken(trip, stretch) <= trip_rules.seats_taken(earlier, stretch)
+      } by {
+        trip_rules.no_newcomer_takes_no_seat(earlier, trip, stretch)
+      }
+    }
+  }
+
   (some(earlier), some(trip)) = (before, after) else return before is none and after is none
   if not trip_rules.is_counting_on(earlier, person_id, now) { return identical(trip, earlier) }
   if earlier.driver_id == person_id {
@@ -91,4 +104,22 @@ spec fn is_without(before: Trip?, after: Trip?, person_id: Str, now: Moment) -> 
         earlier.rides.get(id)
       }
   }
+}
+
+// What follows from that, in the terms that `State.rules` asks for.
+spec fn keeps_the_rules(before: Trip, after: Trip, person_id: Str, now: Moment) -> Bool {
+  seats_nobody = every id, ride in after.rides {
+    ride.status is not :accepted or before.rides.get(id)?.status == :accepted
+  }
+
+  closes_rightly = after.is_closed == before.is_closed
+    or (after.is_closed
+      and after.driver_id == person_id
+      and not trip_rules.is_upcoming(before, now))
+  seats_nobody
+    and closes_rightly
+    and trip_rules.has_no_new_request(before, after)
+    and trip_rules.only_takes_out(before, after, id => id == person_id)
+    and not trip_rules.is_counting_on(after, person_id, now)
+    and if trip_rules.has_enough_seats(before) { trip_rules.has_enough_seats(after) }
 }

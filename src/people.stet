@@ -97,6 +97,9 @@ export mutation set_disabled(
     members.disable(edit tx, id, members.as_staff(staff), database)
     db.disabled.put(id, tx.now)
     disabling.take_out_of_trips(edit db, edit tx, id)
+    prove db.disabled.row(id) == tx.now and tx.now == old tx.now
+    prove db.disabled.differs_only_at(old db.disabled, id)
+    prove db.no_trip_counts_on(id, tx.now)
   } else {
     members.enable(edit tx, id, members.as_staff(staff), database)
     db.disabled.remove(id)

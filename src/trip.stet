@@ -44,6 +44,7 @@ fn Trip.check_upcoming(self, now: Moment) {
 }
 
 pub fn Trip.progress(self, now: Moment) -> Progress {
+  claim never panics
   claim result.is_canceled == @is_canceled
   claim (result.next_stop is not none) == trip_rules.has_a_stretch_ahead(self, now)
   claim if result.next_stop is some(next) { 0 <= next < @plan.stretches.size }
@@ -62,6 +63,8 @@ pub fn Trip.progress(self, now: Moment) -> Progress {
 
 // A clock that's set back mustn't reopen a stretch that someone has paid for, or one before it.
 fn Trip.has_left(self, stop: Int, now: Moment) -> Bool {
+  require 0 <= stop < @plan.stretches.size
+
   @plan.time_at(stop) <= now
     or @rides.any((_, ride) => ride.is_paid and (stop < ride.leg.to or not @plan.has_times()))
 }
@@ -188,6 +191,8 @@ pub fn Trip.ask(edit self, passenger_id: Str, leg: Leg, now: Moment, request_id:
   if @is_closed { fail calls.invalid("This trip isn't taking requests.") }
   @check_room(leg)
   @rides[passenger_id] = Ride { leg, asked_at: now, request_id }
+  prove trip_rules.is_ahead(self, leg.from, now)
+  prove identical(@loads(), (old self).loads())
 }
 
 pub fn Trip.withdraw(edit self, passenger_id: Str, now: Moment) {
@@ -317,6 +322,8 @@ pub fn Trip.set_paid(edit self, passenger_id: Str, is_paid: Bool, now: Moment) {
 
 // Takes no more requests, and picks nobody else up. Returns the ids of those who are now out.
 pub fn Trip.close(edit self, now: Moment) -> List<Text> {
+  claim trip_rules.is_closing_of(old self, self, now)
+
   progress = @progress(now)
   var stranded = List<Text>()
   for id, edit ride in @rides {
@@ -382,5 +389,53 @@ pub proof fn a_saved_most_never_rises(
       and (not trip_rules.has_lapsed(before, ride, changed_at)
         or after.rides.get(id)?.leg == ride.leg) {
     after.most_of(id, later) <= before.most_of(id, shown_at)
+  }
+}
+
+// `State.rules` holds every change after departure to `only_changes_ahead`.
+pub proof fn a_begun_stretch_never_changes(before: Trip, after: Trip, stretch: Int, now: Moment) {
+  require trip_rules.only_changes_ahead(before, after, now)
+  require 0 <= stretch < before.plan.stretches.size
+    and not trip_rules.is_ahead(before, stretch, now)
+  claim every id: Text {
+    trip_rules.rides_on(after, id, stretch) == trip_rules.rides_on(before, id, stretch)
+  }
+
+  claim after.loads()[stretch] == before.loads()[stretch]
+
+  prove every id: Text {
+    trip_rules.rides_on(after, id, stretch) == trip_rules.rides_on(before, id, stretch)
+  }
+
+  trip_rules.no_newcomer_takes_no_seat(before, after, stretch)
+  trip_rules.no_newcomer_takes_no_seat(after, before, stretch)
+}
+
+// That's so whatever the clock says, as the change is made or as the share is read.
+pub proof fn a_paid_share_never_changes(
+  before: Trip,
+  after: Trip,
+  id: Text,
+  shown_at: Moment,
+  changed_at: Moment,
+  later: Moment,
+) {
+  require trip_rules.is_upcoming(before, changed_at)
+    or trip_rules.only_changes_ahead(before, after, changed_at)
+  require trip_rules.only_passengers_have_paid(before) and before.rides.get(id)?.is_paid == true
+  claim after.share_of(id, later) == before.share_of(id, shown_at)
+
+  if before.rides.get(id) is some(ride) {
+    prove not trip_rules.is_upcoming(before, changed_at) and not after.is_canceled
+    prove after.rides.get(id) is some(same) and same.leg == ride.leg and same.status is :accepted
+    prove every stretch in 0..before.plan.stretches.size {
+      if ride.leg.covers(stretch) { after.loads()[stretch] == before.loads()[stretch] }
+    } by {
+      if ride.leg.covers(stretch) {
+        a_begun_stretch_never_changes(before, after, stretch, changed_at)
+      }
+    }
+
+    prove fares.owed(after.loads(), ride.leg) == fares.owed(before.loads(), ride.leg)
   }
 }

@@ -12,6 +12,33 @@ pub fn has_enough_seats(trip: Trip) -> Bool {
   every stretch in 0..max_stretches { seats_taken(trip, stretch) <= trip.plan.seats }
 }
 
+pub spec fn rides_on(trip: Trip, id: Str, stretch: Int) -> Bool {
+  trip.rides.get(id) is some(ride)
+    and ride.status is :accepted
+    and ride.leg.from <= stretch < ride.leg.to
+}
+
+pub proof fn no_newcomer_takes_no_seat(before: Trip, after: Trip, stretch: Int) {
+  claim if every id: Text {
+    if rides_on(after, id, stretch) { rides_on(before, id, stretch) }
+  } {
+    seats_taken(after, stretch) <= seats_taken(before, stretch)
+  }
+
+  if every id: Text {
+    if rides_on(after, id, stretch) { rides_on(before, id, stretch) }
+  } {
+    aboard = after.rides.entry_list()
+      .filter(it => it.value.status is :accepted and it.value.leg.from <= stretch < it.value.leg.to)
+    earlier = before.rides.entry_list()
+      .filter(it => it.value.status is :accepted and it.value.leg.from <= stretch < it.value.leg.to)
+    prove aboard.size == seats_taken(after, stretch)
+      and earlier.size == seats_taken(before, stretch)
+    prove every entry in aboard { rides_on(before, entry.key, stretch) }
+    pigeonhole(aboard, it => it.key, earlier.map(it => it.key))
+  }
+}
+
 // A request that's closed may name towns that the trip has lost since.
 pub fn all_on_route(trip: Trip) -> Bool {
   every _, ride in trip.rides {
@@ -34,6 +61,9 @@ pub fn has_all_minutes_or_none(plan: Plan) -> Bool {
 }
 
 pub fn town_time(plan: Plan, town: Int) -> Moment {
+  require 0 <= town <= plan.stretches.size
+  claim never panics
+
   plan.departs + 1m * plan.stretches[..town].sum(it => Int(it.minutes else 0))
 }
 
@@ -42,7 +72,9 @@ pub fn is_upcoming(trip: Trip, now: Moment) -> Bool {
 }
 
 // Whether the car has yet to leave `town`. A town beyond the last pickup goes by that one.
-pub fn is_ahead(trip: Trip, town: Int, now: Moment) -> Bool {
+pub fn is_ahead(trip: Trip, town: Size, now: Moment) -> Bool {
+  claim never panics
+
   stretch = min(town, trip.plan.stretches.size - 1)
   has_minutes = trip.plan.stretches.any(it => it.minutes is not none)
   not trip.is_canceled
@@ -54,12 +86,20 @@ pub fn has_a_stretch_ahead(trip: Trip, now: Moment) -> Bool {
   is_ahead(trip, trip.plan.stretches.size - 1, now)
 }
 
+pub proof fn the_car_leaves_its_towns_in_order(trip: Trip, town: Size, later: Size, now: Moment) {
+  claim if is_ahead(trip, town, now) and town <= later { is_ahead(trip, later, now) }
+  claim if is_ahead(trip, town, now) { has_a_stretch_ahead(trip, now) }
+  claim is_upcoming(trip, now) == is_ahead(trip, 0, now)
+}
+
 pub fn has_lapsed(trip: Trip, ride: Ride, now: Moment) -> Bool {
   ride.status is :waiting and not trip.is_canceled and not is_ahead(trip, ride.leg.from, now)
 }
 
 // Whether they're waiting or seated, in a town that the car hasn't left.
 pub spec fn awaits_pickup(trip: Trip, person_id: Str, now: Moment) -> Bool {
+  claim if result { has_a_stretch_ahead(trip, now) }
+
   trip.rides.get(person_id) is some(ride)
     and ride.status is :waiting | :accepted
     and is_ahead(trip, ride.leg.from, now)
@@ -73,6 +113,8 @@ pub fn only_final_shares_are_paid(before: Trip, after: Trip, now: Moment) -> Boo
 
 // Whether they're still to be picked up, or drive a trip that could still pick someone up.
 pub spec fn is_counting_on(trip: Trip, person_id: Str, now: Moment) -> Bool {
+  claim if result { has_a_stretch_ahead(trip, now) }
+
   if trip.driver_id != person_id { return awaits_pickup(trip, person_id, now) }
   is_upcoming(trip, now)
     or (has_a_stretch_ahead(trip, now) and not trip.is_closed)
