@@ -278,6 +278,10 @@ fn check_no_worse(promised: Plan, plan: Plan) {
   if plan.currency != promised.currency { fail too_late_to("change the currency") }
   if plan.departs < promised.departs { fail too_late_to("leave earlier") }
   for i, stretch in plan.stretches {
+    invariant every done in 0..i {
+      trip_rules.town_time(plan, done + 1) >= trip_rules.town_time(promised, done + 1)
+    }
+
     if stretch.to != promised.stretches[i].to { fail too_late_to("change the towns") }
     if stretch.cents() > promised.stretches[i].cents() {
       fail too_late_to("raise the cost to {stretch.to}")
