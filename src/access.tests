@@ -9,7 +9,7 @@ import ./driving { posted, request_from }
 import ./main { play }
 import ./people { invited }
 import ./riding { ask_for, drop_out, own_request, own_ride, seated, waiting }
-import ./trip { leg, lisbon_to_porto }
+import ./trip { leg, lisbon_to_porto, timed_plan }
 import ./trip_rules { change_plan }
 import ./conversations
 import ./trips
@@ -53,11 +53,14 @@ test "only the driver can tell that someone has asked to ride" with scenarios {
   two_worlds.run(play, worlds => {
     (ann, bo) = (joined("Ann"), joined("Bo"))
     id = posted(ann)
+    cy = seated(ann, "Cy", id, 0, 3)
     _ = worlds.secretly(
       owner: bo,
-      outsiders: [seated(ann, "Cy", id, 0, 3), signed_in("admin"), anonymous()],
+      outsiders: [copy cy, signed_in("admin"), anonymous()],
       () => bo.post_call(Server.riding.ask(id, Seen.of(lisbon_to_porto()), leg(0, 2))),
     )
+
+    drop_out(cy, id)
   })
 }
 
@@ -81,6 +84,8 @@ test "someone outside the car can't tell who has a seat" with scenarios {
       _ = outsider.post_call(Server.conversations.get(id, bos.value.passenger_id))
       _ = outsider.post_call(Server.trips.mine(:upcoming, ""))
     }
+
+    drop_out(outsiders[0], id)
   })
 }
 
@@ -144,8 +149,11 @@ fn set_up_users(name: Str) -> Customer {
   ask_for(passenger, id, 0, 1)
   passenger_id = copy own_ride(passenger, id).id
   passenger.send(Server.conversations.send(id, passenger_id, "See you there, {name}."))
-  settle_a_trip(user, passenger, "rider-{name}")
-  change_plan(user, id, plan => { plan.seats = 1 })
+  for plan in [lisbon_to_porto(), timed_plan()] {
+    settle_a_trip(user, passenger, "rider-{name}", plan)
+  }
+
+  change_plan(user, id, plan => { plan = Plan { ..timed_plan(), seats: 1, note: plan.note } })
   Customer {
     people: [user, passenger],
     staff: [copy admin, copy clerk],  // They may see every user's data.
@@ -155,8 +163,9 @@ fn set_up_users(name: Str) -> Customer {
   }
 }
 
-fn settle_a_trip(driver: TestClient, passenger: TestClient, passenger_name: Str) {
-  id = driver.send(Server.driving.post(Plan { ..lisbon_to_porto(), departs: Clock.now() + 5s }))
+// If the plan has minutes, the car is still on its way afterward.
+fn settle_a_trip(driver: TestClient, passenger: TestClient, passenger_name: Str, plan: Plan) {
+  id = driver.send(Server.driving.post(Plan { ..plan, departs: Clock.now() + 5s }))
   ask_for(passenger, id, 0, 1)
   request = request_from(driver, id, passenger_name)
   driver.send(Server.driving.accept(request))

@@ -63,11 +63,14 @@ def serving(**more_settings):
         server.wait()
 
 
-def largest_plan():
+def largest_plan(leaves_in=86400):
     return {
         "start": "é" * 40,
-        "stretches": [{"id": i, "to": f"{i:é>40}", "fuel": 9999, "tolls": 9999} for i in range(11)],
-        "departs": time.strftime("%FT%TZ", time.gmtime(time.time() + 86400)),
+        "stretches": [
+            {"id": i, "to": f"{i:é>40}", "fuel": 9999, "tolls": 9999, "minutes": 1440}
+            for i in range(11)
+        ],
+        "departs": time.strftime("%FT%TZ", time.gmtime(time.time() + leaves_in)),
         "seats": 8,
         "currency": "eur",
         "note": "é" * 500,

@@ -1,18 +1,27 @@
 #!/usr/bin/env python3
-"""Runs the largest trip through the built server, with nine people racing for its eight seats."""
+"""Runs the largest trip through the built server, with nine people racing for its eight seats.
+
+They do that for the whole way before it leaves, and from its second town once it's on the way.
+"""
 import json
+import time
 from concurrent.futures import ThreadPoolExecutor
 from urllib.error import HTTPError
 
 from built_server import Member, largest_plan, serving
 
 
-def race_for_seats():
-    driver = Member("driver")
-    plan = largest_plan()
-    trip_id, leg = driver.call("driving/post", plan=plan), {"from": 0, "to": 11}
-    for number in range(9):
-        Member(f"rider{number}").call("riding/ask", id=trip_id, seen=plan, leg=leg)
+def race_for_seats(driver, passengers, is_on_the_way):
+    plan = largest_plan(leaves_in=5) if is_on_the_way else largest_plan()
+    trip_id = driver.call("driving/post", plan=plan)
+    if is_on_the_way:
+        time.sleep(5)
+    assert driver.call("trips/get", id=trip_id)["is_on_the_way"] == is_on_the_way
+
+    stretches = 10 if is_on_the_way else 11
+    leg = {"from": 11 - stretches, "to": 11}
+    for passenger in passengers:
+        passenger.call("riding/ask", id=trip_id, seen=plan, leg=leg)
 
     def accept(rider):
         seen = {
@@ -32,8 +41,10 @@ def race_for_seats():
 
     riders = driver.call("trips/get", id=trip_id)["riders"]
     prices = [(it["share"], it["at_most"]) for it in riders if it["status"] == "accepted"]
-    assert prices == [(11 * 222_200, 11 * 999_900)] * 8, prices
+    assert prices == [(stretches * 222_200, stretches * 999_900)] * 8, prices
 
 
 with serving():
-    race_for_seats()
+    ann, others = Member("driver"), [Member(f"rider{number}") for number in range(9)]
+    race_for_seats(ann, others, is_on_the_way=False)
+    race_for_seats(ann, others, is_on_the_way=True)
