@@ -64,12 +64,14 @@ Each has the answer that the app gives today.
 - Nobody can ask for a stretch that's full. A request that was made before it filled up keeps waiting, in case a seat comes free.
 - A request that's still waiting when the car leaves its town lapses as "Not answered", with no news and nothing to pay.
 - Someone who was declined or removed, who dropped out or whose request lapsed may ask again, from a town that the car hasn't left.
+- Someone who asks too late is told which town the car has left, even if the trip is off the board by then, so long as their screen had its current plan.
 - Until their share is final, a passenger sees it with their "at most", which stays the same as stretches begin. Only a final share counts as "To pay" or "to collect".
 - A cancellation can't be undone. A canceled trip still shows its fuel and tolls, but no fares, pickups or drop-offs. A seat is only called free on a stretch that hasn't begun, and not once a disabling has canceled or closed the trip.
 - A conversation holds up to 500 messages, and stays open after a request is closed or the trip is over.
 - News replaces older news on the same topic, from the same person and about the same trip. It counts as read once its trip or conversation has been opened. The list has up to 50 items, with the unread first.
 - News is also emailed, with no names or towns in it, even if it was just read on the screen. Each decision on a seat, each cancellation and all news of a disabling is. Anything else is only emailed if the news that it replaces has been read. A decision that no longer stands when its email can be sent is left out, and so is a change to a trip that's been canceled since.
 - When a driver is disabled, everyone who loses a request or a seat by it gets the news, and when a passenger is, the driver of each trip that they're withdrawn from does. It counts as coming from the disabled person, and never names who disabled them. That a passenger won't be riding no longer stands once they've asked again, unless they've withdrawn again too.
+- Someone who is out because their driver was disabled on the way is listed as "No pickup".
 - The Disable button asks first, and tells staff nothing about the person's trips.
 - Enabling an account brings nothing back. Its owner may post and ask again. The exception is an account that an earlier release disabled, whose trips were never canceled, and whose requests can then be accepted again. To take it out of its trips, staff enable it and disable it again.
 - An account that an earlier release disabled is still in its trips. Those that it drives are off the board, and whoever had asked sees a warning on the trip's screen. Its waiting requests can be declined, but not accepted.
