@@ -4,7 +4,7 @@ import unicode
 import server/backend { Now, User }
 import ../share/fares { Leg, Load }
 import ../share/plans { Plan }
-import ../share/rides { Status }
+import ../share/rides { Progress, Status }
 import ./access
 import ./account
 import ./paging { Place }
@@ -44,7 +44,8 @@ export query search(user: User, db: State, now: Now, wanted: Search) -> Results 
 
     // The walk meets a trip at each of its towns, and it's listed at just one of them.
     if not pickups.has(id) {
-      pickups[id] = row.read(trip => sought.pickup_in(trip, cursor.as_of))
+      pickups[id] =
+        row.read(trip => sought.pickup_in(trip.plan, trip.progress_as_of(cursor.as_of, now)))
     }
 
     if pickups[id] != at { continue }
@@ -73,14 +74,15 @@ fn listing_for(
   now: Moment,
 ) -> Listing? {
   if not access.is_on_board(db, trip, now) { return none }
+  progress = trip.progress(now)
   Listing {
     id,
     driver: account.name_of(db, trip.driver_id),
     plan: trip.plan,
     loads: trip.loads(),
-    leg: try sought.leg_in(trip, now),
+    leg: try sought.leg_in(trip.plan, progress),
     is_own: access.part_in(trip, user) is :driver,
-    own_status: trip.current_ride(user.id, now)?.status,
+    own_status: trip.current_ride(user.id, progress)?.status,
   }
 }
 
@@ -109,15 +111,13 @@ fn folded(town: Str) -> Text { text_search.fold(unicode.trim(town)) }
 data Sought { from: Text, to: Text, since: Moment? }
 
 // A trip may pass through a town twice, so this picks the shortest leg that fits.
-fn Sought.leg_in(self, trip: Trip, now: Moment) -> Leg? {
-  next_stop = try trip.progress(now).next_stop
-  stops = trip.plan.towns()
+fn Sought.leg_in(self, plan: Plan, progress: Progress) -> Leg? {
+  next_stop = try progress.next_stop
+  stops = plan.towns()
   var legs = List<Leg>()
   ends = matching_stops(stops, @to, stops.size - 1)
   for start in matching_stops(stops, @from, next_stop) {
-    if start < next_stop or (@since is some(since) and trip.plan.time_at(start) < since) {
-      continue
-    }
+    if start < next_stop or (@since is some(since) and plan.time_at(start) < since) { continue }
 
     for end in ends {
       if start < end { legs.push(Leg { from: start, to: end }) }
@@ -127,8 +127,8 @@ fn Sought.leg_in(self, trip: Trip, now: Moment) -> Leg? {
   legs.min_by(leg => leg.to - leg.from)
 }
 
-fn Sought.pickup_in(self, trip: Trip, now: Moment) -> Moment? {
-  trip.plan.time_at((try @leg_in(trip, now)).from)
+fn Sought.pickup_in(self, plan: Plan, progress: Progress) -> Moment? {
+  plan.time_at((try @leg_in(plan, progress)).from)
 }
 
 // A town with just that name is preferred, so that "Porto" doesn't get out at Porto de Mós.

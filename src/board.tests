@@ -5,7 +5,8 @@ import ./account { joined, sign_in_by_form, signed_in }
 import ./driving { posted, posted_with_times }
 import ./main { play }
 import ./people { disable_as_before, invited }
-import ./riding { ask_for, drop_out, seated, wait_until, waiting }
+import ./riding { ask_for, drop_out, own_ride, seated, wait_until, waiting }
+import ./trips
 import ./trip { friday, leg, lisbon_to_porto, timed_plan }
 
 // The trip leaves at 16:30, and each stretch takes an hour.
@@ -17,7 +18,7 @@ fn found_leg(stops: [Text], from: Str, to: Str, now: Str = "16:00", since: Momen
     plan: Plan { start: stops[0], stretches, departs: friday("16:30") },
   }
 
-  Sought { from: folded(from), to: folded(to), since }.leg_in(trip, friday(now))
+  Sought { from: folded(from), to: folded(to), since }.leg_in(trip.plan, trip.progress(friday(now)))
 }
 
 test "a search finds the part of a trip between two towns, in that direction" {
@@ -219,5 +220,27 @@ test "pages reach each trip once, with ties, and while cars leave their towns" w
     }
 
     expect ids == timed + plain
+  })
+}
+
+test "marking a share as paid doesn't move a trip between pages, which would give that away"
+    with scenarios {
+  set_time_limit(2m)
+  play(() => {
+    (ann, di) = (joined("Ann"), joined("Di"))
+    ids = List.filled_by(30, _ => posted_with_times(ann))
+    for id in ids { ask_for(di, id, 1, 3) }
+    payers = [("Bo", 0), ("Cy", 29)].map(((name, i)) => (i, seated(ann, name, ids[i], 0, 2)))
+    searching =
+      Server.board.search(Search { cursor: di.send(Server.board.search(Search {})).next else "" })
+    listing = Server.trips.mine(:upcoming, di.send(Server.trips.mine(:upcoming, "")).next else "")
+
+    wait_until("17:20")
+    for (i, payer) in payers {
+      ann.send(Server.driving.set_paid(ids[i], own_ride(payer, ids[i]).id, true))
+    }
+
+    expect di.send(searching).listings.map(it => Text(it.id)) == ids[20..]
+    expect di.send(listing).trips.map(it => Text(it.id)) == ids[25..]
   })
 }

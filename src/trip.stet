@@ -69,13 +69,29 @@ fn Trip.has_left(self, stop: Int, now: Moment) -> Bool {
     or @rides.any((_, ride) => ride.is_paid and (stop < ride.leg.to or not @plan.has_times()))
 }
 
+// How far it had got at `then`, which the reader chooses. That leaves out who has paid since, so it
+// can't give that away. If a paid share is holding it ahead of the clock, it's placed as it is now.
+pub fn Trip.progress_as_of(self, then: Moment, now: Moment) -> Progress {
+  current = @progress(now)
+  if current.next_stop != @next_stop_by_clock(now) { return current }
+  Progress { ..current, next_stop: @next_stop_by_clock(then) }
+}
+
+fn Trip.next_stop_by_clock(self, now: Moment) -> Int? {
+  for stop in 0..@plan.stretches.size {
+    if now < @plan.time_at(stop) { return stop }
+  }
+
+  none
+}
+
 pub fn Trip.is_on_the_way(self, now: Moment) -> Bool {
   @plan.has_times() and @phase(now) is :left and now < @plan.arrives()
 }
 
 // When the trip begins for them, which is their pickup if they're waiting or seated.
-pub fn Trip.time_for(self, person_id: Str, now: Moment) -> Moment {
-  @plan.time_at(@current_ride(person_id, now)?.leg.from else 0)
+pub fn Trip.time_for(self, person_id: Str, progress: Progress) -> Moment {
+  @plan.time_at(@current_ride(person_id, progress)?.leg.from else 0)
 }
 
 // Only a trip with times can change its passengers after departure, and then only further on.
@@ -182,7 +198,7 @@ pub fn Trip.ask(edit self, passenger_id: Str, leg: Leg, now: Moment, request_id:
 
   @check_riders_may_change(now)
   if passenger_id == @driver_id { fail calls.forbidden("You're driving this trip.") }
-  if @current_ride(passenger_id, now) is not none {
+  if @current_ride(passenger_id, @progress(now)) is not none {
     fail calls.invalid("You've already asked to ride in this trip.")
   }
 
@@ -201,9 +217,9 @@ pub fn Trip.withdraw(edit self, passenger_id: Str, now: Moment) {
 }
 
 // Returns none unless they have a seat, or a request that hasn't lapsed.
-pub fn Trip.current_ride(self, passenger_id: Str, now: Moment) -> Ride? {
+pub fn Trip.current_ride(self, passenger_id: Str, progress: Progress) -> Ride? {
   ride = try @rides.get(passenger_id)
-  if has_price(ride.status, @progress(now).at(ride.leg.from)) { ride } else { none }
+  if has_price(ride.status, progress.at(ride.leg.from)) { ride } else { none }
 }
 
 // Fails unless they're waiting or seated, and the car hasn't left their town.

@@ -89,7 +89,7 @@ fn own_page(
 
     is_listed = row.read(trip => {
       (trip.plan.arrives() <= now) == (period is :past)
-        and trip.time_for(user.id, cursor.as_of) == place.0
+        and trip.time_for(user.id, trip.progress_as_of(cursor.as_of, now)) == place.0
     })
 
     if not is_listed { continue }
