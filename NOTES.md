@@ -3,8 +3,7 @@
 ## Open questions
 Each has the answer that the app gives today.
 
-- **Should a search from "Porto" offer Porto de Mós, on a trip that has already left Porto itself?** It doesn't, since a town with just the name that was typed is still the one that's meant.
-- **Should someone who has got out be able to get in again further on?** They can't, since nobody has two seats on one trip.
+- **Should a driver be able to report a delay at a town whose time has already passed?** They can't, even if they're still stuck short of it. Its stretch has begun by then, and moving its time would let people join or drop out of that again. They can report it at the next town, if there is one.
 
 ## Rules that must always hold
 
@@ -17,7 +16,7 @@ Each has the answer that the app gives today.
 - Nobody pays anything for a canceled trip, or for one that left without them.
 - Only a final share is marked as paid. An accepted passenger's share is final once their last stretch begins.
 - A share never changes while it's marked as paid, even if the clock is set back.
-- Once a trip has left, it's never edited or canceled. Once it's canceled, its route, its costs and its passengers never change.
+- Once a trip has left, it's never canceled, and its plan only changes by a delay. Once it's canceled, its route, its costs and its passengers never change.
 - Once a stretch has begun, who rides it and what each pays for it never change, whoever is disabled. So a passenger who doesn't turn up still has a share.
 
 ### Seats
@@ -29,6 +28,12 @@ Each has the answer that the app gives today.
 - Nobody asks, drops out, or is accepted, declined or removed once the car has left the town where they get in.
 - Nobody asks a disabled driver for a ride.
 - Nobody has two seats on one trip, or is a passenger on their own.
+
+### Times
+- Only the driver reports a delay, and only while a trip with minutes is on the way. It moves the town that they picked, and each one after it, by just what they said, once.
+- A delay is never taken back, and never moves a town that the car has left.
+- No town is more than 240 minutes behind its planned time.
+- Every screen gives the same time for a town.
 
 ### Disabled accounts
 - Once staff disable someone, they neither drive, wait for nor have a seat on any upcoming trip, however many they had. The trips that they drove are canceled, and their requests and seats are withdrawn.
@@ -43,14 +48,16 @@ Each has the answer that the app gives today.
 | A member | Each trip that's on the board: its driver's name, its towns and costs, and how many seats are taken, but not by whom | Post a trip, and ask to ride in someone else's |
 | Someone who has asked to ride | Also their own request and share, and their messages with the driver, even after the trip is off the board | Withdraw, and write to the driver |
 | An accepted passenger | Also who else is aboard, and their shares | Drop out, until the car leaves their town |
-| The trip's driver | Every request for it, who has paid, and their messages with each person who asked | Accept, decline and remove passengers, edit or cancel the trip, and mark shares as paid |
+| The trip's driver | Every request for it, who has paid, and their messages with each person who asked | Accept, decline and remove passengers, edit or cancel the trip, report a delay, and mark shares as paid |
 | Staff and admins | Also everyone's email address, but no more of a trip than any member | Invite people, and disable accounts, which takes those out of their trips as above. Admins give roles |
 
 ## Other rules
 - The app moves no money. Passengers pay the driver directly, and the driver ticks them off.
-- A trip has minutes for every stretch or for none, each a whole number from 1 to 1,440. A town's time is the departure plus the minutes before it. The car has left a town, and the stretch from it has begun, from that time on.
+- A trip has minutes for every stretch or for none, each a whole number from 1 to 1,440. A town's time is the departure, plus the minutes before it, plus each delay that was reported at it or before it. That time counts everywhere. The car has left a town, and the stretch from it has begun, from that time on.
 - A trip with no minutes shows only its departure, and counts as leaving all of its towns then.
-- "Has left" goes by the server's clock. If that's set back, a stretch may reopen, but none before the town where a paid passenger gets out. A trip with no minutes doesn't reopen at all while someone is marked as paid.
+- "Has left" goes by the server's clock. If that's set back, a stretch may reopen, but none before the town where a paid passenger gets out. A trip with no minutes doesn't reopen at all while someone is marked as paid. A trip with a delay has left its first town, whatever the clock says.
+- A delay is a whole number of minutes from 1 to 240, and delays add up. The form shows the town's new time, and the route says how late each town is. "Post it again" and "Post the way back" use the planned minutes.
+- A request from a screen with the old times is refused, as after an edit. So is a delay, since its form showed the wrong new time.
 - A member may add 100 trips, 100 requests and 500 messages a day. Each count starts again 24 hours after its first use.
 - A trip has 2 to 12 towns and 1 to 8 spare seats, and leaves within a year. It may pass through a town twice, but not twice in a row.
 - When posting or editing, a town needs a visible letter or digit, in any script. A trip that was saved without one still opens, but any edit has to mend that town. So it can't be edited while anyone is waiting or seated, though it can be canceled.
@@ -58,17 +65,18 @@ Each has the answer that the app gives today.
 - Times are shown in the time zone of the reader's device. A town's time has its date if that isn't the departure's, and a listing's arrival if that isn't the pickup's.
 - A trip is on the board until its last stretch begins. Searches and suggestions pass over the towns that it has left, and a blank From means the first that it hasn't. The board's order and "On or after" go by the pickup time of the part that was searched for.
 - My trips shows, and orders by, the pickup time of anyone waiting or seated. It uses the departure for the driver, for anyone who is out or wasn't answered, and on a canceled trip. A trip is under "Coming up" until its last town's time, and its heading says "On the way" from departure until then.
-- The later pages of the board and of My trips divide the trips as they stood when the first was read. So a car that leaves a town meanwhile isn't listed twice, or missed.
-- A search ignores case and accents. If a trip has a town with just the name that was typed, that one is used, and otherwise any whose name contains it.
+- The later pages of the board and of My trips divide the trips as they stood when the first was read. So a car that leaves a town meanwhile isn't listed twice, or missed. One that's put off or delayed meanwhile goes by its new time, so it may be listed again.
+- A search ignores case and accents. If a trip has a town with just the name that was typed, that one is used, and otherwise any whose name contains it. That's so even once the car has left it, so a search from "Porto" doesn't then offer Porto de Mós.
 - While anyone is waiting or has a seat, a trip can be put off, and minutes can be added to it, but they can't be emptied.
 - Nobody can ask for a stretch that's full. A request that was made before it filled up keeps waiting, in case a seat comes free.
 - A request that's still waiting when the car leaves its town lapses as "Not answered", with no news and nothing to pay.
-- Someone who was declined or removed, who dropped out or whose request lapsed may ask again, from a town that the car hasn't left.
-- Someone who asks too late is told which town the car has left, even if the trip is off the board by then, so long as their screen had its current plan.
+- Someone who was declined or removed, who dropped out or whose request lapsed may ask again, from a town that the car hasn't left. Someone who has got out can't get in again further on.
+- Someone who asks too late is told which town the car has left, even if the trip is off the board by then, so long as their screen had its current plan and times.
 - Until their share is final, a passenger sees it with their "at most", which stays the same as stretches begin. Only a final share counts as "To pay" or "to collect".
 - A cancellation can't be undone. A canceled trip still shows its fuel and tolls, but no fares, pickups or drop-offs. A seat is only called free on a stretch that hasn't begun, and not once a disabling has canceled or closed the trip.
 - A conversation holds up to 500 messages, and stays open after a request is closed or the trip is over.
 - News replaces older news on the same topic, from the same person and about the same trip. It counts as read once its trip or conversation has been opened. The list has up to 50 items, with the unread first.
+- A delay is news to everyone waiting or seated who gets in or out at a town that it moved, but not to someone whose request has lapsed. It's a topic of its own.
 - News is also emailed, with no names or towns in it, even if it was just read on the screen. Each decision on a seat, each cancellation and all news of a disabling is. Anything else is only emailed if the news that it replaces has been read. A decision that no longer stands when its email can be sent is left out, and so is a change to a trip that's been canceled since.
 - When a driver is disabled, everyone who loses a request or a seat by it gets the news, and when a passenger is, the driver of each trip that they're withdrawn from does. It counts as coming from the disabled person, and never names who disabled them. That a passenger won't be riding no longer stands once they've asked again, unless they've withdrawn again too.
 - Someone who is out because their driver was disabled on the way is listed as "No pickup".
