@@ -3,6 +3,7 @@
 pub const max_stretches = 11
 pub const max_seats = 8
 pub const max_minutes = 1440
+pub const max_minutes_late = 240
 
 pub type TownText = Text where not it.is_blank(), "Enter a town."
 pub type Town = TownText where it.char_count() <= 40, "Enter a town of up to 40 characters."
@@ -31,6 +32,14 @@ pub data Stretch { key id: Int, to: Town, fuel: Cost, tolls: Cost = 0, minutes: 
 pub type Stretches = List<Stretch>
   where 1 <= it.size <= max_stretches, "A trip has from 2 to 12 towns."
 
+pub type LaterStop = Int where 1 <= it <= max_stretches, "Choose a town after the first."
+pub type MinutesLate = Int where 1 <= it <= max_minutes_late, "Enter a whole number from 1 to 240."
+
+// A driver's report that they'll be late at the town in position `stop`, and at each one after it.
+pub data Delay { stop: LaterStop, minutes: MinutesLate }
+
+pub type Delays = List<Delay> where it.sum(delay => Int(delay.minutes)) <= max_minutes_late
+
 pub data Plan {
   start: Town,
   stretches: Stretches,
@@ -38,6 +47,7 @@ pub data Plan {
   seats: Seats = 3,
   currency: Currency = :eur,
   note: Note = "",
+  delays: Delays = [],  // These are reported on the way, and can't be posted or edited.
 }
 
 pub fn Stretch.cents(self) -> Size { @fuel.units + @tolls.units }
@@ -51,12 +61,17 @@ pub fn Plan.towns(self) -> List<Text> {
 
 pub fn Plan.has_times(self) -> Bool { @stretches.any(stretch => stretch.minutes is not none) }
 
+pub fn Plan.minutes_late_at(self, stop: Int) -> Int {
+  @delays.sum(delay => if delay.stop <= stop { Int(delay.minutes) } else { 0 })
+}
+
 // A trip with no minutes counts as leaving all of its towns at once.
 pub fn Plan.time_at(self, stop: Int) -> Moment {
   require 0 <= stop <= @stretches.size
   claim never panics
 
-  @departs + 1m * @stretches[..stop].sum(stretch => Int(stretch.minutes else 0))
+  planned_minutes = @stretches[..stop].sum(stretch => Int(stretch.minutes else 0))
+  @departs + 1m * (planned_minutes + @minutes_late_at(stop))
 }
 
 pub fn Plan.arrives(self) -> Moment { @time_at(@stretches.size) }

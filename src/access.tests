@@ -5,6 +5,7 @@ import server/scenarios { TestClient, anonymous, wait }
 import server/two_worlds
 import ../share/plans { Plan }
 import ./account { joined, signed_in }
+import ./delays { report }
 import ./driving { posted, request_from }
 import ./main { play }
 import ./people { invited }
@@ -171,4 +172,5 @@ fn settle_a_trip(driver: TestClient, passenger: TestClient, passenger_name: Str,
   driver.send(Server.driving.accept(request))
   wait(5s)
   driver.send(Server.driving.set_paid(id, request.value.passenger_id, true))
+  if plan.has_times() { report(driver, id, 2, 25) }
 }

@@ -4,7 +4,7 @@ import unicode
 import server/backend { Now, Tx, User }
 import ../share/events { Event }
 import ../share/fares { Leg }
-import ../share/plans { Plan, Town }
+import ../share/plans { Delay, Plan, Town }
 import ../share/rides { Status }
 import ./access
 import ./allowances
@@ -49,6 +49,22 @@ export mutation cancel(user: User, edit db: State, edit tx: Tx, id: Text) {
   db.trips.put(id, trip)
 }
 
+// `seen` is the plan that the form worked out the new time from. A delay can't be taken back, so
+// one that's entered twice, as on two devices, mustn't count twice.
+export mutation report_delay(
+  user: User,
+  edit db: State,
+  edit tx: Tx,
+  id: Text,
+  seen: Seen<Plan>,
+  delay: Delay,
+) {
+  var trip = access.own_trip(db, user, id, tx.now)
+  seen.check_unchanged(trip.plan, message: "The times have changed. Check them, and send it again.")
+  trip.report_delay(delay, tx.now)
+  db.trips.put(id, trip)
+}
+
 export mutation set_paid(
   user: User,
   edit db: State,
@@ -62,7 +78,7 @@ export mutation set_paid(
   db.trips.put(id, trip)
 }
 
-// Trims the towns, and refuses the mistakes that a Plan's type lets through.
+// Trims the towns, drops any delays, and refuses the mistakes that a Plan's type lets through.
 fn checked(take plan: Plan, now: Moment) -> Plan {
   if plan.departs <= now {
     fail calls.invalid("That time has already passed.", field: "departs")
@@ -86,7 +102,7 @@ fn checked(take plan: Plan, now: Moment) -> Plan {
   }
 
   check_minutes(plan)
-  plan
+  Plan { ..plan, delays: [] }
 }
 
 fn check_minutes(plan: Plan) {

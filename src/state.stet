@@ -230,6 +230,17 @@ pub State is saved_state.Stored {
       tx.keeps_rule("a trip that has left only changes in the towns ahead", past_is_fixed)
     proved require kept_past_is_fixed
 
+    rightly_late = trips.all_changes(before.trips, (_, old_trip, new_trip) => {
+      trip = new_trip else return true
+      earlier = old_trip else return trip.plan.delays.is_empty()
+      trip.plan.delays == earlier.plan.delays
+        or (earlier.driver_id == tx.user_id and trip_rules.adds_one_delay(earlier, trip, tx.now))
+    })
+
+    kept_rightly_late =
+      tx.keeps_rule("a delay is only added by the driver, on the way to its town", rightly_late)
+    proved require kept_rightly_late
+
     paid_after_leaving = trips.all_changes(before.trips, (_, old_trip, new_trip) => {
       (some(earlier), some(trip)) = (old_trip, new_trip) else return true
       trip_rules.nobody_has_paid(trip) or not trip_rules.is_upcoming(earlier, tx.now)

@@ -1,7 +1,7 @@
 // These tests break each rule in `State.rules` on purpose. The mutations never do, so nothing else
 // would notice if a rule were weakened or removed.
 import ../share/fares { Leg }
-import ../share/plans { Plan }
+import ../share/plans { Delay, Plan }
 import ../share/rides { Status }
 import ./trip { Ride, anns_trip, early, friday, leg, lisbon_to_porto, set_minutes, timed_plan }
 
@@ -275,6 +275,39 @@ test "no town's time becomes earlier for those who have asked, and no minutes ar
 
   next_day = Plan { ..lisbon_to_porto(), departs: timed.plan.departs + 24h }
   expect broken_by("ann", saved: timed, trip => { trip.plan = next_day }).contains(rule)
+}
+
+fn force_delay(edit trip: Trip, stop: Int) { trip.plan.delays.push(Delay { stop, minutes: 10 }) }
+
+test "a delay is only added by the driver, on the way to its town" {
+  (rule, saved, now) = ("on the way to its town", timed_trip(), friday("17:20"))
+  expect broken_by("ann", now - 1ms, saved, trip => force_delay(edit trip, 1)) == ""
+  expect broken_by("ann", friday("19:54"), saved, trip => force_delay(edit trip, 3)) == ""
+  expect broken_by("bo", now, saved, trip => force_delay(edit trip, 3)).contains("only the driver")
+  for (at, stop) in [(now, 1), (now, 4), (friday("16:29"), 3), (friday("19:55"), 3)] {
+    expect broken_by("ann", at, saved, trip => force_delay(edit trip, stop)).contains(rule)
+  }
+
+  for not_going in [anns_trip(), Trip { ..saved, is_canceled: true }] {
+    expect broken_by("ann", now, not_going, trip => force_delay(edit trip, 3)).contains(rule)
+  }
+
+  var posted = Trip { driver_id: "ann", plan: timed_plan() }
+  force_delay(edit posted, 3)
+  expect broken_rule("ann", current => current.trips.put("2", posted)).contains(rule)
+}
+
+test "delays are added one at a time, and none is changed or taken back" {
+  (rule, now) = ("on the way to its town", friday("17:00"))
+  var late = Trip { driver_id: "ann", plan: timed_plan() }
+  force_delay(edit late, 2)
+  expect broken_by("ann", now, late, trip => force_delay(edit trip, 2)) == ""
+  expect broken_by("ann", now, late, trip => {
+    for _ in 0..2 { force_delay(edit trip, 2) }
+  }).contains(rule)
+
+  expect broken_by("ann", now, late, trip => { trip.plan.delays[0].minutes = 20 }).contains(rule)
+  expect broken_by("ann", each(early, now), late, trip => { trip.plan.delays = [] }).contains(rule)
 }
 
 test "a trip has minutes for every stretch or none" {

@@ -2,7 +2,7 @@
 // and trip_rules.stet says what none of them may break.
 import calls
 import ../share/fares { Leg, Load }
-import ../share/plans { Plan, max_stretches }
+import ../share/plans { Delay, Plan, max_minutes_late, max_stretches }
 import ../share/rides { Phase, Progress, Status }
 import ./trip_rules
 
@@ -26,12 +26,14 @@ pub data Trip {
   is_closed: Bool = false,  // Its driver was disabled on the way, so it takes no more requests.
 }
 
-// The server's clock can be set back. That mustn't reopen a trip that someone has paid for.
+// The server's clock can be set back. That mustn't reopen a trip that someone has paid for, or
+// that its driver has reported on from the road.
 pub fn Trip.phase(self, now: Moment) -> Phase {
   claim (result is :canceled) == @is_canceled
   claim (result is :upcoming) == trip_rules.is_upcoming(self, now)
 
   if @is_canceled { return :canceled }
+  if not @plan.delays.is_empty() { return :left }
   if @plan.departs <= now or @rides.any((_, ride) => ride.is_paid) { :left } else { :upcoming }
 }
 
@@ -62,10 +64,12 @@ pub fn Trip.progress(self, now: Moment) -> Progress {
 }
 
 // A clock that's set back mustn't reopen a stretch that someone has paid for, or one before it.
+// Nor does it reopen the first once there's a delay, since an edit could then take that back.
 fn Trip.has_left(self, stop: Int, now: Moment) -> Bool {
   require 0 <= stop < @plan.stretches.size
 
   @plan.time_at(stop) <= now
+    or (stop == 0 and not @plan.delays.is_empty())
     or @rides.any((_, ride) => ride.is_paid and (stop < ride.leg.to or not @plan.has_times()))
 }
 
@@ -320,6 +324,26 @@ fn too_late_to(what: Str) -> calls.CallError {
 pub fn Trip.cancel(edit self, now: Moment) {
   @check_upcoming(now)
   @is_canceled = true
+}
+
+// A town that the car has left keeps its time, or the stretch from it would open again.
+pub fn Trip.report_delay(edit self, delay: Delay, now: Moment) {
+  if not @is_on_the_way(now) {
+    fail calls.invalid("You can only report a delay while a trip with minutes is on the way.")
+  }
+
+  last = @plan.stretches.size
+  if delay.stop > last { fail calls.invalid("This trip doesn't go that far.") }
+  if delay.stop < last { @check_not_left(delay.stop, now) }
+  minutes_late = @plan.minutes_late_at(last) + delay.minutes
+  if minutes_late > max_minutes_late {
+    fail calls.invalid(
+      "That would be {minutes_late} minutes late at {@plan.towns()[last]}, and the most is {max_minutes_late}.",
+      field: "minutes",
+    )
+  }
+
+  @plan.delays.push(delay)
 }
 
 // A share can still change until its last stretch begins, so it can't be ticked off before then.

@@ -64,11 +64,16 @@ pub fn town_time(plan: Plan, town: Int) -> Moment {
   require 0 <= town <= plan.stretches.size
   claim never panics
 
-  plan.departs + 1m * plan.stretches[..town].sum(it => Int(it.minutes else 0))
+  planned = plan.stretches[..town].sum(it => Int(it.minutes else 0))
+  late = plan.delays.sum(it => if it.stop <= town { Int(it.minutes) } else { 0 })
+  plan.departs + 1m * (planned + late)
 }
 
 pub fn is_upcoming(trip: Trip, now: Moment) -> Bool {
-  not trip.is_canceled and now < trip.plan.departs and nobody_has_paid(trip)
+  not trip.is_canceled
+    and now < trip.plan.departs
+    and nobody_has_paid(trip)
+    and trip.plan.delays.is_empty()
 }
 
 // Whether the car has yet to leave `town`. A town beyond the last pickup goes by that one.
@@ -79,6 +84,7 @@ pub fn is_ahead(trip: Trip, town: Size, now: Moment) -> Bool {
   has_minutes = trip.plan.stretches.any(it => it.minutes is not none)
   not trip.is_canceled
     and now < town_time(trip.plan, stretch)
+    and (stretch > 0 or trip.plan.delays.is_empty())
     and every _, ride in trip.rides { not ride.is_paid or (has_minutes and ride.leg.to <= stretch) }
 }
 
@@ -189,6 +195,31 @@ pub fn only_takes_out(before: Trip, after: Trip, is_being_disabled: pure fn(Str)
   keeps_everyone and only_their_request and only_their_trip and after.plan == before.plan
 }
 
+// Whether a driver could be late at `town`, which the car has set out for and hasn't yet reached.
+pub fn may_be_late_at(trip: Trip, town: Size, now: Moment) -> Bool {
+  claim never panics
+
+  last = trip.plan.stretches.size
+  not trip.is_canceled
+    and not is_upcoming(trip, now)
+    and trip.plan.stretches.any(it => it.minutes is not none)
+    and if town < last {
+      is_ahead(trip, town, now)
+    } else {
+      town == last and now < town_time(trip.plan, last)
+    }
+}
+
+pub fn adds_one_delay(before: Trip, after: Trip, now: Moment) -> Bool {
+  delay = after.plan.delays.last() else return false
+  after.plan.delays[..after.plan.delays.size - 1] == before.plan.delays[..]
+    and may_be_late_at(before, delay.stop, now)
+}
+
+pub fn is_same_but_for_delays(before: Plan, after: Plan) -> Bool {
+  after == Plan { ..before, delays: after.delays }
+}
+
 pub fn has_same_shares(before: Trip, after: Trip) -> Bool {
   keeps_everyone = every id, _ in before.rides { after.rides.has(id) }
   same_rides = every id, ride in after.rides {
@@ -199,7 +230,7 @@ pub fn has_same_shares(before: Trip, after: Trip) -> Bool {
 
   keeps_everyone
     and same_rides
-    and after.plan == before.plan
+    and is_same_but_for_delays(before.plan, after.plan)
     and after.is_canceled == before.is_canceled
 }
 
@@ -217,7 +248,7 @@ pub fn only_changes_ahead(before: Trip, after: Trip, now: Moment) -> Bool {
 
   keeps_everyone
     and keeps_the_past
-    and after.plan == before.plan
+    and is_same_but_for_delays(before.plan, after.plan)
     and after.is_canceled == before.is_canceled
 }
 

@@ -1,7 +1,7 @@
 // Trips, as the person who opens them may see them.
 import server/backend { Now, User }
 import ../share/fares { Leg, Load }
-import ../share/plans { Plan, max_minutes, max_stretches }
+import ../share/plans { Plan, max_minutes, max_minutes_late, max_stretches }
 import ../share/rides { Part, Phase, Progress, Status }
 import ./access
 import ./account
@@ -52,7 +52,7 @@ pub type Period = upcoming | past
 pub data TripPage { trips: List<ShownTrip>, next: Text? }
 
 const page_size = 25
-const longest_trip = 1m * max_minutes * max_stretches
+const longest_trip = 1m * (max_minutes * max_stretches + max_minutes_late)
 
 // The trips that the user has a part in, by when each begins for them. Those that are over have the
 // latest first.

@@ -1,0 +1,195 @@
+// A driver who is running late. As planned, the towns are at 16:30, 17:20, 18:40 and 19:55.
+import calls { Edit, Seen }
+import tasks
+import test_tabs { css }
+import server/scenarios { TestClient, move_clock, wait }
+import ../share/plans { Delay, Plan, Stretch }
+import ./account { joined }
+import ./board { Search }
+import ./driving { posted_with_times, request_from }
+import ./main { play }
+import ./people { disable, enable }
+import ./riding { ask_for, drop_out, own_ride, price, seated, wait_until, waiting }
+import ./trip { friday, leg, lisbon_to_porto, timed_plan }
+import ./trip_rules { change_plan }
+import ./trips { Period, rows_of }
+
+pub fn report(driver: TestClient, id: Str, stop: Int, minutes: Int) {
+  plan = driver.send(Server.driving.plan_of(id))
+  driver.send(Server.driving.report_delay(id, Seen.of(plan), Delay { stop, minutes }))
+}
+
+// Each town's time, as in "16:30 17:20 18:40 19:55".
+fn times(reader: TestClient, id: Str) -> Text {
+  plan = copy reader.send(Server.trips.get(id)).plan
+  List.filled_by(4, stop => Text("{plan.time_at(stop)}"[11..16])).join(" ")
+}
+
+test "people are answered, drop out and pay by the new times" with scenarios, test_tabs {
+  play(() => {
+    ann = joined("Ann")
+    id = posted_with_times(ann)
+    (cy, di) = (seated(ann, "Cy", id, 2, 3), waiting("Di", id, 2, 3))
+    wait_until("18:00")
+    report(ann, id, 2, 25)
+
+    wait_until("18:50")
+    searcher = cy.open_tab("/?from=Coimbra")
+    expect searcher.texts(css(".listing .time > *")) == ["7:05 PM", "Fri, Mar 5", "to 8:20 PM"]
+    searcher.close()
+    ann.send(Server.driving.accept(request_from(ann, id, "Di")))
+    expect price(cy, id).0 == 516 and price(di, id).0 == 516
+
+    wait_until("19:04")
+    drop_out(di, id)
+    cy_has_paid = Server.driving.set_paid(id, own_ride(cy, id).id, true)
+    expect ann.send(cy_has_paid) fails e and e.message.contains("until the car leaves Coimbra")
+    wait_until("19:05")
+    expect drop_out(cy, id) fails e and e.message == "The car has already left Coimbra."
+    ann.send(cy_has_paid)
+
+    settled: List<Text> = ["Coimbra → Porto | 7:05 PM | Ann | Settled | — | €7.75"]
+    wait_until("20:19")
+    expect rows_of(cy) == settled and rows_of(cy, :past).is_empty()
+    wait_until("20:20")
+    expect rows_of(cy).is_empty() and rows_of(cy, :past) == settled
+  })
+}
+
+fn drivers_from_coimbra(reader: TestClient) -> List<Text> {
+  reader.send(Server.board.search(Search { from: "Coimbra" })).listings.map(it => Text(it.driver))
+}
+
+test "a delay reorders the board and refuses the old times, but isn't posted again"
+    with scenarios, test_tabs {
+  play(() => {
+    (ann, di) = (joined("Ann"), joined("Di"))
+    id = posted_with_times(ann)
+    stretches: List<Stretch> = [Stretch { id: 1, to: "Porto", fuel: 15 }]
+    _ = joined("Ed")
+      .send(Server.driving.post(Plan { start: "Coimbra", stretches, departs: friday("18:50") }))
+    wait_until("17:00")
+    expect drivers_from_coimbra(di) == ["Ann", "Ed"]
+    old_times = Seen.of(di.send(Server.trips.get(id)).plan)
+
+    report(ann, id, 2, 25)
+    expect di.send(Server.riding.ask(id, old_times, leg(2, 3))) fails e
+      and e.message == "The driver has changed this trip. Check it, and ask again."
+    ask_for(di, id, 2, 3)
+    expect drivers_from_coimbra(di) == ["Ed", "Ann"]
+
+    for (link, minutes) in [
+      ("Post it again", ["50", "80", "75"]),
+      ("Post the way back", ["75", "80", "50"]),
+    ] {
+      tab = ann.open_tab("/trips/{id}")
+      tab.click(link)
+      for i, planned in minutes { expect tab.value("Minutes to stop {i + 1}") == planned }
+      tab.type("Leaves", "2027-03-07T09:00")
+      tab.click("Post this trip")
+      expect tab.texts(css(".town .time")).last() == "12:25 PM"
+    }
+  })
+}
+
+test "a delay can't be posted, or edited in" with scenarios {
+  play(() => {
+    ann = joined("Ann")
+    late = Plan { ..timed_plan(), delays: [Delay { stop: 1, minutes: 5 }] }
+    id = ann.send(Server.driving.post(late))
+    expect ann.send(Server.driving.update(id, Edit.of(timed_plan(), late))) == timed_plan()
+    expect times(ann, id) == "16:30 17:20 18:40 19:55"
+  })
+}
+
+test "a town can be late until its time, and after that its stretch stays shut" with scenarios {
+  play(() => {
+    ann = joined("Ann")
+    id = posted_with_times(ann)
+    wait_until("17:19")
+    report(ann, id, 1, 1)
+    wait_until("17:21")
+    expect report(ann, id, 1, 30) fails e and e.message == "The car has already left Santarém."
+    expect report(ann, id, 4, 30) fails e and e.message == "This trip doesn't go that far."
+    wait_until("19:55")
+    report(ann, id, 3, 1)
+    wait_until("19:57")
+    expect report(ann, id, 3, 1) fails e and e.message.contains("is on the way")
+    expect times(ann, id) == "16:30 17:21 18:41 19:57"
+  })
+}
+
+test "a delay isn't edited away or canceled, even if the clock is set back" with scenarios {
+  play(() => {
+    ann = joined("Ann")
+    id = posted_with_times(ann)
+    wait_until("17:00")
+    report(ann, id, 2, 25)
+    move_clock(-2h)
+    expect Clock.now() < friday("16:30")
+    left = "This trip has already left."
+    expect change_plan(ann, id, plan => { plan.delays = [] }) fails e and e.message == left
+    expect ann.send(Server.driving.cancel(id)) fails e and e.message == left
+    expect times(ann, id) == "16:30 17:20 19:05 20:20"
+  })
+}
+
+test "a delay on a closed trip moves its times, and brings nobody back" with scenarios {
+  play(() => {
+    ann = joined("Ann")
+    id = posted_with_times(ann)
+    (bo, cy) = (seated(ann, "Bo", id, 0, 3), seated(ann, "Cy", id, 2, 3))
+    wait_until("17:00")
+    disable("Ann")
+    report(enable("Ann"), id, 2, 25)
+    expect times(bo, id) == "16:30 17:20 19:05 20:20"
+    expect own_ride(cy, id).status is :stranded and drivers_from_coimbra(cy).is_empty()
+  })
+}
+
+test "a delay that's entered on three devices at once counts once" with scenarios {
+  play(() => {
+    ann = joined("Ann")
+    id = posted_with_times(ann)
+    wait_until("17:00")
+    reporting =
+      Server.driving.report_delay(id, Seen.of(timed_plan()), Delay { stop: 2, minutes: 25 })
+    simulate(only: [], () => {
+      replies = tasks.map_index(3, _ => ann.post_call(reporting))
+      expect replies.map(reply => Int(reply.status())).sorted() == [200, 400, 400]
+      for reply in replies {
+        expect reply.status() == 200 or reply.text_at("message").contains("times have changed")
+      }
+    })
+
+    expect times(ann, id) == "16:30 17:20 19:05 20:20"
+  })
+}
+
+test "the longest trip is coming up until its latest arrival" with scenarios {
+  play(() => {
+    ann = joined("Ann")
+    stretches = List.filled_by(11, id => Stretch { id, to: "Town {id}", fuel: 1, minutes: 1440 })
+    id = ann.send(Server.driving.post(Plan { ..lisbon_to_porto(), stretches }))
+    wait_until("17:00")
+    report(ann, id, 11, 240)
+    wait(friday("20:29") + 24h * 11 - Clock.now())
+    for period in Period.all {
+      expect ann.send(Server.trips.mine(period, "")).trips.size == 1
+      wait(1m)
+    }
+  })
+}
+
+test "the board's later pages miss no trip that's delayed meanwhile" with scenarios {
+  play(() => {
+    ann = joined("Ann")
+    ids = List.filled_by(22, _ => posted_with_times(ann))
+    wait_until("17:00")
+    cursor = ann.send(Server.board.search(Search {})).next else ""
+    report(ann, ids[20], 1, 10)
+    report(ann, ids[0], 1, 20)
+    expect ann.send(Server.board.search(Search { cursor })).listings.map(it => Text(it.id))
+      == [ids[21], ids[20], ids[0]]
+  })
+}
