@@ -2,7 +2,7 @@
 
 // Newer news replaces older on the same topic, from the same person and about the same trip. So
 // "accepted" doesn't outlast "removed", and a run of messages can't bury a cancellation.
-pub type Topic = request | trip | messages
+pub type Topic = request | trip | messages | delay
 
 pub table Event      | topic: Topic | words: Str {
   asked              | :request     | "asked to ride"
@@ -16,6 +16,7 @@ pub table Event      | topic: Topic | words: Str {
   driver_disabled    | :trip        | "account was disabled, so the trip is canceled"
   passenger_disabled | :request     | "account was disabled, so they won't be riding"
   stranded           | :request     | "account was disabled, so you won't be picked up"
+  running_late       | :delay       | "is running late"
 }
 
 pub fn Event.is_disabling(self) -> Bool {

@@ -2,12 +2,14 @@
 import calls { Edit, Seen }
 import tasks
 import test_tabs { css }
-import server/scenarios { TestClient, move_clock, wait }
+import server/scenarios { TestClient, checkpoint, move_clock, wait }
 import ../share/plans { Delay, Plan, Stretch }
 import ./account { joined }
 import ./board { Search }
 import ./driving { posted_with_times, request_from }
 import ./main { play }
+import ./news { unread }
+import ./news_mail { mails_to }
 import ./people { disable, enable }
 import ./riding { ask_for, drop_out, own_ride, price, seated, wait_until, waiting }
 import ./trip { friday, leg, lisbon_to_porto, timed_plan }
@@ -191,5 +193,49 @@ test "the board's later pages miss no trip that's delayed meanwhile" with scenar
     report(ann, ids[0], 1, 20)
     expect ann.send(Server.board.search(Search { cursor })).listings.map(it => Text(it.id))
       == [ids[21], ids[20], ids[0]]
+  })
+}
+
+// ## News
+
+const late_mail = "Your driver is running late.  https://app.example/news"
+
+fn news_of_delays(reader: TestClient) -> Int {
+  unread(reader).count(it => it == "Ann is running late")
+}
+
+test "a delay is news just to those who still get in or out at a town that moved" with scenarios {
+  play(() => {
+    ann = joined("Ann")
+    id = posted_with_times(ann)
+    (asking, lapsed) = (waiting("di", id, 2, 3), waiting("ed", id, 0, 3))
+    (aboard, out_sooner) = (seated(ann, "bo", id, 0, 3), seated(ann, "cy", id, 1, 2))
+    (dropped_out, declined) = (waiting("flo", id, 2, 3), waiting("gus", id, 2, 3))
+    drop_out(dropped_out, id)
+    ann.send(Server.driving.turn_away(request_from(ann, id, "gus")))
+    wait_until("17:00")
+    report(ann, id, 3, 5)
+    expect [aboard, asking].map(news_of_delays) == [1, 1]
+    expect [out_sooner, lapsed, dropped_out, declined, ann].map(news_of_delays) == [0, 0, 0, 0, 0]
+  })
+}
+
+test "a delay is mailed again once the last was read, whatever other news is unread"
+    with scenarios {
+  play(() => {
+    ann = joined("Ann")
+    id = posted_with_times(ann)
+    cy = seated(ann, "cy", id, 2, 3)
+    wait_until("17:00")
+    since = checkpoint()
+    for _ in 0..2 { report(ann, id, 1, 10) }
+    expect mails_to("cy", since) == [late_mail]
+    expect unread(cy) == ["Ann is running late", "Ann gave you a seat"]
+
+    cy.send(Server.news.mark_read([cy.send(Server.news.latest())[0].id]))
+    report(ann, id, 2, 10)
+    expect mails_to("cy", since) == [late_mail, late_mail]
+    ann.send(Server.driving.turn_away(request_from(ann, id, "cy")))
+    expect unread(cy) == ["Ann took back your seat", "Ann is running late"]
   })
 }

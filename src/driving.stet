@@ -62,6 +62,7 @@ export mutation report_delay(
   var trip = access.own_trip(db, user, id, tx.now)
   seen.check_unchanged(trip.plan, message: "The times have changed. Check them, and send it again.")
   trip.report_delay(delay, tx.now)
+  news.tell_of_delay(edit db, edit tx, trip, id, delay.stop)
   db.trips.put(id, trip)
 }
 

@@ -87,3 +87,13 @@ pub fn tell_passengers(edit db: State, edit tx: Tx, trip: Trip, trip_id: Str, ev
     }
   }
 }
+
+// Tells everyone waiting or seated who gets in or out at `stop`, or after it.
+pub fn tell_of_delay(edit db: State, edit tx: Tx, trip: Trip, trip_id: Str, stop: Int) {
+  progress = trip.progress(tx.now)
+  for passenger_id, _ in trip.rides {
+    if trip.current_ride(passenger_id, progress) is some(ride) and ride.leg.to >= stop {
+      tell(edit db, edit tx, passenger_id, trip_id, :running_late)
+    }
+  }
+}

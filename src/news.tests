@@ -7,7 +7,7 @@ import ./main { play }
 import ./riding { ask_for, drop_out, own_ride, seated, waiting }
 import ./trip_rules { change_plan }
 
-fn unread(reader: TestClient) -> List<Text> {
+pub fn unread(reader: TestClient) -> List<Text> {
   news = reader.send(Server.news.latest()).filter(item => not item.is_read)
   news.map(item => item.id.event.sentence(item.actor))
 }

@@ -49,7 +49,7 @@ fn decides_a_seat(event: Event) -> Bool {
 table actor(event: Event) -> Str {
   :asked or :withdrew or :passenger_disabled => "A passenger"
   :accepted or :declined or :removed or :changed or :canceled or :driver_disabled => "Your driver"
-  :stranded                                  => "Your driver"
+  :stranded or :running_late                 => "Your driver"
   :wrote                                     => "Someone"
 }
 
@@ -63,7 +63,7 @@ fn Letter.is_outdated(self, db: State) -> Bool {
     :removed => status != :removed
     :changed => trip.is_canceled
     :passenger_disabled => trip.rides.get(@actor_id)?.status != :withdrawn
-    :asked | :withdrew | :canceled | :driver_disabled | :stranded | :wrote => false
+    :asked | :withdrew | :canceled | :driver_disabled | :stranded | :running_late | :wrote => false
   }
 }
 
