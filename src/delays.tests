@@ -1,12 +1,12 @@
 // A driver who is running late. As planned, the towns are at 16:30, 17:20, 18:40 and 19:55.
 import calls { Edit, Seen }
 import tasks
-import test_tabs { css }
-import server/scenarios { TestClient, checkpoint, move_clock, wait }
+import test_tabs { BrowserTab, css }
+import server/scenarios { TestClient, becomes_true, checkpoint, kill, move_clock, start, wait }
 import ../share/plans { Delay, Plan, Stretch }
-import ./account { joined }
+import ./account { joined, signed_in }
 import ./board { Search }
-import ./driving { posted_with_times, request_from }
+import ./driving { posted_with_times, request_from, route_times }
 import ./main { play }
 import ./news { unread }
 import ./news_mail { mails_to }
@@ -237,5 +237,206 @@ test "a delay is mailed again once the last was read, whatever other news is unr
     expect mails_to("cy", since) == [late_mail, late_mail]
     ann.send(Server.driving.turn_away(request_from(ann, id, "cy")))
     expect unread(cy) == ["Ann took back your seat", "Ann is running late"]
+  })
+}
+
+// ## Through the page
+
+fn type_delay(tab: BrowserTab, town: Str, minutes: Str) {
+  if not tab.is_visible("Late at") { tab.click("Running late") }
+  tab.type("Late at", town)
+  tab.type("Minutes", minutes)
+}
+
+fn send_delay(tab: BrowserTab, town: Str, minutes: Str) {
+  type_delay(tab, town, minutes)
+  tab.click("Send")
+}
+
+// The town's new time, and its time so far.
+fn preview(tab: BrowserTab) -> List<Text> { tab.texts(css("dialog dd")) }
+
+fn late_notes(tab: BrowserTab) -> List<Text> {
+  List.filled_by(4, i => tab.texts(css(".route > li:nth-child({i + 1}) .badge")).join(""))
+}
+
+test "a driver sees the new time and sends it, and those whom it concerns are told"
+    with scenarios, test_tabs {
+  play(() => {
+    ann = joined("Ann")
+    id = posted_with_times(ann)
+    (bo, cy, di) =
+      (seated(ann, "bo", id, 0, 1), seated(ann, "cy", id, 1, 2), waiting("di", id, 2, 3))
+    wait(friday("17:00") - 24h - Clock.now())
+    change_plan(ann, id, plan => { plan.note = "No pets." })
+    wait_until("17:00")
+    (tab, since) = (ann.open_tab("/trips/{id}"), checkpoint())
+    type_delay(tab, "Coimbra", "25")
+    expect tab.texts(css("dialog option")) == ["Santarém", "Coimbra", "Porto"]
+    expect preview(tab) == ["7:05 PM", "6:40 PM"] and times(ann, id) == "16:30 17:20 18:40 19:55"
+    tab.click("Send")
+    expect not tab.is_visible("Late at")
+
+    for name in ["cy", "di"] { expect mails_to(name, since) == [late_mail] }
+    expect mails_to("bo", since).is_empty()
+    expect [bo, cy, di].map(news_of_delays) == [0, 1, 1]
+    passenger = cy.open_tab("/news")
+    expect passenger.texts(css(".news a"))
+      == ["Ann is running late", "Ann changed the trip", "Ann gave you a seat"]
+    passenger.click("Ann is running late")
+    expect passenger.is_visible("Get in at 5:20 PM, and out at 7:05 PM.")
+    expect becomes_true(5s, () => unread(cy).is_empty())
+    for screen in [tab, passenger] {
+      expect route_times(screen) == ["4:30 PM", "5:20 PM", "7:05 PM", "8:20 PM"]
+      expect late_notes(screen) == ["", "", "25 min late", "25 min late"]
+    }
+  })
+}
+
+test "delays add up to 240 minutes, and a mistake is refused beside the minutes"
+    with scenarios, test_tabs {
+  set_time_limit(2m)
+  play(() => {
+    ann = joined("Ann")
+    id = posted_with_times(ann)
+    cy = seated(ann, "cy", id, 2, 3)
+    wait_until("17:00")
+    (tab, since) = (ann.open_tab("/trips/{id}"), checkpoint())
+    send_delay(tab, "Santarém", "10")
+    wait_until("17:10")
+    send_delay(tab, "Coimbra", "20")
+    expect route_times(tab) == ["4:30 PM", "5:30 PM", "7:10 PM", "8:25 PM"]
+    expect late_notes(tab) == ["", "10 min late", "30 min late", "30 min late"]
+    expect news_of_delays(cy) == 1 and mails_to("cy", since) == [late_mail]
+
+    for (typed, refusal) in [
+      ("0", "Enter a whole number from 1 to 240."),
+      ("1.5", "Enter a whole number."),
+      ("", "This is required."),
+      ("241", "Enter a whole number from 1 to 240."),
+      ("211", "That would be 241 minutes late at Porto, and the most is 240."),
+    ] {
+      send_delay(tab, "Santarém", typed)
+      expect tab.texts(css(".field-error")) == [refusal] and preview(tab) == ["—", "5:30 PM"]
+      expect tab.attribute("Minutes", "aria-invalid") == "true"
+    }
+
+    type_delay(tab, "Santarém", "210")
+    expect preview(tab) == ["9:00 PM", "5:30 PM"]
+    tab.click("Send")
+    expect route_times(tab) == ["4:30 PM", "9:00 PM", "10:40 PM", "11:55 PM"]
+  })
+}
+
+test "a delay on the last stretch counts once, whatever the network does"
+    with scenarios, test_tabs {
+  set_time_limit(2m)
+  play(() => {
+    ann = joined("Ann")
+    id = posted_with_times(ann)
+    bo = seated(ann, "Bo", id, 0, 3)
+    wait_until("19:30")
+    driver = ann.open_tab("/trips/{id}")
+    type_delay(driver, "Porto", "15")
+    expect driver.texts(css("dialog option")) == ["Porto"]
+    driver.set_network(each(:lost_reply(1), :lost_request(1), :repeat(5s)))
+    driver.click("Send")
+    wait(45s)
+    expect late_notes(driver) == ["", "", "", "15 min late"] and not driver.is_visible("Late at")
+    driver.close()
+
+    kill()
+    start([])
+    expect news_of_delays(bo) == 1
+    wait_until("20:09")
+    tab = bo.open_tab("/trips/{id}")
+    expect tab.is_visible("Get in at 4:30 PM, and out at 8:10 PM.")
+    expect tab.texts(css(".price > div > *")) == ["Your final share", "€22.75"]
+    expect tab.texts(css(".when"))[0].starts_with("On the way")
+  })
+}
+
+type Obstacle = not_left | no_minutes | canceled | passenger | admin
+
+test "only the driver of a trip with minutes that's on the way is offered a delay, or given one"
+    with scenarios, test_tabs {
+  set_time_limit(2m)
+  play(() => {
+    (ann, obstacle) = (joined("Ann"), each(Obstacle.all))
+    plan = if obstacle is :no_minutes { lisbon_to_porto() } else { timed_plan() }
+    id = ann.send(Server.driving.post(plan))
+    bo = seated(ann, "Bo", id, 0, 3)
+    if obstacle is :canceled { ann.send(Server.driving.cancel(id)) }
+    wait_until(if obstacle is :not_left { "16:29" } else { "17:00" })
+    caller = match obstacle {
+      :passenger => copy bo
+      :admin => signed_in("admin")
+      else => copy ann
+    }
+
+    tab = caller.open_tab("/trips/{id}")
+    expect tab.is_visible("Lisbon → Porto") and not tab.is_visible("Running late")
+    refusal = if obstacle is :passenger | :admin {
+      "Only the driver can do that."
+    } else {
+      "You can only report a delay while a trip with minutes is on the way."
+    }
+
+    reporting = Server.driving.report_delay(id, Seen.of(plan), Delay { stop: 3, minutes: 15 })
+    expect caller.send(reporting) fails e and e.message == refusal
+    expect ann.send(Server.trips.get(id)).plan == plan and news_of_delays(bo) == 0
+  })
+}
+
+test "a form that was left open moves no other town, and no time that it didn't show"
+    with scenarios, test_tabs {
+  set_time_limit(2m)
+  play(() => {
+    ann = joined("Ann")
+    id = posted_with_times(ann)
+    wait_until("17:19")
+    tab = ann.open_tab("/trips/{id}")
+    tab.click("Running late")
+    tab.type("Minutes", "25")
+    wait_until("17:20")
+    _ = waiting("Di", id, 2, 3)
+    expect becomes_true(15s, () => tab.screen().contains("Di"))
+    tab.click("Send")
+    expect tab.is_visible("The car has already left Santarém.")
+
+    tab.type("Late at", "Coimbra")
+    report(ann, id, 2, 25)
+    expect becomes_true(15s, () => preview(tab) == ["7:30 PM", "7:05 PM"])
+    tab.click("Send")
+    expect times(ann, id) == "16:30 17:20 19:05 20:20"
+    tab.click("Send")
+    expect times(ann, id) == "16:30 17:20 19:30 20:45"
+  })
+}
+
+test "a driver who sends the form after the last town's time is told why nothing moved"
+    with scenarios, test_tabs {
+  play(() => {
+    ann = joined("Ann")
+    id = posted_with_times(ann)
+    wait_until("19:54")
+    tab = ann.open_tab("/trips/{id}")
+    type_delay(tab, "Porto", "15")
+    wait_until("19:55")
+    tab.click("Send")
+    expect tab.is_visible("You can only report a delay while a trip with minutes is on the way.")
+    expect not tab.is_visible("Running late") and times(ann, id) == "16:30 17:20 18:40 19:55"
+  })
+}
+
+test "the button comes to a screen that has been open since before departure"
+    with scenarios, test_tabs {
+  play(() => {
+    ann = joined("Ann")
+    id = posted_with_times(ann)
+    wait_until("16:29")
+    tab = ann.open_tab("/trips/{id}")
+    wait_until("16:30")
+    expect becomes_true(60s, () => tab.is_visible("Running late"))
   })
 }

@@ -258,7 +258,7 @@ test "a town with no letter or digit isn't posted" with scenarios, test_tabs {
 
 // ## Times
 
-fn route_times(tab: BrowserTab) -> List<Text> { tab.texts(css(".town .time")) }
+pub fn route_times(tab: BrowserTab) -> List<Text> { tab.texts(css(".town .time")) }
 
 test "the route has each town's time, and the way back keeps each stretch's minutes"
     with scenarios, test_tabs {

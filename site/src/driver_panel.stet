@@ -7,6 +7,7 @@ import ../../share/fares
 import ../../src/driving { Request }
 import ../../src/trips { Rider, ShownTrip }
 import ./conversation_sheet { MessageLink }
+import ./running_late { RunningLate }
 import ./standing
 import ./wording { money }
 
@@ -15,6 +16,7 @@ pub view DriverPanel(trip: ShownTrip) {
   live accepted = trip.riders.filter(rider => rider.status is :accepted)
   live others = trip.riders.filter(rider => not @waiting.has(rider) and not @accepted.has(rider))
 
+  if trip.is_on_the_way { <RunningLate trip={trip}/> }
   if trip.progress.next_stop is not none {
     <div class="card stack panel requests">
       <h2>"Requests"</h2>

@@ -12,12 +12,14 @@ pub view RouteMap(trip: ShownTrip, own_leg: Leg?) {
   <ol class="route" aria-label="The route">
     for stop, town in trip.plan.towns() key stop {
       is_own = own_leg?.covers(stop) else false
+      minutes_late = trip.plan.minutes_late_at(stop)
       <li class.own={is_own} class.own-stop={is_own or own_leg?.to == stop}>
         <p class="town">
           <strong>{town}</strong>
           if trip.plan.has_times() {
             <span class="time">{wording.town_time(stop, trip.plan)}</span>
           }
+          if minutes_late > 0 { <span class="badge warning">"{minutes_late} min late"</span> }
           <small>{comings_and_goings(trip, stop)}</small>
         </p>
         if trip.loads.get(stop) is some(load) {
