@@ -4,12 +4,13 @@ import calls { Edit, Seen }
 import time
 import server/scenarios { TestClient, move_clock, wait }
 import ../share/fares { Leg }
-import ../share/plans { Cost, Currency, Plan, Seats, Stretch }
+import ../share/plans { Cost, Currency, Delay, Plan, Seats, Stretch }
 import ../share/rides { Phase, Status }
 import ./account { joined }
 import ./board { Search }
 import ./driving { Request }
 import ./main { play }
+import ./news
 import ./people { disable, enable, invited }
 import ./riding
 import ./trips { Period }
@@ -21,6 +22,8 @@ type Costs = List<(Cost, Cost)> where 1 <= it.size <= 11  // each stretch's fuel
 // The store's time stands still after a small step back, which these are long enough to avoid.
 type Minutes = Int where 5 <= it <= 1440
 type Timings = List<Minutes> where 1 <= it.size <= 11  // These repeat, to cover every stretch.
+
+type Lateness = Int where 1 <= it <= 240
 
 type Change =
   | costs(Position, Cost, Cost)
@@ -40,6 +43,7 @@ type Step =
   | withdraw(Person)
   | change(Change)
   | set_paid(Person, Bool)
+  | run_late(Position, Lateness)
   | suspend(Person)  // disable them, and then enable them
 
 type Ending = leaves | canceled | driver_suspended
@@ -64,6 +68,11 @@ fn steps_of(move: Move) -> List<Step> {
 fn leg_between(a: Position, b: Position, plan: Plan) -> Leg {
   (first, second) = (a % plan.stretches.size, b % (plan.stretches.size + 1))
   Leg { from: min(first, second), to: max(first, second) + 1 }
+}
+
+// Some of these towns are one past the end too.
+fn delay_at(position: Position, minutes: Lateness, plan: Plan) -> Delay {
+  Delay { stop: 1 + position % (plan.stretches.size + 1), minutes }
 }
 
 fn add_stretch(edit stretches: List<Stretch>, fuel: Cost, tolls: Cost) {
@@ -106,6 +115,8 @@ data Model {
   is_canceled: Bool = false,
   is_closed: Bool = false,
   bookings: Map<Person, Booking> = Map(),
+  minutes_late: List<Int> = List.filled(12, 0),  // for each town
+  told_of_delay: Set<Person> = Set(),
 }
 
 fn is_timed(plan: Plan) -> Bool { plan.stretches[0].minutes is not none }
@@ -119,12 +130,17 @@ fn time_of(plan: Plan, town: Int) -> Moment {
   at
 }
 
+fn Model.time_at(self, town: Int) -> Moment { time_of(@plan, town) + 1m * @minutes_late[town] }
+
+fn Model.is_late(self) -> Bool { @minutes_late.any(minutes => minutes > 0) }
+
 fn Model.has_left(self, town: Int) -> Bool {
+  if town == 0 and @is_late() { return true }
   for _, booking in @bookings {
     if booking.is_paid and (town < booking.leg.to or not is_timed(@plan)) { return true }
   }
 
-  @now >= time_of(@plan, town)
+  @now >= @time_at(town)
 }
 
 fn Model.phase(self) -> Phase {
@@ -207,7 +223,7 @@ fn Model.take_step(edit self, step: Step) -> Bool {
   // An edit that changes nothing saves nothing, so a canceled trip has no need to refuse it.
   if step is :change(change) {
     if changed(@plan, change).departs <= @now { return false }
-    if @phase() is not :upcoming { return changed(@plan, change) == @plan }
+    if @phase() is not :upcoming { return changed(@plan, change) == @plan and not @is_late() }
   }
 
   if @is_canceled { return false }
@@ -235,9 +251,29 @@ fn Model.take_step(edit self, step: Step) -> Bool {
       if not @has_left(@bookings[person].leg.to - 1) { return false }
       @bookings[person].is_paid = is_paid
     }
+    :run_late(position, minutes) => return @run_late(delay_at(position, minutes, @plan))
     else => return false
   }
 
+  true
+}
+
+fn Model.run_late(edit self, delay: Delay) -> Bool {
+  last = @plan.stretches.size
+  if not is_timed(@plan) or not @has_left(0) { return false }
+  if delay.stop > last or @has_left(delay.stop) { return false }
+  if any town in delay.stop..=last { @minutes_late[town] + delay.minutes > 240 } { return false }
+  for town in delay.stop..=last {
+    @minutes_late[town] += delay.minutes
+    for person, booking in copy @bookings {
+      is_in = booking.status is :accepted or @is_asking(person)
+      if is_in and (booking.leg.from == town or booking.leg.to == town) {
+        _ = @told_of_delay.add(person)
+      }
+    }
+  }
+
+  @plan.delays.push(delay)  // This is only for the plan that a screen would pass back.
   true
 }
 
@@ -288,6 +324,10 @@ fn Scene.take_step(edit self, step: Step, model: Model) -> Bool {
     :set_paid(person, is_paid) => {
       @driver.post_call(Server.driving.set_paid(@id, @members[Int(person)].1, is_paid))
     }
+    :run_late(position, minutes) => {
+      delay = delay_at(position, minutes, model.plan)
+      @driver.post_call(Server.driving.report_delay(@id, Seen.of(model.plan), delay))
+    }
     :suspend(person) => {
       disable(person.name)
       @members[Int(person)].0 = enable(person.name)
@@ -302,7 +342,7 @@ fn Scene.take_step(edit self, step: Step, model: Model) -> Bool {
 // `reader` is none for the driver.
 fn Scene.expect_trip(self, model: Model, reader: Person?) {
   client = if reader is some(person) { @client(person) } else { copy @driver }
-  period: Period = if model.now >= time_of(model.plan, model.plan.stretches.size) {
+  period: Period = if model.now >= model.time_at(model.plan.stretches.size) {
     :past
   } else {
     :upcoming
@@ -320,6 +360,11 @@ fn Scene.expect_trip(self, model: Model, reader: Person?) {
   trip = client.send(Server.trips.get(@id))
   expect is_stranger or own_trips.has(trip)
   expect trip.plan == model.plan and trip.phase == model.phase()
+  for town in 0..=model.plan.stretches.size {
+    expect trip.plan.time_at(town) == model.time_at(town)
+    expect trip.plan.minutes_late_at(town) == model.minutes_late[town]
+  }
+
   expect trip.is_on_the_way
     == (is_timed(model.plan) and model.phase() is :left and period is :upcoming)
   expect trip.driver_share == model.driver_share()
@@ -351,7 +396,7 @@ fn Scene.expect_board(self, model: Model) {
       to: last,
     }
 
-    expect leg == whole_way
+    expect leg == whole_way and listing.plan == model.plan
     expect quote == model.price(Booking { leg: whole_way, status: :waiting })
     expect fares.free_seats(loads, leg, seats) == model.free_seats(whole_way)
   }
@@ -359,7 +404,12 @@ fn Scene.expect_board(self, model: Model) {
 
 fn Scene.expect_same(self, model: Model) {
   @expect_trip(model, none)
-  for person in Person.all { @expect_trip(model, person) }
+  for person in Person.all {
+    @expect_trip(model, person)
+    latest = @client(person).send(Server.news.latest())
+    expect latest.any(item => item.id.event is :running_late) == model.told_of_delay.has(person)
+  }
+
   @expect_board(model)
 }
 
@@ -380,7 +430,7 @@ fn Scene.suspend_driver(edit self, edit model: Model) {
 }
 
 fn Scene.take_turn(edit self, edit model: Model, turn: Turn) {
-  towns = List.filled_by(model.plan.stretches.size + 1, town => time_of(model.plan, town))
+  towns = List.filled_by(model.plan.stretches.size + 1, town => model.time_at(town))
   at = match turn {
     :drive_on => towns.first_where(it => it > model.now) else model.now
     :reach(position) => towns[position % towns.size]

@@ -1,7 +1,8 @@
 #!/usr/bin/env python3
 """Runs the largest trip through the built server, with nine people racing for its eight seats.
 
-They do that for the whole way before it leaves, and from its second town once it's on the way.
+They do that for the whole way before it leaves, and from its second town once it's on the way
+and as late as it can be, a minute at a time.
 """
 import json
 import time
@@ -11,11 +12,22 @@ from urllib.error import HTTPError
 from built_server import Member, largest_plan, serving
 
 
+def run_late(driver, trip_id):
+    for number in range(240):
+        plan = driver.call("driving/plan_of", id=trip_id)
+        delay = {"stop": 1 + number % 11, "minutes": 1}
+        driver.call("driving/report_delay", id=trip_id, seen=plan, delay=delay)
+    plan = driver.call("driving/plan_of", id=trip_id)
+    assert sum(it["minutes"] for it in plan["delays"]) == 240
+    return plan
+
+
 def race_for_seats(driver, passengers, is_on_the_way):
     plan = largest_plan(leaves_in=5) if is_on_the_way else largest_plan()
     trip_id = driver.call("driving/post", plan=plan)
     if is_on_the_way:
         time.sleep(5)
+        plan = run_late(driver, trip_id)
     assert driver.call("trips/get", id=trip_id)["is_on_the_way"] == is_on_the_way
 
     stretches = 10 if is_on_the_way else 11
