@@ -11,6 +11,7 @@ import ./allowances
 import ./news
 import ./state { State }
 import ./trip { Trip }
+import ./trip_rules
 
 const longest_notice = 24h * 366
 
@@ -59,6 +60,13 @@ export mutation report_delay(
   seen: Seen<Plan>,
   delay: Delay,
 ) {
+  claim db.trips.differs_only_at(old db.trips, id)
+  claim if succeeds {
+    ((old db).trips.row(id), db.trips.row(id)) is (some(before), some(after))
+      and before.driver_id == user.id
+      and trip_rules.is_delayed_by(before, after, delay)
+  }
+
   var trip = access.own_trip(db, user, id, tx.now)
   seen.check_unchanged(trip.plan, message: "The times have changed. Check them, and send it again.")
   trip.report_delay(delay, tx.now)

@@ -139,7 +139,9 @@ pub State is saved_state.Stored {
 
     whole_times = trips.all_changes(before.trips, (_, old_trip, new_trip) => {
       trip = new_trip else return true
-      old_trip?.plan == trip.plan or trip_rules.has_all_minutes_or_none(trip.plan)
+      trip_rules.has_all_minutes_or_none(trip.plan)
+        or (old_trip is some(earlier)
+          and trip_rules.is_same_but_for_delays(earlier.plan, trip.plan))
     })
 
     kept_whole_times = tx.keeps_rule("a trip has minutes for every stretch or none", whole_times)

@@ -69,7 +69,7 @@ fn Trip.has_left(self, stop: Int, now: Moment) -> Bool {
   require 0 <= stop < @plan.stretches.size
 
   @plan.time_at(stop) <= now
-    or (stop == 0 and not @plan.delays.is_empty())
+    or (not @plan.delays.is_empty() and (stop == 0 or not @plan.has_times()))
     or @rides.any((_, ride) => ride.is_paid and (stop < ride.leg.to or not @plan.has_times()))
 }
 
@@ -186,6 +186,8 @@ pub fn Trip.ask(edit self, passenger_id: Str, leg: Leg, now: Moment, request_id:
       and not trip_rules.awaits_pickup(old self, passenger_id, now)
       and leg.to <= old @plan.stretches.size
       and fares.free_seats((old self).loads(), leg, old @plan.seats) > 0)
+
+  claim if trip_rules.has_enough_seats(old self) { trip_rules.has_enough_seats(self) }
 
   // They wait at the price that the page quoted before they asked.
   claim if succeeds {
@@ -328,6 +330,11 @@ pub fn Trip.cancel(edit self, now: Moment) {
 
 // A town that the car has left keeps its time, or the stretch from it would open again.
 pub fn Trip.report_delay(edit self, delay: Delay, now: Moment) {
+  claim succeeds
+    == (trip_rules.may_be_late_at(old self, delay.stop, now)
+      and old @plan.delays.sum(it => Int(it.minutes)) + delay.minutes <= 240)
+  claim if succeeds { trip_rules.is_delayed_by(old self, self, delay) }
+
   if not @is_on_the_way(now) {
     fail calls.invalid("You can only report a delay while a trip with minutes is on the way.")
   }
@@ -453,6 +460,29 @@ pub proof fn a_begun_stretch_never_changes(before: Trip, after: Trip, stretch: I
 
   trip_rules.no_newcomer_takes_no_seat(before, after, stretch)
   trip_rules.no_newcomer_takes_no_seat(after, before, stretch)
+}
+
+// `State.rules` holds every change of a trip's delays to `adds_one_delay`. So no report has someone
+// wait for a car that has gone, or brings back a lapsed request, or makes a final share uncertain.
+pub proof fn a_delay_reopens_nothing(before: Trip, after: Trip, town: Size, now: Moment) {
+  require trip_rules.adds_one_delay(before, after, now)
+  require identical(after, Trip {
+    ..before,
+    plan: Plan { ..before.plan, delays: after.plan.delays },
+  })
+
+  require town <= before.plan.stretches.size
+  claim trip_rules.is_ahead(after, town, now) == trip_rules.is_ahead(before, town, now)
+  claim if before.plan.time_at(town) <= now {
+    after.plan.time_at(town) == before.plan.time_at(town)
+  }
+}
+
+pub proof fn no_town_is_early_or_over_four_hours_late(plan: Plan, town: Size) {
+  require town <= plan.stretches.size
+
+  spec planned = Plan { ..plan, delays: [] }.time_at(town)
+  claim planned <= plan.time_at(town) <= planned + 4h
 }
 
 // That's so whatever the clock says, as the change is made or as the share is read.

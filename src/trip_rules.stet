@@ -1,6 +1,6 @@
 // The rules about one trip, which `State` holds every change to. They don't call the helpers in
 // trip.stet, since a mistake in one would then be in the rule too.
-import ../share/plans { Plan, max_stretches }
+import ../share/plans { Delay, Plan, max_stretches }
 import ./trip { Ride, Trip }
 
 pub fn seats_taken(trip: Trip, stretch: Int) -> Int {
@@ -84,7 +84,7 @@ pub fn is_ahead(trip: Trip, town: Size, now: Moment) -> Bool {
   has_minutes = trip.plan.stretches.any(it => it.minutes is not none)
   not trip.is_canceled
     and now < town_time(trip.plan, stretch)
-    and (stretch > 0 or trip.plan.delays.is_empty())
+    and (trip.plan.delays.is_empty() or (has_minutes and stretch > 0))
     and every _, ride in trip.rides { not ride.is_paid or (has_minutes and ride.leg.to <= stretch) }
 }
 
@@ -214,6 +214,15 @@ pub fn adds_one_delay(before: Trip, after: Trip, now: Moment) -> Bool {
   delay = after.plan.delays.last() else return false
   after.plan.delays[..after.plan.delays.size - 1] == before.plan.delays[..]
     and may_be_late_at(before, delay.stop, now)
+}
+
+// The delay's town and each one after it are later by just its minutes. Nothing else has changed.
+pub spec fn is_delayed_by(before: Trip, after: Trip, delay: Delay) -> Bool {
+  identical(after, Trip { ..before, plan: Plan { ..before.plan, delays: after.plan.delays } })
+    and every town in 0..=before.plan.stretches.size {
+      after.plan.time_at(town)
+        == before.plan.time_at(town) + if town >= delay.stop { 1m * delay.minutes } else { 0m }
+    }
 }
 
 pub fn is_same_but_for_delays(before: Plan, after: Plan) -> Bool {
