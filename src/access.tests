@@ -3,7 +3,7 @@ import server/access_test { Customer }
 import server/request_search
 import server/scenarios { TestClient, anonymous, wait }
 import server/two_worlds
-import ../share/plans { Plan }
+import ../share/plans { Delay, Plan }
 import ./account { joined, signed_in }
 import ./delays { report }
 import ./driving { posted, request_from }
@@ -102,9 +102,16 @@ test "nobody else can tell who has paid, even in the same car" with scenarios {
     outsiders = [copy cy, di, signed_in("admin")]
     _ = worlds.secretly(owner: ann, outsiders: outsiders, () => ann.post_call(ticking_off))
 
-    // two_worlds can't make up an Edit or a request's id by itself.
-    change = Edit.of(ann.send(Server.driving.plan_of(id)), lisbon_to_porto())
-    for outsider in outsiders { _ = outsider.post_call(Server.driving.update(id, change)) }
+    // two_worlds can't make up an Edit, a Seen or a request's id by itself.
+    plan = ann.send(Server.driving.plan_of(id))
+    for outsider in outsiders {
+      _ = outsider.post_call(Server.driving.update(id, Edit.of(plan, lisbon_to_porto())))
+      _ = outsider.post_call(Server.driving.report_delay(id, Seen.of(plan), Delay {
+        stop: 3,
+        minutes: 5,
+      }))
+    }
+
     _ = cy.post_call(Server.riding.withdraw(id, own_request(cy, id)))
   })
 }
