@@ -1,0 +1,90 @@
+// Which towns "Ask to ride" asks for, while the car drives on.
+import test_tabs { BrowserTab, css }
+import server/scenarios { TestClient, becomes_true, wait }
+import ./account { joined }
+import ./driving { posted_with_times }
+import ./main { play }
+import ./news
+import ./riding { wait_until, waiting }
+import ./trips
+
+// The route quotes a price too, stretch by stretch.
+fn expect_no_offer(tab: BrowserTab, town: Str) {
+  expect tab.screen().split_text("The car has already left {town}.").list().size == 2
+  expect tab.count(css(".price")) == 0 and not tab.screen().contains("with you")
+  expect tab.is_disabled("Ask to ride")
+}
+
+fn expect_no_request(driver: TestClient, id: Str) {
+  expect driver.send(Server.trips.get(id)).riders.is_empty()
+  expect driver.send(Server.news.latest()).is_empty()
+}
+
+fn expect_to_ask_for(tab: BrowserTab, towns: Str, price: Str) {
+  expect tab.texts(css(".price dd")) == [price, price]
+  expect not tab.screen().contains("already left")
+  tab.click("Ask to ride")
+  expect tab.is_visible("Waiting for an answer") and tab.texts(css(".own-leg")) == [towns]
+}
+
+test "once the car has left the town that they picked, nothing is asked for until they pick again"
+    with scenarios, test_tabs {
+  play(() => {
+    (ann, ed) = (joined("Ann"), joined("Ed"))
+    id = posted_with_times(ann)
+    wait_until("17:19")
+    tab = ed.open_tab("/trips/{id}")
+    tab.type("Get in at", "Santarém")
+    tab.type("Get out at", "Coimbra")
+    expect tab.texts(css(".price dd")) == ["€10.00", "€10.00"]
+
+    presses_too_late = each(false, true)
+    wait_until(if presses_too_late { "17:20" } else { "17:21" })
+    if presses_too_late { tab.click("Ask to ride") }
+    expect_no_offer(tab, "Santarém")
+    tab.type("Get out at", "Porto")
+    expect_no_offer(tab, "Santarém")
+    expect_no_request(ann, id)
+
+    tab.type("Get in at", "Coimbra")
+    expect_to_ask_for(tab, "Coimbra → Porto", "€7.75")
+  })
+}
+
+type Opening = listing_in_time | link_too_late | no_towns_in_time
+
+test "a town that a link gave, or that the form opened with, doesn't move on either"
+    with scenarios, test_tabs {
+  play(() => {
+    (ann, ed, opening) = (joined("Ann"), joined("Ed"), each(Opening.all))
+    id = posted_with_times(ann)
+    wait_until("16:29")
+    tab = ed.open_tab("/?from=Lisbon&to=Santarem")
+    link = tab.attribute("Lisbon → Santarém", "href") else panic("a listing has a link")
+    if opening is :listing_in_time { tab.click("Lisbon → Santarém") }
+    if opening is :no_towns_in_time { tab.visit("/trips/{id}") }
+    wait_until("16:31")
+    if opening is :link_too_late { tab.visit(link) }
+    expect_no_offer(tab, "Lisbon")
+    expect_no_request(ann, id)
+
+    tab.type("Get in at", "Coimbra")
+    expect_to_ask_for(tab, "Coimbra → Porto", "€7.75")
+  })
+}
+
+test "with no towns, the form opens at the first that the car hasn't left"
+    with scenarios, test_tabs {
+  play(() => {
+    id = posted_with_times(joined("Ann"))
+    wait_until("16:31")
+    expect_to_ask_for(joined("Ed").open_tab("/trips/{id}"), "Santarém → Porto", "€17.75")
+
+    // Di's screen has no form until her request lapses.
+    di = waiting("Di", id, 1, 2)
+    wait_until("17:19")
+    tab = di.open_tab("/trips/{id}")
+    wait_until("17:21")
+    expect_to_ask_for(tab, "Coimbra → Porto", "€7.75")
+  })
+}
