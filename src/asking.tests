@@ -1,11 +1,13 @@
 // Which towns "Ask to ride" asks for, while the car drives on.
 import test_tabs { BrowserTab, css }
 import server/scenarios { TestClient, becomes_true, wait }
+import ../share/plans { Plan, Stretch }
 import ./account { joined }
 import ./driving { posted_with_times }
 import ./main { play }
 import ./news
-import ./riding { wait_until, waiting }
+import ./riding { own_ride, wait_until, waiting }
+import ./trip { leg }
 import ./trips
 
 // The route quotes a price too, stretch by stretch.
@@ -20,11 +22,11 @@ fn expect_no_request(driver: TestClient, id: Str) {
   expect driver.send(Server.news.latest()).is_empty()
 }
 
-fn expect_to_ask_for(tab: BrowserTab, towns: Str, price: Str) {
+fn expect_to_ask_for(tab: BrowserTab, part: Str, price: Str) {
   expect tab.texts(css(".price dd")) == [price, price]
   expect not tab.screen().contains("already left")
   tab.click("Ask to ride")
-  expect tab.is_visible("Waiting for an answer") and tab.texts(css(".own-leg")) == [towns]
+  expect tab.is_visible("Waiting for an answer") and tab.texts(css(".own-leg")) == [part]
 }
 
 test "once the car has left the town that they picked, nothing is asked for until they pick again"
@@ -86,5 +88,75 @@ test "with no towns, the form opens at the first that the car hasn't left"
     tab = di.open_tab("/trips/{id}")
     wait_until("17:21")
     expect_to_ask_for(tab, "Coimbra → Porto", "€7.75")
+  })
+}
+
+// ## Any towns, at any time
+
+const towns: List<Text> = ["Faro", "Beja", "Évora", "Tomar", "Braga"]
+
+type Pickup = Int where 0 <= it <= 3
+type Link = no_towns | from(Pickup) | between(Pickup, Pickup)
+type Step = get_in(Pickup) | get_out(Pickup) | drive_on
+type Steps = List<Step> where 2 <= it.size <= 6
+
+fn chosen(tab: BrowserTab) -> (Int, Int) {
+  [from, to] = ["Get in at", "Get out at"].filter_map(field => tab.value(field).to_int())
+    else panic("each field shows a town")
+  (from, to)
+}
+
+test "time passing never changes the towns that a passenger asks for" (
+  link: Link,
+  left_at_first: Pickup,
+  steps: Steps,
+) with scenarios, test_tabs {
+  set_time_limit(2m)
+  play(() => {
+    (ann, ed) = (joined("Ann"), joined("Ed"))
+    stretches = List.filled_by(4, id => Stretch { id, to: towns[id + 1], fuel: 2, minutes: 1 })
+    id = ann.send(Server.driving.post(Plan {
+      start: towns[0],
+      stretches,
+      departs: Clock.now() + 30s,
+    }))
+
+    var left = Int(left_at_first)  // how many towns the car has left
+    wait(1m * left)
+    (query, opening) = match link {
+      :no_towns => ("", (left, 4))
+      :from(from) => ("?from={from}", (Int(from), 4))
+      :between(a, b) => ("?from={min(a, b)}&to={max(a, b) + 1}", (Int(min(a, b)), max(a, b) + 1))
+    }
+
+    tab = ed.open_tab("/trips/{id}{query}")
+    var wanted = opening
+    for step in steps {
+      expect chosen(tab) == wanted
+      match step {
+        :get_in(stop) if stop >= left => {
+          tab.type("Get in at", towns[stop])
+          wanted = (stop, max(wanted.1, stop + 1))
+        }
+        :get_out(stop) if stop >= left => {
+          tab.type("Get out at", towns[stop + 1])
+          wanted = (min(wanted.0, stop), stop + 1)
+        }
+        _ if left < 3 => {
+          wait(1m)
+          left += 1
+        }
+        else => {}
+      }
+    }
+
+    expect chosen(tab) == wanted
+    (from, to) = wanted
+    if from < left {
+      expect_no_offer(tab, towns[from])
+    } else {
+      expect_to_ask_for(tab, "{towns[from]} → {towns[to]}", "€{to - from}.00")
+      expect own_ride(ed, id).leg == leg(from, to)
+    }
   })
 }
