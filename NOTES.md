@@ -24,6 +24,7 @@ Each has the answer that the app gives today.
 - A seat that one passenger leaves in a town is free for another from that town on.
 - A waiting or accepted passenger's towns lie on the route.
 - Nobody is put in a car, or on a stretch, that they didn't ask for.
+- Time passing never changes the towns that a passenger asks for.
 - Nobody gets a seat unless the driver accepts them.
 - Nobody asks, drops out, or is accepted, declined or removed once the car has left the town where they get in.
 - Nobody asks a disabled driver for a ride.
@@ -71,6 +72,7 @@ Each has the answer that the app gives today.
 - Nobody can ask for a stretch that's full. A request that was made before it filled up keeps waiting, in case a seat comes free.
 - A request that's still waiting when the car leaves its town lapses as "Not answered", with no news and nothing to pay.
 - Someone who was declined or removed, who dropped out or whose request lapsed may ask again, from a town that the car hasn't left. Someone who has got out can't get in again further on.
+- Once the car has left the town where someone would get in, the form says so, quotes no price, and asks for nothing until they pick one that it hasn't left. That's so whether they picked the town, a link gave it, or the form opened with it. With no towns, the form opens at the first that the car hasn't left. There's no form once the last stretch has begun.
 - Someone who asks too late is told which town the car has left, even if the trip is off the board by then, so long as their screen had its current plan and times.
 - Until their share is final, a passenger sees it with their "at most", which stays the same as stretches begin. Only a final share counts as "To pay" or "to collect".
 - A cancellation can't be undone. A canceled trip still shows its fuel and tolls, but no fares, pickups or drop-offs. A seat is only called free on a stretch that hasn't begun, and not once a disabling has canceled or closed the trip.

@@ -75,6 +75,20 @@ test "a town that a link gave, or that the form opened with, doesn't move on eit
   })
 }
 
+test "a press just after the last pickup is answered, though the trip is off the board"
+    with scenarios, test_tabs {
+  play(() => {
+    (ann, ed) = (joined("Ann"), joined("Ed"))
+    id = posted_with_times(ann)
+    wait_until("18:39")
+    tab = ed.open_tab("/trips/{id}")
+    wait_until("18:40")
+    tab.click("Ask to ride")
+    expect tab.is_visible("The car has already left Coimbra.")
+    expect_no_request(ann, id)
+  })
+}
+
 test "with no towns, the form opens at the first that the car hasn't left"
     with scenarios, test_tabs {
   play(() => {

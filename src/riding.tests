@@ -395,6 +395,8 @@ test "a request lapses as the car leaves its town, and they ask again from the n
 
     tab = di.open_tab("/trips/{id}?from=1&to=3")
     expect tab.is_visible("Not answered in time, so you have nothing to pay.")
+    expect tab.is_visible("The car has already left Santarém.") and tab.is_disabled("Ask to ride")
+    tab.type("Get in at", "Coimbra")
     expect choices(tab) == ["Coimbra", "Porto"] and tab.count(css(".seat.wanted")) == 1
     expect tab.texts(css(".price dd")) == ["€5.16", "€7.75"]
     tab.click("Ask to ride")

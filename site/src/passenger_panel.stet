@@ -53,16 +53,27 @@ pub view PassengerPanel(trip: ShownTrip, wanted: Leg, on.choose: Leg) {
 view AskForm(trip: ShownTrip, leg: Leg, on.choose: Leg) {
   live towns = trip.plan.towns()
   live first = trip.progress.next_stop else 0
+  var refused_at: Int? = none  // The server may know that the car has left before the screen does.
+  live is_too_late = standing.has_left(trip, leg.from) or @refused_at == leg.from
+  live too_late = "The car has already left {@towns[leg.from]}."
   live has_room = fares.free_seats(trip.loads, leg, trip.plan.seats) > 0
   live decision = calls.deciding_on(trip.plan)
 
-  <form on.submit={_ = await Server.riding.ask(trip.id, @decision.seen, leg)}>
+  <form
+    on.submit={
+      _ = await Server.riding.ask(trip.id, @decision.seen, leg) catch refusal {
+        // The form shows this one itself, so it's said once, and only until they pick again.
+        if refusal.message == @too_late { @refused_at = leg.from } else { fail refusal }
+      }
+    }
+  >
     <label>
       "Get in at"
       <select
         value={Int(leg.from)}
         on.change={on.choose(Leg { from: value, to: max(leg.to, value + 1) })}
       >
+        if leg.from < @first { <option value={Int(leg.from)} disabled>{@towns[leg.from]}</option> }
         for stop in @first..@towns.size - 1 { <option value={stop}>{@towns[stop]}</option> }
       </select>
     </label>
@@ -72,10 +83,13 @@ view AskForm(trip: ShownTrip, leg: Leg, on.choose: Leg) {
         value={Int(leg.to)}
         on.change={on.choose(Leg { from: min(leg.from, value - 1), to: value })}
       >
+        if leg.to <= @first { <option value={Int(leg.to)} disabled>{@towns[leg.to]}</option> }
         for stop in @first + 1..@towns.size { <option value={stop}>{@towns[stop]}</option> }
       </select>
     </label>
-    if @has_room {
+    if @is_too_late {
+      <p class="alert warning" role="status">{@too_late}</p>
+    } else if @has_room {
       <Price
         label="You'd pay"
         share={fares.share_on_joining(trip.loads, leg, trip.plan.seats)}
@@ -85,7 +99,7 @@ view AskForm(trip: ShownTrip, leg: Leg, on.choose: Leg) {
     } else {
       <p class="alert warning">"There's no seat for the whole way between those towns."</p>
     }
-    <button class="primary" disabled={not @has_room}>"Ask to ride"</button>
+    <button class="primary" disabled={@is_too_late or not @has_room}>"Ask to ride"</button>
   </form>
 }
 

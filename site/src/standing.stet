@@ -1,6 +1,8 @@
 // Where each person stands in a trip, by how far the server says that the car has got.
 import ../../src/trips { Rider, ShownTrip }
 
+pub fn has_left(trip: ShownTrip, stop: Int) -> Bool { trip.progress.at(stop) is :left }
+
 // Whether they're waiting or seated, in a town that the car hasn't left.
 pub fn awaits_pickup(trip: ShownTrip, rider: Rider) -> Bool {
   rider.status.is_open() and trip.progress.at(rider.leg.from) is :upcoming

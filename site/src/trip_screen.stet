@@ -16,12 +16,23 @@ import ./wording
 // conversation, and is the id of either person in it.
 view TripScreen(
   id: Text,
-  edit from: Int = 0,
+  edit from: Int? = none,
   edit to: Int? = none,
   edit chat: Text? = none,
 ) at "/trips/{id}" in Shell {
   live trip = await Server.trips.get(id)
-  live wanted = chosen_leg(@trip, @from, @to)
+  live next_stop = @trip.progress.next_stop else 0
+
+  // The first town that the car hadn't left when the form opened. It doesn't follow the car, or a
+  // press would ask for towns that nobody chose.
+  var opened_at: Int? = none
+  live wanted = chosen_leg(@from, @to, @opened_at else @next_stop, @trip.loads.size)
+
+  task open_form {
+    run while @opened_at is none and standing.own_ride(@trip) is none
+
+    @opened_at = @next_stop
+  }
 
   <title>{@trip.plan.title()}</title>
   <main class="flow">
@@ -57,15 +68,11 @@ view TripScreen(
   }
 }
 
-// An address can hold any numbers. If they don't fit this trip, they stand for what's left of it.
-fn chosen_leg(trip: ShownTrip, from: Int, to: Int?) -> Leg {
-  (first, last) = (trip.progress.next_stop else 0, trip.loads.size)
-  (start, end) = (max(from, first), to else last)
-  if from >= 0 and start < end <= last {
-    Leg { from: start, to: end }
-  } else {
-    Leg { from: first, to: last }
-  }
+// An address can hold any numbers. If they don't fit this trip, they stand for `first` to `last`.
+fn chosen_leg(from: Int?, to: Int?, first: Int, last: Int) -> Leg {
+  end = to else last
+  start = from else (if 0 < end <= first { end - 1 } else { first })
+  if 0 <= start < end <= last { Leg { from: start, to: end } } else { Leg { from: first, to: last } }
 }
 
 // A conversation goes by its passenger's id, and a passenger has only their own.
@@ -78,7 +85,8 @@ fn own_leg(trip: ShownTrip, wanted: Leg) -> Leg? {
   if trip.phase is :canceled { return none }
   if trip.part is :driver { return Leg { from: 0, to: trip.loads.size } }
   if standing.own_ride(trip) is some(rider) { return rider.leg }
-  if standing.takes_requests(trip) { wanted } else { none }
+  if standing.has_left(trip, wanted.from) or not standing.takes_requests(trip) { return none }
+  wanted
 }
 
 view TripSign(trip: ShownTrip) {
