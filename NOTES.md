@@ -1,9 +1,7 @@
 # Notes
 
 ## Open questions
-Each has the answer that the app gives today.
-
-- **Should a driver be able to report a delay at a town whose time has already passed?** They can't, even if they're still stuck short of it. Its stretch has begun by then, and moving its time would let people join or drop out of that again. They can report it at the next town, if there is one.
+There are none.
 
 ## Rules that must always hold
 
@@ -58,6 +56,7 @@ Each has the answer that the app gives today.
 - A trip with no minutes shows only its departure, and counts as leaving all of its towns then.
 - "Has left" goes by the server's clock. If that's set back, a stretch may reopen, but none before the town where a paid passenger gets out. A trip with no minutes doesn't reopen at all while someone is marked as paid. A trip with a delay has left its first town, whatever the clock says.
 - A delay is a whole number of minutes from 1 to 240, and delays add up. The form shows the town's new time, and the route says how late each town is. "Post it again" and "Post the way back" use the planned minutes.
+- A delay at a town whose time has passed is refused, even if the driver is still stuck short of it. They can report it at the next town, if there is one.
 - A request from a screen with the old times is refused, as after an edit. So is a delay, since its form showed the wrong new time.
 - A member may add 100 trips, 100 requests and 500 messages a day. Each count starts again 24 hours after its first use.
 - A trip has 2 to 12 towns and 1 to 8 spare seats, and leaves within a year. It may pass through a town twice, but not twice in a row.
