@@ -6,8 +6,9 @@ import ./driving { posted, posted_with_times, request_from }
 import ./main { play }
 import ./news
 import ./news_mail { mails_to }
-import ./people { enable, invited }
-import ./riding { own_ride }
+import ./people { Person, enable, invited }
+import ./riding { ask_for, drop_out, own_ride, seated, wait_until }
+import ./trip_rules { change_plan }
 import ./trips
 
 // The server saves what `press` sends, but the page gives up on hearing so.
@@ -89,5 +90,115 @@ test "someone who has been enabled since is disabled again with one press"
     confirm(tab, "Disable ann@example.com", "Yes, disable them")
     expect ann.send(Server.trips.get(id)) fails e and e.kind is :signed_out
     expect enable("ann").send(Server.trips.get(id)).phase is :canceled
+  })
+}
+
+// ## Every button whose effect can come to an end
+
+type Screen = passenger | driver | edit_trip | people
+
+table Button | screen: Screen | call: Str             | label: Str                  | answer: Str? {
+  ask        | :passenger     | "riding/ask"          | "Ask to ride"               | none
+  drop_out   | :passenger     | "riding/withdraw"     | "Drop out"                  | "Yes, drop out"
+  accept     | :driver        | "driving/accept"      | "Accept Bo"                 | none
+  decline    | :driver        | "driving/turn_away"   | "Decline Bo"                | none
+  remove     | :driver        | "driving/turn_away"   | "Remove Bo"                 | "Take it back"
+  paid       | :driver        | "driving/set_paid"    | "Bo has paid"               | none
+  save       | :edit_trip     | "driving/update"      | "Save"                      | none
+  disable    | :people        | "people/set_disabled" | "Disable cy@example.com"    | "Yes, disable them"
+  enable     | :people        | "people/set_disabled" | "Enable cy@example.com"     | none
+  promote    | :people        | "people/set_role"     | "Make cy@example.com staff" | none
+  invite     | :people        | "people/invite"       | "Invite"                    | none
+  delete     | :people        | "people/withdraw"     | "Delete di@example.com"     | none
+}
+
+// Ann drives the trip `id`, and Bo has a seat in it. Cy is a member, and Di has no account.
+data Scene { ann: TestClient, bo: TestClient, admin: TestClient, id: Text, cy_id: Text }
+
+fn Scene.person(self, name: Str) -> Person? {
+  @admin.send(Server.people.list()).first_where(it => it.name == name)
+}
+
+// From other sessions, ends whatever the button did, so that it's on offer again.
+fn Scene.undo(self, button: Button) {
+  match button {
+    :ask | :drop_out | :accept | :decline | :remove => {
+      if own_ride(@bo, @id).status.is_open() { drop_out(@bo, @id) }
+      if button is not :ask { ask_for(@bo, @id, 0, 3) }
+      if button is :remove {
+        @ann.send(Server.driving.accept(request_from(@ann, @id, "Bo")))
+      }
+    }
+    :paid => @ann.send(Server.driving.set_paid(@id, own_ride(@bo, @id).id, false))
+    :save => change_plan(@ann, @id, plan => { plan.note = "" })
+    :disable | :enable => @admin.send(Server.people.set_disabled(@cy_id, button is :enable))
+    :promote => @admin.send(Server.people.set_role(@cy_id, :member))
+    :invite => if @person("di") is some(di) { @admin.send(Server.people.withdraw(di.id)) }
+    :delete => @admin.send(Server.people.invite("di", "di@example.com", :member))
+  }
+}
+
+fn Scene.is_done(self, button: Button) -> Bool {
+  ride = own_ride(@bo, @id)
+  match button {
+    :ask => ride.status is :waiting
+    :drop_out => ride.status is :withdrawn
+    :accept => ride.status is :accepted
+    :decline => ride.status is :declined
+    :remove => ride.status is :removed
+    :paid => ride.is_paid == true
+    :save => @ann.send(Server.driving.plan_of(@id)).note == "No pets"
+    :disable | :enable => @person("cy")?.is_disabled == (button is :disable)
+    :promote => @person("cy")?.role == :staff
+    :invite | :delete => (@person("di") is none) == (button is :delete)
+  }
+}
+
+fn Scene.open(self, screen: Screen) -> BrowserTab {
+  match screen {
+    :passenger => @bo.open_tab("/trips/{@id}")
+    :driver => @ann.open_tab("/trips/{@id}")
+    :edit_trip => @ann.open_tab("/trips/{@id}/edit")
+    :people => @admin.open_tab("/people")
+  }
+}
+
+fn press(tab: BrowserTab, button: Button) {
+  if button is :save {
+    if tab.is_visible("Edit trip") { tab.click("Edit trip") }
+    tab.type("Note for passengers", "No pets")
+  } else if button is :invite {
+    tab.type("Their name", "di")
+    tab.type("Their email", "di@example.com")
+  }
+
+  tab.click(button.label)
+  if button.answer is some(answer) { tab.click(answer) }
+}
+
+test "once the screen has shown that a press is over, one more does what its button says"
+    with scenarios, test_tabs {
+  set_time_limit(3m)
+  play(() => {
+    (ann, button) = (joined("Ann"), each(Button.all))
+    id = posted(ann)
+    bo = seated(ann, "Bo", id, 0, 3)
+    scene = Scene { ann, bo, admin: signed_in("admin"), id, cy_id: invited("cy").1 }
+    if button is :paid { wait_until("17:00") }
+    scene.undo(button)
+    tab = scene.open(button.screen)
+    for is_lost in [true, true, false, true, false] {
+      expect not scene.is_done(button)
+      if is_lost {
+        losing_replies(tab, button.call, () => press(tab, button))
+      } else {
+        press(tab, button)
+      }
+
+      expect scene.is_done(button)
+      wait(5s)
+      scene.undo(button)
+      wait(5s)
+    }
   })
 }
