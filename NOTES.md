@@ -81,6 +81,7 @@ There are none.
 - News is also emailed, with no names or towns in it, even if it was just read on the screen. Each decision on a seat, each cancellation and all news of a disabling is. Anything else is only emailed if the news that it replaces has been read. A decision that no longer stands when its email can be sent is left out, and so is a change to a trip that's been canceled since.
 - When a driver is disabled, everyone who loses a request or a seat by it gets the news, and when a passenger is, the driver of each trip that they're withdrawn from does. It counts as coming from the disabled person, and never names who disabled them. That a passenger won't be riding no longer stands once they've asked again, unless they've withdrawn again too.
 - Someone who is out because their driver was disabled on the way is listed as "No pickup".
+- If the reply to a press is lost, pressing again counts once. But once the screen has shown that it took effect, and then that this is over, one more press does what its button says. "Edit trip" and "Invite someone" start afresh as soon as they show that it took effect.
 - The Disable button asks first, and tells staff nothing about the person's trips.
 - Enabling an account brings nothing back. Its owner may post and ask again. The exception is an account that an earlier release disabled, whose trips were never canceled, and whose requests can then be accepted again. To take it out of its trips, staff enable it and disable it again.
 - An account that an earlier release disabled is still in its trips. Those that it drives are off the board, and whoever had asked sees a warning on the trip's screen. Its waiting requests can be declined, but not accepted.

@@ -33,6 +33,7 @@ export mutation update(
   edit tx: Tx,
   id: Text,
   change: Edit<Plan>,
+  _occasion: Text = "",  // see site/src/occasions.stet
 ) -> Plan {
   var trip = access.own_trip(db, user, id, tx.now)
   plan = checked(change.over(trip.plan), tx.now)

@@ -202,3 +202,27 @@ test "once the screen has shown that a press is over, one more does what its but
     }
   })
 }
+
+test "with no save in doubt, what's typed outlasts someone else's change and a reload"
+    with scenarios, test_tabs {
+  play(() => {
+    ann = joined("Ann")
+    id = posted(ann)
+    (driver, office) = (ann.open_tab("/trips/{id}/edit"), signed_in("admin").open_tab("/people"))
+    driver.type("Stop 2", "Santarém")
+    driver.click("Save")
+    expect driver.texts(css(".to .field-error")) == ["That's the same as the town before it."]
+    office.type("Their name", "di")
+    for tab in [driver, office] { tab.reload() }
+    expect driver.value("Stop 2") == "Santarém" and office.value("Their name") == "di"
+
+    driver.type("Stop 2", "Coimbra")
+    driver.type("Spare seats", "9")
+    driver.click("Save")
+    change_plan(ann, id, plan => { plan.note = "No pets" })
+    signed_in("admin").send(Server.people.invite("ed", "ed@example.com", :member))
+    wait(5s)
+    expect driver.value("Spare seats") == "9" and driver.value("Note for passengers") == "No pets"
+    expect office.value("Their name") == "di" and office.is_visible("Delete ed@example.com")
+  })
+}

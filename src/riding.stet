@@ -17,6 +17,7 @@ export mutation ask(
   id: Text,
   seen: Seen<Plan>,
   leg: Leg,
+  _occasion: Text = "",  // see site/src/occasions.stet
 ) -> Text {
   var trip = access.trip_to_ask_for(db, user, id, seen.value, leg, tx.now)
   seen.check_unchanged(

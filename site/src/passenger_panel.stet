@@ -6,6 +6,7 @@ import ../../share/plans { Plan }
 import ../../src/riding
 import ../../src/trips { Rider, ShownTrip }
 import ./conversation_sheet { MessageLink }
+import ./occasions
 import ./standing
 import ./wording { money }
 
@@ -58,22 +59,25 @@ view AskForm(trip: ShownTrip, leg: Leg, on.choose: Leg) {
   live too_late = "The car has already left {@towns[leg.from]}."
   live has_room = fares.free_seats(trip.loads, leg, trip.plan.seats) > 0
   live decision = calls.deciding_on(trip.plan)
+  live occasion = occasions.of(trip.riders.first_where(rider => rider.is_me)?.request_id)
 
-  <form
-    on.submit={
-      _ = await Server.riding.ask(trip.id, @decision.seen, leg) catch refusal {
-        // The form shows this one itself, so it's said once, and only until they pick again.
-        if refusal.message == @too_late { @refused_at = leg.from } else { fail refusal }
-      }
+  fn ask(occasion_id: Str) {
+    _ = await Server.riding.ask(trip.id, @decision.seen, leg, occasion_id) catch refusal {
+      // The form shows this one itself, so it's said once, and only until they pick again.
+      if refusal.message == @too_late { @refused_at = leg.from } else { fail refusal }
     }
-  >
+  }
+
+  <form key={@occasion.number} on.submit={await @occasion.send(it => await ask(it))}>
     <label>
       "Get in at"
       <select
         value={Int(leg.from)}
         on.change={on.choose(Leg { from: value, to: max(leg.to, value + 1) })}
       >
-        if leg.from < @first { <option value={Int(leg.from)} disabled>{@towns[leg.from]}</option> }
+        if leg.from < @first {
+          <option value={Int(leg.from)} disabled>{@towns[leg.from]}</option>
+        }
         for stop in @first..@towns.size - 1 { <option value={stop}>{@towns[stop]}</option> }
       </select>
     </label>
@@ -83,7 +87,9 @@ view AskForm(trip: ShownTrip, leg: Leg, on.choose: Leg) {
         value={Int(leg.to)}
         on.change={on.choose(Leg { from: min(leg.from, value - 1), to: value })}
       >
-        if leg.to <= @first { <option value={Int(leg.to)} disabled>{@towns[leg.to]}</option> }
+        if leg.to <= @first {
+          <option value={Int(leg.to)} disabled>{@towns[leg.to]}</option>
+        }
         for stop in @first + 1..@towns.size { <option value={stop}>{@towns[stop]}</option> }
       </select>
     </label>

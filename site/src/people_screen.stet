@@ -1,13 +1,19 @@
 // The staff's list of accounts. For anyone else the query is refused, and they get the error page.
 import widgets/dialog
-import ../../src/account
+import ../../src/account { UserName }
 import ../../src/people { Person }
 import ../../src/roles { Role }
 import ./layout { Field, Shell }
+import ./occasions
 
 view PeopleScreen() at "/people" in Shell {
   live everyone = await Server.people.list()
   live is_admin = await Server.account.is_admin()
+  live occasion = occasions.of(@everyone.filter(person => person.is_invited))
+
+  fn invite(name: UserName, email: Text, role: Role) {
+    await @occasion.send(it => await Server.people.invite(name, email, role, it))
+  }
 
   <title>"People"</title>
   <main class="flow narrow">
@@ -19,8 +25,9 @@ view PeopleScreen() at "/people" in Shell {
     <h2>"Invite someone"</h2>
     <form
       class="card"
+      key={@occasion.number}
       on.submit={
-        await Server.people.invite(form)
+        await invite(form)
         form.reset()
       }
     >
@@ -43,6 +50,16 @@ view PeopleScreen() at "/people" in Shell {
 }
 
 view PersonRow(person: Person, is_admin: Bool) {
+  live occasion = occasions.of(person)
+
+  fn set_role(role: Role) {
+    await @occasion.send(it => await Server.people.set_role(person.id, role, it))
+  }
+
+  fn set_disabled(is_disabled: Bool) {
+    await @occasion.send(it => await Server.people.set_disabled(person.id, is_disabled, it))
+  }
+
   <li tabindex="-1">
     <div>
       "{person.name} ({person.email})"
@@ -54,18 +71,20 @@ view PersonRow(person: Person, is_admin: Bool) {
     if person.may_change {
       for role in Role.all.filter(it => is_admin and it != person.role) key role {
         <button
+          key={@occasion.number}
           aria-label="Make {person.email} {role.name}"
-          on.click={await Server.people.set_role(person.id, role)}
+          on.click={await set_role(role)}
         >
           "Make {role.name}"
         </button>
       }
       verb = if person.is_disabled { "Enable" } else { "Disable" }
       <button
+        key={@occasion.number}
         aria-label="{verb} {person.email}"
         on.click={
           if person.is_disabled {
-            await Server.people.set_disabled(person.id, false)
+            await set_disabled(false)
           } else if await dialog.confirm(
             "Disable {person.name} ({person.email})?",
             detail: "Their upcoming trips will be canceled and their seats given up for good.",
@@ -73,7 +92,7 @@ view PersonRow(person: Person, is_admin: Bool) {
             decline: "Keep them",
             is_destructive: true,
           ) {
-            await Server.people.set_disabled(person.id, true)
+            await set_disabled(true)
           }
         }
       >

@@ -1,4 +1,5 @@
 // The screens where a driver posts a trip and edits one.
+import calls { Edit }
 import drafts
 import editing { Draft }
 import router
@@ -6,6 +7,7 @@ import widgets/toasts
 import ../../share/plans { Plan }
 import ../../src/driving
 import ./layout { Shell }
+import ./occasions
 import ./plan_fields { PlanFields }
 
 view PostScreen() at "/post" in Shell { <NewTrip model={none}/> }
@@ -58,6 +60,12 @@ view NewTrip(model: Plan?) {
 view EditScreen(id: Text) at "/trips/{id}/edit" in Shell {
   live plan = await Server.driving.plan_of(id)
   var draft = Draft.of(@plan)
+  live occasion = occasions.of(@plan)
+
+  fn save(change: Edit<Plan>) {
+    await @occasion.send(it => { await Server.driving.update(id, change, it) })
+    router.push("/trips/{id}")
+  }
 
   <title>"Edit your trip"</title>
   <main class="flow">
@@ -67,15 +75,7 @@ view EditScreen(id: Text) at "/trips/{id}/edit" in Shell {
         "While anyone is waiting or has a seat, you can't change the towns, raise a cost, make any town's time earlier or empty the minutes."
       </p>
     </hgroup>
-    <form
-      class="plan"
-      edits={edit @draft}
-      key={id}
-      on.submit={
-        await Server.driving.update(id, form)
-        router.push("/trips/{id}")
-      }
-    >
+    <form class="plan" edits={edit @draft} key={@occasion.number} on.submit={await save(form)}>
       <PlanFields plan={edit @draft}>
         <button class="primary">"Save"</button>
         <button type="button" on.click={router.push("/trips/{id}")}>"Discard changes"</button>

@@ -72,7 +72,11 @@ view TripScreen(
 fn chosen_leg(from: Int?, to: Int?, first: Int, last: Int) -> Leg {
   end = to else last
   start = from else (if 0 < end <= first { end - 1 } else { first })
-  if 0 <= start < end <= last { Leg { from: start, to: end } } else { Leg { from: first, to: last } }
+  if 0 <= start < end <= last {
+    Leg { from: start, to: end }
+  } else {
+    Leg { from: first, to: last }
+  }
 }
 
 // A conversation goes by its passenger's id, and a passenger has only their own.
