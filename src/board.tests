@@ -1,4 +1,4 @@
-import test_tabs { css, open_blank_tab, role }
+import test_tabs { BrowserTab, css, open_blank_tab, role }
 import server/scenarios { TestClient, wait }
 import ../share/plans { Stretch }
 import ./account { joined, sign_in_by_form, signed_in }
@@ -242,5 +242,55 @@ test "marking a share as paid doesn't move a trip between pages, which would giv
 
     expect di.send(searching).listings.map(it => Text(it.id)) == ids[20..]
     expect di.send(listing).trips.map(it => Text(it.id)) == ids[25..]
+  })
+}
+
+// ## The reader's own ride
+
+fn quotes(tab: BrowserTab) -> List<Text> { tab.texts(css(".quote > *")) }
+
+test "a listing says between which towns the reader has a seat, or is waiting, and when they get in"
+    with scenarios, test_tabs {
+  play(() => {
+    ann = joined("Ann")
+    id = posted_with_times(ann)
+    (bo, cy) = (seated(ann, "Bo", id, 0, 1), seated(ann, "Cy", id, 2, 3))
+    for (reader, own) in [
+      (copy bo, ["You have a seat", "Lisbon → Santarém", "Pickup at 4:30 PM"]),
+      (cy, ["You have a seat", "Coimbra → Porto", "Pickup at 6:40 PM"]),
+      (
+        waiting("Di", id, 1, 2),
+        ["Waiting for an answer", "Santarém → Coimbra", "Pickup at 5:20 PM"],
+      ),
+    ] {
+      expect listed(reader, "/") == ["Lisbon → Porto | 4:30 PM | Fri, Mar 5 | to 7:55 PM"]
+      tab = reader.open_tab("/")
+      expect quotes(tab).join(" | ") == own.join(" | ")
+      tab.close()
+    }
+
+    wait_until("17:19")
+    searcher = bo.open_tab("/?from=Coimbra&to=Porto")
+    expect quotes(searcher) == ["You have a seat", "Lisbon → Santarém", "Pickup at 4:30 PM"]
+    wait_until("17:20")
+    searcher.reload()
+    expect quotes(searcher) == ["You had a seat", "Lisbon → Santarém", "Pickup at 4:30 PM"]
+  })
+}
+
+test "the reader's own time has its date if the listing has another, and needs minutes"
+    with scenarios, test_tabs {
+  play(() => {
+    ann = joined("Ann")
+    cy = seated(ann, "Cy", posted(ann), 2, 3)
+    expect quotes(cy.open_tab("/")) == ["You have a seat", "Coimbra → Porto"]
+    ask_for(
+      cy,
+      ann.send(Server.driving.post(Plan { ..timed_plan(), departs: friday("23:00") })),
+      2,
+      3,
+    )
+    expect quotes(cy.open_tab("/"))[2..]
+      == ["Waiting for an answer", "Coimbra → Porto", "Pickup at 1:10 AM on Sat, Mar 6"]
   })
 }
