@@ -294,3 +294,38 @@ test "the reader's own time has its date if the listing has another, and needs m
       == ["Waiting for an answer", "Coimbra → Porto", "Pickup at 1:10 AM on Sat, Mar 6"]
   })
 }
+
+type Pickup = Int where 0 <= it <= 2
+
+const towns_on_the_way: List<Text> = ["Lisbon", "Santarém", "Coimbra", "Porto"]
+const pickup_times: List<Text> = ["4:30 PM", "5:20 PM", "6:40 PM"]
+
+// Bo rides the stretches from `a` to `b`, and the car has left `left` towns.
+test "whatever was searched for, a listing tells of just the reader's own ride, as it is now" (
+  a: Pickup,
+  b: Pickup,
+  is_accepted: Bool,
+  left: Pickup,
+  searched: Pickup,
+) with scenarios, test_tabs {
+  set_time_limit(2m)
+  play(() => {
+    (ann, from, to) = (joined("Ann"), min(a, b), max(a, b) + 1)
+    id = posted_with_times(ann)
+    _ = seated(ann, "Cy", id, 0, 3)
+    bo = if is_accepted { seated(ann, "Bo", id, from, to) } else { waiting("Bo", id, from, to) }
+    wait_until(["16:29", "16:30", "17:20"][left])
+    shown = quotes(bo.open_tab("/?from={towns_on_the_way[max(searched, left)]}"))
+    if not is_accepted and from < left {
+      expect shown.size == 3 and shown[2] == "1 seat free"
+      return
+    }
+
+    seat = if to < left { "You had a seat" } else { "You have a seat" }
+    expect shown == [
+      if is_accepted { seat } else { "Waiting for an answer" },
+      "{towns_on_the_way[from]} → {towns_on_the_way[to]}",
+      "Pickup at {pickup_times[from]}",
+    ]
+  })
+}
