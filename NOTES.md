@@ -27,6 +27,7 @@ There are none.
 - Nobody asks, drops out, or is accepted, declined or removed once the car has left the town where they get in.
 - Nobody asks a disabled driver for a ride.
 - Nobody has two seats on one trip, or is a passenger on their own.
+- A listing never says that the reader has a seat, or is waiting, without saying between which towns. It tells nobody about anyone else's ride.
 
 ### Times
 - Only the driver reports a delay, and only while a trip with minutes is on the way. It moves the town that they picked, and each one after it, by just what they said, once.
@@ -62,8 +63,9 @@ There are none.
 - A trip has 2 to 12 towns and 1 to 8 spare seats, and leaves within a year. It may pass through a town twice, but not twice in a row.
 - When posting or editing, a town needs a visible letter or digit, in any script. A trip that was saved without one still opens, but any edit has to mend that town. So it can't be edited while anyone is waiting or seated, though it can be canceled.
 - The trip form shows "—" for both of its figures while a cost can't be read or is out of range, and for "Your share if full" while the seats aren't from 1 to 8. An empty cost counts as 0.
-- Times are shown in the time zone of the reader's device. A town's time has its date if that isn't the departure's, and a listing's arrival if that isn't the pickup's.
+- Times are shown in the time zone of the reader's device. A town's time has its date if that isn't the departure's, and a listing's other times if that isn't its pickup's.
 - A trip is on the board until its last stretch begins. Searches and suggestions pass over the towns that it has left, and a blank From means the first that it hasn't. The board's order and "On or after" go by the pickup time of the part that was searched for.
+- A listing gives a waiting or seated reader their own towns and, if the trip has minutes, when they get in. From the time of the town where they get out, it says "You had a seat".
 - My trips shows, and orders by, the pickup time of anyone waiting or seated. It uses the departure for the driver, for anyone who is out or wasn't answered, and on a canceled trip. A trip is under "Coming up" until its last town's time, and its heading says "On the way" from departure until then.
 - The later pages of the board and of My trips divide the trips as they stood when the first was read. So a car that leaves a town meanwhile isn't listed twice, or missed. One that's put off or delayed meanwhile goes by its new time, so it may be listed again.
 - A search ignores case and accents. If a trip has a town with just the name that was typed, that one is used, and otherwise any whose name contains it. That's so even once the car has left it, so a search from "Porto" doesn't then offer Porto de Mós.

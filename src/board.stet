@@ -4,12 +4,13 @@ import unicode
 import server/backend { Now, User }
 import ../share/fares { Leg, Load }
 import ../share/plans { Plan }
-import ../share/rides { Progress, Status }
+import ../share/rides { Progress }
 import ./access
 import ./account
 import ./paging { Place }
 import ./state { State }
-import ./trip { Trip }
+import ./trip { Ride, Trip }
+import ./trip_rules
 
 const page_size = 20
 const most_suggestions = 8
@@ -24,8 +25,12 @@ pub data Listing {
   loads: List<Load>,
   leg: Leg,  // the part that was searched for
   is_own: Bool,
-  own_status: Status?,  // none unless they're waiting or seated
+  own_ride: OwnRide?,  // none unless they're waiting or seated
 }
+
+// The reader's towns needn't be the listing's, so their standing is never sent without them.
+pub data OwnRide { standing: Standing, leg: Leg }
+pub type Standing = waiting | seated | got_out
 
 // `next` is the following page's cursor, if there is one.
 pub data Results { listings: List<Listing>, next: Text? }
@@ -73,6 +78,8 @@ fn listing_for(
   sought: Sought,
   now: Moment,
 ) -> Listing? {
+  claim if result is some(listing) { is_own_ride(listing.own_ride, trip, user.id, now) }
+
   if not access.is_on_board(db, trip, now) { return none }
   progress = trip.progress(now)
   Listing {
@@ -82,8 +89,14 @@ fn listing_for(
     loads: trip.loads(),
     leg: try sought.leg_in(trip.plan, progress),
     is_own: access.part_in(trip, user) is :driver,
-    own_status: trip.current_ride(user.id, progress)?.status,
+    own_ride: trip.current_ride(user.id, progress)
+      .map(ride => OwnRide { standing: standing_of(ride, trip.plan, now), leg: ride.leg }),
   }
+}
+
+fn standing_of(ride: Ride, plan: Plan, now: Moment) -> Standing {
+  if ride.status is :waiting { return :waiting }
+  if now < plan.time_at(ride.leg.to) { :seated } else { :got_out }
 }
 
 // Suggests towns that a trip on the board hasn't left.
@@ -141,4 +154,22 @@ fn matching_stops(stops: [Text], sought: Str, if_blank: Int) -> List<Int> {
   }
 
   if exact.is_empty() { partial } else { exact }
+}
+
+// ## What's proved of each listing
+
+spec fn is_waiting_or_seated(trip: Trip, reader_id: Str, now: Moment) -> Bool {
+  trip.rides.get(reader_id)?.status == :accepted or trip_rules.awaits_pickup(trip, reader_id, now)
+}
+
+spec fn is_own_ride(sent: OwnRide?, trip: Trip, reader_id: Str, now: Moment) -> Bool {
+  own = sent else return not is_waiting_or_seated(trip, reader_id, now)
+  is_waiting_or_seated(trip, reader_id, now)
+    and trip.rides.get(reader_id) is some(ride)
+    and own.leg == ride.leg
+    and match own.standing {
+      :waiting => ride.status is :waiting
+      :seated => ride.status is :accepted and now < trip_rules.town_time(trip.plan, ride.leg.to)
+      :got_out => ride.status is :accepted and now >= trip_rules.town_time(trip.plan, ride.leg.to)
+    }
 }

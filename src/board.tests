@@ -83,7 +83,7 @@ test "a trip that's full for one stretch is still offered for the others"
     expect tab.texts(css(".quote > *")) == ["Seats for part of the way"]
     tab.visit("/?from=Santarem&to=Coimbra")
     expect tab.texts(css(".quote > *")) == ["Full"]
-    expect cy.open_tab("/").texts(css(".quote > *")) == ["You have a seat"]
+    expect cy.open_tab("/").texts(css(".quote > *")) == ["You have a seat", "Santarém → Coimbra"]
     expect ann.open_tab("/").texts(css(".quote > *")) == ["You're driving"]
   })
 }

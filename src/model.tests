@@ -7,7 +7,7 @@ import ../share/fares { Leg }
 import ../share/plans { Cost, Currency, Delay, Plan, Seats, Stretch }
 import ../share/rides { Phase, Status }
 import ./account { joined }
-import ./board { Search }
+import ./board { Listing, OwnRide, Search }
 import ./driving { Request }
 import ./main { play }
 import ./news
@@ -169,6 +169,15 @@ fn Model.free_seats(self, leg: Leg) -> Int {
 fn Model.is_asking(self, person: Person) -> Bool {
   booking = @bookings.get(person) else return false
   booking.status is :waiting | :accepted and not @is_canceled and not @has_left(booking.leg.from)
+}
+
+fn Model.own_ride(self, person: Person) -> OwnRide? {
+  Booking { leg, status, .. } = try @bookings.get(person)
+  if status is :accepted {
+    return OwnRide { standing: if @now >= @time_at(leg.to) { :got_out } else { :seated }, leg }
+  }
+
+  if @is_asking(person) { OwnRide { standing: :waiting, leg } } else { none }
 }
 
 // Gives their share and their most.
@@ -399,6 +408,11 @@ fn Scene.expect_board(self, model: Model) {
     expect leg == whole_way and listing.plan == model.plan
     expect quote == model.price(Booking { leg: whole_way, status: :waiting })
     expect fares.free_seats(loads, leg, seats) == model.free_seats(whole_way)
+    expect listing.own_ride is none
+    for person in Person.all {
+      expect @client(person).send(Server.board.search(Search {})).listings
+        == [Listing { ..listing, is_own: false, own_ride: model.own_ride(person) }]
+    }
   }
 }
 

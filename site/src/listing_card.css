@@ -1,7 +1,7 @@
 .listing {
   position: relative;
   display: grid;
-  grid-template: "time way quote" / 7.5rem minmax(0, 1fr) auto;
+  grid-template: "time way quote" / 7.5rem minmax(0, 1fr) fit-content(35%);
   gap: 0.75rem 1.25rem;
   margin: 0;
   overflow-wrap: anywhere;
@@ -28,9 +28,10 @@ h2 a::after { content: ""; position: absolute; inset: 0 }
 
 .driver { display: flex; align-items: center; gap: 0.5rem }
 
-.quote { grid-area: quote; display: grid; align-content: start; justify-items: end; gap: 0.2rem }
-.quote strong { font-size: 1.5rem; line-height: 1.2; color: var(--primary-text) }
+.quote { grid-area: quote; display: grid; align-content: start; justify-items: end; gap: 0.2rem; text-align: end }
+.own-towns { font-weight: 600 }
+.quote strong { font-size: 1.5rem; line-height: 1.2; color: var(--primary-text); white-space: nowrap }
 
 @media (width < 40rem) {
-  .listing { grid-template: "way way" "time quote" / minmax(0, 1fr) auto }
+  .listing { grid-template: "way way" "time quote" / minmax(0, 1fr) fit-content(60%) }
 }

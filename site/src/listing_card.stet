@@ -41,10 +41,18 @@ view Quote(listing: Listing) {
 
   if listing.is_own {
     <span class="badge primary">"You're driving"</span>
-  } else if listing.own_status == :accepted {
-    <span class="badge success">"You have a seat"</span>
-  } else if listing.own_status == :waiting {
-    <span class="badge warning">"Waiting for an answer"</span>
+  } else if listing.own_ride is some(own) {
+    match own.standing {
+      :waiting => <span class="badge warning">"Waiting for an answer"</span>
+      :seated => <span class="badge success">"You have a seat"</span>
+      :got_out => <span class="badge">"You had a seat"</span>
+    }
+    <span class="own-towns">{wording.leg(own.leg, plan)}</span>
+    if plan.has_times() {
+      <small class="muted">
+        "Pickup at {wording.time_after(plan.time_at(own.leg.from), plan.time_at(leg.from))}"
+      </small>
+    }
   } else if free > 0 {
     <strong>{money(fares.share_on_joining(loads, leg, plan.seats), plan)}</strong>
     <small class="muted">"at most {money(fares.at_most(loads, leg), plan)}"</small>
