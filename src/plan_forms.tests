@@ -1,9 +1,12 @@
 // Whether the forms for a trip can be read, in windows of any width. These run in Chromium.
-import test_tabs { BrowserTab, css }
+import test_tabs { BrowserTab, css, open_blank_tab }
 import server/scenarios
-import ./account { joined }
+import ../share/plans { Plan, Stretch }
+import ./account { joined, sign_in_by_form }
 import ./driving { posted_with_times }
 import ./main { play }
+import ./riding { wait_until }
+import ./trip { timed_plan }
 
 fn expect_readable(tab: BrowserTab) {
   expect not tab.overflows_horizontally(css("html"))
@@ -38,6 +41,53 @@ test "on a phone, the costs and minutes that were typed or saved can be read"
     for address in ["/trips/{id}/edit", "/post/again/{id}", "/post/back/{id}"] {
       tab.visit(address)
       expect tab.value("Fuel to stop 2") == "12.00"
+      expect_readable(tab)
+    }
+  })
+}
+
+table TripForm | link: Str {
+  edit_trip    | "Edit trip"
+  post_again   | "Post it again"
+  way_back     | "Post the way back"
+  delay        | "Running late"
+}
+
+// A layout is tightest where it begins, and each begins at a multiple of 16 pixels. A touch screen
+// has larger text and buttons.
+test "from 320 pixels up, every form for a trip shows the longest figures in full"
+    with scenarios, test_tabs {
+  set_time_limit(5m)
+  play(() => {
+    (ann, trip_form) = (joined("Ann"), each(TripForm.all))
+    plan = Plan {
+      ..timed_plan(),
+      currency: :chf,
+      stretches: List.filled_by(11, id => Stretch {
+        id,
+        to: "Town {id}",
+        fuel: 9998.99,
+        tolls: 9999,
+        minutes: 1440,
+      }),
+    }
+
+    id = ann.send(Server.driving.post(plan))
+    if trip_form is :delay { wait_until("17:00") }
+    tab = open_blank_tab()
+    if each(false, true) { tab.add_touch_screen() }
+    tab.visit("/trips/{id}")
+    sign_in_by_form(tab, "Ann", "a-password")
+    tab.click(trip_form.link)
+    if trip_form is :delay {
+      tab.type("Late at", "Town 10")
+      tab.type("Minutes", "240")
+    } else {
+      tab.type("Fuel to stop 1", "9,998.99")
+    }
+
+    for width in 320..=1280 by 16 {
+      tab.resize(width, 800)
       expect_readable(tab)
     }
   })
