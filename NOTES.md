@@ -63,6 +63,7 @@ There are none.
 - A trip has 2 to 12 towns and 1 to 8 spare seats, and leaves within a year. It may pass through a town twice, but not twice in a row.
 - When posting or editing, a town needs a visible letter or digit, in any script. A trip that was saved without one still opens, but any edit has to mend that town. So it can't be edited while anyone is waiting or seated, though it can be canceled.
 - The trip form shows "—" for both of its figures while a cost can't be read or is out of range, and for "Your share if full" while the seats aren't from 1 to 8. An empty cost counts as 0.
+- From 320 pixels wide, every form for a trip shows any allowed cost and minutes in full, with no word broken in a label, and no scrolling sideways.
 - Times are shown in the time zone of the reader's device. A town's time has its date if that isn't the departure's, and a listing's other times if that isn't its pickup's.
 - A trip is on the board until its last stretch begins. Searches and suggestions pass over the towns that it has left, and a blank From means the first that it hasn't. The board's order and "On or after" go by the pickup time of the part that was searched for.
 - A listing gives a waiting or seated reader their own towns and, if the trip has minutes, when they get in. From the time of the town where they get out, it says "You had a seat".

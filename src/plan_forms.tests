@@ -54,7 +54,7 @@ table TripForm | link: Str {
 }
 
 // A layout is tightest where it begins, and each begins at a multiple of 16 pixels. A touch screen
-// has larger text and buttons.
+// may have larger text and buttons.
 test "from 320 pixels up, every form for a trip shows the longest figures in full"
     with scenarios, test_tabs {
   set_time_limit(5m)

@@ -2,7 +2,7 @@
 
 .stretch {
   display: grid;
-  grid-template-columns: minmax(0, 1fr) repeat(3, 5.5rem) auto;
+  grid-template-columns: minmax(0, 1fr) repeat(3, 6.5rem) auto;
   gap: 0.75rem;
   align-items: start;
   padding: 0.75rem;
@@ -15,4 +15,10 @@
 @media (width < 72rem) {
   .stretch { grid-template-columns: repeat(3, minmax(0, 1fr)) auto }
   .to { grid-column: 1 / -1 }
+}
+
+/* Three fields to a row would cut off a cost on a phone, or just after the second card moves up. */
+@media (width < 32rem), (56rem <= width < 60rem) {
+  .stretch { grid-template-columns: repeat(2, minmax(0, 1fr)) }
+  .buttons { justify-self: end }
 }
