@@ -329,3 +329,53 @@ test "whatever was searched for, a listing tells of just the reader's own ride, 
     ]
   })
 }
+
+// ## A route that repeats
+
+// Lisbon, Santarém, Lisbon, Santarém, with one seat.
+fn shuttle() -> Plan {
+  var plan = Plan { ..timed_plan(), seats: 1 }
+  plan.stretches[1].to = "Lisbon"
+  plan.stretches[2].to = "Santarém"
+  plan
+}
+
+test "a search offers the pass that has a seat, and is ordered by it" with scenarios, test_tabs {
+  play(() => {
+    (ann, cy) = (joined("Ann"), joined("Cy"))
+    id = ann.send(Server.driving.post(shuttle()))
+    stretches: List<Stretch> = [Stretch { id: 1, to: "Santarém", fuel: 4 }]
+    _ = joined("Ed")
+      .send(Server.driving.post(Plan { start: "Lisbon", stretches, departs: friday("17:00") }))
+    search = "/?from=Lisbon&to=Santarem"
+    ed = "Lisbon → Santarém | 5:00 PM | Fri, Mar 5"
+    first_pass = "Lisbon → Santarém | 4:30 PM | Fri, Mar 5 | to 5:20 PM"
+    expect listed(cy, search) == [first_pass, ed] and quotes(cy.open_tab(search))[0] == "€5.00"
+
+    bo = seated(ann, "Bo", id, 0, 1)
+    expect listed(cy, search) == [ed, "Lisbon → Santarém | 6:40 PM | Fri, Mar 5 | to 7:55 PM"]
+    tab = cy.open_tab(search)
+    expect quotes(tab)[3..] == ["€7.75", "at most €7.75", "1 seat free"]
+    tab.click(css(".listing:nth-child(2) a"))
+    expect (tab.value("Get in at"), tab.value("Get out at")) == ("2", "3")
+    expect tab.texts(css(".price dd")) == ["€7.75", "€7.75"]
+    expect listed(bo, search) == [first_pass, ed] and listed(ann, search) == [first_pass, ed]
+    expect quotes(bo.open_tab(search))[0] == "You have a seat"
+
+    _ = seated(ann, "Di", id, 2, 3)
+    expect listed(cy, search) == [first_pass, ed] and quotes(cy.open_tab(search))[0] == "Full"
+  })
+}
+
+test "a trip whose seats change between pages goes by its new part" with scenarios {
+  play(() => {
+    (ann, cy) = (joined("Ann"), joined("Cy"))
+    ids = List.filled_by(22, _ => ann.send(Server.driving.post(shuttle())))
+    wanted = Search { from: "Lisbon", to: "Santarém" }
+    cursor = cy.send(Server.board.search(wanted)).next else ""
+    _ = (seated(ann, "Bo", ids[0], 0, 1), seated(ann, "Di", ids[20], 0, 1))
+    later = cy.send(Server.board.search(Search { ..wanted, cursor }))
+    expect later.listings.map(it => (Text(it.id), it.leg))
+      == [(ids[21], leg(0, 1)), (ids[0], leg(2, 3)), (ids[20], leg(2, 3))]
+  })
+}
