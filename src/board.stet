@@ -80,6 +80,15 @@ fn listing_for(
 ) -> Listing? {
   claim if result is some(listing) { is_own_ride(listing.own_ride, trip, user.id, now) }
 
+  spec parts = sought.legs_in(trip.plan, trip.progress(now))
+  claim (result is none) == (parts.is_empty() or not access.is_on_board(db, trip, now))
+  claim if result is some(listing) { is_best_part(listing.leg, parts, trip, user.id, now) }
+
+  // Nobody who could ask is put off by a full part, when another has a seat.
+  claim if result is some(listing) and could_ask(trip, user.id, now) {
+    has_a_seat(trip, listing.leg) or not parts.any(part => has_a_seat(trip, part))
+  }
+
   if not access.is_on_board(db, trip, now) { return none }
   progress = trip.progress(now)
   Listing {
@@ -123,9 +132,9 @@ fn folded(town: Str) -> Text { text_search.fold(unicode.trim(town)) }
 // A search, with its towns folded.
 data Sought { from: Text, to: Text, since: Moment? }
 
-// A trip may pass through a town twice, so this picks the shortest leg that fits.
-fn Sought.leg_in(self, plan: Plan, progress: Progress) -> Leg? {
-  next_stop = try progress.next_stop
+// A trip may pass through a town twice, so several of its parts may fit.
+fn Sought.legs_in(self, plan: Plan, progress: Progress) -> List<Leg> {
+  next_stop = progress.next_stop else return []
   stops = plan.towns()
   var legs = List<Leg>()
   ends = matching_stops(stops, @to, stops.size - 1)
@@ -137,7 +146,11 @@ fn Sought.leg_in(self, plan: Plan, progress: Progress) -> Leg? {
     }
   }
 
-  legs.min_by(leg => leg.to - leg.from)
+  legs
+}
+
+fn Sought.leg_in(self, plan: Plan, progress: Progress) -> Leg? {
+  @legs_in(plan, progress).min_by(leg => leg.to - leg.from)
 }
 
 fn Sought.pickup_in(self, plan: Plan, progress: Progress) -> Moment? {
@@ -172,4 +185,25 @@ spec fn is_own_ride(sent: OwnRide?, trip: Trip, reader_id: Str, now: Moment) -> 
       :seated => ride.status is :accepted and now < trip_rules.town_time(trip.plan, ride.leg.to)
       :got_out => ride.status is :accepted and now >= trip_rules.town_time(trip.plan, ride.leg.to)
     }
+}
+
+spec fn could_ask(trip: Trip, reader_id: Str, now: Moment) -> Bool {
+  reader_id != trip.driver_id and not is_waiting_or_seated(trip, reader_id, now)
+}
+
+spec fn has_a_seat(trip: Trip, part: Leg) -> Bool {
+  every stretch in 0..trip.plan.stretches.size {
+    if part.from <= stretch < part.to { trip_rules.seats_taken(trip, stretch) < trip.plan.seats }
+  }
+}
+
+// It's the shortest and then the earliest, unless a better one lacks a seat that the reader needs.
+spec fn is_best_part(offered: Leg, parts: [Leg], trip: Trip, reader_id: Str, now: Moment) -> Bool {
+  parts.has(offered) and every other in parts {
+    offered.to - offered.from < other.to - other.from
+      or (offered.to - offered.from == other.to - other.from and offered.from <= other.from)
+      or (could_ask(trip, reader_id, now)
+        and has_a_seat(trip, offered)
+        and not has_a_seat(trip, other))
+  }
 }
