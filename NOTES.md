@@ -27,6 +27,7 @@ There are none.
 - Nobody asks, drops out, or is accepted, declined or removed once the car has left the town where they get in.
 - Nobody asks a disabled driver for a ride.
 - Nobody has two seats on one trip, or is a passenger on their own.
+- Someone who could ask isn't offered a part with no seat when another that fits their search has one.
 - A listing never says that the reader has a seat, or is waiting, without saying between which towns. It tells nobody about anyone else's ride.
 
 ### Times
@@ -65,10 +66,11 @@ There are none.
 - The trip form shows "—" for both of its figures while a cost can't be read or is out of range, and for "Your share if full" while the seats aren't from 1 to 8. An empty cost counts as 0.
 - From 320 pixels wide, every form for a trip shows any allowed cost and minutes in full, with no word broken in a label, and no scrolling sideways.
 - Times are shown in the time zone of the reader's device. A town's time has its date if that isn't the departure's, and a listing's other times if that isn't its pickup's.
-- A trip is on the board until its last stretch begins. Searches and suggestions pass over the towns that it has left, and a blank From means the first that it hasn't. The board's order and "On or after" go by the pickup time of the part that was searched for.
+- A trip is on the board until its last stretch begins. Searches and suggestions pass over the towns that it has left, and a blank From means the first that it hasn't. The board's order and "On or after" go by the pickup time of the part that's offered.
+- Of the parts that fit a search, a listing offers the one with the fewest stretches, and then the earliest. It chooses among those with a seat all the way if there are any, except for the driver and anyone waiting or seated.
 - A listing gives a waiting or seated reader their own towns and, if the trip has minutes, when they get in. From the time of the town where they get out, it says "You had a seat".
 - My trips shows, and orders by, the pickup time of anyone waiting or seated. It uses the departure for the driver, for anyone who is out or wasn't answered, and on a canceled trip. A trip is under "Coming up" until its last town's time, and its heading says "On the way" from departure until then.
-- The later pages of the board and of My trips divide the trips as they stood when the first was read. So a car that leaves a town meanwhile isn't listed twice, or missed. One that's put off or delayed meanwhile goes by its new time, so it may be listed again.
+- The later pages of the board and of My trips divide the trips as they stood when the first was read. So a car that leaves a town meanwhile isn't listed twice, or missed. One that's put off or delayed meanwhile goes by its new time, so it may be listed again. One whose seats change meanwhile goes by its new part, so the board may list it again or pass over it.
 - A search ignores case and accents. If a trip has a town with just the name that was typed, that one is used, and otherwise any whose name contains it. That's so even once the car has left it, so a search from "Porto" doesn't then offer Porto de Mós.
 - While anyone is waiting or has a seat, a trip can be put off, and minutes can be added to it, but they can't be emptied.
 - Nobody can ask for a stretch that's full. A request that was made before it filled up keeps waiting, in case a seat comes free.

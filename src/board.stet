@@ -23,7 +23,7 @@ pub data Listing {
   driver: Text,
   plan: Plan,
   loads: List<Load>,
-  leg: Leg,  // the part that was searched for
+  leg: Leg,  // the part that's offered for the search
   is_own: Bool,
   own_ride: OwnRide?,  // none unless they're waiting or seated
 }
@@ -50,7 +50,7 @@ export query search(user: User, db: State, now: Now, wanted: Search) -> Results 
     // The walk meets a trip at each of its towns, and it's listed at just one of them.
     if not pickups.has(id) {
       pickups[id] =
-        row.read(trip => sought.pickup_in(trip.plan, trip.progress_as_of(cursor.as_of, now)))
+        row.read(trip => sought.pickup_in(trip, user, trip.progress_as_of(cursor.as_of, now)))
     }
 
     if pickups[id] != at { continue }
@@ -96,7 +96,7 @@ fn listing_for(
     driver: account.name_of(db, trip.driver_id),
     plan: trip.plan,
     loads: trip.loads(),
-    leg: try sought.leg_in(trip.plan, progress),
+    leg: try sought.leg_in(trip, progress, needs_a_seat(trip, user, progress)),
     is_own: access.part_in(trip, user) is :driver,
     own_ride: trip.current_ride(user.id, progress)
       .map(ride => OwnRide { standing: standing_of(ride, trip.plan, now), leg: ride.leg }),
@@ -149,12 +149,24 @@ fn Sought.legs_in(self, plan: Plan, progress: Progress) -> List<Leg> {
   legs
 }
 
-fn Sought.leg_in(self, plan: Plan, progress: Progress) -> Leg? {
-  @legs_in(plan, progress).min_by(leg => leg.to - leg.from)
+// Gives the shortest, and then the earliest. If `prefers_a_seat`, those with one come first.
+fn Sought.leg_in(self, trip: Trip, progress: Progress, prefers_a_seat: Bool) -> Leg? {
+  var legs = @legs_in(trip.plan, progress)
+  if prefers_a_seat and legs.size > 1 {
+    loads = trip.loads()
+    with_a_seat = legs.filter(leg => fares.free_seats(loads, leg, trip.plan.seats) > 0)
+    if not with_a_seat.is_empty() { legs = with_a_seat }
+  }
+
+  legs.min_by(leg => (leg.to - leg.from, leg.from))
 }
 
-fn Sought.pickup_in(self, plan: Plan, progress: Progress) -> Moment? {
-  plan.time_at((try @leg_in(plan, progress)).from)
+fn needs_a_seat(trip: Trip, user: User, progress: Progress) -> Bool {
+  access.part_in(trip, user) is not :driver and trip.current_ride(user.id, progress) is none
+}
+
+fn Sought.pickup_in(self, trip: Trip, user: User, progress: Progress) -> Moment? {
+  trip.plan.time_at((try @leg_in(trip, progress, needs_a_seat(trip, user, progress))).from)
 }
 
 // A town with just that name is preferred, so that "Porto" doesn't get out at Porto de Mós.

@@ -18,7 +18,8 @@ fn found_leg(stops: [Text], from: Str, to: Str, now: Str = "16:00", since: Momen
     plan: Plan { start: stops[0], stretches, departs: friday("16:30") },
   }
 
-  Sought { from: folded(from), to: folded(to), since }.leg_in(trip.plan, trip.progress(friday(now)))
+  sought = Sought { from: folded(from), to: folded(to), since }
+  sought.leg_in(trip, trip.progress(friday(now)), true)
 }
 
 test "a search finds the part of a trip between two towns, in that direction" {
@@ -377,5 +378,38 @@ test "a trip whose seats change between pages goes by its new part" with scenari
     later = cy.send(Server.board.search(Search { ..wanted, cursor }))
     expect later.listings.map(it => (Text(it.id), it.leg))
       == [(ids[21], leg(0, 1)), (ids[0], leg(2, 3)), (ids[20], leg(2, 3))]
+  })
+}
+
+test "a longer part is offered if only it has a seat, but not to someone who is waiting"
+    with scenarios {
+  play(() => {
+    (ann, cy) = (joined("Ann"), joined("Cy"))
+    var plan = shuttle()
+    plan.stretches.insert(2, Stretch { id: 4, to: "Sintra", fuel: 1, minutes: 30 })
+    id = ann.send(Server.driving.post(plan))
+    di = waiting("Di", id, 0, 1)
+    _ = seated(ann, "Bo", id, 0, 1)
+    searching = Server.board.search(Search { from: "Lisbon", to: "Santarém" })
+    expect cy.send(searching).listings.map(it => it.leg) == [leg(2, 4)]
+    expect di.send(searching).listings.map(it => it.leg) == [leg(0, 1)]
+  })
+}
+
+test "a request that lapses between pages doesn't have its trip listed twice" with scenarios {
+  play(() => {
+    (ann, cy) = (joined("Ann"), joined("Cy"))
+    var plan = shuttle()
+    plan.stretches.insert(0, Stretch { id: 4, to: "Lisbon", fuel: 1, minutes: 30 })
+    plan.start = "Sintra"
+    ids = List.filled_by(21, _ => ann.send(Server.driving.post(plan)))
+    ask_for(cy, ids[0], 0, 1)
+    _ = seated(ann, "Bo", ids[0], 1, 2)
+    wanted = Search { from: "Lisbon", to: "Santarém" }
+    first = cy.send(Server.board.search(wanted))
+    wait_until("16:30")
+    second = cy.send(Server.board.search(Search { ..wanted, cursor: first.next else "" }))
+    expect (first.listings + second.listings).map(it => Text(it.id)) == ids
+    expect cy.send(Server.board.search(wanted)).listings.map(it => Text(it.id)) == ids[1..]
   })
 }
