@@ -2,7 +2,7 @@
 """Runs the largest trip through the built server, with nine people racing for its eight seats.
 
 They do that for the whole way before it leaves, and from its second town once it's on the way
-and as late as it can be, a minute at a time.
+and as late as it can be, a minute at a time. Then it searches a route with the most parts to offer.
 """
 import json
 import time
@@ -56,7 +56,28 @@ def race_for_seats(driver, passengers, is_on_the_way):
     assert prices == [(stretches * 222_200, stretches * 999_900)] * 8, prices
 
 
+def search_a_shuttle(driver, passengers):
+    plan = largest_plan()
+    for stretch in plan["stretches"]:
+        stretch["to"] = plan["start"] if stretch["id"] % 2 else "è" * 39 + "x"
+    trip_id = driver.call("driving/post", plan=plan)
+    leg = {"from": 0, "to": 9}
+    for passenger in passengers[:8]:
+        request_id = passenger.call("riding/ask", id=trip_id, seen=plan, leg=leg)
+        [rider] = [it for it in passenger.call("trips/get", id=trip_id)["riders"] if it["is_me"]]
+        request = {"trip_id": trip_id, "passenger_id": rider["id"], "request_id": request_id}
+        driver.call("driving/accept", seen={**request, "leg": leg, "status": "waiting"})
+
+    def offered(reader):
+        [listing] = reader.call("board/search", wanted={"from": "e", "to": "x"})["listings"]
+        return listing["leg"]["from"], listing["own_ride"]
+
+    assert offered(passengers[8]) == (10, None)
+    assert offered(passengers[0]) == (0, {"standing": "seated", "leg": leg})
+
+
 with serving():
     ann, others = Member("driver"), [Member(f"rider{number}") for number in range(9)]
     race_for_seats(ann, others, is_on_the_way=False)
     race_for_seats(ann, others, is_on_the_way=True)
+    search_a_shuttle(ann, others)
