@@ -70,7 +70,7 @@ def search_a_shuttle(driver, passengers):
 
     def offered(reader):
         [listing] = reader.call("board/search", wanted={"from": "e", "to": "x"})["listings"]
-        return listing["leg"]["from"], listing["own_ride"]
+        return listing["leg"]["from"], listing.get("own_ride")
 
     assert offered(passengers[8]) == (10, None)
     assert offered(passengers[0]) == (0, {"standing": "seated", "leg": leg})
