@@ -105,6 +105,19 @@ test "with no towns, the form opens at the first that the car hasn't left"
   })
 }
 
+test "the towns that they picked outlast a look at their messages" with scenarios, test_tabs {
+  play(() => {
+    id = posted_with_times(joined("Ann"))
+    di = waiting("Di", id, 0, 1)
+    wait_until("16:31")
+    tab = di.open_tab("/trips/{id}")
+    tab.type("Get out at", "Coimbra")
+    tab.click("Message Ann")
+    tab.click("Close")
+    expect_to_ask_for(tab, "Santarém → Coimbra", "€10.00")
+  })
+}
+
 // ## Any towns, at any time
 
 const towns: List<Text> = ["Faro", "Beja", "Évora", "Tomar", "Braga"]
