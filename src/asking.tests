@@ -6,7 +6,7 @@ import ./account { joined }
 import ./driving { posted_with_times }
 import ./main { play }
 import ./news
-import ./riding { own_ride, wait_until, waiting }
+import ./riding { ask_for, drop_out, own_ride, wait_until, waiting }
 import ./trip { leg }
 import ./trips
 
@@ -124,7 +124,7 @@ const towns: List<Text> = ["Faro", "Beja", "Évora", "Tomar", "Braga"]
 
 type Pickup = Int where 0 <= it <= 3
 type Link = no_towns | from(Pickup) | between(Pickup, Pickup)
-type Step = get_in(Pickup) | get_out(Pickup) | drive_on
+type Step = get_in(Pickup) | get_out(Pickup) | read_messages | drive_on
 type Steps = List<Step> where 2 <= it.size <= 6
 
 fn chosen(tab: BrowserTab) -> (Int, Int) {
@@ -148,6 +148,8 @@ test "time passing never changes the towns that a passenger asks for" (
       departs: Clock.now() + 30s,
     }))
 
+    ask_for(ed, id, 0, 1)  // This gives him a conversation.
+    drop_out(ed, id)
     var left = Int(left_at_first)  // how many towns the car has left
     wait(1m * left)
     (query, opening) = match link {
@@ -168,6 +170,10 @@ test "time passing never changes the towns that a passenger asks for" (
         :get_out(stop) if stop >= left => {
           tab.type("Get out at", towns[stop + 1])
           wanted = (min(wanted.0, stop), stop + 1)
+        }
+        :read_messages => {
+          tab.click("Message Ann")
+          tab.click("Close")
         }
         _ if left < 3 => {
           wait(1m)
