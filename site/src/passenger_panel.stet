@@ -46,7 +46,13 @@ pub view PassengerPanel(trip: ShownTrip, wanted: Leg, on.choose: Leg) {
       }
     }
     if @own is some(rider) {
-      <MessageLink trip_id={trip.id} passenger_id={rider.id} name={trip.driver} class="button"/>
+      <MessageLink
+        trip_id={trip.id}
+        passenger_id={rider.id}
+        name={trip.driver}
+        wanted={if standing.own_ride(trip) is none { wanted } else { none }}
+        class="button"
+      />
     }
   </div>
 }
