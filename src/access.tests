@@ -4,15 +4,17 @@ import server/request_search
 import server/scenarios { TestClient, anonymous, wait }
 import server/two_worlds
 import ../share/plans { Delay, Plan }
-import ./account { joined, signed_in }
-import ./delays { report }
-import ./driving { posted, request_from }
-import ./main { play }
-import ./people { invited }
-import ./riding { ask_for, drop_out, own_request, own_ride, seated, waiting }
-import ./trip { leg, lisbon_to_porto, timed_plan }
-import ./trip_rules { change_plan }
+import ./account
 import ./conversations
+import ./driving
+import ./helpers {
+  ask_for, change_plan, drop_out, invited, joined, own_request, own_ride, posted, report,
+  request_from, seated, signed_in, waiting,
+}
+import ./main { play }
+import ./people
+import ./riding
+import ./sample_trips { leg, lisbon_to_porto, timed_plan }
 import ./trips
 
 // This fails if a user can see or change what's another's, or use what's only for staff. It finds

@@ -1,9 +1,8 @@
 import server/scenarios { kill, start, stored_rows, wait }
-import ./account { joined }
-import ./driving { posted }
-import ./main { play }
-import ./riding { ask_for, drop_out, own_ride }
 import ./conversations
+import ./driving
+import ./helpers { ask_for, drop_out, joined, own_ride, posted }
+import ./main { play }
 
 test "a driver posts fifty commutes, there and back, and no more until a day later" with scenarios {
   set_time_limit(2m)

@@ -1,13 +1,12 @@
 // Which towns "Ask to ride" asks for, while the car drives on.
 import test_tabs { BrowserTab, css }
-import server/scenarios { TestClient, becomes_true, wait }
+import server/scenarios { TestClient, wait }
 import ../share/plans { Plan, Stretch }
-import ./account { joined }
-import ./driving { posted_with_times }
+import ./driving
+import ./helpers { ask_for, drop_out, joined, own_ride, posted_with_times, wait_until, waiting }
 import ./main { play }
 import ./news
-import ./riding { ask_for, drop_out, own_ride, wait_until, waiting }
-import ./trip { leg }
+import ./sample_trips { leg }
 import ./trips
 
 // The route quotes a price too, stretch by stretch.

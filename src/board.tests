@@ -1,13 +1,15 @@
 import test_tabs { BrowserTab, css, open_blank_tab, role }
 import server/scenarios { TestClient, wait }
 import ../share/plans { Stretch }
-import ./account { joined, sign_in_by_form, signed_in }
-import ./driving { posted, posted_with_times }
+import ./driving
+import ./helpers {
+  ask_for, disable_as_before, drop_out, invited, joined, own_ride, posted, posted_with_times,
+  seated, sign_in_by_form, signed_in, wait_until, waiting,
+}
 import ./main { play }
-import ./people { disable_as_before, invited }
-import ./riding { ask_for, drop_out, own_ride, seated, wait_until, waiting }
+import ./people
+import ./sample_trips { friday, leg, lisbon_to_porto, timed_plan }
 import ./trips
-import ./trip { friday, leg, lisbon_to_porto, timed_plan }
 
 // The trip leaves at 16:30, and each stretch takes an hour.
 fn found_leg(stops: [Text], from: Str, to: Str, now: Str = "16:00", since: Moment? = none) -> Leg? {

@@ -1,9 +1,7 @@
 import test_tabs { css }
 import server/scenarios { becomes_true }
-import ./account { joined, signed_in }
-import ./driving { posted }
+import ./helpers { ask_for, drop_out, joined, own_ride, posted, seated, signed_in, waiting }
 import ./main { play }
-import ./riding { ask_for, drop_out, own_ride, seated, waiting }
 
 test "a driver and a passenger write to each other, even after a withdrawal"
     with scenarios, test_tabs {

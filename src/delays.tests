@@ -4,22 +4,17 @@ import tasks
 import test_tabs { BrowserTab, css }
 import server/scenarios { TestClient, becomes_true, checkpoint, kill, move_clock, start, wait }
 import ../share/plans { Delay, Plan, Stretch }
-import ./account { joined, signed_in }
 import ./board { Search }
-import ./driving { posted_with_times, request_from, route_times }
-import ./main { play }
-import ./news { unread }
-import ./news_mail { mails_to }
-import ./people { disable, enable }
-import ./riding { ask_for, drop_out, own_ride, price, seated, wait_until, waiting }
-import ./trip { friday, leg, lisbon_to_porto, timed_plan }
-import ./trip_rules { change_plan }
-import ./trips { Period, rows_of }
-
-pub fn report(driver: TestClient, id: Str, stop: Int, minutes: Int) {
-  plan = driver.send(Server.driving.plan_of(id))
-  driver.send(Server.driving.report_delay(id, Seen.of(plan), Delay { stop, minutes }))
+import ./driving
+import ./helpers {
+  ask_for, change_plan, disable, drop_out, enable, joined, mails_to, own_ride, posted_with_times,
+  price, report, request_from, route_times, rows_of, seated, signed_in, unread, wait_until, waiting,
 }
+import ./main { play }
+import ./news
+import ./riding
+import ./sample_trips { friday, leg, lisbon_to_porto, timed_plan }
+import ./trips { Period }
 
 // Each town's time, as in "16:30 17:20 18:40 19:55".
 fn times(reader: TestClient, id: Str) -> Text {

@@ -3,16 +3,18 @@ import calls { Seen }
 import tasks
 import test_tabs { css }
 import server/scenarios { TestClient, checkpoint, kill, set_peer, start, wait }
-import ./account { joined, signed_in }
 import ./board { Search }
-import ./driving { posted, posted_with_times, request_from }
+import ./driving
+import ./helpers {
+  ask_for, disable, disable_as_before, enable, invited, joined, mails_to, ninety_trips, own_ride,
+  posted, posted_with_times, price, request_from, rows_of, seated, signed_in, wait_until, waiting,
+}
 import ./main { play }
 import ./news { News }
-import ./news_mail { mails_to }
-import ./people { disable, disable_as_before, enable, invited }
-import ./riding { ask_for, own_ride, price, seated, wait_until, waiting }
-import ./trip { leg, lisbon_to_porto, timed_plan }
-import ./trips { ShownTrip, ninety_trips, rows_of }
+import ./people
+import ./riding
+import ./sample_trips { leg, lisbon_to_porto, timed_plan }
+import ./trips { ShownTrip }
 
 // This closes its tab, which would otherwise follow changes through days of waiting.
 fn glance(reader: TestClient, address: Str, selector: Str) -> List<Text> {

@@ -1,33 +1,9 @@
 import test_tabs { BrowserTab, css, open_blank_tab }
-import server/scenarios { TestClient, anonymous, kill, start }
-import ./account { joined, sign_in_by_form }
+import server/scenarios { anonymous, kill, start }
 import ./board
+import ./helpers { joined, posted, posted_with_times, route_times, seated, sign_in_by_form }
 import ./main { play }
-import ./riding { seated }
-import ./trip { friday, lisbon_to_porto, timed_plan }
-import ./trips
-
-// Returns the trip's id.
-pub fn posted(driver: TestClient, seats: Int = 2) -> Text {
-  driver.send(Server.driving.post(lisbon_to_porto(seats)))
-}
-
-pub fn posted_with_times(driver: TestClient) -> Text {
-  driver.send(Server.driving.post(timed_plan()))
-}
-
-// Someone's request, as the driver's screen would show it now.
-pub fn request_from(driver: TestClient, trip_id: Str, name: Str) -> Seen<Request> {
-  trip = driver.send(Server.trips.get(trip_id))
-  rider = trip.riders.first_where(it => it.name == name) else panic("they haven't asked")
-  Seen.of(Request {
-    trip_id,
-    passenger_id: rider.id,
-    leg: rider.leg,
-    request_id: rider.request_id,
-    status: rider.status,
-  })
-}
+import ./sample_trips { friday, lisbon_to_porto, timed_plan }
 
 test "a trip is posted once, even if it's sent again after the server is killed" with scenarios {
   play(() => {
@@ -257,8 +233,6 @@ test "a town with no letter or digit isn't posted" with scenarios, test_tabs {
 }
 
 // ## Times
-
-pub fn route_times(tab: BrowserTab) -> List<Text> { tab.texts(css(".town .time")) }
 
 test "the route has each town's time, and the way back keeps each stretch's minutes"
     with scenarios, test_tabs {

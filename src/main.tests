@@ -1,8 +1,6 @@
 // Scenes run the real main on a simulated network, disk and clock.
 import server/scenarios
-import ./account { joined }          // so that stet eval has it
-import ./driving { posted }          // so that stet eval has it
-import ./riding { seated, waiting }  // so that stet eval has them
+import ./helpers { joined, posted, seated, waiting }  // so that stet eval has them
 
 // Starts the server and runs a scene.
 pub fn play(scene: fn()) {

@@ -6,12 +6,11 @@ import server/scenarios { TestClient, move_clock, wait }
 import ../share/fares { Leg }
 import ../share/plans { Cost, Currency, Delay, Plan, Seats, Stretch }
 import ../share/rides { Phase, Status }
-import ./account { joined }
 import ./board { Listing, OwnRide, Search }
 import ./driving { Request }
+import ./helpers { disable, enable, invited, joined }
 import ./main { play }
 import ./news
-import ./people { disable, enable, invited }
 import ./riding
 import ./trips { Period }
 

@@ -1,16 +1,11 @@
 import test_tabs { css }
 import server/scenarios { TestClient, becomes_true, wait }
-import ./account { joined }
 import ./conversations
-import ./driving { posted, request_from }
-import ./main { play }
-import ./riding { ask_for, drop_out, own_ride, seated, waiting }
-import ./trip_rules { change_plan }
-
-pub fn unread(reader: TestClient) -> List<Text> {
-  news = reader.send(Server.news.latest()).filter(item => not item.is_read)
-  news.map(item => item.id.event.sentence(item.actor))
+import ./driving
+import ./helpers {
+  ask_for, change_plan, drop_out, joined, own_ride, posted, request_from, seated, unread, waiting,
 }
+import ./main { play }
 
 test "each person is told the latest of what concerns them, and nothing else" with scenarios {
   play(() => {

@@ -1,15 +1,8 @@
-import server/scenarios { Checkpoint, checkpoint, last_as_reply, set_peer, wait }
-import ./account { joined }
-import ./driving { posted, request_from }
+import server/scenarios { checkpoint, set_peer, wait }
+import ./driving
+import ./helpers { ask_for, drop_out, joined, mails_to, own_ride, posted, request_from, waiting }
 import ./main { play }
 import ./news
-import ./riding { ask_for, drop_out, own_ride, waiting }
-
-pub fn mails_to(name: Str, since: Checkpoint) -> List<Text> {
-  wait(30s)
-  mails = since.outgoing_calls("MAIL {name}@example.com")
-  List.filled_by(mails.size, i => last_as_reply(mails[..i + 1]).body.lines().join(" ").trim())
-}
 
 test "each decision on a seat is mailed, but a repeated request only once it has been read"
     with scenarios {

@@ -1,43 +1,8 @@
-import test_tabs { open_tab }
-import server/scenarios { TestClient, anonymous, checkpoint, move_clock }
-import ./account { mailed_code, signed_in }
+import test_tabs
+import server/scenarios { anonymous, checkpoint }
+import ./helpers { id_of, invited, mailed_code, signed_in }
 import ./main { play }
-import ./people
 import ./reset
-import ./roles { Role }
-
-// Returns someone whom the admin has invited, and their account's id.
-pub fn invited(name: Str, role: Role = :member) -> (TestClient, Text) {
-  (admin, since) = (signed_in("admin"), checkpoint())
-  admin.send(Server.people.invite(name, "{name}@example.com", role))
-  anonymous().send(Server.reset.set_password(mailed_code(name, since), "a-password"))
-  (signed_in(name), id_of(admin, name))
-}
-
-fn id_of(staff: TestClient, name: Str) -> Text {
-  everyone = staff.send(Server.people.list())
-  copy (everyone.first_where(it => it.email == "{name}@example.com") else panic("not listed")).id
-}
-
-pub fn disable(name: Str) {
-  admin = signed_in("admin")
-  admin.send(Server.people.set_disabled(id_of(admin, name), true))
-}
-
-// Saves what an earlier release did, which left a disabled account in its trips. Those seem to
-// have left while the clock is ahead, so they're passed over.
-pub fn disable_as_before(name: Str) {
-  move_clock(24h * 5)
-  disable(name)
-  move_clock(-24h * 5)
-}
-
-// Returns them, signed in again.
-pub fn enable(name: Str) -> TestClient {
-  admin = signed_in("admin")
-  admin.send(Server.people.set_disabled(id_of(admin, name), false))
-  signed_in(name)
-}
 
 test "an admin invites someone as staff, demotes them, and disables them"
     with scenarios, test_tabs {

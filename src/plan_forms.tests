@@ -2,11 +2,10 @@
 import test_tabs { BrowserTab, css, open_blank_tab }
 import server/scenarios
 import ../share/plans { Plan, Stretch }
-import ./account { joined, sign_in_by_form }
-import ./driving { posted_with_times }
+import ./driving
+import ./helpers { joined, posted_with_times, sign_in_by_form, wait_until }
 import ./main { play }
-import ./riding { wait_until }
-import ./trip { timed_plan }
+import ./sample_trips { timed_plan }
 
 fn expect_readable(tab: BrowserTab) {
   expect not tab.overflows_horizontally(css("html"))

@@ -1,14 +1,14 @@
 // What a second press does, after the replies to the first were lost.
 import test_tabs { BrowserTab, css }
 import server/scenarios { TestClient, becomes_true, checkpoint, wait }
-import ./account { joined, signed_in }
-import ./driving { posted, posted_with_times, request_from }
+import ./driving
+import ./helpers {
+  ask_for, change_plan, drop_out, enable, invited, joined, mails_to, own_ride, posted,
+  posted_with_times, request_from, seated, signed_in, wait_until,
+}
 import ./main { play }
 import ./news
-import ./news_mail { mails_to }
-import ./people { Person, enable, invited }
-import ./riding { ask_for, drop_out, own_ride, seated, wait_until }
-import ./trip_rules { change_plan }
+import ./people { Person }
 import ./trips
 
 // The server saves what `press` sends, but the page gives up on hearing so.

@@ -1,50 +1,14 @@
 import tasks
 import test_tabs { BrowserTab, css }
-import server/scenarios { TestClient, becomes_true, kill, move_clock, start, wait }
-import ./account { joined }
-import ./driving { posted, posted_with_times, request_from }
+import server/scenarios { becomes_true, kill, move_clock, start, wait }
+import ./driving
+import ./helpers {
+  ask_for, change_plan, drop_out, joined, own_request, own_ride, posted, posted_with_times, price,
+  request_from, seated, wait_until, waiting,
+}
 import ./main { play }
-import ./trip { friday, leg, timed_plan }
-import ./trip_rules { change_plan }
-import ./trips { Rider }
-
-pub fn ask_for(passenger: TestClient, id: Str, from: Int, to: Int) {
-  plan = copy passenger.send(Server.trips.get(id)).plan
-  _ = passenger.send(Server.riding.ask(id, Seen.of(plan), leg(from, to)))
-}
-
-// Returns a new member who has asked to ride.
-pub fn waiting(name: Str, id: Str, from: Int, to: Int) -> TestClient {
-  passenger = joined(name)
-  ask_for(passenger, id, from, to)
-  passenger
-}
-
-// Returns a new member whom the driver has accepted.
-pub fn seated(driver: TestClient, name: Str, id: Str, from: Int, to: Int) -> TestClient {
-  passenger = waiting(name, id, from, to)
-  driver.send(Server.driving.accept(request_from(driver, id, name)))
-  passenger
-}
-
-pub fn own_ride(passenger: TestClient, id: Str) -> Rider {
-  trip = passenger.send(Server.trips.get(id))
-  trip.riders.first_where(rider => rider.is_me) else panic("they haven't asked")
-}
-
-// Their request, as their own screen would show it now.
-pub fn own_request(passenger: TestClient, id: Str) -> Seen<Text> {
-  Seen.of(own_ride(passenger, id).request_id)
-}
-
-pub fn drop_out(passenger: TestClient, id: Str) {
-  passenger.send(Server.riding.withdraw(id, own_request(passenger, id)))
-}
-
-pub fn price(passenger: TestClient, id: Str) -> (Int, Int) {
-  ride = own_ride(passenger, id)
-  (ride.share, ride.at_most)
-}
+import ./sample_trips { leg, timed_plan }
+import ./trips
 
 test "a share falls as others join, and rises to its most as they drop out" with scenarios {
   play(() => {
@@ -214,8 +178,6 @@ test "no decision on one request is ever applied to a later one" with scenarios 
 }
 
 // ## On the way
-
-pub fn wait_until(time_of_day: Str) { wait(friday(time_of_day) - Clock.now()) }
 
 test "someone joins a car that's on its way, and may drop out until it leaves their town"
     with scenarios {

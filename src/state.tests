@@ -3,7 +3,8 @@
 import ../share/fares { Leg }
 import ../share/plans { Delay, Plan }
 import ../share/rides { Status }
-import ./trip { Ride, anns_trip, early, friday, leg, lisbon_to_porto, set_minutes, timed_plan }
+import ./sample_trips { anns_trip, early, friday, leg, lisbon_to_porto, set_minutes, timed_plan }
+import ./trip { Ride }
 
 // Returns the rule that stops `user_id` from making this edit, or "" if none does. It starts from
 // a State whose trip "1" is `saved`, and has one message.

@@ -2,12 +2,14 @@
 import test_tabs { BrowserTab, css, open_tab }
 import server/scenarios { TestClient, becomes_true, move_clock, wait }
 import ../share/rides { Phase }
-import ./account { join_by_form, joined }
 import ./board
-import ./driving { posted, posted_with_times, request_from }
+import ./driving
+import ./helpers {
+  ask_for, drop_out, join_by_form, joined, ninety_trips, own_ride, posted, posted_with_times, price,
+  request_from, rows_of, seated, wait_until, waiting,
+}
 import ./main { play }
-import ./riding { ask_for, drop_out, own_ride, price, seated, wait_until, waiting }
-import ./trip { friday, lisbon_to_porto, timed_plan }
+import ./sample_trips { friday, lisbon_to_porto, timed_plan }
 
 fn shares(tab: BrowserTab) -> List<Text> { tab.texts(css(".shares td.amount")) }
 
@@ -201,18 +203,6 @@ test "someone's own trips say where each stands, before it leaves and after"
   })
 }
 
-// Ann drives 60 trips, and she and Cy have a seat on each of Bo's 30. All leave at the same time.
-// Returns the ids of hers, and of his.
-pub fn ninety_trips(ann: TestClient, bo: TestClient, cy: TestClient) -> (List<Text>, List<Text>) {
-  (anns, bos) = (List.filled_by(60, _ => posted(ann)), List.filled_by(30, _ => posted(bo)))
-  for id in bos {
-    for passenger in [copy ann, copy cy] { ask_for(passenger, id, 0, 3) }
-    for name in ["Ann", "Cy"] { bo.send(Server.driving.accept(request_from(bo, id, name))) }
-  }
-
-  (anns, bos)
-}
-
 // The links on each page of My trips, from this one to the last.
 fn pages_of_links(tab: BrowserTab) -> List<List<Text>> {
   var pages = List<List<Text>>()
@@ -252,14 +242,6 @@ test "a visitor with a trip's link is welcomed, and sees the trip once they've j
 }
 
 // ## On the way
-
-// Each row of My trips, without the day that all of these trips share.
-pub fn rows_of(reader: TestClient, period: Period = :upcoming) -> List<Text> {
-  tab = reader.open_tab("/mine?period={period.name}")
-  rows = tab.texts(css("td")).chunks(6).map(row => row.join(" | "))
-  tab.close()
-  rows.map(row => row.replace("Friday, Mar 5, 2027 at ", ""))
-}
 
 test "a passenger's trip is coming up, at their pickup time, until its last town's time"
     with scenarios, test_tabs {

@@ -1,19 +1,12 @@
 // What a driver may still change once people have asked to ride.
 import calls { Edit, Seen }
 import test_tabs { css }
-import server/scenarios { TestClient }
-import ./account { joined }
-import ./driving { posted, request_from }
+import server/scenarios
+import ./driving
+import ./helpers { change_plan, drop_out, joined, own_ride, posted, request_from, seated, waiting }
 import ./main { play }
-import ./riding { drop_out, own_ride, seated, waiting }
-import ./trip { friday, leg, lisbon_to_porto, set_minutes }
-
-pub fn change_plan(driver: TestClient, id: Str, make_edit: fn(edit Plan)) {
-  saved = driver.send(Server.driving.plan_of(id))
-  var plan = copy saved
-  make_edit(edit plan)
-  _ = driver.send(Server.driving.update(id, Edit.of(saved, plan)))
-}
+import ./riding
+import ./sample_trips { friday, leg, lisbon_to_porto, set_minutes }
 
 test "a driver can lower a cost or leave later, but can't go back on an offer" with scenarios {
   play(() => {
