@@ -7,10 +7,7 @@ import ../share/plans { Delay, Plan }
 import ./account
 import ./conversations
 import ./driving
-import ./helpers {
-  ask_for, change_plan, drop_out, invited, joined, own_request, own_ride, posted, report,
-  request_from, seated, signed_in, waiting,
-}
+import ./helpers { ask_for, change_plan, drop_out, invited, joined, own_request, posted, report, request_from, seated, seen_request, signed_in, waiting }
 import ./main { play }
 import ./people
 import ./riding
@@ -100,7 +97,7 @@ test "nobody else can tell who has paid, even in the same car" with scenarios {
     (di, bo, cy) =
       (waiting("Di", id, 0, 3), seated(ann, "Bo", id, 0, 2), seated(ann, "Cy", id, 1, 2))
     wait(1m)
-    ticking_off = Server.driving.set_paid(id, own_ride(bo, id).id, true)
+    ticking_off = Server.driving.set_paid(id, own_request(bo, id).id, true)
     outsiders = [copy cy, di, signed_in("admin")]
     _ = worlds.secretly(owner: ann, outsiders: outsiders, () => ann.post_call(ticking_off))
 
@@ -114,7 +111,7 @@ test "nobody else can tell who has paid, even in the same car" with scenarios {
       }))
     }
 
-    _ = cy.post_call(Server.riding.withdraw(id, own_request(cy, id)))
+    _ = cy.post_call(Server.riding.withdraw(id, seen_request(cy, id)))
   })
 }
 
@@ -124,7 +121,7 @@ test "nobody else can tell that a passenger has written to the driver" with scen
     ann = joined("Ann")
     id = posted(ann)
     bo = seated(ann, "Bo", id, 0, 2)
-    sending = Server.conversations.send(id, own_ride(bo, id).id, "I'm at 12 Rua Augusta.")
+    sending = Server.conversations.send(id, own_request(bo, id).id, "I'm at 12 Rua Augusta.")
     di = waiting("Di", id, 0, 3)
     _ = worlds.secretly(
       owner: bo,
@@ -157,7 +154,7 @@ fn set_up_users(name: Str) -> Customer {
   user.send(Server.driving.turn_away(request_from(user, id, "clerk-{name}")))
   drop_out(passenger, id)
   ask_for(passenger, id, 0, 1)
-  passenger_id = copy own_ride(passenger, id).id
+  passenger_id = copy own_request(passenger, id).id
   passenger.send(Server.conversations.send(id, passenger_id, "See you there, {name}."))
   for plan in [lisbon_to_porto(), timed_plan()] {
     settle_a_trip(user, passenger, "rider-{name}", plan)

@@ -1,7 +1,7 @@
 import server/scenarios { kill, start, stored_rows, wait }
 import ./conversations
 import ./driving
-import ./helpers { ask_for, drop_out, joined, own_ride, posted }
+import ./helpers { ask_for, drop_out, joined, own_request, posted }
 import ./main { play }
 
 test "a driver posts fifty commutes, there and back, and no more until a day later" with scenarios {
@@ -32,7 +32,7 @@ test "whatever one member keeps adding, the store stops growing" with scenarios 
     (drivers, mal) = ([joined("Ann"), joined("Bo")], joined("Mal"))
     ids = List.filled_by(110, i => posted(drivers[i % 2]))
     for id in ids[..2] { ask_for(mal, id, 0, 1) }
-    (mal_id, addition) = (copy own_ride(mal, ids[0]).id, each(Addition.all))
+    (mal_id, addition) = (copy own_request(mal, ids[0]).id, each(Addition.all))
     allowed = match addition {
       :trip => 100
       :request => 98

@@ -3,7 +3,7 @@ import test_tabs { BrowserTab, css }
 import server/scenarios { TestClient, wait }
 import ../share/plans { Plan, Stretch }
 import ./driving
-import ./helpers { ask_for, drop_out, joined, own_ride, posted_with_times, wait_until, waiting }
+import ./helpers { ask_for, drop_out, joined, own_request, posted_with_times, wait_until, waiting }
 import ./main { play }
 import ./news
 import ./sample_trips { leg }
@@ -188,7 +188,7 @@ test "time passing never changes the towns that a passenger asks for" (
       expect_no_offer(tab, towns[from])
     } else {
       expect_to_ask_for(tab, "{towns[from]} → {towns[to]}", "€{to - from}.00")
-      expect own_ride(ed, id).leg == leg(from, to)
+      expect own_request(ed, id).leg == leg(from, to)
     }
   })
 }

@@ -3,8 +3,8 @@ import server/scenarios { TestClient, wait }
 import ../share/plans { Stretch }
 import ./driving
 import ./helpers {
-  ask_for, disable_as_before, drop_out, invited, joined, own_ride, posted, posted_with_times,
-  seated, sign_in_by_form, signed_in, wait_until, waiting,
+  ask_for, disable_as_before, drop_out, glance, invited, joined, own_request, posted,
+  posted_with_times, seated, sign_in_by_form, signed_in, wait_until, waiting,
 }
 import ./main { play }
 import ./people
@@ -145,14 +145,10 @@ test "someone who dropped out can't ask again while the driver is disabled"
 
 // Each listing's part of the trip, and its times.
 fn listed(reader: TestClient, address: Str) -> List<Text> {
-  tab = reader.open_tab(address)
-  lines = List.filled_by(tab.count(css(".listing")), i => {
+  glance(reader, address, tab => List.filled_by(tab.count(css(".listing")), i => {
     card: Text = ".listing:nth-child({i + 1})"
     (tab.texts(css("{card} h2")) + tab.texts(css("{card} .time > *"))).join(" | ")
-  })
-
-  tab.close()
-  lines
+  }))
 }
 
 test "the board goes by the pickup time, until a trip's last stretch begins"
@@ -240,7 +236,7 @@ test "marking a share as paid doesn't move a trip between pages, which would giv
 
     wait_until("17:20")
     for (i, payer) in payers {
-      ann.send(Server.driving.set_paid(ids[i], own_ride(payer, ids[i]).id, true))
+      ann.send(Server.driving.set_paid(ids[i], own_request(payer, ids[i]).id, true))
     }
 
     expect di.send(searching).listings.map(it => Text(it.id)) == ids[20..]

@@ -1,6 +1,6 @@
 import test_tabs { css }
 import server/scenarios { becomes_true }
-import ./helpers { ask_for, drop_out, joined, own_ride, posted, seated, signed_in, waiting }
+import ./helpers { ask_for, drop_out, joined, own_request, posted, seated, signed_in, waiting }
 import ./main { play }
 
 test "a driver and a passenger write to each other, even after a withdrawal"
@@ -33,7 +33,7 @@ test "nobody else reads a conversation or writes in it" with scenarios {
   play(() => {
     ann = joined("Ann")
     id = posted(ann)
-    bo_id = copy own_ride(seated(ann, "Bo", id, 0, 1), id).id
+    bo_id = copy own_request(seated(ann, "Bo", id, 0, 1), id).id
     mal = joined("Mal")
     for other in [seated(ann, "Cy", id, 0, 1), copy mal, signed_in("admin")] {
       expect other.send(Server.conversations.get(id, bo_id)) fails e and e.kind is :not_found
@@ -51,7 +51,7 @@ test "a driver isn't shown what their passenger wrote to another" with scenarios
     (drivers, bo) = ([joined("Ann"), joined("Cy")], joined("Bo"))
     ids = drivers.map(driver => posted(driver))
     for id in ids { ask_for(bo, id, 0, 1) }
-    bo_id = copy own_ride(bo, ids[0]).id
+    bo_id = copy own_request(bo, ids[0]).id
     for id in ids { bo.send(Server.conversations.send(id, bo_id, "About {id}")) }
     for i, id in ids {
       conversation = drivers[i].send(Server.conversations.get(id, bo_id))

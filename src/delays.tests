@@ -7,8 +7,9 @@ import ../share/plans { Delay, Plan, Stretch }
 import ./board { Search }
 import ./driving
 import ./helpers {
-  ask_for, change_plan, disable, drop_out, enable, joined, mails_to, own_ride, posted_with_times,
-  price, report, request_from, route_times, rows_of, seated, signed_in, unread, wait_until, waiting,
+  ask_for, change_plan, disable, drop_out, enable, joined, mails_to, my_trips, on_board,
+  own_request, posted_with_times, price, report, request_from, route_times, seated, signed_in,
+  unread, wait_until, waiting,
 }
 import ./main { play }
 import ./news
@@ -39,7 +40,7 @@ test "people are answered, drop out and pay by the new times" with scenarios, te
 
     wait_until("19:04")
     drop_out(di, id)
-    cy_has_paid = Server.driving.set_paid(id, own_ride(cy, id).id, true)
+    cy_has_paid = Server.driving.set_paid(id, own_request(cy, id).id, true)
     expect ann.send(cy_has_paid) fails e and e.message.contains("until the car leaves Coimbra")
     wait_until("19:05")
     expect drop_out(cy, id) fails e and e.message == "The car has already left Coimbra."
@@ -47,14 +48,10 @@ test "people are answered, drop out and pay by the new times" with scenarios, te
 
     settled: List<Text> = ["Coimbra → Porto | 7:05 PM | Ann | Settled | — | €7.75"]
     wait_until("20:19")
-    expect rows_of(cy) == settled and rows_of(cy, :past).is_empty()
+    expect my_trips(cy) == settled and my_trips(cy, :past).is_empty()
     wait_until("20:20")
-    expect rows_of(cy).is_empty() and rows_of(cy, :past) == settled
+    expect my_trips(cy).is_empty() and my_trips(cy, :past) == settled
   })
-}
-
-fn drivers_from_coimbra(reader: TestClient) -> List<Text> {
-  reader.send(Server.board.search(Search { from: "Coimbra" })).listings.map(it => Text(it.driver))
 }
 
 test "a delay reorders the board and refuses the old times, but isn't posted again"
@@ -66,14 +63,14 @@ test "a delay reorders the board and refuses the old times, but isn't posted aga
     _ = joined("Ed")
       .send(Server.driving.post(Plan { start: "Coimbra", stretches, departs: friday("18:50") }))
     wait_until("17:00")
-    expect drivers_from_coimbra(di) == ["Ann", "Ed"]
+    expect on_board(di, from: "Coimbra").map(it => Text(it.driver)) == ["Ann", "Ed"]
     old_times = Seen.of(di.send(Server.trips.get(id)).plan)
 
     report(ann, id, 2, 25)
     expect di.send(Server.riding.ask(id, old_times, leg(2, 3))) fails e
       and e.message == "The driver has changed this trip. Check it, and ask again."
     ask_for(di, id, 2, 3)
-    expect drivers_from_coimbra(di) == ["Ed", "Ann"]
+    expect on_board(di, from: "Coimbra").map(it => Text(it.driver)) == ["Ed", "Ann"]
 
     for (link, minutes) in [
       ("Post it again", ["50", "80", "75"]),
@@ -140,7 +137,7 @@ test "a delay on a closed trip moves its times, and brings nobody back" with sce
     disable("Ann")
     report(enable("Ann"), id, 2, 25)
     expect times(bo, id) == "16:30 17:20 19:05 20:20"
-    expect own_ride(cy, id).status is :stranded and drivers_from_coimbra(cy).is_empty()
+    expect own_request(cy, id).status is :stranded and on_board(cy, from: "Coimbra").is_empty()
   })
 }
 

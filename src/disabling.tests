@@ -3,11 +3,12 @@ import calls { Seen }
 import tasks
 import test_tabs { css }
 import server/scenarios { TestClient, checkpoint, kill, set_peer, start, wait }
-import ./board { Search }
+import ./board
 import ./driving
 import ./helpers {
-  ask_for, disable, disable_as_before, enable, invited, joined, mails_to, ninety_trips, own_ride,
-  posted, posted_with_times, price, request_from, rows_of, seated, signed_in, wait_until, waiting,
+  ask_for, disable, disable_as_before, enable, invited, joined, mails_to, my_trips, ninety_trips,
+  on_board, own_request, posted, posted_with_times, price, request_from, seated, signed_in,
+  texts_at, wait_until, waiting,
 }
 import ./main { play }
 import ./news { News }
@@ -16,15 +17,7 @@ import ./riding
 import ./sample_trips { leg, lisbon_to_porto, timed_plan }
 import ./trips { ShownTrip }
 
-// This closes its tab, which would otherwise follow changes through days of waiting.
-fn glance(reader: TestClient, address: Str, selector: Str) -> List<Text> {
-  tab = reader.open_tab(address)
-  texts = tab.texts(css(selector))
-  tab.close()
-  texts
-}
-
-fn news_of(reader: TestClient) -> List<Text> { glance(reader, "/news", ".news a") }
+fn news_of(reader: TestClient) -> List<Text> { texts_at(reader, "/news", ".news a") }
 
 const ann_is_disabled = "Ann's account was disabled, so the trip is canceled"
 const cy_is_disabled = "Cy's account was disabled, so they won't be riding"
@@ -46,7 +39,7 @@ test "disabling a driver cancels their trip, and tells those who were waiting or
     since = checkpoint()
     disable("Ann")
     for (name, told) in [("bo", copy bo), ("di", di)] {
-      expect glance(told, "/mine", "td .badge") == ["Canceled"]
+      expect texts_at(told, "/mine", "td .badge") == ["Canceled"]
       expect news_of(told).first() == ann_is_disabled
       expect mails_to(name, since) == [drivers_mail]
     }
@@ -87,11 +80,11 @@ test "a disabled passenger is only accepted once they're enabled and ask again" 
     expect ann.send(old_accept) fails e and e.message == "They've withdrawn from this trip."
 
     cy = enable("Cy")
-    expect own_ride(cy, id).status is :withdrawn
+    expect own_request(cy, id).status is :withdrawn
     ask_for(cy, id, 0, 3)
     expect ann.send(old_accept) fails e and e.message.contains("changed their request")
     ann.send(Server.driving.accept(request_from(ann, id, "Cy")))
-    expect own_ride(cy, id).status is :accepted and price(cy, id) == (2275, 2275)
+    expect own_request(cy, id).status is :accepted and price(cy, id) == (2275, 2275)
   })
 }
 
@@ -144,17 +137,8 @@ test "enabling a driver brings no trip back, but they may post another" with sce
     ann = signed_in("Ann")
     expect ann.send(Server.trips.get(id)).phase is :canceled
     another = posted(ann)
-    expect on_board(ann) == [another]
+    expect on_board(ann).map(it => Text(it.id)) == [another]
   })
-}
-
-fn on_board(reader: TestClient) -> List<Text> {
-  var ids = List<Text>(), cursor = ""
-  loop {
-    page = reader.send(Server.board.search(Search { cursor }))
-    ids.extend(page.listings.map(listing => Text(listing.id)))
-    cursor = page.next else return ids
-  }
 }
 
 test "a trip that has left or been canceled doesn't change, whoever is disabled" with scenarios {
@@ -164,8 +148,8 @@ test "a trip that has left or been canceled doesn't change, whoever is disabled"
     (bo, has_left) = (seated(ann, "Bo", id, 0, 3), each(true, false))
     if has_left {
       wait(24h * 5)
-      ann.send(Server.driving.set_paid(id, own_ride(bo, id).id, true))
-      expect price(bo, id).0 == 2275 and own_ride(bo, id).is_paid == true
+      ann.send(Server.driving.set_paid(id, own_request(bo, id).id, true))
+      expect price(bo, id).0 == 2275 and own_request(bo, id).is_paid == true
       expect ann.send(Server.trips.get(id)).driver_share == 2276
     } else {
       ann.send(Server.driving.cancel(id))
@@ -195,10 +179,10 @@ test "one disabling cancels 60 trips and gives up 30 seats, for good" with scena
     ann = enable("Ann")
     for id in anns { expect ann.send(Server.trips.get(id)).phase is :canceled }
     for id in bos {
-      expect own_ride(ann, id).status is :withdrawn and own_ride(cy, id).status is :accepted
+      expect own_request(ann, id).status is :withdrawn and own_request(cy, id).status is :accepted
     }
 
-    expect on_board(cy) == bos
+    expect on_board(cy).map(it => Text(it.id)) == bos
   })
 }
 
@@ -206,7 +190,7 @@ test "the news of a disabling comes once, and from the disabled person" with sce
   play(() => {
     ann = joined("ann")
     id = posted(ann)
-    cy_id = copy own_ride(waiting("Cy", id, 0, 3), id).id
+    cy_id = copy own_request(waiting("Cy", id, 0, 3), id).id
     wait(30s)
     since = checkpoint()
     disable("Cy")
@@ -250,7 +234,7 @@ test "someone who posts, asks or is accepted just as they're disabled ends up in
     (id, other_id) = (posted(ann), posted(ann))
     cy = waiting("Cy", id, 0, 3)
     racing = [
-      admin.new_call(Server.people.set_disabled(own_ride(cy, id).id, true)),
+      admin.new_call(Server.people.set_disabled(own_request(cy, id).id, true)),
       ann.new_call(Server.driving.accept(request_from(ann, id, "Cy"))),
       cy.new_call(Server.riding.ask(other_id, Seen.of(lisbon_to_porto()), leg(0, 3))),
       cy.new_call(Server.driving.post(lisbon_to_porto())),
@@ -270,7 +254,7 @@ test "a disabling is saved whole or not at all, even if the server crashes" with
     (id, admin) = (posted(joined("Ann")), signed_in("admin"))
     cy = waiting("Cy", id, 0, 3)
     _ = posted(cy)
-    disabling = Server.people.set_disabled(own_ride(cy, id).id, true)
+    disabling = Server.people.set_disabled(own_request(cy, id).id, true)
     _ = simulate(() => admin.post_call(disabling))
     is_saved = admin.send(Server.people.list()).any(person => person.is_disabled)
     expect trips_counting_on(enable("Cy")) == if is_saved { 0 } else { 2 }
@@ -297,16 +281,16 @@ test "a driver who is disabled on the way keeps those aboard, and picks up nobod
     for _ in 0..2 { disable("Ann") }
     for (name, told) in [("cy", copy cy), ("di", di)] {
       expect price(told, id) == (0, 0)
-      expect rows_of(told) == ["Lisbon → Porto | 4:30 PM | Ann | No pickup | — | —"]
+      expect my_trips(told) == ["Lisbon → Porto | 4:30 PM | Ann | No pickup | — | —"]
       expect news_of(told) == ["Ann's account was disabled, so you won't be picked up"]
       expect mails_to(name, since) == [
         "Your driver's account was disabled, so you won't be picked up.  https://app.example/news",
       ]
-      expect glance(told, "/trips/{id}", ".panel p")
+      expect texts_at(told, "/trips/{id}", ".panel p")
         == ["Ann's account was disabled. There's nothing to pay."]
     }
 
-    expect own_ride(bo, id).status is :accepted and price(bo, id) == (2275, 2275)
+    expect own_request(bo, id).status is :accepted and price(bo, id) == (2275, 2275)
     expect news_of(bo) == ["Ann gave you a seat"] and mails_to("bo", since).is_empty()
 
     wait_until("17:05")
@@ -314,11 +298,11 @@ test "a driver who is disabled on the way keeps those aboard, and picks up nobod
     expect on_board(ann).is_empty() and ann.send(Server.board.towns("")).is_empty()
     expect ask_for(cy, id, 2, 3) fails e and e.message == "This trip isn't taking requests."
     expect waiting("Ed", id, 2, 3) fails e and e.kind is :not_found
-    expect glance(ann, "/trips/{id}", ".free").is_empty()
-    expect glance(ann, "/trips/{id}", ".rider small")
+    expect texts_at(ann, "/trips/{id}", ".free").is_empty()
+    expect texts_at(ann, "/trips/{id}", ".rider small")
       == ["Lisbon → Porto", "no pickup", "no pickup"]
     wait_until("18:40")
-    ann.send(Server.driving.set_paid(id, own_ride(bo, id).id, true))
+    ann.send(Server.driving.set_paid(id, own_request(bo, id).id, true))
   })
 }
 
@@ -346,7 +330,7 @@ test "a request that has lapsed brings no news, whoever is disabled" with scenar
     news_before = ann.send(Server.news.latest())
     for name in ["di", "Ann"] { disable(name) }
     back = enable("di")
-    expect own_ride(back, id).status is :waiting and back.send(Server.news.latest()).is_empty()
+    expect own_request(back, id).status is :waiting and back.send(Server.news.latest()).is_empty()
     expect enable("Ann").send(Server.news.latest()) == news_before
   })
 }

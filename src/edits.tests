@@ -3,7 +3,7 @@ import calls { Edit, Seen }
 import test_tabs { css }
 import server/scenarios
 import ./driving
-import ./helpers { change_plan, drop_out, joined, own_ride, posted, request_from, seated, waiting }
+import ./helpers { change_plan, drop_out, joined, own_request, posted, request_from, seated, waiting }
 import ./main { play }
 import ./riding
 import ./sample_trips { friday, leg, lisbon_to_porto, set_minutes }
@@ -29,7 +29,7 @@ test "a driver can lower a cost or leave later, but can't go back on an offer" w
       plan.stretches[1].tolls = 0
     })
 
-    expect own_ride(bo, id).at_most == 500 + 600 + 775
+    expect own_request(bo, id).at_most == 500 + 600 + 775
   })
 }
 

@@ -12,6 +12,7 @@ import server/scenarios {
 import ../share/joining { anyone_may_join }
 import ../share/plans { Delay, Plan }
 import ./account
+import ./board { Listing, Search }
 import ./driving { Request }
 import ./news
 import ./people
@@ -159,13 +160,13 @@ pub fn seated(driver: TestClient, name: Str, id: Str, from: Int, to: Int) -> Tes
   passenger
 }
 
-// Their request, as their own screen would show it now.
-pub fn own_request(passenger: TestClient, id: Str) -> Seen<Text> {
-  Seen.of(own_ride(passenger, id).request_id)
+// What their screen would send now, to give up their request.
+pub fn seen_request(passenger: TestClient, id: Str) -> Seen<Text> {
+  Seen.of(own_request(passenger, id).request_id)
 }
 
 pub fn drop_out(passenger: TestClient, id: Str) {
-  passenger.send(Server.riding.withdraw(id, own_request(passenger, id)))
+  passenger.send(Server.riding.withdraw(id, seen_request(passenger, id)))
 }
 
 // Ann drives 60 trips, and she and Cy have a seat on each of Bo's 30. All leave at the same time.
@@ -184,24 +185,53 @@ pub fn wait_until(time_of_day: Str) { wait(friday(time_of_day) - Clock.now()) }
 
 // ## What someone is shown
 
-pub fn own_ride(passenger: TestClient, id: Str) -> Rider {
+// Their latest request, whatever became of it.
+pub fn own_request(passenger: TestClient, id: Str) -> Rider {
   trip = passenger.send(Server.trips.get(id))
   trip.riders.first_where(rider => rider.is_me) else panic("they haven't asked")
 }
 
 pub fn price(passenger: TestClient, id: Str) -> (Int, Int) {
-  ride = own_ride(passenger, id)
+  ride = own_request(passenger, id)
   (ride.share, ride.at_most)
 }
 
 pub fn route_times(tab: BrowserTab) -> List<Text> { tab.texts(css(".town .time")) }
 
-// Each row of My trips, without the day that all of these trips share.
-pub fn rows_of(reader: TestClient, period: Period = :upcoming) -> List<Text> {
-  tab = reader.open_tab("/mine?period={period.name}")
-  rows = tab.texts(css("td")).chunks(6).map(row => row.join(" | "))
+// This closes its tab, which would otherwise follow changes through days of waiting.
+pub fn glance(
+  reader: TestClient,
+  address: Str,
+  look: fn(BrowserTab) -> List<Text>,
+) -> List<Text> {
+  tab = reader.open_tab(address)
+  texts = look(tab)
   tab.close()
+  texts
+}
+
+pub fn texts_at(reader: TestClient, address: Str, selector: Str) -> List<Text> {
+  glance(reader, address, tab => tab.texts(css(selector)))
+}
+
+// Each row of My trips, without the day that the sample trips leave on.
+pub fn trip_rows(tab: BrowserTab) -> List<Text> {
+  rows = tab.texts(css("td")).chunks(6).map(row => row.join(" | "))
   rows.map(row => row.replace("Friday, Mar 5, 2027 at ", ""))
+}
+
+pub fn my_trips(reader: TestClient, period: Period = :upcoming) -> List<Text> {
+  glance(reader, "/mine?period={period.name}", trip_rows)
+}
+
+// The listings on every page of the board.
+pub fn on_board(reader: TestClient, from: Str = "") -> List<Listing> {
+  var listings = List<Listing>(), cursor = ""
+  loop {
+    page = reader.send(Server.board.search(Search { from, cursor }))
+    listings.extend(page.listings)
+    cursor = page.next else return listings
+  }
 }
 
 pub fn unread(reader: TestClient) -> List<Text> {

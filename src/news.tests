@@ -3,7 +3,7 @@ import server/scenarios { TestClient, becomes_true, wait }
 import ./conversations
 import ./driving
 import ./helpers {
-  ask_for, change_plan, drop_out, joined, own_ride, posted, request_from, seated, unread, waiting,
+  ask_for, change_plan, drop_out, joined, own_request, posted, request_from, seated, unread, waiting,
 }
 import ./main { play }
 
@@ -38,7 +38,7 @@ test "marking news as read doesn't hide what has come since" with scenarios {
     ann = joined("Ann")
     id = posted(ann)
     bo = waiting("Bo", id, 0, 1)
-    writing = Server.conversations.send(id, own_ride(bo, id).id, "Hi")
+    writing = Server.conversations.send(id, own_request(bo, id).id, "Hi")
     bo.send(writing)
     seen = ann.send(Server.news.latest()).map(item => item.id)
     wait(1s)
@@ -56,7 +56,7 @@ test "news is counted as it comes, and is read by opening what it's about"
     bo = waiting("Bo", id, 0, 1)
     tab = bo.open_tab("/news")
     ann.send(Server.driving.accept(request_from(ann, id, "Bo")))
-    ann.send(Server.conversations.send(id, own_ride(bo, id).id, "Meet at the station."))
+    ann.send(Server.conversations.send(id, own_request(bo, id).id, "Meet at the station."))
     expect becomes_true(15s, () => tab.texts(css(".unread")) == ["2"])
     expect tab.texts(css(".news small"))[0].starts_with("Lisbon → Porto, Fri, Mar 5")
 
@@ -104,13 +104,13 @@ test "a screen reads all the news that it's about, and no other, wherever that i
     for id in ids {
       for asker in askers {
         ask_for(asker, id, 0, 1)
-        asker.send(Server.conversations.send(id, own_ride(asker, id).id, "Hi"))
+        asker.send(Server.conversations.send(id, own_request(asker, id).id, "Hi"))
       }
     }
 
     // Each trip has four items, so these are past the list's end, across it and at its top.
     id = ids[each(0, 1, 13)]
-    (bo_id, opens_chat) = (copy own_ride(askers[0], id).id, each(false, true))
+    (bo_id, opens_chat) = (copy own_request(askers[0], id).id, each(false, true))
     _tab = ann.open_tab(if opens_chat { "/trips/{id}?chat={bo_id}" } else { "/trips/{id}" })
     wait(5s)
 

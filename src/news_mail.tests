@@ -1,6 +1,6 @@
 import server/scenarios { checkpoint, set_peer, wait }
 import ./driving
-import ./helpers { ask_for, drop_out, joined, mails_to, own_ride, posted, request_from, waiting }
+import ./helpers { ask_for, drop_out, joined, mails_to, own_request, posted, request_from, waiting }
 import ./main { play }
 import ./news
 
@@ -82,7 +82,7 @@ test "whatever the relay does, a passenger's last mail is of the driver's last d
     set_peer("smtp", :ok)
     if is_canceled {
       ann.send(Server.driving.cancel(id))
-      if own_ride(bo, id).status.is_open() { last_words = "canceled the trip" }
+      if own_request(bo, id).status.is_open() { last_words = "canceled the trip" }
     }
 
     wait(30m)

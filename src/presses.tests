@@ -3,7 +3,7 @@ import test_tabs { BrowserTab, css }
 import server/scenarios { TestClient, becomes_true, checkpoint, wait }
 import ./driving
 import ./helpers {
-  ask_for, change_plan, drop_out, enable, invited, joined, mails_to, own_ride, posted,
+  ask_for, change_plan, drop_out, enable, invited, joined, mails_to, own_request, posted,
   posted_with_times, request_from, seated, signed_in, wait_until,
 }
 import ./main { play }
@@ -50,7 +50,7 @@ test "someone who was declined, or dropped out, asks again with one press"
     expect becomes_true(15s, () => tab.is_visible("Ask to ride"))
     leave_open(tab, 3h)
     tab.click("Ask to ride")
-    expect tab.is_visible("Waiting for an answer") and own_ride(bo, id).status is :waiting
+    expect tab.is_visible("Waiting for an answer") and own_request(bo, id).status is :waiting
     expect ann.send(Server.news.latest()).map(it => (it.id.event, it.is_read)) == [(:asked, false)]
   })
 }
@@ -64,13 +64,13 @@ test "a press before the screen has shown the first request makes no second one"
     tab.set_network(:lost_reply(1000), only: id)
     tab.click("Ask to ride")
     wait(50s)
-    first = own_ride(bo, id)
+    first = own_request(bo, id)
     expect tab.is_visible("This may or may not have been saved. Please check.")
     tab.click("Ask to ride")
     tab.set_network(:ok)
     expect becomes_true(60s, () => tab.is_visible("Waiting for an answer"))
     expect tab.screen().contains("saved only once")
-    expect own_ride(bo, id) == first and mails_to("ann", since).size == 1
+    expect own_request(bo, id) == first and mails_to("ann", since).size == 1
   })
 }
 
@@ -123,13 +123,13 @@ fn Scene.person(self, name: Str) -> Person? {
 fn Scene.undo(self, button: Button) {
   match button {
     :ask | :drop_out | :accept | :decline | :remove => {
-      if own_ride(@bo, @id).status.is_open() { drop_out(@bo, @id) }
+      if own_request(@bo, @id).status.is_open() { drop_out(@bo, @id) }
       if button is not :ask { ask_for(@bo, @id, 0, 3) }
       if button is :remove {
         @ann.send(Server.driving.accept(request_from(@ann, @id, "Bo")))
       }
     }
-    :paid => @ann.send(Server.driving.set_paid(@id, own_ride(@bo, @id).id, false))
+    :paid => @ann.send(Server.driving.set_paid(@id, own_request(@bo, @id).id, false))
     :save => change_plan(@ann, @id, plan => { plan.note = "" })
     :disable | :enable => @admin.send(Server.people.set_disabled(@cy_id, button is :enable))
     :promote => @admin.send(Server.people.set_role(@cy_id, :member))
@@ -139,7 +139,7 @@ fn Scene.undo(self, button: Button) {
 }
 
 fn Scene.is_done(self, button: Button) -> Bool {
-  ride = own_ride(@bo, @id)
+  ride = own_request(@bo, @id)
   match button {
     :ask => ride.status is :waiting
     :drop_out => ride.status is :withdrawn

@@ -3,8 +3,8 @@ import test_tabs { BrowserTab, css }
 import server/scenarios { becomes_true, kill, move_clock, start, wait }
 import ./driving
 import ./helpers {
-  ask_for, change_plan, drop_out, joined, own_request, own_ride, posted, posted_with_times, price,
-  request_from, seated, wait_until, waiting,
+  ask_for, change_plan, drop_out, joined, own_request, posted, posted_with_times, price,
+  request_from, seated, seen_request, wait_until, waiting,
 }
 import ./main { play }
 import ./sample_trips { leg, timed_plan }
@@ -50,14 +50,14 @@ test "someone who withdraws just as they're accepted ends up out of the car" wit
     id = posted(ann)
     bo = waiting("Bo", id, 0, 3)
     accepting = Server.driving.accept(request_from(ann, id, "Bo"))
-    withdrawing = Server.riding.withdraw(id, own_request(bo, id))
+    withdrawing = Server.riding.withdraw(id, seen_request(bo, id))
     simulate(only: [], () => {
       _ = tasks.map_index(2, i => {
         if i == 0 { ann.post_call(accepting) } else { bo.post_call(withdrawing) }
       })
     })
 
-    expect own_ride(bo, id).status is :withdrawn
+    expect own_request(bo, id).status is :withdrawn
   })
 }
 
@@ -70,7 +70,7 @@ test "an acceptance is saved once, even if the server crashes or its disk fails"
     same_call = ann.with_header("idempotency-key", "k1")
     _ = simulate(() => same_call.post_call(accepting))
     same_call.send(accepting)
-    expect own_ride(bo, id).status is :accepted
+    expect own_request(bo, id).status is :accepted
   })
 }
 
@@ -130,7 +130,7 @@ test "an old screen doesn't give up a newer request" with scenarios {
   play(() => {
     id = posted(joined("Ann"))
     bo = waiting("Bo", id, 0, 3)
-    withdrawing = Server.riding.withdraw(id, own_request(bo, id))
+    withdrawing = Server.riding.withdraw(id, seen_request(bo, id))
     bo.send(withdrawing)
     ask_for(bo, id, 1, 2)
     expect bo.send(withdrawing) fails e and e.code == "changed_elsewhere"
@@ -143,7 +143,7 @@ test "an old screen doesn't decide on other towns in the same place on the route
     id = posted(ann)
     bo = waiting("Bo", id, 0, 1)
     accepting = Server.driving.accept(request_from(ann, id, "Bo"))
-    withdrawing = Server.riding.withdraw(id, own_request(bo, id))
+    withdrawing = Server.riding.withdraw(id, seen_request(bo, id))
     bo.send(withdrawing)
     change_plan(ann, id, plan => { plan.stretches[0].to = "Faro" })
     ask_for(bo, id, 0, 1)
@@ -165,15 +165,15 @@ test "no decision on one request is ever applied to a later one" with scenarios 
     late_call = match each(Decision.all) {
       :accept => ann.new_call(Server.driving.accept(request_from(ann, id, "Bo")))
       :turn_away => ann.new_call(Server.driving.turn_away(request_from(ann, id, "Bo")))
-      :withdraw => bo.new_call(Server.riding.withdraw(id, own_request(bo, id)))
+      :withdraw => bo.new_call(Server.riding.withdraw(id, seen_request(bo, id)))
     }
 
     drop_out(bo, id)
     ask_for(bo, id, 0, each(1, 2))
     if has_seat { ann.send(Server.driving.accept(request_from(ann, id, "Bo"))) }
-    later = own_ride(bo, id)
+    later = own_request(bo, id)
     expect late_call.send().contains("changed_elsewhere")
-    expect own_ride(bo, id) == later
+    expect own_request(bo, id) == later
   })
 }
 

@@ -5,8 +5,8 @@ import ../share/rides { Phase }
 import ./board
 import ./driving
 import ./helpers {
-  ask_for, drop_out, join_by_form, joined, ninety_trips, own_ride, posted, posted_with_times, price,
-  request_from, rows_of, seated, wait_until, waiting,
+  ask_for, drop_out, join_by_form, joined, my_trips, ninety_trips, own_request, posted,
+  posted_with_times, price, request_from, seated, trip_rows, wait_until, waiting,
 }
 import ./main { play }
 import ./sample_trips { friday, lisbon_to_porto, timed_plan }
@@ -64,11 +64,11 @@ test "after the trip, the driver ticks off each share, and only its passenger is
     id = posted(ann)
     (di, bo, cy) =
       (waiting("Di", id, 0, 3), seated(ann, "Bo", id, 0, 2), seated(ann, "Cy", id, 1, 2))
-    bo_has_paid = Server.driving.set_paid(id, own_ride(bo, id).id, true)
+    bo_has_paid = Server.driving.set_paid(id, own_request(bo, id).id, true)
     expect ann.send(bo_has_paid) fails e and e.message == "Nothing is owed until the trip has left."
     wait(24h * 5)
     expect bo.send(bo_has_paid) fails e and e.kind is :forbidden
-    expect ann.send(Server.driving.set_paid(id, own_ride(di, id).id, true)) fails e
+    expect ann.send(Server.driving.set_paid(id, own_request(di, id).id, true)) fails e
       and e.message.contains("owe nothing")
     expect di.open_tab("/trips/{id}")
       .is_visible("You didn't have a seat, so there's nothing to pay.")
@@ -80,8 +80,7 @@ test "after the trip, the driver ticks off each share, and only its passenger is
     driver.reload()
     expect driver.is_checked("Bo has paid") and not driver.is_checked("Cy has paid")
     expect becomes_true(15s, () => tab.is_visible("Ann has marked it as paid."))
-    expect my_trips(bo.open_tab("/mine?period=past"))
-      == ["Lisbon → Coimbra | Ann | Settled | — | €11.66"]
+    expect my_trips(bo, :past) == ["Lisbon → Coimbra | 4:30 PM | Ann | Settled | — | €11.66"]
     expect cy.send(Server.trips.get(id)).riders.map(it => it.is_paid) == [none, some(false)]
   })
 }
@@ -162,10 +161,6 @@ test "nothing is sent to pay for a request that the trip left unanswered" with s
   })
 }
 
-fn my_trips(tab: BrowserTab) -> List<Text> {
-  tab.texts(css("td:not(:nth-child(2))")).chunks(5).map(row => row.join(" | "))
-}
-
 test "someone's own trips say where each stands, before it leaves and after"
     with scenarios, test_tabs {
   play(() => {
@@ -180,25 +175,25 @@ test "someone's own trips say where each stands, before it leaves and after"
     ann.send(Server.driving.cancel(canceled))
 
     tab = bo.open_tab("/mine")
-    expect my_trips(tab) == [
-      "Lisbon → Porto | You | 1 to answer | €45.51 | €27.19",
-      "Santarém → Porto | Ann | You have a seat | €17.75 | €14.41",
-      "Santarém → Porto | Ann | Waiting for an answer | €17.75 | €17.75",
-      "Lisbon → Porto | Ann | Canceled | — | —",
+    expect trip_rows(tab) == [
+      "Lisbon → Porto | 4:30 PM | You | 1 to answer | €45.51 | €27.19",
+      "Santarém → Porto | 4:30 PM, from Lisbon | Ann | You have a seat | €17.75 | €14.41",
+      "Santarém → Porto | 4:30 PM, from Lisbon | Ann | Waiting for an answer | €17.75 | €17.75",
+      "Lisbon → Porto | 4:30 PM | Ann | Canceled | — | —",
     ]
     expect tab.texts(css("td:nth-child(2)"))[1] == "Friday, Mar 5, 2027 at 4:30 PM, from Lisbon"
     tab.click("Past")
-    expect my_trips(tab).is_empty()
+    expect trip_rows(tab).is_empty()
     tab.close()
 
     wait(24h * 5)
-    bo.send(Server.driving.set_paid(driven, own_ride(cy, driven).id, true))
+    bo.send(Server.driving.set_paid(driven, own_request(cy, driven).id, true))
     expect bo.send(Server.trips.mine(:upcoming, "")).trips.is_empty()
-    expect my_trips(bo.open_tab("/mine?period=past")) == [
-      "Lisbon → Porto | Ann | Canceled | — | —",
-      "Lisbon → Porto | Ann | Not answered | — | —",
-      "Santarém → Porto | Ann | To pay | — | €14.41",
-      "Lisbon → Porto | You | €6.66 to collect | — | €27.19",
+    expect my_trips(bo, :past) == [
+      "Lisbon → Porto | 4:30 PM | Ann | Canceled | — | —",
+      "Lisbon → Porto | 4:30 PM | Ann | Not answered | — | —",
+      "Santarém → Porto | 4:30 PM, from Lisbon | Ann | To pay | — | €14.41",
+      "Lisbon → Porto | 4:30 PM | You | €6.66 to collect | — | €27.19",
     ]
   })
 }
@@ -250,15 +245,15 @@ test "a passenger's trip is coming up, at their pickup time, until its last town
     id = posted_with_times(ann)
     (bo, cy) = (seated(ann, "Bo", id, 0, 3), seated(ann, "Cy", id, 2, 3))
     wait_until("18:39")
-    expect rows_of(bo) == ["Lisbon → Porto | 4:30 PM | Ann | You have a seat | €22.75 | €20.16"]
-    expect rows_of(ann) == ["Lisbon → Porto | 4:30 PM | You | 2 passengers | €45.51 | €20.19"]
+    expect my_trips(bo) == ["Lisbon → Porto | 4:30 PM | Ann | You have a seat | €22.75 | €20.16"]
+    expect my_trips(ann) == ["Lisbon → Porto | 4:30 PM | You | 2 passengers | €45.51 | €20.19"]
 
     to_pay: List<Text> = ["Coimbra → Porto | 6:40 PM | Ann | To pay | — | €5.16"]
     wait_until("19:54")
-    expect rows_of(cy) == to_pay and rows_of(cy, :past).is_empty()
+    expect my_trips(cy) == to_pay and my_trips(cy, :past).is_empty()
     wait_until("19:55")
-    expect rows_of(cy).is_empty() and rows_of(cy, :past) == to_pay
-    expect rows_of(ann, :past)
+    expect my_trips(cy).is_empty() and my_trips(cy, :past) == to_pay
+    expect my_trips(ann, :past)
       == ["Lisbon → Porto | 4:30 PM | You | €25.32 to collect | — | €20.19"]
   })
 }
@@ -272,12 +267,12 @@ test "a request is ordered by its pickup time, and by the departure once it laps
     _ = di.send(Server.driving.post(own_plan))
     own = "Lisbon → Porto | 6:00 PM | You | 0 passengers | €45.51 | €45.51"
     wait_until("18:39")
-    expect rows_of(di)
+    expect my_trips(di)
       == [own, "Coimbra → Porto | 6:40 PM | Ann | Waiting for an answer | €7.75 | €7.75"]
     wait_until("18:40")
-    expect rows_of(di) == ["Lisbon → Porto | 4:30 PM | Ann | Not answered | — | —", own]
+    expect my_trips(di) == ["Lisbon → Porto | 4:30 PM | Ann | Not answered | — | —", own]
     wait(24h)
-    expect rows_of(di, :past).map(row => Text(row.split('|').list()[1].trim()))
+    expect my_trips(di, :past).map(row => Text(row.split('|').list()[1].trim()))
       == ["6:00 PM", "4:30 PM"]
   })
 }
@@ -318,11 +313,11 @@ test "a final share is collected on the way, and stays as it is if the clock is 
     id = posted_with_times(ann)
     bo = seated(ann, "Bo", id, 0, 2)
     wait_until("17:19")
-    expect ann.send(Server.driving.set_paid(id, own_ride(bo, id).id, true)) fails e
+    expect ann.send(Server.driving.set_paid(id, own_request(bo, id).id, true)) fails e
       and e.message == "Their share isn't final until the car leaves Santarém."
     wait_until("17:20")
-    expect rows_of(bo) == ["Lisbon → Coimbra | 4:30 PM | Ann | To pay | — | €15.00"]
-    expect rows_of(ann) == ["Lisbon → Porto | 4:30 PM | You | €15.00 to collect | €45.51 | €30.51"]
+    expect my_trips(bo) == ["Lisbon → Coimbra | 4:30 PM | Ann | To pay | — | €15.00"]
+    expect my_trips(ann) == ["Lisbon → Porto | 4:30 PM | You | €15.00 to collect | €45.51 | €30.51"]
     driver = ann.open_tab("/trips/{id}")
     driver.click("Bo has paid")
     expect driver.texts(css(".shares td.muted")) == ["€45.51", "—"]
@@ -337,7 +332,7 @@ test "a final share is collected on the way, and stays as it is if the clock is 
     expect price(cy, id).0 == 775 and price(bo, id).0 == 1500
     expect ann.send(Server.trips.get(id)).driver_share == 2276
 
-    cy_has_paid = Server.driving.set_paid(id, own_ride(cy, id).id, true)
+    cy_has_paid = Server.driving.set_paid(id, own_request(cy, id).id, true)
     wait_until("18:39")
     expect ann.send(cy_has_paid) fails e and e.message.contains("until the car leaves Coimbra")
     wait(1m)
@@ -353,10 +348,10 @@ test "a trip with no minutes is over as it leaves, even for someone who gets in 
     cy = seated(ann, "Cy", id, 2, 3)
     wait_until("16:30")
     expect cy.send(Server.board.search(board.Search {})).listings.is_empty()
-    expect rows_of(cy).is_empty()
-    expect rows_of(cy, :past)
+    expect my_trips(cy).is_empty()
+    expect my_trips(cy, :past)
       == ["Coimbra → Porto | 4:30 PM, from Lisbon | Ann | To pay | — | €7.75"]
     expect drop_out(cy, id) fails e and e.message == "This trip has already left."
-    ann.send(Server.driving.set_paid(id, own_ride(cy, id).id, true))
+    ann.send(Server.driving.set_paid(id, own_request(cy, id).id, true))
   })
 }
