@@ -3,7 +3,9 @@ import test_tabs { BrowserTab, css }
 import server/scenarios { TestClient, wait }
 import ../share/plans { Plan, Stretch }
 import ./driving
-import ./helpers { ask_for, drop_out, joined, own_request, posted_with_times, wait_until, waiting }
+import ./helpers {
+  ask_for, drop_out, joined, own_request, posted_with_times, seated, wait_until, waiting,
+}
 import ./main { play }
 import ./news
 import ./sample_trips { leg }
@@ -114,6 +116,47 @@ test "the towns that they picked outlast a look at their messages" with scenario
     tab.click("Message Ann")
     tab.click("Close")
     expect_to_ask_for(tab, "Santarém → Coimbra", "€10.00")
+  })
+}
+
+table Typed     | query: Str     | towns: (Int, Int) | price: Str? {
+  only_end      | "?to=2"        | (1, 2)            | "€10.00"
+  end_too_soon  | "?to=1"        | (0, 1)            | none
+  backward      | "?from=2&to=1" | (1, 3)            | "€17.75"
+  negative      | "?from=-1"     | (1, 3)            | "€17.75"
+  past_the_last | "?from=2&to=9" | (1, 3)            | "€17.75"
+}
+
+test "a typed address keeps its last town, unless its towns don't fit the trip"
+    with scenarios, test_tabs {
+  play(() => {
+    (id, ed) = (posted_with_times(joined("Ann")), joined("Ed"))
+    wait_until("16:31")
+    for typed in Typed.all {
+      tab = ed.open_tab("/trips/{id}{typed.query}")
+      expect chosen(tab) == typed.towns
+      match typed.price {
+        some(price) => expect tab.texts(css(".price dd")) == [price, price]
+        none => expect_no_offer(tab, "Lisbon")
+      }
+
+      tab.close()
+    }
+  })
+}
+
+test "the link to a conversation only has towns for someone who isn't riding"
+    with scenarios, test_tabs {
+  play(() => {
+    ann = joined("Ann")
+    id = posted_with_times(ann)
+    (bo, cy) = (seated(ann, "Bo", id, 0, 3), waiting("Cy", id, 0, 3))
+    drop_out(cy, id)
+    if each(false, true) { ann.send(Server.driving.cancel(id)) }
+    for (reader, query) in [(bo, ""), (cy, "from=1&to=3&")] {
+      expect reader.open_tab("/trips/{id}?from=1").attribute("Message Ann", "href")
+        == "/trips/{id}?{query}chat={own_request(reader, id).id}"
+    }
   })
 }
 

@@ -59,3 +59,20 @@ test "a driver isn't shown what their passenger wrote to another" with scenarios
     }
   })
 }
+
+test "a conversation is full at 500 messages, whoever wrote them" with scenarios {
+  set_time_limit(2m)
+  play(() => {
+    ann = joined("Ann")
+    id = posted(ann)
+    bo = waiting("Bo", id, 0, 3)
+    writing = Server.conversations.send(id, own_request(bo, id).id, "Hi")
+    for _ in 0..250 {
+      for writer in [ann, bo] { writer.send(writing) }
+    }
+
+    for writer in [ann, bo] {
+      expect writer.send(writing) fails e and e.message == "This conversation is full."
+    }
+  })
+}

@@ -3,7 +3,10 @@ import calls { Edit, Seen }
 import test_tabs { css }
 import server/scenarios
 import ./driving
-import ./helpers { change_plan, drop_out, joined, own_request, posted, request_from, seated, waiting }
+import ./helpers {
+  change_plan, drop_out, joined, own_request, posted, posted_with_times, request_from, seated,
+  waiting,
+}
 import ./main { play }
 import ./riding
 import ./sample_trips { friday, leg, lisbon_to_porto, set_minutes }
@@ -122,5 +125,23 @@ test "a canceled trip leaves the board, and costs its passengers nothing"
     expect tab.count(css(".costs")) == 3 and tab.texts(css(".fare")) == []
     tab.click("Find a ride")
     expect tab.is_visible("Nobody is driving that way yet.")
+  })
+}
+
+test "what's typed stays with its own trip's form, until it's discarded" with scenarios, test_tabs {
+  play(() => {
+    ann = joined("Ann")
+    (id, other_id) = (posted_with_times(ann), posted_with_times(ann))
+    tab = ann.open_tab("/trips/{id}")
+    tab.click("Edit trip")
+    tab.type("Fuel to stop 1", "1.11")
+    tab.visit("/trips/{other_id}/edit")
+    expect tab.value("Fuel to stop 1") == "7.01"
+    tab.back()
+    expect tab.value("Fuel to stop 1") == "1.11"
+    tab.click("Discard changes")
+    expect tab.has_text(css(".facts"), "€45.51 in all")
+    tab.click("Edit trip")
+    expect tab.value("Fuel to stop 1") == "7.01"
   })
 }

@@ -1,6 +1,10 @@
 import server/scenarios { checkpoint, set_peer, wait }
+import ./conversations
 import ./driving
-import ./helpers { ask_for, drop_out, joined, mails_to, own_request, posted, request_from, waiting }
+import ./helpers {
+  ask_for, change_plan, drop_out, joined, mails_to, own_request, posted, posted_with_times,
+  request_from, seated, waiting,
+}
 import ./main { play }
 import ./news
 
@@ -42,6 +46,34 @@ test "a seat that was taken back during a mail outage isn't announced afterward"
     set_peer("smtp", :ok)
     wait(1h)
     expect mails_to("bo", since) == ["Your driver took back your seat.  https://app.example/news"]
+  })
+}
+
+test "a change and a cancellation are mailed to those still in, and the rest to the driver"
+    with scenarios {
+  play(() => {
+    ann = joined("ann")
+    id = posted_with_times(ann)
+    (bo, cy) = (seated(ann, "bo", id, 0, 3), seated(ann, "cy", id, 0, 3))
+    ann.send(Server.news.mark_read(ann.send(Server.news.latest()).map(item => item.id)))
+    wait(30s)
+    since = checkpoint()
+    drop_out(cy, id)
+    wait(30s)
+    bo.send(Server.conversations.send(id, own_request(bo, id).id, "Hi"))
+    wait(30s)
+    change_plan(ann, id, plan => { plan.note = "No pets." })
+    wait(30s)
+    ann.send(Server.driving.cancel(id))
+    expect mails_to("ann", since) == [
+      "A passenger dropped out.  https://app.example/news",
+      "Someone wrote to you.  https://app.example/news",
+    ]
+    expect mails_to("bo", since) == [
+      "Your driver changed the trip.  https://app.example/news",
+      "Your driver canceled the trip.  https://app.example/news",
+    ]
+    expect mails_to("cy", since).is_empty()
   })
 }
 
