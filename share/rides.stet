@@ -1,5 +1,6 @@
 // Where a trip, and a request to ride in it, have got to.
 import ./fares { Leg }
+import ./plans { Plan }
 
 // This is said of a trip, and of each of its towns.
 pub type Phase = upcoming | left | canceled
@@ -8,9 +9,18 @@ pub type Phase = upcoming | left | canceled
 // has begun, or the trip is canceled.
 pub data Progress { is_canceled: Bool, next_stop: Int? }
 
+// The phase of the town in position `stop`.
 pub fn Progress.at(self, stop: Int) -> Phase {
   if @is_canceled { return :canceled }
   if @next_stop is some(next) and next <= stop { :upcoming } else { :left }
+}
+
+// The phase of the whole trip, which is that of its first town.
+pub fn Progress.phase(self) -> Phase { @at(0) }
+
+// A trip with no minutes never is, since nobody knows when it arrives.
+pub fn Progress.is_on_the_way(self, plan: Plan, now: Moment) -> Bool {
+  plan.has_times() and @phase() is :left and now < plan.arrives()
 }
 
 // Whether the share of someone who rides `leg` can't change any more.

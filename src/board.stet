@@ -49,8 +49,7 @@ export query search(user: User, db: State, now: Now, wanted: Search) -> Results 
 
     // The walk meets a trip at each of its towns, and it's listed at just one of them.
     if not pickups.has(id) {
-      pickups[id] =
-        row.read(trip => sought.pickup_in(trip, user, trip.progress_as_of(cursor.as_of, now)))
+      pickups[id] = row.read(trip => sought.pickup_in(trip, user, cursor.progress_of(trip, now)))
     }
 
     if pickups[id] != at { continue }

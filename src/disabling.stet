@@ -46,7 +46,7 @@ fn take_out_of_trip(edit db: State, edit tx: Tx, person_id: Str, id: Str) {
   progress = trip.progress(tx.now)
   if progress.next_stop is none { return }
   if trip.driver_id == person_id {
-    if trip.phase(tx.now) is :upcoming {
+    if progress.phase() is :upcoming {
       trip.cancel(tx.now)
       news.tell_passengers(edit db, edit tx, trip, id, :driver_disabled)
     } else {

@@ -55,7 +55,7 @@ test "a trip that's been paid for stays final, even if the clock is set back" {
 
   // If it was ticked off while the clock ran fast, the driver can take that back.
   trip.set_paid("bo", false, early)
-  expect trip.phase(early) is :upcoming
+  expect trip.progress(early).phase() is :upcoming
 }
 
 // ## On the way

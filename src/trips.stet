@@ -89,7 +89,7 @@ fn own_page(
 
     is_listed = row.read(trip => {
       (trip.plan.arrives() <= now) == (period is :past)
-        and trip.time_for(user.id, trip.progress_as_of(cursor.as_of, now)) == place.0
+        and trip.time_for(user.id, cursor.progress_of(trip, now)) == place.0
     })
 
     if not is_listed { continue }
@@ -108,8 +108,8 @@ fn shown(db: State, user: User, id: Str, trip: Trip, now: Moment) -> ShownTrip {
   claim adds_up(result, trip, user)
   claim charges_only_for_a_ride(result, trip, now)
 
-  (loads, phase, progress) = (trip.loads(), trip.phase(now), trip.progress(now))
-  driver_share = if phase is :canceled { 0 } else { fares.driver_share(loads) }
+  (loads, progress) = (trip.loads(), trip.progress(now))
+  driver_share = if trip.is_canceled { 0 } else { fares.driver_share(loads) }
   visible = access.visible_rides(trip, user)
   riders = visible.map((rider_id, ride) => Rider {
     id: rider_id,
@@ -134,9 +134,9 @@ fn shown(db: State, user: User, id: Str, trip: Trip, now: Moment) -> ShownTrip {
     driver: account.name_of(db, trip.driver_id),
     is_driver_disabled: db.disabled.has(trip.driver_id),
     plan: trip.plan,
-    phase,
+    phase: progress.phase(),
     progress,
-    is_on_the_way: trip.is_on_the_way(now),
+    is_on_the_way: progress.is_on_the_way(trip.plan, now),
     is_closed: trip.is_closed,
     part: access.part_in(trip, user),
     loads,
@@ -158,7 +158,7 @@ spec fn is_right(sent: ShownTrip, db: State, user: User, now: Moment) -> Bool {
 // So what trip.stet proves of a ride's share and its most is true of those that are sent.
 spec fn has_saved_figures(sent: ShownTrip, trip: Trip, now: Moment) -> Bool {
   sent.plan == trip.plan
-    and sent.phase == trip.phase(now)
+    and sent.phase == trip.progress(now).phase()
     and sent.progress == trip.progress(now)
     and sent.loads == trip.loads()
     and (trip.is_canceled or sent.driver_share == fares.driver_share(sent.loads))

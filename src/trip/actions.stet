@@ -29,7 +29,8 @@ pub fn Trip.ask(edit self, passenger_id: Str, leg: Leg, now: Moment, request_id:
     @most_of(passenger_id, now) == fares.at_most((old self).loads(), leg)
   }
 
-  @check_riders_may_change(now)
+  @check_not_canceled()
+  @check_not_left_without_times(now)
   if passenger_id == @driver_id { fail calls.forbidden("You're driving this trip.") }
   if @current_ride(passenger_id, @progress(now)) is not none {
     fail calls.invalid("You've already asked to ride in this trip.")
@@ -57,7 +58,8 @@ pub fn Trip.current_ride(self, passenger_id: Str, progress: Progress) -> Ride? {
 
 // Fails unless they're waiting or seated, and the car hasn't left their town.
 fn Trip.ride_to_change(self, passenger_id: Str, now: Moment, if_out: Str) -> Ride {
-  @check_riders_may_change(now)
+  @check_not_canceled()
+  @check_not_left_without_times(now)
   ride = @rides.get(passenger_id) else fail calls.invalid(if_out)
   if not ride.status.is_open() { fail calls.invalid(if_out) }
   @check_not_left(ride.leg.from, now)
@@ -162,7 +164,7 @@ pub fn Trip.report_delay(edit self, delay: Delay, now: Moment) {
       and old @plan.delays.sum(it => Int(it.minutes)) + delay.minutes <= 240)
   claim if succeeds { trip_rules.is_delayed_by(old self, self, delay) }
 
-  if not @is_on_the_way(now) {
+  if not @progress(now).is_on_the_way(@plan, now) {
     fail calls.invalid("You can only report a delay while a trip with minutes is on the way.")
   }
 
@@ -182,13 +184,14 @@ pub fn Trip.report_delay(edit self, delay: Delay, now: Moment) {
 
 // A share can still change until its last stretch begins, so it can't be ticked off before then.
 pub fn Trip.set_paid(edit self, passenger_id: Str, is_paid: Bool, now: Moment) {
-  if @phase(now) is not :left {
+  progress = @progress(now)
+  if progress.phase() is not :left {
     fail calls.invalid("Nothing is owed until the trip has left.")
   }
 
   ride = @rides.get(passenger_id) else fail calls.invalid(had_no_seat)
   if ride.status is not :accepted { fail calls.invalid(had_no_seat) }
-  if not @progress(now).is_final(ride.leg) {
+  if not progress.is_final(ride.leg) {
     town = copy @plan.towns()[ride.leg.to - 1]
     fail calls.invalid("Their share isn't final until the car leaves {town}.")
   }
@@ -213,4 +216,38 @@ pub fn Trip.close(edit self, now: Moment) -> List<Text> {
 
   @is_closed = true
   stranded
+}
+
+// ## Refusals that those share
+
+fn Trip.check_not_canceled(self) {
+  if @is_canceled { fail calls.invalid("This trip has been canceled.") }
+}
+
+fn Trip.check_upcoming(self, now: Moment) {
+  @check_not_canceled()
+  if @progress(now).phase() is :left { fail calls.invalid("This trip has already left.") }
+}
+
+// A trip with no minutes has no time for any one town, so its refusal doesn't name one.
+fn Trip.check_not_left_without_times(self, now: Moment) {
+  if not @plan.has_times() { @check_upcoming(now) }
+}
+
+// `stop` is where someone gets in, or where the driver is late.
+pub fn Trip.check_not_left(self, stop: Int, now: Moment) {
+  if @progress(now).at(stop) is :left {
+    fail calls.invalid("The car has already left {@plan.towns()[stop]}.")
+  }
+}
+
+fn Trip.check_room(self, leg: Leg) {
+  claim succeeds == every stretch in leg.from..leg.to { @passengers_on(stretch) < @plan.seats }
+
+  for stretch in leg.from..leg.to {
+    if @passengers_on(stretch) >= @plan.seats {
+      towns = @plan.towns()
+      fail calls.invalid("There's no seat left from {towns[stretch]} to {towns[stretch + 1]}.")
+    }
+  }
 }

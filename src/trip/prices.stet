@@ -51,14 +51,3 @@ pub fn Ride.at_most(self, loads: [Load], phase: Phase) -> Int {
 
   if has_price(@status, phase) { fares.at_most(loads, @leg) } else { 0 }
 }
-
-fn Trip.check_room(self, leg: Leg) {
-  claim succeeds == every stretch in leg.from..leg.to { @passengers_on(stretch) < @plan.seats }
-
-  for stretch in leg.from..leg.to {
-    if @passengers_on(stretch) >= @plan.seats {
-      towns = @plan.towns()
-      fail calls.invalid("There's no seat left from {towns[stretch]} to {towns[stretch + 1]}.")
-    }
-  }
-}
