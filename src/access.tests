@@ -7,7 +7,10 @@ import ../share/plans { Delay, Plan }
 import ./account
 import ./conversations
 import ./driving
-import ./helpers { ask_for, change_plan, drop_out, invited, joined, own_request, posted, report, request_from, seated, seen_request, signed_in, waiting }
+import ./helpers {
+  ask_for, change_plan, drop_out, invited, joined, own_request, posted, report, request_from,
+  seated, seen_request, signed_in, waiting,
+}
 import ./main { play }
 import ./people
 import ./riding

@@ -29,8 +29,11 @@ pub data Listing {
 }
 
 // The reader's towns needn't be the listing's, so their standing is never sent without them.
-pub data OwnRide { standing: Standing, leg: Leg }
-pub type Standing = waiting | seated | got_out
+pub data OwnRide { standing: Badge, leg: Leg }
+
+// A listing's short form of a `Standing`. It also says when they've got out, which no share or
+// button depends on.
+pub type Badge = waiting | seated | got_out
 
 // `next` is the following page's cursor, if there is one.
 pub data Results { listings: List<Listing>, next: Text? }
@@ -98,12 +101,12 @@ fn listing_for(
     leg: try sought.leg_in(trip, progress, needs_a_seat(trip, user, progress)),
     is_own: access.part_in(trip, user) is :driver,
     own_ride: trip.current_ride(user.id, progress)
-      .map(ride => OwnRide { standing: standing_of(ride, trip.plan, now), leg: ride.leg }),
+      .map(ride => OwnRide { standing: badge_for(ride, trip.plan, progress, now), leg: ride.leg }),
   }
 }
 
-fn standing_of(ride: Ride, plan: Plan, now: Moment) -> Standing {
-  if ride.status is :waiting { return :waiting }
+fn badge_for(ride: Ride, plan: Plan, progress: Progress, now: Moment) -> Badge {
+  if ride.standing(progress) is :waiting { return :waiting }
   if now < plan.time_at(ride.leg.to) { :seated } else { :got_out }
 }
 

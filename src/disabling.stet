@@ -56,9 +56,7 @@ fn take_out_of_trip(edit db: State, edit tx: Tx, person_id: Str, id: Str) {
     }
 
     db.trips.put(id, trip)
-  } else if trip.rides.get(person_id) is some(ride)
-      and ride.status.is_open()
-      and progress.at(ride.leg.from) is :upcoming {
+  } else if trip.rides.get(person_id) is some(ride) and ride.standing(progress).awaits_pickup {
     trip.withdraw(person_id, tx.now)
     news.tell_from(edit db, edit tx, person_id, trip.driver_id, id, :passenger_disabled)
     db.trips.put(id, trip)

@@ -3,6 +3,7 @@ import calls { Seen }
 import tasks
 import test_tabs { css }
 import server/scenarios { TestClient, checkpoint, kill, set_peer, start, wait }
+import ../share/shown_trip { ShownTrip }
 import ./board
 import ./driving
 import ./helpers {
@@ -15,7 +16,7 @@ import ./news { News }
 import ./people
 import ./riding
 import ./sample_trips { leg, lisbon_to_porto, timed_plan }
-import ./trips { ShownTrip }
+import ./trips
 
 fn news_of(reader: TestClient) -> List<Text> { texts_at(reader, "/news", ".news a") }
 

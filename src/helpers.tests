@@ -11,6 +11,7 @@ import server/scenarios {
 }
 import ../share/joining { anyone_may_join }
 import ../share/plans { Delay, Plan }
+import ../share/shown_trip { Rider }
 import ./account
 import ./board { Listing, Search }
 import ./driving { Request }
@@ -20,7 +21,7 @@ import ./reset
 import ./riding
 import ./roles { Role }
 import ./sample_trips { friday, leg, lisbon_to_porto, timed_plan }
-import ./trips { Period, Rider }
+import ./trips { Period }
 
 // ## Accounts
 
@@ -199,11 +200,7 @@ pub fn price(passenger: TestClient, id: Str) -> (Int, Int) {
 pub fn route_times(tab: BrowserTab) -> List<Text> { tab.texts(css(".town .time")) }
 
 // This closes its tab, which would otherwise follow changes through days of waiting.
-pub fn glance(
-  reader: TestClient,
-  address: Str,
-  look: fn(BrowserTab) -> List<Text>,
-) -> List<Text> {
+pub fn glance(reader: TestClient, address: Str, look: fn(BrowserTab) -> List<Text>) -> List<Text> {
   tab = reader.open_tab(address)
   texts = look(tab)
   tab.close()

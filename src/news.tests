@@ -3,7 +3,8 @@ import server/scenarios { TestClient, becomes_true, wait }
 import ./conversations
 import ./driving
 import ./helpers {
-  ask_for, change_plan, drop_out, joined, own_request, posted, request_from, seated, unread, waiting,
+  ask_for, change_plan, drop_out, joined, own_request, posted, request_from, seated, unread,
+  waiting,
 }
 import ./main { play }
 

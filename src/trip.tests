@@ -154,11 +154,11 @@ test "whatever people do, their shares match those that are dealt by hand" (step
     take_step(edit trip, step) catch _ {}
   }
 
-  (loads, dealt) = (trip.loads(), dealt_shares(trip))
+  (loads, progress, dealt) = (trip.loads(), trip.progress(early), dealt_shares(trip))
   expect dealt.get("ann") == fares.driver_share(loads)
   for id, ride in trip.rides {
-    share = ride.share(loads, trip.plan.seats, :upcoming)
-    expect share <= ride.at_most(loads, :upcoming)
+    share = ride.share(loads, trip.plan.seats, progress)
+    expect share <= ride.at_most(loads, progress)
     if ride.status is not :waiting { expect share == (dealt.get(id) else 0) }
 
     // A quote is just what they pay if they're accepted next.

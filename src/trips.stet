@@ -1,43 +1,14 @@
 // Trips, as the person who opens them may see them.
 import server/backend { Now, User }
-import ../share/fares { Leg, Load }
-import ../share/plans { Plan, max_minutes, max_minutes_late, max_stretches }
-import ../share/rides { Part, Phase, Progress, Status }
+import ../share/fares
+import ../share/plans { max_minutes, max_minutes_late, max_stretches }
+import ../share/shown_trip { Rider, ShownTrip }
 import ./access
 import ./account
 import ./paging { Cursor, Place }
 import ./state { State }
 import ./trip { Trip, owed_by, rides_add_up }
 import ./trip_rules
-
-// Someone who has asked to ride. `share` and `at_most` are in cents.
-pub data Rider {
-  key id: Text,
-  name: Text,
-  leg: Leg,
-  status: Status,
-  request_id: Text,
-  asked_at: Moment,
-  share: Int,
-  at_most: Int,
-  is_paid: Bool?,  // none for a fellow passenger
-  is_me: Bool,
-}
-
-pub data ShownTrip {
-  key id: Text,
-  driver: Text,
-  is_driver_disabled: Bool,
-  plan: Plan,
-  phase: Phase,
-  progress: Progress,
-  is_on_the_way: Bool,
-  is_closed: Bool,
-  part: Part,
-  loads: List<Load>,
-  driver_share: Int,
-  riders: List<Rider>,  // in the order that they asked
-}
 
 export query get(user: User, db: State, now: Now, id: Text) -> ShownTrip {
   claim succeeds == (db.trips.row(id) is some(trip) and access.may_open(db, trip, user, now))
@@ -118,8 +89,8 @@ fn shown(db: State, user: User, id: Str, trip: Trip, now: Moment) -> ShownTrip {
     status: ride.status,
     request_id: ride.request_id,
     asked_at: ride.asked_at,
-    share: ride.share(loads, trip.plan.seats, progress.at(ride.leg.from)),
-    at_most: ride.at_most(loads, progress.at(ride.leg.from)),
+    share: ride.share(loads, trip.plan.seats, progress),
+    at_most: ride.at_most(loads, progress),
     is_paid: if access.is_driver_or(rider_id, trip, user) { ride.is_paid } else { none },
     is_me: rider_id == user.id,
   })
@@ -166,8 +137,8 @@ spec fn has_saved_figures(sent: ShownTrip, trip: Trip, now: Moment) -> Bool {
       trip.rides.get(rider.id) is some(ride)
         and rider.leg == ride.leg
         and rider.status == ride.status
-        and rider.share == ride.share(sent.loads, trip.plan.seats, sent.progress.at(ride.leg.from))
-        and rider.at_most == ride.at_most(sent.loads, sent.progress.at(ride.leg.from))
+        and rider.share == ride.share(sent.loads, trip.plan.seats, sent.progress)
+        and rider.at_most == ride.at_most(sent.loads, sent.progress)
     }
 }
 

@@ -263,7 +263,7 @@ test "a request is ordered by its pickup time, and by the departure once it laps
   play(() => {
     ann = joined("Ann")
     di = waiting("Di", posted_with_times(ann), 2, 3)
-    own_plan = Plan { ..timed_plan(), departs: friday("18:00") }
+    own_plan = plans.Plan { ..timed_plan(), departs: friday("18:00") }
     _ = di.send(Server.driving.post(own_plan))
     own = "Lisbon → Porto | 6:00 PM | You | 0 passengers | €45.51 | €45.51"
     wait_until("18:39")
@@ -282,7 +282,7 @@ test "the longest trip is coming up for all of its eleven days" with scenarios {
     ann = joined("Ann")
     stretches =
       List.filled_by(11, id => plans.Stretch { id, to: "Town {id}", fuel: 1, minutes: 1440 })
-    _ = ann.send(Server.driving.post(Plan { ..lisbon_to_porto(), stretches }))
+    _ = ann.send(Server.driving.post(plans.Plan { ..lisbon_to_porto(), stretches }))
     wait(friday("16:29") + 24h * 11 - Clock.now())
     for period in Period.all {
       expect ann.send(Server.trips.mine(period, "")).trips.size == 1

@@ -4,17 +4,16 @@ import calls
 import widgets/dialog
 import widgets/toasts
 import ../../share/fares
+import ../../share/shown_trip { Rider, ShownTrip }
 import ../../src/driving { Request }
-import ../../src/trips { Rider, ShownTrip }
 import ./conversation_sheet { MessageLink }
 import ./running_late { RunningLate }
-import ./standing
 import ./wording { money }
 
 pub view DriverPanel(trip: ShownTrip) {
-  live waiting = trip.riders.filter(rider => standing.is_waiting(trip, rider))
+  live waiting = trip.riders.filter(rider => trip.standing_of(rider) is :waiting)
   live accepted = trip.riders.filter(rider => rider.status is :accepted)
-  live others = trip.riders.filter(rider => not @waiting.has(rider) and not @accepted.has(rider))
+  live others = trip.riders.filter(rider => trip.standing_of(rider).is_out)
 
   if trip.is_on_the_way { <RunningLate trip={trip}/> }
   if trip.progress.next_stop is not none {
@@ -129,7 +128,7 @@ view PassengerRow(trip: ShownTrip, rider: Rider) {
   live decision = calls.deciding_on(request_of(rider, trip))
 
   <RiderRow trip={trip} rider={rider}>
-    if standing.awaits_pickup(trip, rider) {
+    if trip.standing_of(rider).awaits_pickup {
       <button
         class="small"
         aria-label="Remove {rider.name}"
@@ -146,7 +145,7 @@ view PassengerRow(trip: ShownTrip, rider: Rider) {
       >
         "Remove"
       </button>
-    } else if standing.has_final_share(trip, rider) {
+    } else if trip.standing_of(rider) is :final_share {
       <label>
         <input
           type="checkbox"
@@ -167,8 +166,8 @@ view FormerRow(trip: ShownTrip, rider: Rider) {
     <p>
       <strong>{rider.name}</strong>
       <small>
-        match rider.status {
-          :waiting => "not answered"
+        match trip.standing_of(rider) {
+          :lapsed => "not answered"
           :stranded => "no pickup"
           else => "{rider.status.name}"
         }

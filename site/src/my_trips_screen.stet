@@ -3,10 +3,10 @@ import fields
 import extra/data_table { column }
 import widgets/tabs
 import ../../share/fares
-import ../../share/rides { Status }
-import ../../src/trips { Period, Rider, ShownTrip }
+import ../../share/rides { Standing }
+import ../../share/shown_trip { Rider, ShownTrip }
+import ../../src/trips { Period }
 import ./layout { Shell }
-import ./standing
 import ./wording { money }
 
 view MyTripsScreen(edit period: Period = :upcoming, edit cursor: Text = "") at "/mine" in Shell {
@@ -93,7 +93,7 @@ fn line_for(trip: ShownTrip) -> Line {
   }
 
   if trip.phase is :canceled { return line }
-  match trip.riders.first_where(rider => rider.is_me) {
+  match trip.own_request() {
     some(rider) => describe_ride(edit line, trip, rider)
     none => describe_drive(edit line, trip)
   }
@@ -102,38 +102,36 @@ fn line_for(trip: ShownTrip) -> Line {
 }
 
 fn describe_ride(edit line: Line, trip: ShownTrip, rider: Rider) {
-  is_still_on = standing.is_waiting(trip, rider)
-    or (rider.status is :accepted and not standing.has_final_share(trip, rider))
-  (line.standing, line.tone) =
-    ride_standing(rider.status, is_still_on, rider.is_paid == true or rider.share == 0)
-  if is_still_on { line.at_most = money(rider.at_most, trip.plan) }
-  if is_still_on or rider.status is :accepted {
-    line.route = wording.leg(rider.leg, trip.plan)
-    line.departs = wording.day_and_time(trip.plan.time_at(rider.leg.from))
-    if rider.leg.from > 0 and not trip.plan.has_times() {
-      line.departs += ", from {trip.plan.start}"
-    }
+  standing = trip.standing_of(rider)
+  (line.standing, line.tone) = badge_for(standing, rider)
+  if not standing.is_current { return }
+  line.route = wording.leg(rider.leg, trip.plan)
+  line.departs = wording.day_and_time(trip.plan.time_at(rider.leg.from))
+  if rider.leg.from > 0 and not trip.plan.has_times() { line.departs += ", from {trip.plan.start}" }
 
-    line.share = money(rider.share, trip.plan)
+  line.share = money(rider.share, trip.plan)
+  if standing is not :final_share { line.at_most = money(rider.at_most, trip.plan) }
+}
+
+fn badge_for(standing: Standing, rider: Rider) -> (Text, Tone) {
+  match standing {
+    :waiting => ("Waiting for an answer", :warning)
+    :booked | :aboard => ("You have a seat", :success)
+    :final_share if rider.is_paid == true or rider.share == 0 => ("Settled", :success)
+    :final_share => ("To pay", :warning)
+    :seat_canceled => ("Canceled", :danger)
+    :lapsed => ("Not answered", :neutral)
+    :declined => ("Declined", :neutral)
+    :removed => ("Seat taken back", :danger)
+    :withdrawn => ("You dropped out", :neutral)
+    :stranded => ("No pickup", :danger)
   }
 }
 
-table ride_standing(status: Status, is_still_on: Bool, is_settled: Bool) -> (Text, Tone) {
-  :waiting   | true | _     => ("Waiting for an answer", :warning)
-  :waiting   | _    | _     => ("Not answered", :neutral)
-  :accepted  | true | _     => ("You have a seat", :success)
-  :accepted  | _    | false => ("To pay", :warning)
-  :accepted  | _    | true  => ("Settled", :success)
-  :declined  | _    | _     => ("Declined", :neutral)
-  :removed   | _    | _     => ("Seat taken back", :danger)
-  :withdrawn | _    | _     => ("You dropped out", :neutral)
-  :stranded  | _    | _     => ("No pickup", :danger)
-}
-
 fn describe_drive(edit line: Line, trip: ShownTrip) {
-  waiting = trip.riders.count(rider => standing.is_waiting(trip, rider))
+  waiting = trip.riders.count(rider => trip.standing_of(rider) is :waiting)
   aboard = trip.riders.filter(rider => rider.status is :accepted)
-  owing = aboard.filter(rider => standing.has_final_share(trip, rider) and rider.is_paid != true)
+  owing = aboard.filter(rider => trip.standing_of(rider) is :final_share and rider.is_paid != true)
   unpaid = owing.sum(rider => rider.share)
   is_still_on = trip.progress.next_stop is not none
   line.share = money(trip.driver_share, trip.plan)

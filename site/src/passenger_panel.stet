@@ -3,28 +3,28 @@ import calls
 import widgets/dialog
 import ../../share/fares { Leg }
 import ../../share/plans { Plan }
+import ../../share/shown_trip { Rider, ShownTrip }
 import ../../src/riding
-import ../../src/trips { Rider, ShownTrip }
 import ./conversation_sheet { MessageLink }
 import ./occasions
-import ./standing
 import ./wording { money }
 
 // `wanted` is the leg that they'd ask for.
 pub view PassengerPanel(trip: ShownTrip, wanted: Leg, on.choose: Leg) {
-  live own = trip.riders.first_where(rider => rider.is_me)
+  live own = trip.own_request()
+  live standing = @own.map(rider => trip.standing_of(rider))
 
   <div class="card stack panel">
     if trip.phase is :canceled {
       <h2>"This trip was canceled"</h2>
       <p>"There's nothing to pay."</p>
-    } else if standing.own_ride(trip) is some(rider) {
-      if standing.has_final_share(trip, rider) {
+    } else if trip.own_ride() is some(rider) {
+      if @standing == :final_share {
         <FinalShare trip={trip} rider={rider}/>
       } else {
         <OwnRide trip={trip} rider={rider}/>
       }
-    } else if @own?.status == :stranded {
+    } else if @standing == :stranded {
       <h2>"You won't be picked up"</h2>
       <p>"{trip.driver}'s account was disabled. There's nothing to pay."</p>
     } else if trip.progress.next_stop is none {
@@ -32,14 +32,14 @@ pub view PassengerPanel(trip: ShownTrip, wanted: Leg, on.choose: Leg) {
       <p>"You didn't have a seat, so there's nothing to pay."</p>
     } else {
       <h2>"Ride with {trip.driver}"</h2>
-      match @own?.status {
-        some(:waiting) => <p class="alert">"Not answered in time, so you have nothing to pay."</p>
+      match @standing {
+        some(:lapsed) => <p class="alert">"Not answered in time, so you have nothing to pay."</p>
         some(:declined) => <p class="alert warning">"{trip.driver} declined your request."</p>
         some(:removed) => <p class="alert warning">"{trip.driver} has taken back your seat."</p>
         some(:withdrawn) => <p class="alert">"You've withdrawn, and have nothing to pay."</p>
         else => {}
       }
-      if standing.takes_requests(trip) {
+      if trip.takes_requests() {
         <AskForm trip={trip} leg={wanted} on.choose={on.choose(value)}/>
       } else {
         <p>"This trip isn't taking requests."</p>
@@ -50,7 +50,7 @@ pub view PassengerPanel(trip: ShownTrip, wanted: Leg, on.choose: Leg) {
         trip_id={trip.id}
         passenger_id={rider.id}
         name={trip.driver}
-        wanted={if standing.own_ride(trip) is none { wanted } else { none }}
+        wanted={if trip.standing_of(rider).is_out { wanted } else { none }}
         class="button"
       />
     }
@@ -61,11 +61,11 @@ view AskForm(trip: ShownTrip, leg: Leg, on.choose: Leg) {
   live towns = trip.plan.towns()
   live first = trip.progress.next_stop else 0
   var refused_at: Int? = none  // The server may know that the car has left before the screen does.
-  live is_too_late = standing.has_left(trip, leg.from) or @refused_at == leg.from
+  live is_too_late = trip.progress.at(leg.from) is :left or @refused_at == leg.from
   live too_late = "The car has already left {@towns[leg.from]}."
   live has_room = fares.free_seats(trip.loads, leg, trip.plan.seats) > 0
   live decision = calls.deciding_on(trip.plan)
-  live occasion = occasions.of(trip.riders.first_where(rider => rider.is_me)?.request_id)
+  live occasion = occasions.of(trip.own_request()?.request_id)
 
   fn ask(occasion_id: Str) {
     _ = await Server.riding.ask(trip.id, @decision.seen, leg, occasion_id) catch refusal {
@@ -141,7 +141,7 @@ view OwnRide(trip: ShownTrip, rider: Rider) {
   if not @has_seat and fares.free_seats(trip.loads, rider.leg, trip.plan.seats) == 0 {
     <p class="alert warning">"The car has filled up, so you'd need someone to drop out."</p>
   }
-  if standing.awaits_pickup(trip, rider) { <DropOut trip={trip} rider={rider}/> }
+  if trip.standing_of(rider).awaits_pickup { <DropOut trip={trip} rider={rider}/> }
 }
 
 view DropOut(trip: ShownTrip, rider: Rider) {

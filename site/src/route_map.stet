@@ -4,7 +4,7 @@ import locale
 import ../../share/fares { Leg, Load }
 import ../../share/plans { Plan }
 import ../../share/rides { Phase }
-import ../../src/trips { ShownTrip }
+import ../../share/shown_trip { ShownTrip }
 import ./wording { money }
 
 // `own_leg` is the part that the reader rides, or is thinking of riding.
@@ -28,7 +28,7 @@ pub view RouteMap(trip: ShownTrip, own_leg: Leg?) {
             load={load}
             is_joining={is_own and trip.part is :asker | :stranger}
             phase={trip.phase}
-            is_open={trip.progress.at(stop) is :upcoming and not trip.is_closed}
+            is_on_offer={trip.progress.at(stop) is :upcoming and not trip.is_closed}
           />
         }
       </li>
@@ -47,13 +47,18 @@ fn comings_and_goings(trip: ShownTrip, stop: Int) -> Text {
   phrases.join(" · ")
 }
 
-// `is_open` is whether someone could still be given a seat on this stretch.
-view StretchRow(plan: Plan, load: Load, is_joining: Bool, phase: Phase, is_open: Bool) {
+// `is_on_offer` is whether someone could still be given a seat on this stretch.
+view StretchRow(plan: Plan, load: Load, is_joining: Bool, phase: Phase, is_on_offer: Bool) {
   live stretch = plan.stretches[load.stretch]
 
   <div class="stretch">
     <div>
-      <Seats count={plan.seats} taken={load.passengers} is_joining={is_joining} is_open={is_open}/>
+      <Seats
+        count={plan.seats}
+        taken={load.passengers}
+        is_joining={is_joining}
+        is_on_offer={is_on_offer}
+      />
       <small class="costs">
         "{money(@stretch.fuel.units, plan)} fuel"
         if @stretch.tolls > 0 { " + {money(@stretch.tolls.units, plan)} tolls" }
@@ -89,7 +94,7 @@ view Fare(plan: Plan, load: Load, is_joining: Bool) {
   </div>
 }
 
-view Seats(count: Int, taken: Int, is_joining: Bool, is_open: Bool) {
+view Seats(count: Int, taken: Int, is_joining: Bool, is_on_offer: Bool) {
   <p class="seats">
     <span class="seat driver" data-tip="The driver"><Icon name={icons.car_front}/></span>
     for seat in 0..count {
@@ -98,10 +103,10 @@ view Seats(count: Int, taken: Int, is_joining: Bool, is_open: Bool) {
       } else if seat == taken and is_joining {
         <span class="seat wanted" data-tip="You'd sit here"><Icon name={icons.user}/></span>
       } else {
-        <span class="seat" data-tip={if is_open { "Free" } else { "Empty" }}></span>
+        <span class="seat" data-tip={if is_on_offer { "Free" } else { "Empty" }}></span>
       }
     }
-    if is_open or taken == count {
+    if is_on_offer or taken == count {
       <small class="free" class.danger={taken == count and is_joining}>
         {wording.free_seats(count - taken)}
       </small>

@@ -5,8 +5,8 @@ import icons { Icon }
 import widgets/dialog
 import widgets/toasts
 import ../../share/plans { Delay, Plan, max_minutes_late }
+import ../../share/shown_trip { ShownTrip }
 import ../../src/driving
-import ../../src/trips { ShownTrip }
 import ./layout { Field }
 import ./wording
 

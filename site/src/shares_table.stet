@@ -2,8 +2,7 @@
 import fields
 import extra/data_table { Query, column }
 import ../../share/fares
-import ../../src/trips { ShownTrip }
-import ./standing
+import ../../share/shown_trip { ShownTrip }
 import ./wording { money }
 
 data Line { id: Text, name: Text, leg: Text, share: Text, at_most: Text }
@@ -27,7 +26,7 @@ fn lines(trip: ShownTrip) -> List<Line> {
       name: if rider.is_me { "{rider.name} (you)" } else { rider.name },
       leg: wording.leg(rider.leg, trip.plan),
       share: money(rider.share, trip.plan),
-      at_most: if standing.has_final_share(trip, rider) {
+      at_most: if trip.standing_of(rider) is :final_share {
         "—"
       } else {
         money(rider.at_most, trip.plan)

@@ -1,7 +1,8 @@
 // One trip, with its route and what each person in the car pays.
 import avatar { Avatar }
 import ../../share/fares { Leg }
-import ../../src/trips { ShownTrip }
+import ../../share/shown_trip { ShownTrip }
+import ../../src/trips
 import ./conversation_sheet { ConversationSheet }
 import ./driver_panel { DriverPanel }
 import ./layout { Shell }
@@ -9,7 +10,6 @@ import ./mark_read { MarkRead }
 import ./passenger_panel { PassengerPanel }
 import ./route_map { RouteMap }
 import ./shares_table { SharesTable }
-import ./standing
 import ./wording
 
 // `from` and `to` are the positions of the towns that the reader has chosen. `chat` opens a
@@ -29,7 +29,7 @@ view TripScreen(
   live wanted = chosen_leg(@from, @to, @opened_at else @next_stop, @trip.loads.size)
 
   task open_form {
-    run while @opened_at is none and standing.own_ride(@trip) is none
+    run while @opened_at is none and @trip.own_ride() is none
 
     @opened_at = @next_stop
   }
@@ -82,14 +82,14 @@ fn chosen_leg(from: Int?, to: Int?, first: Int, last: Int) -> Leg {
 // A conversation goes by its passenger's id, and a passenger has only their own.
 fn conversation_id(trip: ShownTrip, chat: Text?) -> Text? {
   person_id = try chat
-  if trip.part is :driver { person_id } else { trip.riders.first_where(rider => rider.is_me)?.id }
+  if trip.part is :driver { person_id } else { trip.own_request()?.id }
 }
 
 fn own_leg(trip: ShownTrip, wanted: Leg) -> Leg? {
   if trip.phase is :canceled { return none }
   if trip.part is :driver { return Leg { from: 0, to: trip.loads.size } }
-  if standing.own_ride(trip) is some(rider) { return rider.leg }
-  if standing.has_left(trip, wanted.from) or not standing.takes_requests(trip) { return none }
+  if trip.own_ride() is some(rider) { return rider.leg }
+  if trip.progress.at(wanted.from) is :left or not trip.takes_requests() { return none }
   wanted
 }
 

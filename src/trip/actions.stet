@@ -50,12 +50,6 @@ pub fn Trip.withdraw(edit self, passenger_id: Str, now: Moment) {
   @rides[passenger_id] = Ride { ..ride, status: :withdrawn }
 }
 
-// Returns none unless they have a seat, or a request that hasn't lapsed.
-pub fn Trip.current_ride(self, passenger_id: Str, progress: Progress) -> Ride? {
-  ride = try @rides.get(passenger_id)
-  if has_price(ride.status, progress.at(ride.leg.from)) { ride } else { none }
-}
-
 // Fails unless they're waiting or seated, and the car hasn't left their town.
 fn Trip.ride_to_change(self, passenger_id: Str, now: Moment, if_out: Str) -> Ride {
   @check_not_canceled()
@@ -191,7 +185,7 @@ pub fn Trip.set_paid(edit self, passenger_id: Str, is_paid: Bool, now: Moment) {
 
   ride = @rides.get(passenger_id) else fail calls.invalid(had_no_seat)
   if ride.status is not :accepted { fail calls.invalid(had_no_seat) }
-  if not progress.is_final(ride.leg) {
+  if ride.standing(progress) is not :final_share {
     town = copy @plan.towns()[ride.leg.to - 1]
     fail calls.invalid("Their share isn't final until the car leaves {town}.")
   }
@@ -208,7 +202,7 @@ pub fn Trip.close(edit self, now: Moment) -> List<Text> {
   progress = @progress(now)
   var stranded = List<Text>()
   for id, edit ride in @rides {
-    if ride.status.is_open() and progress.at(ride.leg.from) is :upcoming {
+    if ride.standing(progress).awaits_pickup {
       ride.status = :stranded
       stranded.push(id)
     }

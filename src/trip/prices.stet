@@ -27,27 +27,20 @@ pub fn Trip.loads(self) -> List<Load> {
   })
 }
 
-// Whether they have a share to pay, or may still come to have one. Here and below, `phase` is that
-// of the town where they get in. A request lapses if it's still waiting when the car leaves there.
-table has_price(status: Status, phase: Phase) -> Bool {
-  :accepted | :upcoming or :left => true
-  :waiting  | :upcoming          => true
-  _         | _                  => false
-}
-
 // For someone who is waiting, this is what they'd pay if they were accepted now.
-pub fn Ride.share(self, loads: [Load], seats: Size, phase: Phase) -> Int {
-  claim if @status is :accepted and phase is not :canceled { result == fares.owed(loads, @leg) }
+pub fn Ride.share(self, loads: [Load], seats: Size, progress: Progress) -> Int {
+  claim if @status is :accepted and not progress.is_canceled { result == fares.owed(loads, @leg) }
 
-  if not has_price(@status, phase) { return 0 }
-  if @status is :waiting { return fares.share_on_joining(loads, @leg, seats) }
-  fares.share(loads, @leg)
+  standing = @standing(progress)
+  if standing is :waiting { return fares.share_on_joining(loads, @leg, seats) }
+  if standing.is_current { fares.share(loads, @leg) } else { 0 }
 }
 
-pub fn Ride.at_most(self, loads: [Load], phase: Phase) -> Int {
-  claim if (@status, phase) is (:waiting | :accepted, :upcoming) | (:accepted, :left) {
+pub fn Ride.at_most(self, loads: [Load], progress: Progress) -> Int {
+  claim if (@status, progress.at(@leg.from)) is (:waiting | :accepted, :upcoming)
+      | (:accepted, :left) {
     result == fares.at_most(loads, @leg)
   }
 
-  if has_price(@status, phase) { fares.at_most(loads, @leg) } else { 0 }
+  if @standing(progress).is_current { fares.at_most(loads, @leg) } else { 0 }
 }

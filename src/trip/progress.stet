@@ -1,5 +1,5 @@
-// How far the car has got. Call `Trip.progress`, and ask the rest of what it returns, whose methods
-// are in share/rides.stet.
+// How far the car has got, and so where each passenger stands. Start with `Trip.progress`, whose
+// result answers the rest (share/rides.stet).
 part of trip
 
 pub fn Trip.progress(self, now: Moment) -> Progress {
@@ -35,6 +35,14 @@ fn Trip.is_known_to_have_left(self, stop: Int) -> Bool {
   town = if @plan.has_times() { stop } else { 0 }
   (town == 0 and not @plan.delays.is_empty())
     or @rides.any((_, ride) => ride.is_paid and town < ride.leg.to)
+}
+
+pub fn Ride.standing(self, progress: Progress) -> Standing { progress.standing(@status, @leg) }
+
+// Returns none unless they're waiting or seated.
+pub fn Trip.current_ride(self, passenger_id: Str, progress: Progress) -> Ride? {
+  ride = try @rides.get(passenger_id)
+  if ride.standing(progress).is_current { ride } else { none }
 }
 
 // When the trip begins for them, which is their pickup if they're waiting or seated.

@@ -3,12 +3,12 @@ part of trip
 
 pub spec fn Trip.share_of(self, passenger_id: Str, now: Moment) -> Int {
   ride = @rides.get(passenger_id) else return 0
-  ride.share(@loads(), @plan.seats, @progress(now).at(ride.leg.from))
+  ride.share(@loads(), @plan.seats, @progress(now))
 }
 
 pub spec fn Trip.most_of(self, passenger_id: Str, now: Moment) -> Int {
   ride = @rides.get(passenger_id) else return 0
-  ride.at_most(@loads(), @progress(now).at(ride.leg.from))
+  ride.at_most(@loads(), @progress(now))
 }
 
 // That's so whether it's a share or still a quote.
@@ -47,7 +47,7 @@ pub proof fn a_saved_most_never_rises(
 ) {
   require trip_rules.keeps_promises(before, after, changed_at)
   claim if before.rides.get(id) is some(ride)
-      and has_price(ride.status, before.progress(shown_at).at(ride.leg.from))
+      and ride.standing(before.progress(shown_at)).is_current
       and (not trip_rules.has_lapsed(before, ride, changed_at)
         or after.rides.get(id)?.leg == ride.leg) {
     after.most_of(id, later) <= before.most_of(id, shown_at)
