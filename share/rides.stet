@@ -23,6 +23,11 @@ pub fn Progress.is_on_the_way(self, plan: Plan, now: Moment) -> Bool {
   plan.has_times() and @phase() is :left and now < plan.arrives()
 }
 
+// The server's refusal for a town that the car has left. The request form knows it by these words.
+pub fn already_left(plan: Plan, stop: Int) -> Text {
+  "The car has already left {plan.towns()[stop]}."
+}
+
 // What was last decided about a request, which is what's saved.
 //
 // The driver declines a request, or removes a passenger. Someone who leaves by themselves, at

@@ -52,15 +52,15 @@ pub fn trip(db: State, user: User, id: Str, now: Moment) -> Trip {
   saved
 }
 
-// Someone who has asked before can still open a disabled driver's trip, but can't ask again.
-pub fn trip_to_ask_for(db: State, user: User, id: Str, seen: Plan, leg: Leg, now: Moment) -> Trip {
-  // Someone who sends the whole plan already knows its towns, even if it's off the board now.
-  if seen.has_times() and leg.to <= seen.stretches.size {
-    if db.trips.get(id) is some(known) and known.plan == seen {
-      known.check_not_left(leg.from, now)
-    }
-  }
+// Someone who presses just as the last stretch begins is told which town the car has left, though
+// the trip is off the board by then. That gives nothing away, since they've sent its whole plan.
+pub fn check_asked_in_time(db: State, id: Str, seen: Plan, leg: Leg, now: Moment) {
+  if not seen.has_times() or leg.to > seen.stretches.size { return }
+  if db.trips.get(id) is some(saved) and saved.plan == seen { saved.check_not_left(leg.from, now) }
+}
 
+// Someone who has asked before can still open a disabled driver's trip, but can't ask again.
+pub fn trip_to_ask_for(db: State, user: User, id: Str, now: Moment) -> Trip {
   saved = trip(db, user, id, now)
   if db.disabled.has(saved.driver_id) { fail calls.invalid(off_the_board) }
   saved

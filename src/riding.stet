@@ -19,7 +19,8 @@ export mutation ask(
   leg: Leg,
   _occasion: Text = "",  // see site/src/occasions.stet
 ) -> Text {
-  var trip = access.trip_to_ask_for(db, user, id, seen.value, leg, tx.now)
+  access.check_asked_in_time(db, id, seen.value, leg, tx.now)
+  var trip = access.trip_to_ask_for(db, user, id, tx.now)
   seen.check_unchanged(
     trip.plan,
     message: "The driver has changed this trip. Check it, and ask again.",

@@ -6,7 +6,7 @@ part trip/progress, trip/prices, trip/actions, trip/proofs
 import calls
 import ../share/fares { Leg, Load }
 import ../share/plans { Delay, Plan, max_minutes_late, max_stretches }
-import ../share/rides { Progress, Standing, Status }
+import ../share/rides { Progress, Standing, Status, already_left }
 import ./trip_rules
 
 // Someone's latest request to ride. `request_id` tells it from their earlier ones, which may have

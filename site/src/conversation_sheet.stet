@@ -2,26 +2,11 @@
 import icons { Icon }
 import widgets/dialog
 import widgets/relative_time { RelativeTime }
-import ../../share/fares { Leg }
 import ../../src/conversations { Conversation }
 import ./mark_read { MarkRead }
 
-// The address also holds the towns in the request form, so those have to be passed as `wanted`.
-pub view MessageLink(trip_id: Str, passenger_id: Str, name: Str, wanted: Leg? = none, ...a) {
-  <a
-    href={
-      if wanted is some(leg) {
-        "/trips/{trip_id}?from={leg.from}&to={leg.to}&chat={passenger_id}"
-      } else {
-        "/trips/{trip_id}?chat={passenger_id}"
-      }
-    }
-    aria-label="Message {name}"
-    ...
-  >
-    <Icon name={icons.message_circle}/>
-    "Message"
-  </a>
+pub view MessageLink(name: Str, ...a) {
+  <a aria-label="Message {name}" ...><Icon name={icons.message_circle}/>"Message"</a>
 }
 
 pub view ConversationSheet(trip_id: Str, passenger_id: Str, on.close) {

@@ -85,14 +85,17 @@ view RiderRow(trip: ShownTrip, rider: Rider, children: view()) {
     </span>
     <div class="row">
       children()
-      <MessageLink
-        trip_id={trip.id}
-        passenger_id={rider.id}
-        name={rider.name}
-        class="button small ghost"
-      />
+      <MessageRider trip={trip} rider={rider}/>
     </div>
   </div>
+}
+
+view MessageRider(trip: ShownTrip, rider: Rider) {
+  <MessageLink
+    name={rider.name}
+    href="/trips/{trip.id}?chat={rider.id}"
+    class="button small ghost"
+  />
 }
 
 view RequestRow(trip: ShownTrip, rider: Rider) {
@@ -173,11 +176,6 @@ view FormerRow(trip: ShownTrip, rider: Rider) {
         }
       </small>
     </p>
-    <MessageLink
-      trip_id={trip.id}
-      passenger_id={rider.id}
-      name={rider.name}
-      class="button small ghost"
-    />
+    <MessageRider trip={trip} rider={rider}/>
   </div>
 }

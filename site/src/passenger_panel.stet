@@ -6,7 +6,8 @@ import ../../share/plans { Plan }
 import ../../share/shown_trip { Rider, ShownTrip }
 import ../../src/riding
 import ./conversation_sheet { MessageLink }
-import ./occasions
+import ./price { Price }
+import ./request_form { AskForm }
 import ./wording { money }
 
 // `wanted` is the leg that they'd ask for.
@@ -47,72 +48,12 @@ pub view PassengerPanel(trip: ShownTrip, wanted: Leg, on.choose: Leg) {
     }
     if @own is some(rider) {
       <MessageLink
-        trip_id={trip.id}
-        passenger_id={rider.id}
         name={trip.driver}
-        wanted={if trip.standing_of(rider).is_out { wanted } else { none }}
+        href={request_form.chat_address(trip, rider, wanted)}
         class="button"
       />
     }
   </div>
-}
-
-view AskForm(trip: ShownTrip, leg: Leg, on.choose: Leg) {
-  live towns = trip.plan.towns()
-  live first = trip.progress.next_stop else 0
-  var refused_at: Int? = none  // The server may know that the car has left before the screen does.
-  live is_too_late = trip.progress.at(leg.from) is :left or @refused_at == leg.from
-  live too_late = "The car has already left {@towns[leg.from]}."
-  live has_room = fares.free_seats(trip.loads, leg, trip.plan.seats) > 0
-  live decision = calls.deciding_on(trip.plan)
-  live occasion = occasions.of(trip.own_request()?.request_id)
-
-  fn ask(occasion_id: Str) {
-    _ = await Server.riding.ask(trip.id, @decision.seen, leg, occasion_id) catch refusal {
-      // The form shows this one itself, so it's said once, and only until they pick again.
-      if refusal.message == @too_late { @refused_at = leg.from } else { fail refusal }
-    }
-  }
-
-  <form key={@occasion.number} on.submit={await @occasion.send(it => await ask(it))}>
-    <label>
-      "Get in at"
-      <select
-        value={Int(leg.from)}
-        on.change={on.choose(Leg { from: value, to: max(leg.to, value + 1) })}
-      >
-        if leg.from < @first {
-          <option value={Int(leg.from)} disabled>{@towns[leg.from]}</option>
-        }
-        for stop in @first..@towns.size - 1 { <option value={stop}>{@towns[stop]}</option> }
-      </select>
-    </label>
-    <label>
-      "Get out at"
-      <select
-        value={Int(leg.to)}
-        on.change={on.choose(Leg { from: min(leg.from, value - 1), to: value })}
-      >
-        if leg.to <= @first {
-          <option value={Int(leg.to)} disabled>{@towns[leg.to]}</option>
-        }
-        for stop in @first + 1..@towns.size { <option value={stop}>{@towns[stop]}</option> }
-      </select>
-    </label>
-    if @is_too_late {
-      <p class="alert warning" role="status">{@too_late}</p>
-    } else if @has_room {
-      <Price
-        label="You'd pay"
-        share={fares.share_on_joining(trip.loads, leg, trip.plan.seats)}
-        at_most={fares.at_most(trip.loads, leg)}
-        plan={trip.plan}
-      />
-    } else {
-      <p class="alert warning">"There's no seat for the whole way between those towns."</p>
-    }
-    <button class="primary" disabled={@is_too_late or not @has_room}>"Ask to ride"</button>
-  </form>
 }
 
 view OwnRide(trip: ShownTrip, rider: Rider) {
@@ -171,16 +112,6 @@ view OwnLeg(leg: Leg, plan: Plan) {
       "Get in at {wording.town_time(leg.from, plan)}, and out at {wording.town_time(leg.to, plan)}."
     </p>
   }
-}
-
-view Price(label: Str, share: Int, at_most: Int, plan: Plan) {
-  <dl class="price">
-    <div><dt>{label}</dt><dd>{money(share, plan)}</dd></div>
-    <div><dt>"At most"</dt><dd>{money(at_most, plan)}</dd></div>
-  </dl>
-  <small class="muted">
-    "Your share falls as others join. If they all dropped out, you'd pay {money(at_most, plan)}, and never more."
-  </small>
 }
 
 view FinalShare(trip: ShownTrip, rider: Rider) {

@@ -8,6 +8,7 @@ import ./driver_panel { DriverPanel }
 import ./layout { Shell }
 import ./mark_read { MarkRead }
 import ./passenger_panel { PassengerPanel }
+import ./request_form
 import ./route_map { RouteMap }
 import ./shares_table { SharesTable }
 import ./wording
@@ -21,18 +22,7 @@ view TripScreen(
   edit chat: Text? = none,
 ) at "/trips/{id}" in Shell {
   live trip = await Server.trips.get(id)
-  live next_stop = @trip.progress.next_stop else 0
-
-  // The first town that the car hadn't left when the form opened. It doesn't follow the car, or a
-  // press would ask for towns that nobody chose.
-  var opened_at: Int? = none
-  live wanted = chosen_leg(@from, @to, @opened_at else @next_stop, @trip.loads.size)
-
-  task open_form {
-    run while @opened_at is none and @trip.own_ride() is none
-
-    @opened_at = @next_stop
-  }
+  live wanted = request_form.wanted_towns(@trip, @from, @to)
 
   <title>{@trip.plan.title()}</title>
   <main class="flow">
@@ -49,13 +39,13 @@ view TripScreen(
         } else {
           <PassengerPanel
             trip={@trip}
-            wanted={@wanted}
+            wanted={@wanted.leg}
             on.choose={(@from, @to) = (value.from, value.to)}
           />
         }
       </aside>
       <div class="stack">
-        <RouteMap trip={@trip} own_leg={own_leg(@trip, @wanted)}/>
+        <RouteMap trip={@trip} own_leg={own_leg(@trip, @wanted.leg)}/>
         if @trip.part is :driver | :passenger and @trip.phase is not :canceled {
           <SharesTable trip={@trip}/>
         }
@@ -65,17 +55,6 @@ view TripScreen(
   <MarkRead trip_id={id}/>
   if conversation_id(@trip, @chat) is some(passenger_id) {
     <ConversationSheet trip_id={id} passenger_id={passenger_id} on.close={@chat = none}/>
-  }
-}
-
-// An address can hold any numbers. If they don't fit this trip, they stand for `first` to `last`.
-fn chosen_leg(from: Int?, to: Int?, first: Int, last: Int) -> Leg {
-  end = to else last
-  start = from else (if 0 < end <= first { end - 1 } else { first })
-  if 0 <= start < end <= last {
-    Leg { from: start, to: end }
-  } else {
-    Leg { from: first, to: last }
   }
 }
 

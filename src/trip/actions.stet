@@ -230,9 +230,7 @@ fn Trip.check_not_left_without_times(self, now: Moment) {
 
 // `stop` is where someone gets in, or where the driver is late.
 pub fn Trip.check_not_left(self, stop: Int, now: Moment) {
-  if @progress(now).at(stop) is :left {
-    fail calls.invalid("The car has already left {@plan.towns()[stop]}.")
-  }
+  if @progress(now).at(stop) is :left { fail calls.invalid(already_left(@plan, stop)) }
 }
 
 fn Trip.check_room(self, leg: Leg) {
