@@ -4,26 +4,24 @@
 // "accepted" doesn't outlast "removed", and a run of messages can't bury a cancellation.
 pub type Topic = request | trip | messages | delay
 
-pub table Event      | topic: Topic | words: Str {
-  asked              | :request     | "asked to ride"
-  withdrew           | :request     | "dropped out"
-  accepted           | :request     | "gave you a seat"
-  declined           | :request     | "declined your request"
-  removed            | :request     | "took back your seat"
-  changed            | :trip        | "changed the trip"
-  canceled           | :trip        | "canceled the trip"
-  wrote              | :messages    | "wrote to you"
-  driver_disabled    | :trip        | "account was disabled, so the trip is canceled"
-  passenger_disabled | :request     | "account was disabled, so they won't be riding"
-  stranded           | :request     | "account was disabled, so you won't be picked up"
-  running_late       | :delay       | "is running late"
+// `if_read` is only mailed once the news that it replaces has been read. It's for events that can
+// be repeated at will, which would otherwise let one person flood another's mailbox.
+pub type Mailed = always | if_read
+
+// WHO is whoever did it, or whose account was disabled. An email names nobody, so it has `unnamed`.
+pub table Event      | topic: Topic | mailed: Mailed | unnamed: Str  | words: Str {
+  asked              | :request     | :if_read       | "A passenger" | "WHO asked to ride"
+  withdrew           | :request     | :if_read       | "A passenger" | "WHO dropped out"
+  accepted           | :request     | :always        | "Your driver" | "WHO gave you a seat"
+  declined           | :request     | :always        | "Your driver" | "WHO declined your request"
+  removed            | :request     | :always        | "Your driver" | "WHO took back your seat"
+  changed            | :trip        | :if_read       | "Your driver" | "WHO changed the trip"
+  canceled           | :trip        | :always        | "Your driver" | "WHO canceled the trip"
+  wrote              | :messages    | :if_read       | "Someone"     | "WHO wrote to you"
+  driver_disabled    | :trip        | :always        | "Your driver" | "WHO's account was disabled, so the trip is canceled"
+  passenger_disabled | :request     | :always        | "A passenger" | "WHO's account was disabled, so they won't be riding"
+  stranded           | :request     | :always        | "Your driver" | "WHO's account was disabled, so you won't be picked up"
+  running_late       | :delay       | :if_read       | "Your driver" | "WHO is running late"
 }
 
-pub fn Event.is_disabling(self) -> Bool {
-  self is :driver_disabled | :passenger_disabled | :stranded
-}
-
-// `actor` is whoever did it, or whose account was disabled.
-pub fn Event.sentence(self, actor: Str) -> Text {
-  if @is_disabling() { "{actor}'s {@words}" } else { "{actor} {@words}" }
-}
+pub fn Event.sentence(self, who: Str) -> Text { @words.replace("WHO", who) }

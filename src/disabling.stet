@@ -47,12 +47,12 @@ fn take_out_of_trip(edit db: State, edit tx: Tx, person_id: Str, id: Str) {
   if progress.next_stop is none { return }
   if trip.driver_id == person_id {
     if progress.phase() is :upcoming {
+      riders = trip.current_riders(tx.now)
       trip.cancel(tx.now)
-      news.tell_passengers(edit db, edit tx, trip, id, :driver_disabled)
+      news.tell_each(edit db, edit tx, person_id, riders, id, :driver_disabled)
     } else {
-      for passenger_id in trip.close(tx.now) {
-        news.tell_from(edit db, edit tx, person_id, passenger_id, id, :stranded)
-      }
+      stranded = trip.close(tx.now)
+      news.tell_each(edit db, edit tx, person_id, stranded, id, :stranded)
     }
 
     db.trips.put(id, trip)

@@ -39,15 +39,16 @@ export mutation update(
   plan = checked(change.over(trip.plan), tx.now)
   if plan == trip.plan { return plan }
   trip.change_plan(plan, tx.now)
-  news.tell_passengers(edit db, edit tx, trip, id, :changed)
+  news.tell_each(edit db, edit tx, user.id, trip.current_riders(tx.now), id, :changed)
   db.trips.put(id, trip)
   plan
 }
 
 export mutation cancel(user: User, edit db: State, edit tx: Tx, id: Text) {
   var trip = access.own_trip(db, user, id, tx.now)
+  riders = trip.current_riders(tx.now)
   trip.cancel(tx.now)
-  news.tell_passengers(edit db, edit tx, trip, id, :canceled)
+  news.tell_each(edit db, edit tx, user.id, riders, id, :canceled)
   db.trips.put(id, trip)
 }
 
@@ -71,7 +72,8 @@ export mutation report_delay(
   var trip = access.own_trip(db, user, id, tx.now)
   seen.check_unchanged(trip.plan, message: "The times have changed. Check them, and send it again.")
   trip.report_delay(delay, tx.now)
-  news.tell_of_delay(edit db, edit tx, trip, id, delay.stop)
+  riders = trip.current_riders(tx.now, reaching: delay.stop)
+  news.tell_each(edit db, edit tx, user.id, riders, id, :running_late)
   db.trips.put(id, trip)
 }
 

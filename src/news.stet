@@ -6,7 +6,6 @@ import ./access
 import ./account
 import ./news_mail
 import ./state { Notice, NoticeKey, State }
-import ./trip { Trip }
 
 // `revision` keeps a late "mark as read" from hiding news that has come since.
 pub data NewsId { trip_id: Text, actor_id: Text, event: Event, revision: Int }
@@ -79,21 +78,15 @@ pub fn tell_from(
   db.notices.put(key, Private(reader_id, Notice { event, at: tx.now }))
 }
 
-// Gives news from the driver to everyone who is waiting or has a seat.
-pub fn tell_passengers(edit db: State, edit tx: Tx, trip: Trip, trip_id: Str, event: Event) {
-  for passenger_id, ride in trip.rides {
-    if ride.status.is_open() {
-      tell_from(edit db, edit tx, trip.driver_id, passenger_id, trip_id, event)
-    }
-  }
-}
-
-// Tells everyone waiting or seated who gets in or out at `stop`, or after it.
-pub fn tell_of_delay(edit db: State, edit tx: Tx, trip: Trip, trip_id: Str, stop: Int) {
-  progress = trip.progress(tx.now)
-  for passenger_id, _ in trip.rides {
-    if trip.current_ride(passenger_id, progress) is some(ride) and ride.leg.to >= stop {
-      tell(edit db, edit tx, passenger_id, trip_id, :running_late)
-    }
+pub fn tell_each(
+  edit db: State,
+  edit tx: Tx,
+  actor_id: Str,
+  reader_ids: [Text],
+  trip_id: Str,
+  event: Event,
+) {
+  for reader_id in reader_ids {
+    tell_from(edit db, edit tx, actor_id, reader_id, trip_id, event)
   }
 }

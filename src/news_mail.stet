@@ -36,21 +36,9 @@ pub fn queue(
   event: Event,
   has_unread: Bool,
 ) {
-  if has_unread and not decides_a_seat(event) { return }
-  subject = event.sentence(actor(event))
+  if has_unread and event.mailed is :if_read { return }
+  subject = event.sentence(event.unnamed)
   Letters {}.add(edit tx, reader_id, Letter { reader_id, subject, trip_id, event, actor_id })
-}
-
-// The other events can be repeated at will, and would let one person flood another's mailbox.
-fn decides_a_seat(event: Event) -> Bool {
-  event is :accepted | :declined | :removed | :canceled or event.is_disabling()
-}
-
-table actor(event: Event) -> Str {
-  :asked or :withdrew or :passenger_disabled => "A passenger"
-  :accepted or :declined or :removed or :changed or :canceled or :driver_disabled => "Your driver"
-  :stranded or :running_late                 => "Your driver"
-  :wrote                                     => "Someone"
 }
 
 // A letter that's tried again may go after a newer one, and mustn't then seem to undo it.

@@ -45,6 +45,18 @@ pub fn Trip.current_ride(self, passenger_id: Str, progress: Progress) -> Ride? {
   if ride.standing(progress).is_current { ride } else { none }
 }
 
+// The ids of those waiting or seated, who are told of what the driver does. It leaves out any who
+// get out before the town `reaching`. A canceled trip has none.
+pub fn Trip.current_riders(self, now: Moment, reaching: Int = 0) -> List<Text> {
+  progress = @progress(now)
+  var ids = List<Text>()
+  for id, ride in @rides {
+    if ride.standing(progress).is_current and ride.leg.to >= reaching { ids.push(id) }
+  }
+
+  ids
+}
+
 // When the trip begins for them, which is their pickup if they're waiting or seated.
 pub fn Trip.time_for(self, person_id: Str, progress: Progress) -> Moment {
   @plan.time_at(@current_ride(person_id, progress)?.leg.from else 0)
