@@ -114,179 +114,17 @@ pub State is saved_state.Stored {
   staff_role = Role.staff.rank()  // The lowest rank for an export that takes `Staff`.
 
   // This runs after every change, whichever mutation, job or sign-up made it. If a rule is broken,
-  // nothing is saved. Each `proved require` has the prover show that no mutation breaks its rule.
+  // nothing is saved, and the log names the first.
   fn rules(before: State, after: State, edit tx: saved_state.Tx) {
-    State { names, disabled, trips, messages, notices: _, spent: _ } = after
+    // A new table won't compile until it's listed here, which is the time to give it rules.
+    State { names: _, disabled: _, trips: _, messages: _, notices: _, spent: _ } = after
 
-    only_own_name = names.all_changes(before.names, (member_id, _, _) => member_id == tx.user_id)
-    tx.guard_rule(
-      "only staff can set someone else's name",
-      only_own_name or tx.role >= Role.staff.rank(),
-    )
-
-    only_staff = disabled.all_changes(before.disabled, (_, _, _) => tx.role >= Role.staff.rank())
-    tx.guard_rule("only staff keep a driver off the board", only_staff)
-    tx.guard_rule("a message is never changed", messages.all_old_rows(before.messages, _ => false))
-
-    own_trips = trips.all_changes(before.trips, (_, old_trip, new_trip) => {
-      trip = new_trip else return false
-      earlier = old_trip else return trip.driver_id == tx.user_id and trip.rides.size == 0
-      trip.driver_id == earlier.driver_id
-    })
-
-    kept_own_trips = tx.keeps_rule("a trip starts empty, and stays its poster's", own_trips)
-    proved require kept_own_trips
-
-    whole_times = trips.all_changes(before.trips, (_, old_trip, new_trip) => {
-      trip = new_trip else return true
-      trip_rules.has_all_minutes_or_none(trip.plan)
-        or (old_trip is some(earlier)
-          and trip_rules.is_same_but_for_delays(earlier.plan, trip.plan))
-    })
-
-    kept_whole_times = tx.keeps_rule("a trip has minutes for every stretch or none", whole_times)
-    proved require kept_whole_times
-
-    all_asked = trips.all_changes(before.trips, (_, old_trip, new_trip) => {
-      (some(earlier), some(trip)) = (old_trip, new_trip) else return true
-      trip_rules.all_asked_to_ride(earlier, trip, tx.user_id)
-    })
-
-    kept_all_asked = tx.keeps_rule("nobody is put on a stretch that they didn't ask for", all_asked)
-    proved require kept_all_asked
-
-    answerable = trips.all_changes(before.trips, (_, old_trip, new_trip) => {
-      (some(earlier), some(trip)) = (old_trip, new_trip) else return true
-      not disabled.has(trip.driver_id) or trip_rules.has_no_new_request(earlier, trip)
-    })
-
-    kept_answerable = tx.keeps_rule("nobody asks a disabled driver for a ride", answerable)
-    proved require kept_answerable
-
-    seats_enabled = trips.all_changes(before.trips, (_, old_trip, new_trip) => {
-      (some(earlier), some(trip)) = (old_trip, new_trip) else return true
-      every id, ride in trip.rides {
-        ride.status is not :accepted
-          or earlier.rides.get(id)?.status == :accepted
-          or not disabled.has(id)
-      }
-    })
-
-    kept_seats_enabled =
-      tx.keeps_rule("nobody is given a seat while their account is disabled", seats_enabled)
-    proved require kept_seats_enabled
-
-    // Staff may only take someone out as they disable them, and not at any later time.
-    driver_decides = trips.all_changes(before.trips, (_, old_trip, new_trip) => {
-      (some(earlier), some(trip)) = (old_trip, new_trip) else return true
-      earlier.driver_id == tx.user_id
-        or trip_rules.is_passengers_own_change(earlier, trip, tx.user_id)
-        or (tx.role >= Role.staff.rank()
-          and trip_rules.only_takes_out(earlier, trip, id => disabled.get(id) == tx.now))
-    })
-
-    kept_driver_decides =
-      tx.keeps_rule("only the driver gives seats or changes a trip", driver_decides)
-    proved require kept_driver_decides
-
-    rightly_closed = trips.all_changes(before.trips, (_, old_trip, new_trip) => {
-      (some(earlier), some(trip)) = (old_trip, new_trip) else return true
-      if earlier.is_closed {
-        return trip.is_closed and trip_rules.has_no_new_request(earlier, trip)
-      }
-
-      not trip.is_closed
-        or (disabled.get(trip.driver_id) == tx.now and not trip_rules.is_upcoming(earlier, tx.now))
-    })
-
-    kept_rightly_closed = tx.keeps_rule(
-      "a trip is only closed by a disabling on the way, and then takes no request",
-      rightly_closed,
-    )
-    proved require kept_rightly_closed
-
-    no_worse = trips.all_changes(before.trips, (_, old_trip, new_trip) => {
-      (some(earlier), some(trip)) = (old_trip, new_trip) else return true
-      trip_rules.keeps_promises(earlier, trip, tx.now)
-    })
-
-    kept_no_worse = tx.keeps_rule("a trip never gets worse for those who have asked", no_worse)
-    proved require kept_no_worse
-
-    stays_final = trips.all_changes(before.trips, (_, old_trip, new_trip) => {
-      (some(earlier), some(trip)) = (old_trip, new_trip) else return true
-      trip_rules.has_a_stretch_ahead(earlier, tx.now) or trip_rules.has_same_shares(earlier, trip)
-    })
-
-    kept_stays_final =
-      tx.keeps_rule("a trip is final once its last stretch begins, or it's canceled", stays_final)
-    proved require kept_stays_final
-
-    past_is_fixed = trips.all_changes(before.trips, (_, old_trip, new_trip) => {
-      (some(earlier), some(trip)) = (old_trip, new_trip) else return true
-      trip_rules.is_upcoming(earlier, tx.now)
-        or trip_rules.only_changes_ahead(earlier, trip, tx.now)
-    })
-
-    kept_past_is_fixed =
-      tx.keeps_rule("a trip that has left only changes in the towns ahead", past_is_fixed)
-    proved require kept_past_is_fixed
-
-    rightly_late = trips.all_changes(before.trips, (_, old_trip, new_trip) => {
-      trip = new_trip else return true
-      earlier = old_trip else return trip.plan.delays.is_empty()
-      trip.plan.delays == earlier.plan.delays
-        or (earlier.driver_id == tx.user_id and trip_rules.adds_one_delay(earlier, trip, tx.now))
-    })
-
-    kept_rightly_late =
-      tx.keeps_rule("a delay is only added by the driver, on the way to its town", rightly_late)
-    proved require kept_rightly_late
-
-    paid_after_leaving = trips.all_changes(before.trips, (_, old_trip, new_trip) => {
-      (some(earlier), some(trip)) = (old_trip, new_trip) else return true
-      trip_rules.nobody_has_paid(trip) or not trip_rules.is_upcoming(earlier, tx.now)
-    })
-
-    kept_paid_after_leaving =
-      tx.keeps_rule("nobody is marked as paid until the trip has left", paid_after_leaving)
-    proved require kept_paid_after_leaving
-
-    paid_when_final = trips.all_changes(before.trips, (_, old_trip, new_trip) => {
-      (some(earlier), some(trip)) = (old_trip, new_trip) else return true
-      trip_rules.only_final_shares_are_paid(earlier, trip, tx.now)
-    })
-
-    kept_paid_when_final = tx.keeps_rule("only a final share is marked as paid", paid_when_final)
-    proved require kept_paid_when_final
-
-    own_requests = trips.all_changes(before.trips, (_, old_trip, new_trip) => {
-      (some(earlier), some(trip)) = (old_trip, new_trip) else return true
-      trip_rules.adds_only_own_request(earlier, trip, tx.user_id)
-    })
-
-    kept_own_requests =
-      tx.keeps_rule("only its passenger adds a request, and none is removed", own_requests)
-    proved require kept_own_requests
-
-    own_messages = messages.all_changes(before.messages, (key, _, _) => {
-      (trip_id, passenger_id, _) = key
-      trip = trips.get(trip_id) else return false
-      trip.rides.has(passenger_id) and (tx.user_id == passenger_id or tx.user_id == trip.driver_id)
-    })
-
-    kept_own_messages =
-      tx.keeps_rule("only its driver and its passenger write in a conversation", own_messages)
-    proved require kept_own_messages
-
-    // This is also about the trips that a change leaves alone, so it's proved, and never run.
-    if not tx.skips_proof {
-      proved require every person_id: Text {
-        if disabled.row(person_id) is some(since) and before.disabled.row(person_id) != since {
-          after.no_trip_counts_on(person_id, tx.now)
-        }
-      }
-    }
+    account_rules(before, after, edit tx)
+    who_decides_rules(before, after, edit tx)
+    disabling_rules(before, after, edit tx)
+    money_rules(before, after, edit tx)
+    time_rules(before, after, edit tx)
+    conversation_rules(before, after, edit tx)
   }
 
   // A release tests this on all the rows that it starts with too. No row is old then, so none is
@@ -325,6 +163,159 @@ pub State is saved_state.Stored {
     proved require if before.has_sound_trips() and checks.have_passed() { after.has_sound_trips() }
   }
 }
+
+// ## The rules for every change, by subject
+//
+// trip_rules.stet has each condition on a trip. Each `proved require` has the prover show that no
+// mutation breaks its rule.
+
+// Whether `rule` holds between each edited trip as it was and as it is. A new trip has no edit.
+fn all_edits(before: State, after: State, rule: fn(Trip, Trip) -> Bool) -> Bool {
+  after.trips.all_changes(before.trips, (_, old_trip, new_trip) => {
+    (some(was), some(trip)) = (old_trip, new_trip) else return true
+    rule(was, trip)
+  })
+}
+
+fn account_rules(before: State, after: State, edit tx: saved_state.Tx) {
+  is_staff = tx.role >= Role.staff.rank()
+  only_own_name = after.names.all_changes(before.names, (id, _, _) => id == tx.user_id)
+  tx.guard_rule("only staff can set someone else's name", only_own_name or is_staff)
+
+  only_staff = after.disabled.all_changes(before.disabled, (_, _, _) => is_staff)
+  tx.guard_rule("only staff keep a driver off the board", only_staff)
+}
+
+fn who_decides_rules(before: State, after: State, edit tx: saved_state.Tx) {
+  own_trips = after.trips.all_changes(before.trips, (_, was, trip) => {
+    trip_rules.stays_its_posters(was, trip, tx.user_id)
+  })
+
+  kept_own_trips = tx.keeps_rule("a trip starts empty, and stays its poster's", own_trips)
+  proved require kept_own_trips
+
+  all_asked =
+    all_edits(before, after, (was, trip) => { trip_rules.all_asked_to_ride(was, trip, tx.user_id) })
+
+  kept_all_asked = tx.keeps_rule("nobody is put on a stretch that they didn't ask for", all_asked)
+  proved require kept_all_asked
+
+  // Staff may only take someone out as they disable them, and not at any later time.
+  is_staff = tx.role >= Role.staff.rank()
+  driver_decides = all_edits(before, after, (was, trip) => {
+    trip_rules.may_make_edit(
+      was,
+      trip,
+      tx.user_id,
+      is_staff,
+      id => after.disabled.get(id) == tx.now,
+    )
+  })
+
+  kept_driver_decides =
+    tx.keeps_rule("only the driver gives seats or changes a trip", driver_decides)
+  proved require kept_driver_decides
+}
+
+fn disabling_rules(before: State, after: State, edit tx: saved_state.Tx) {
+  answerable = all_edits(before, after, (was, trip) => {
+    trip_rules.asks_no_disabled_driver(was, trip, id => after.disabled.has(id))
+  })
+
+  kept_answerable = tx.keeps_rule("nobody asks a disabled driver for a ride", answerable)
+  proved require kept_answerable
+
+  seats_enabled = all_edits(before, after, (was, trip) => {
+    trip_rules.seats_nobody_disabled(was, trip, id => after.disabled.has(id))
+  })
+
+  kept_seats_enabled =
+    tx.keeps_rule("nobody is given a seat while their account is disabled", seats_enabled)
+  proved require kept_seats_enabled
+
+  rightly_closed = all_edits(before, after, (was, trip) => {
+    trip_rules.is_rightly_closed(was, trip, tx.now, id => after.disabled.get(id) == tx.now)
+  })
+
+  kept_rightly_closed = tx.keeps_rule(
+    "a trip is only closed by a disabling on the way, and then takes no request",
+    rightly_closed,
+  )
+  proved require kept_rightly_closed
+
+  // This is also about the trips that a change leaves alone, so it's proved, and never run.
+  if not tx.skips_proof {
+    proved require every person_id: Text {
+      if after.disabled.row(person_id) is some(since) and before.disabled.row(person_id) != since {
+        after.no_trip_counts_on(person_id, tx.now)
+      }
+    }
+  }
+}
+
+fn money_rules(before: State, after: State, edit tx: saved_state.Tx) {
+  no_worse = all_edits(before, after, (was, trip) => trip_rules.keeps_promises(was, trip, tx.now))
+  kept_no_worse = tx.keeps_rule("a trip never gets worse for those who have asked", no_worse)
+  proved require kept_no_worse
+
+  paid_when_final = all_edits(before, after, (was, trip) => {
+    trip_rules.only_final_shares_are_paid(was, trip, tx.now)
+  })
+
+  kept_paid_when_final = tx.keeps_rule("only a final share is marked as paid", paid_when_final)
+  proved require kept_paid_when_final
+}
+
+fn time_rules(before: State, after: State, edit tx: saved_state.Tx) {
+  whole_times = after.trips.all_changes(before.trips, (_, was, trip) => {
+    trip_rules.is_saved_with_whole_times(was, trip)
+  })
+
+  kept_whole_times = tx.keeps_rule("a trip has minutes for every stretch or none", whole_times)
+  proved require kept_whole_times
+
+  past_is_fixed =
+    all_edits(before, after, (was, trip) => { trip_rules.keeps_the_past(was, trip, tx.now) })
+
+  kept_past_is_fixed = tx.keeps_rule(
+    "a trip that has left or been canceled only changes in the towns ahead",
+    past_is_fixed,
+  )
+  proved require kept_past_is_fixed
+
+  rightly_late = after.trips.all_changes(before.trips, (_, was, trip) => {
+    trip_rules.is_rightly_late(was, trip, tx.user_id, tx.now)
+  })
+
+  kept_rightly_late =
+    tx.keeps_rule("a delay is only added by the driver, on the way to its town", rightly_late)
+  proved require kept_rightly_late
+}
+
+// Any request opens a conversation, so these also say who may add one.
+fn conversation_rules(before: State, after: State, edit tx: saved_state.Tx) {
+  own_requests = all_edits(before, after, (was, trip) => {
+    trip_rules.adds_only_own_request(was, trip, tx.user_id)
+  })
+
+  kept_own_requests =
+    tx.keeps_rule("only its passenger adds a request, and none is removed", own_requests)
+  proved require kept_own_requests
+
+  only_added = after.messages.all_old_rows(before.messages, _ => false)
+  tx.guard_rule("a message is never changed", only_added)
+
+  own_messages = after.messages.all_changes(before.messages, (key, _, _) => {
+    (trip_id, passenger_id, _) = key
+    after.trips.get(trip_id) is some(trip) and trip_rules.may_write(trip, passenger_id, tx.user_id)
+  })
+
+  kept_own_messages =
+    tx.keeps_rule("only its driver and its passenger write in a conversation", own_messages)
+  proved require kept_own_messages
+}
+
+// ## What's proved of all the rows
 
 pub spec fn State.no_trip_counts_on(self, person_id: Str, now: Moment) -> Bool {
   every id: Text {

@@ -40,7 +40,7 @@ fn broken_by(
   broken_rule(user_id, now: now, saved: saved, current => current.trips.put("1", trip))
 }
 
-// Sets a ride without any of the checks in trip.stet.
+// Sets a ride without any of the checks in trip/actions.stet.
 fn force(edit trip: Trip, id: Str, stretches: Leg, status: Status) {
   trip.rides[id] = Ride { leg: stretches, asked_at: early, status }
 }
@@ -144,9 +144,9 @@ test "staff only cancel the trip, or withdraw the request, of the person whom th
 test "staff can't change a trip that has left, or one of someone who was disabled earlier" {
   departs = lisbon_to_porto().departs
   expect broken_by_disabling("ann", departs, trip => { trip.is_canceled = true })
-    .contains("is final")
+    .contains("towns ahead")
   expect broken_by_disabling("bo", departs, trip => force_status(edit trip, "bo", :withdrawn))
-    .contains("is final")
+    .contains("towns ahead")
 
   afterward = broken_rule("admin", Role.admin.rank(), early + 1ms, current => {
     current.disabled.put("ann", early)
@@ -157,7 +157,7 @@ test "staff can't change a trip that has left, or one of someone who was disable
 }
 
 test "a trip is final from the moment that it leaves" {
-  (rule, departs) = ("is final", lisbon_to_porto().departs)
+  (rule, departs) = ("towns ahead", lisbon_to_porto().departs)
   expect broken_by("bo", departs - 1ms, trip => force(edit trip, "bo", leg(0, 2), :withdrawn)) == ""
   expect broken_by("bo", departs, trip => force(edit trip, "bo", leg(0, 2), :withdrawn))
     .contains(rule)
@@ -169,18 +169,18 @@ test "a trip is final once it's canceled or paid for, whatever the time" {
   var over = anns_trip()
   over.turn_away("cy", early)
   if each(true, false) { over.cancel(early) } else { force_paid(edit over, "bo") }
-  expect broken_by("ann", saved: over, trip => { trip.plan.seats = 2 }).contains("is final")
+  expect broken_by("ann", saved: over, trip => { trip.plan.seats = 2 }).contains("towns ahead")
   expect broken_by("ann", saved: over, trip => { trip.is_canceled = not trip.is_canceled })
-    .contains("is final")
+    .contains("towns ahead")
   expect broken_by("ann", saved: over, trip => { _ = trip.rides.swap_remove("cy") })
-    .contains("is final")
+    .contains("towns ahead")
 }
 
 test "only an accepted passenger of a trip that has left is marked as paid" {
   departs = lisbon_to_porto().departs
   expect broken_by("ann", departs, trip => force_paid(edit trip, "bo")) == ""
   expect broken_by("ann", departs - 1ms, trip => force_paid(edit trip, "bo"))
-    .contains("until the trip has left")
+    .contains("only a final share")
   expect broken_by("ann", departs, trip => force_paid(edit trip, "cy")).contains("who rode")
 
   canceled = Trip { ..anns_trip(), is_canceled: true }

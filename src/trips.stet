@@ -126,7 +126,7 @@ spec fn is_right(sent: ShownTrip, db: State, user: User, now: Moment) -> Bool {
     and charges_only_for_a_ride(sent, trip, now)
 }
 
-// So what trip.stet proves of a ride's share and its most is true of those that are sent.
+// So what trip/proofs.stet proves of a ride's share and its most is true of those that are sent.
 spec fn has_saved_figures(sent: ShownTrip, trip: Trip, now: Moment) -> Bool {
   sent.plan == trip.plan
     and sent.phase == trip.progress(now).phase()

@@ -105,8 +105,7 @@ pub proof fn a_paid_share_never_changes(
   changed_at: Moment,
   later: Moment,
 ) {
-  require trip_rules.is_upcoming(before, changed_at)
-    or trip_rules.only_changes_ahead(before, after, changed_at)
+  require trip_rules.keeps_the_past(before, after, changed_at)
   require trip_rules.only_passengers_have_paid(before) and before.rides.get(id)?.is_paid == true
   claim after.share_of(id, later) == before.share_of(id, shown_at)
 
