@@ -125,6 +125,17 @@ pub State is saved_state.Stored {
     money_rules(before, after, edit tx)
     time_rules(before, after, edit tx)
     conversation_rules(before, after, edit tx)
+
+    // This is also about the trips that a change leaves alone, so it's proved, and never run.
+    // Without a `proved require` of its own, `rules` wouldn't pass on the others to the mutations.
+    if not tx.skips_proof {
+      proved require every person_id: Text {
+        if after.disabled.row(person_id) is some(since)
+            and before.disabled.row(person_id) != since {
+          after.no_trip_counts_on(person_id, tx.now)
+        }
+      }
+    }
   }
 
   // A release tests this on all the rows that it starts with too. No row is old then, so none is
@@ -242,15 +253,6 @@ fn disabling_rules(before: State, after: State, edit tx: saved_state.Tx) {
     rightly_closed,
   )
   proved require kept_rightly_closed
-
-  // This is also about the trips that a change leaves alone, so it's proved, and never run.
-  if not tx.skips_proof {
-    proved require every person_id: Text {
-      if after.disabled.row(person_id) is some(since) and before.disabled.row(person_id) != since {
-        after.no_trip_counts_on(person_id, tx.now)
-      }
-    }
-  }
 }
 
 fn money_rules(before: State, after: State, edit tx: saved_state.Tx) {
