@@ -1,5 +1,5 @@
 // What the scenes share, apart from `play`, which has to be in main.tests to reach main. A helper
-// that only one file uses stays in that file.
+// that only one file needs belongs in that file.
 //
 // `Server.FILE.NAME(…)` makes the call that the page would. A client's `send` sends it and returns
 // the result, or fails as it would on the page. `post_call` returns the whole reply.

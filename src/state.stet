@@ -206,7 +206,7 @@ fn who_decides_rules(before: State, after: State, edit tx: saved_state.Tx) {
   proved require kept_own_trips
 
   all_asked =
-    all_edits(before, after, (was, trip) => { trip_rules.all_asked_to_ride(was, trip, tx.user_id) })
+    all_edits(before, after, (was, trip) => trip_rules.all_asked_to_ride(was, trip, tx.user_id))
 
   kept_all_asked = tx.keeps_rule("nobody is put on a stretch that they didn't ask for", all_asked)
   proved require kept_all_asked
@@ -214,13 +214,7 @@ fn who_decides_rules(before: State, after: State, edit tx: saved_state.Tx) {
   // Staff may only take someone out as they disable them, and not at any later time.
   is_staff = tx.role >= Role.staff.rank()
   driver_decides = all_edits(before, after, (was, trip) => {
-    trip_rules.may_make_edit(
-      was,
-      trip,
-      tx.user_id,
-      is_staff,
-      id => after.disabled.get(id) == tx.now,
-    )
+    trip_rules.may_edit(was, trip, tx.user_id, is_staff, id => after.disabled.get(id) == tx.now)
   })
 
   kept_driver_decides =
@@ -277,7 +271,7 @@ fn time_rules(before: State, after: State, edit tx: saved_state.Tx) {
   proved require kept_whole_times
 
   past_is_fixed =
-    all_edits(before, after, (was, trip) => { trip_rules.keeps_the_past(was, trip, tx.now) })
+    all_edits(before, after, (was, trip) => trip_rules.keeps_the_past(was, trip, tx.now))
 
   kept_past_is_fixed = tx.keeps_rule(
     "a trip that has left or been canceled only changes in the towns ahead",

@@ -122,7 +122,7 @@ pub fn all_asked_to_ride(before: Trip, after: Trip, user_id: Str) -> Bool {
   }
 }
 
-pub fn may_make_edit(
+pub fn may_edit(
   before: Trip,
   after: Trip,
   user_id: Str,
