@@ -8,7 +8,7 @@ import ./account
 import ./conversations
 import ./driving
 import ./helpers {
-  ask_for, change_plan, drop_out, invited, joined, own_request, posted, report, request_from,
+  ask_for, change_plan, drop_out, id_of, invited, joined, own_request, posted, report, request_from,
   seated, seen_request, signed_in, waiting,
 }
 import ./main { play }
@@ -150,6 +150,9 @@ fn set_up_users(name: Str) -> Customer {
   expect signed_out.post("/_calls/sign_out", "").status() == 204
   ((clerk, _), (leaver, leaver_id)) =
     (invited("clerk-{name}", :staff), invited("left-{name}", :staff))
+
+  // This gives the search a disabling to start from.
+  admin.send(Server.people.set_disabled(id_of(admin, "spare-{name}"), true))
 
   id = user.send(Server.driving.post(Plan { ..lisbon_to_porto(), note: "Ask for {name}." }))
   passenger = seated(user, "rider-{name}", id, 0, 2)
